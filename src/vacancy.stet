@@ -1,0 +1,151 @@
+// Which machines are free at each minute, and the search for room among them.
+import bitset { BitSet }
+import ./minutes { Minute, Minutes, end_of_time }
+
+// Some machines, from `start` until just before `end`. Machines are numbered from 0.
+pub data Slot { start: Minute, end: Minute, machines: BitSet }
+
+pub spec fn Slot.covers(self, machine: Int, minute: Int) -> Bool {
+  @start <= minute < @end and @machines.has(machine)
+}
+
+pub data Request { machines: Int, limit: Minutes } where machines >= 1
+
+// A stretch of time in which the same machines are free. `count` saves counting them in a search.
+data Step { start: Minute, end: Minute, free: BitSet, count: Size }
+
+spec fn Step.covers(self, machine: Int, minute: Int) -> Bool {
+  @start <= minute < @end and @free.has(machine)
+}
+
+fn Step.remove(edit self, machines: BitSet) {
+  claim @start == old @start and @end == old @end
+  claim every machine: Int {
+    @free.has(machine) == ((old @free).has(machine) and not machines.has(machine))
+  }
+
+  @free.remove_all(machines)
+  @count = @free.count()
+}
+
+pub type Vacancy { steps: List<Step> }
+  claim every i in 1..@steps.size { @steps[i - 1].end == @steps[i].start }
+  claim every i in 0..@steps.size, j in 0..@steps.size {
+    if i < j { @steps[i].end <= @steps[j].start }
+  }
+  claim every step in @steps { step.start <= step.end }
+
+pub spec fn Vacancy.is_free(self, machine: Int, minute: Int) -> Bool {
+  any step in @steps { step.covers(machine, minute) }
+}
+
+// Every machine is free from `start` on.
+pub fn Vacancy.new(machine_count: Size, start: Minute) -> Vacancy {
+  claim every machine: Int, minute: Int {
+    result.is_free(machine, minute)
+      == (0 <= machine < machine_count and start <= minute < end_of_time)
+  }
+
+  free = BitSet.new().complement(machine_count)
+  Vacancy { steps: [Step { start, end: end_of_time, free, count: machine_count }] }
+}
+
+// Makes sure that no step runs across this minute.
+fn Vacancy.split(edit self, at: Minute) {
+  claim every machine: Int, minute: Int {
+    @is_free(machine, minute) == (old self).is_free(machine, minute)
+  }
+
+  claim every step in @steps { not step.start < at < step.end }
+
+  index = @steps.find_where(step => step.start < at < step.end) else return
+  later = Step { ..@steps[index], start: at }
+  @steps[index].end = at
+  @steps.insert(index + 1, later)
+}
+
+pub fn Vacancy.reserve(edit self, slot: Slot) {
+  claim every machine: Int, minute: Int {
+    @is_free(machine, minute)
+      == ((old self).is_free(machine, minute) and not slot.covers(machine, minute))
+  }
+
+  @split(slot.start)
+  @split(slot.end)
+  spec before = @steps
+  for index in 0..@steps.size {
+    invariant @steps.size == before.size
+    invariant every i in 0..@steps.size {
+      @steps[i].start == before[i].start and @steps[i].end == before[i].end
+    }
+
+    invariant every i in 0..@steps.size, machine: Int {
+      @steps[i].free.has(machine)
+        == (before[i].free.has(machine)
+          and not (i < index and slot.covers(machine, before[i].start)))
+    }
+
+    if slot.start <= @steps[index].start < slot.end { @steps[index].remove(slot.machines) }
+  }
+}
+
+// Returns the first slot in which enough machines stay free for the whole of the request.
+pub fn Vacancy.earliest(self, request: Request) -> Slot? {
+  claim if result is some(slot) {
+    slot.end == slot.start + request.limit and slot.machines.count() == request.machines
+  }
+
+  claim if result is some(slot) {
+    every machine: Int, minute: Int {
+      if slot.covers(machine, minute) { @is_free(machine, minute) }
+    }
+  }
+
+  for first, step in @steps {
+    if step.count < request.machines { continue }
+    end = try Minute.of(step.start + request.limit)
+    candidates = @free_throughout(first, end, request.machines) else continue
+    machines = lowest(candidates, request.machines)
+    if machines.count() != request.machines {
+      panic("a job was given the wrong number of machines")
+    }
+
+    return Slot { start: step.start, end, machines }
+  }
+
+  none
+}
+
+// Returns the machines that are free from step `first` until `end`, unless they're too few.
+fn Vacancy.free_throughout(self, first: Size, end: Minute, wanted: Int) -> BitSet? {
+  require first < @steps.size
+  claim if result is some(machines) {
+    every machine: Int, minute: Int {
+      if machines.has(machine) and @steps[first].start <= minute < end { @is_free(machine, minute) }
+    }
+  }
+
+  var machines = copy @steps[first].free
+  for index in first..@steps.size {
+    invariant every machine: Int, minute: Int {
+      if machines.has(machine)
+          and index > first
+          and @steps[first].start <= minute < @steps[index - 1].end {
+        @is_free(machine, minute)
+      }
+    }
+
+    step = @steps[index]
+    machines.retain_all(step.free)
+    if machines.count() < wanted { return none }
+    if step.end >= end { return machines }
+  }
+
+  none
+}
+
+fn lowest(machines: BitSet, wanted: Int) -> BitSet {
+  claim machines.has_all(result)
+
+  BitSet.of(machines.list().first_items(wanted))
+}
