@@ -9,3 +9,20 @@ pub type Minute = Int where 0 <= it <= end_of_time
 
 // A length of time.
 pub type Minutes = Int where 1 <= it <= end_of_time
+
+// These return none for a time that's before 1970 or after the end of time.
+pub fn rounded_down(moment: Moment) -> Minute? { Minute.of(moment.ms().floor_div(60_000)) }
+
+pub fn rounded_up(moment: Moment) -> Minute? { Minute.of(moment.ms().ceil_div(60_000)) }
+
+pub fn moment(minute: Minute) -> Moment { Moment.from_ms(minute * 60_000) }
+
+// Reads a length such as "1h30m" or "2d", and rounds it up.
+pub fn parse_length(text: Str) -> Minutes? {
+  length = try time.parse_duration(text)
+  Minutes.of(length.micros().ceil_div(60_000_000))
+}
+
+expect parse_length("1h30m") == 90
+expect parse_length("61s") == 2
+expect parse_length(each("0s", "-1h", "soon", "90", "99999y")) is none

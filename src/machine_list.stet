@@ -1,0 +1,19 @@
+// Lists of machines, such as "1-16,20". People number machines from 1, and the program from 0.
+import bitset { BitSet }
+
+// Returns none if the text isn't such a list, or names a machine that doesn't exist.
+pub fn parse(text: Str, machine_count: Size) -> BitSet? {
+  var machines = BitSet.new()
+  for item in text.split(',') {
+    (first_text, last_text) = item.cut('-')
+    first = try first_text.trim().to_int()
+    last = try (last_text else first_text).trim().to_int()
+    if not 1 <= first <= last <= machine_count { return none }
+    _ = machines.add_range(first - 1, last)
+  }
+
+  machines
+}
+
+expect parse("1-3, 8,2", 8)?.list() == [0, 1, 2, 7]
+expect parse(each("", "0", "9", "3-2", "1-", "1,,2", "1-2-3", "a"), 8) is none

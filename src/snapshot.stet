@@ -1,0 +1,161 @@
+// What the cluster was doing at one moment, and how that's read from JSON.
+import bitset { BitSet }
+import json { Json }
+import ./machine_list
+import ./minutes { Minute, Minutes }
+import ./vacancy { Request, Slot }
+
+// Sets of machines take a bit for each one, so a slip in this number mustn't use up the memory.
+pub type MachineCount = Int where 1 <= it <= 1_000_000
+
+pub data Label { id: Text, user: Text = "", name: Text = "" }
+
+pub data RunningJob {
+  label: Label,
+  machines: BitSet,
+  started: Minute,
+  limit: Minutes,
+  typical: Minutes? = none,
+}
+
+pub data WaitingJob { label: Label, request: Request, typical: Minutes? = none }
+
+pub data Maintenance { name: Text, slot: Slot }
+
+// `waiting` is in the queue's order. Every time is rounded the way that leaves less room, so
+// `start` is the first whole minute from `taken` on.
+pub data Snapshot {
+  cluster: Text,
+  taken: Moment,
+  start: Minute,
+  machine_count: MachineCount,
+  running: List<RunningJob>,
+  waiting: List<WaitingJob>,
+  maintenance: List<Maintenance>,
+}
+
+pub data Invalid { message: Text }
+
+data SnapshotJson is Json {
+  cluster: Text = "Cluster",
+  taken: Moment,
+  machines: MachineCount,
+  running: List<RunningJson> = [],
+  waiting: List<WaitingJson> = [],
+  maintenance: List<MaintenanceJson> = [],
+}
+
+data RunningJson is Json {
+  id: Text,
+  user: Text = "",
+  name: Text = "",
+  on: Text,
+  started: Moment,
+  limit: Text,
+  typical: Text?,
+}
+
+data WaitingJson is Json {
+  id: Text,
+  user: Text = "",
+  name: Text = "",
+  machines: Int,
+  limit: Text,
+  typical: Text?,
+}
+
+data MaintenanceJson is Json { name: Text = "", on: Text?, start: Moment, end: Moment }
+
+pub fn Snapshot.parse(bytes: [u8]) -> Snapshot {
+  file = json.decode_strict<SnapshotJson>(bytes) catch e {
+    fail Invalid { message: if e.path.is_empty() { "{e.reason}" } else { "{e.path} {e.reason}" } }
+  }
+
+  snapshot = Snapshot {
+    cluster: file.cluster,
+    taken: file.taken,
+    start: in_range(minutes.rounded_up(file.taken), "the snapshot"),
+    machine_count: file.machines,
+    running: file.running.map(job => running_job(job, file)),
+    waiting: file.waiting.map(job => waiting_job(job)),
+    maintenance: file.maintenance.map(window => maintenance(window, file.machines)),
+  }
+
+  snapshot.check_ids()
+  snapshot.check_machines()
+  snapshot
+}
+
+fn running_job(job: RunningJson, file: SnapshotJson) -> RunningJob {
+  subject = "job {job.id}"
+  if job.started > file.taken {
+    fail invalid(subject, "started after the snapshot was taken")
+  }
+
+  RunningJob {
+    label: Label { id: job.id, user: job.user, name: job.name },
+    machines: machines_on(job.on, file.machines, subject),
+    started: in_range(minutes.rounded_up(job.started), subject),
+    limit: length(job.limit, subject),
+    typical: if job.typical is some(text) { length(text, subject) } else { none },
+  }
+}
+
+fn waiting_job(job: WaitingJson) -> WaitingJob {
+  subject = "job {job.id}"
+  if job.machines < 1 { fail invalid(subject, "has to ask for at least 1 machine") }
+
+  WaitingJob {
+    label: Label { id: job.id, user: job.user, name: job.name },
+    request: Request { machines: job.machines, limit: length(job.limit, subject) },
+    typical: if job.typical is some(text) { length(text, subject) } else { none },
+  }
+}
+
+fn maintenance(window: MaintenanceJson, machine_count: MachineCount) -> Maintenance {
+  subject = if window.name.is_empty() { "maintenance" } else { "maintenance ({window.name})" }
+  if window.end <= window.start { fail invalid(subject, "has to end after it starts") }
+
+  slot = Slot {
+    start: in_range(minutes.rounded_down(window.start), subject),
+    end: in_range(minutes.rounded_up(window.end), subject),
+    machines: machines_on(window.on else "1-{machine_count}", machine_count, subject),
+  }
+
+  Maintenance { name: window.name, slot }
+}
+
+fn Snapshot.check_ids(self) {
+  var seen = Set<Text>()
+  for id in @running.map(job => job.label.id) + @waiting.map(job => job.label.id) {
+    if seen.has(id) { fail invalid("job {id}", "is listed twice") }
+    seen.add(id)
+  }
+}
+
+fn Snapshot.check_machines(self) {
+  var busy = BitSet.new()
+  for job in @running {
+    if busy.has_any(job.machines) {
+      fail invalid("job {job.label.id}", "is on a machine that another job is using")
+    }
+
+    busy.add_all(job.machines)
+  }
+}
+
+fn machines_on(text: Str, machine_count: MachineCount, subject: Str) -> BitSet {
+  machine_list.parse(text, machine_count)
+    else fail invalid(subject, "is on \"{text}\", which isn't a list within 1-{machine_count}")
+}
+
+fn length(text: Str, subject: Str) -> Minutes {
+  minutes.parse_length(text)
+    else fail invalid(subject, "has \"{text}\" where a length such as 1h30m belongs")
+}
+
+fn in_range(minute: Minute?, subject: Str) -> Minute {
+  minute else fail invalid(subject, "has a time outside the years 1970 to 9999")
+}
+
+fn invalid(subject: Str, problem: Str) -> Invalid { Invalid { message: "{subject} {problem}" } }

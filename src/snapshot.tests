@@ -1,0 +1,67 @@
+const sample = """
+  \{
+    "cluster": "Tiny", "taken": "1970-01-01T01:00:30Z", "machines": 4,
+    "running": [
+      \{"id": "r1", "on": "1-2", "started": "1970-01-01T00:10:01Z", "limit": "2h", "typical": "1h"},
+      \{"id": "r2", "on": "4", "started": "1970-01-01T02:00:00+01:00", "limit": "1d"}
+    ],
+    "waiting": [\{"id": "w1", "user": "ana", "name": "fold", "machines": 3, "limit": "90s"}],
+    "maintenance": [\{"name": "power", "start": "1970-01-01T05:00:59Z", "end": "1970-01-01T06:00:01Z"}]
+  }
+  """
+
+fn problem_with(from: Str, to: Str) -> Text {
+  _ = Snapshot.parse(sample.replace(from, to)) catch e { return e.message }
+  "no problem"
+}
+
+test "a snapshot is read, with each time rounded the way that leaves less room" {
+  snapshot = Snapshot.parse(sample)
+  expect snapshot.cluster == "Tiny" and snapshot.start == 61 and snapshot.machine_count == 4
+  expect snapshot.running.map(job => (job.machines.list(), job.started, job.limit, job.typical))
+    == [([0, 1], 11, 120, 60), ([3], 60, 1440, none)]
+  expect snapshot.waiting == [
+    WaitingJob {
+      label: Label { id: "w1", user: "ana", name: "fold" },
+      request: Request { machines: 3, limit: 2 },
+    },
+  ]
+
+  window = snapshot.maintenance[0].slot
+  expect window.start == 300 and window.end == 361 and window.machines.list() == [0, 1, 2, 3]
+}
+
+test "maintenance can be on some of the machines" {
+  snapshot = Snapshot.parse(sample.replace(`"name": "power"`, `"on": "2-3"`))
+  expect snapshot.maintenance[0].slot.machines.list() == [1, 2]
+}
+
+test "a misspelled list is refused, since the forecast would be wrong without it" {
+  expect problem_with("maintenance", "maintainance").starts_with("maintainance ")
+}
+
+test "a snapshot that makes no sense is refused, with the reason" {
+  expect problem_with(`"w1"`, `"r1"`) == "job r1 is listed twice"
+  expect problem_with(`"on": "4"`, `"on": "2"`)
+    == "job r2 is on a machine that another job is using"
+  expect problem_with(`"on": "4"`, `"on": "5"`) == `job r2 is on "5", which isn't a list within 1-4`
+  expect problem_with("+01:00", "Z") == "job r2 started after the snapshot was taken"
+  expect problem_with(`"machines": 3`, `"machines": 0`)
+    == "job w1 has to ask for at least 1 machine"
+  expect problem_with("90s", "0s") == `job w1 has "0s" where a length such as 1h30m belongs`
+  expect problem_with("T06", "T04") == "maintenance (power) has to end after it starts"
+  expect problem_with("1970-01-01T00", "1969-01-01T00")
+    == "job r1 has a time outside the years 1970 to 9999"
+  expect problem_with(`"machines": 4`, `"machines": 1000001`) == "machines must be 1 to 1000000"
+}
+
+test "a file that's only partly written is refused" {
+  for size in 0..sample.size {
+    expect Snapshot.parse(sample.bytes[..size]) fails Invalid { .. }
+  }
+}
+
+test "damage to a snapshot never causes a panic" (at: u16, inserted: Text) {
+  cut = at % sample.size
+  _ = Snapshot.parse(concat([sample[..cut], inserted, sample[cut..]])) catch _ { return }
+}
