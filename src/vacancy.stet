@@ -29,6 +29,7 @@ fn Step.remove(edit self, machines: BitSet) {
 }
 
 pub type Vacancy { steps: List<Step> }
+  claim @steps.size > 0
   claim every i in 1..@steps.size { @steps[i - 1].end == @steps[i].start }
   claim every i in 0..@steps.size, j in 0..@steps.size {
     if i < j { @steps[i].end <= @steps[j].start }
@@ -87,6 +88,28 @@ pub fn Vacancy.reserve(edit self, slot: Slot) {
 
     if slot.start <= @steps[index].start < slot.end { @steps[index].remove(slot.machines) }
   }
+}
+
+// Returns a slot on these machines from the very start. It ends at `end`, or sooner if one of them
+// stops being free.
+pub fn Vacancy.stay_on(self, machines: BitSet, end: Minute) -> Slot {
+  claim every machine: Int, minute: Int {
+    if result.covers(machine, minute) { @is_free(machine, minute) }
+  }
+
+  start = @steps[0].start
+  var reached = start
+  for index, step in @steps {
+    invariant reached == if index == 0 { start } else { @steps[index - 1].end }
+    invariant every machine: Int, minute: Int {
+      if machines.has(machine) and start <= minute < reached { @is_free(machine, minute) }
+    }
+
+    if reached >= end or not step.free.has_all(machines) { break }
+    reached = step.end
+  }
+
+  Slot { start, end: min(reached, end), machines }
 }
 
 // Returns the first slot in which enough machines stay free for the whole of the request.

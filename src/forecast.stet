@@ -1,0 +1,120 @@
+// Plays the queue forward. Each job in turn gets the first room that the jobs ahead of it have
+// left, and keeps it. So a job passes others only by using a gap that none of them could.
+import ./minutes { Minute, Minutes, end_of_time }
+import ./snapshot { RunningJob, Snapshot, WaitingJob }
+import ./vacancy { Slot, Vacancy }
+
+// How long a forecast supposes that jobs run for.
+pub type Basis = limits | typical
+
+pub fn run_time(basis: Basis, limit: Minutes, typical: Minutes?) -> Minutes {
+  claim result <= limit
+  claim if basis is :limits { result == limit }
+
+  match basis {
+    :limits => limit
+    :typical => min(typical else limit, limit)
+  }
+}
+
+// `running` and `waiting` have a slot for each of the snapshot's jobs, in its order. A waiting job
+// that can never start has none.
+pub type Forecast {
+  pub readonly running: List<Slot>,
+  pub readonly waiting: List<Slot?>,
+  pub readonly vacancy: Vacancy,
+}
+
+// How many jobs have this machine at this minute.
+pub spec fn Forecast.jobs_on(self, machine: Int, minute: Int) -> Int {
+  @running.count(slot => slot.covers(machine, minute))
+    + @waiting.count(place => place is some(slot) and slot.covers(machine, minute))
+}
+
+// Each machine is free or has a job, so placing a job leaves this as it was.
+spec fn Forecast.capacity(self, machine: Int, minute: Int) -> Int {
+  @jobs_on(machine, minute) + Int(@vacancy.is_free(machine, minute))
+}
+
+pub spec fn is_in_service(snapshot: Snapshot, machine: Int, minute: Int) -> Bool {
+  0 <= machine < snapshot.machine_count
+    and snapshot.start <= minute < end_of_time
+    and every window in snapshot.maintenance { not window.slot.covers(machine, minute) }
+}
+
+pub fn Forecast.of(snapshot: Snapshot, basis: Basis) -> Forecast {
+  // No machine has two jobs at once, and one that doesn't exist has none.
+  claim every machine: Int, minute: Int {
+    result.jobs_on(machine, minute) <= Int(0 <= machine < snapshot.machine_count)
+  }
+
+  // No job is on a machine during its maintenance.
+  claim every window in snapshot.maintenance, machine: Int, minute: Int {
+    if window.slot.covers(machine, minute) { result.jobs_on(machine, minute) == 0 }
+  }
+
+  claim result.running.size == snapshot.running.size
+    and result.waiting.size == snapshot.waiting.size
+
+  var forecast = Forecast { running: [], waiting: [], vacancy: in_service(snapshot) }
+  for job in snapshot.running {
+    forecast.add_running(job, expected_end(job, basis, snapshot.start))
+  }
+
+  for job in snapshot.waiting { forecast.add_waiting(job, basis) }
+  forecast
+}
+
+fn in_service(snapshot: Snapshot) -> Vacancy {
+  claim every machine: Int, minute: Int {
+    result.is_free(machine, minute) == is_in_service(snapshot, machine, minute)
+  }
+
+  var vacancy = Vacancy.new(snapshot.machine_count, snapshot.start)
+  for index, window in snapshot.maintenance {
+    invariant every machine: Int, minute: Int {
+      vacancy.is_free(machine, minute)
+        == (0 <= machine < snapshot.machine_count
+          and snapshot.start <= minute < end_of_time
+          and every done in snapshot.maintenance[..index] { not done.slot.covers(machine, minute) })
+    }
+
+    vacancy.reserve(window.slot)
+  }
+
+  vacancy
+}
+
+// Returns when a running job should end, if no maintenance stops it. One that has outlasted its
+// typical time may run to its limit, and one that has outlasted that is about to be stopped.
+pub fn expected_end(job: RunningJob, basis: Basis, now: Minute) -> Minute {
+  usual_end = job.started + run_time(basis, job.limit, job.typical)
+  end = if usual_end > now { usual_end } else { max(job.started + job.limit, now + 1) }
+  min(end, end_of_time)
+}
+
+fn Forecast.add_running(edit self, job: RunningJob, end: Minute) {
+  claim every machine: Int, minute: Int {
+    @capacity(machine, minute) == (old self).capacity(machine, minute)
+  }
+
+  slot = @vacancy.stay_on(job.machines, end)
+  @vacancy.reserve(slot)
+  @running.push(slot)
+}
+
+// A scheduler can't know that a job will end early. So on either basis the job needs room for its
+// whole limit, though it keeps the machines only for its run time.
+fn Forecast.add_waiting(edit self, job: WaitingJob, basis: Basis) {
+  // The jobs that are ahead of this one keep their times and their machines.
+  claim @waiting.size == (old @waiting).size + 1
+  claim identical(@waiting[..@waiting.size - 1], old @waiting) and identical(@running, old @running)
+  claim every machine: Int, minute: Int {
+    @capacity(machine, minute) == (old self).capacity(machine, minute)
+  }
+
+  room = @vacancy.earliest(job.request) else return @waiting.push(none)
+  slot = Slot { ..room, end: room.start + run_time(basis, job.request.limit, job.typical) }
+  @vacancy.reserve(slot)
+  @waiting.push(slot)
+}
