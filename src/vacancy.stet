@@ -128,7 +128,7 @@ pub fn Vacancy.earliest(self, request: Request) -> Slot? {
     if step.count < request.machines { continue }
     end = try Minute.of(step.start + request.limit)
     candidates = @free_throughout(first, end, request.machines) else continue
-    machines = lowest(candidates, request.machines)
+    machines = @tightest(candidates, request.machines, first)
     if machines.count() != request.machines {
       panic("a job was given the wrong number of machines")
     }
@@ -167,8 +167,57 @@ fn Vacancy.free_throughout(self, first: Size, end: Minute, wanted: Int) -> BitSe
   none
 }
 
-fn lowest(machines: BitSet, wanted: Int) -> BitSet {
-  claim machines.has_all(result)
+// Chooses among the machines that a job could start on at step `first`, so as to leave long gaps
+// for other jobs. It prefers those that were busy most recently, and then those that are needed
+// soonest.
+fn Vacancy.tightest(self, candidates: BitSet, wanted: Int, first: Size) -> BitSet {
+  require first < @steps.size
+  claim candidates.has_all(result)
 
-  BitSet.of(machines.list().first_items(wanted))
+  var choice = Choice { chosen: BitSet.new(), tied: candidates, missing: wanted }
+  for index in reverse 0..first {
+    invariant choice.is_within(candidates)
+
+    if choice.prefer_busy(@steps[index]) { break }
+  }
+
+  for index in first..@steps.size {
+    invariant choice.is_within(candidates)
+
+    if choice.prefer_busy(@steps[index]) { break }
+  }
+
+  choice.chosen.add_all(BitSet.of(choice.tied.list().first_items(choice.missing)))
+  choice.chosen
+}
+
+// `missing` more machines have to be chosen from `tied`.
+data Choice { chosen: BitSet, tied: BitSet, missing: Int }
+
+spec fn Choice.is_within(self, machines: BitSet) -> Bool {
+  every machine: Int {
+    if @chosen.has(machine) or @tied.has(machine) { machines.has(machine) }
+  }
+}
+
+// Prefers the machines that are busy in this step, and returns true if there are enough of those.
+fn Choice.prefer_busy(edit self, step: Step) -> Bool {
+  claim every machine: Int {
+    if @chosen.has(machine) or @tied.has(machine) {
+      (old @chosen).has(machine) or (old @tied).has(machine)
+    }
+  }
+
+  if step.free.has_all(@tied) { return false }
+  var busy = copy @tied
+  busy.remove_all(step.free)
+  if busy.count() >= @missing {
+    @tied = busy
+    return true
+  }
+
+  @missing -= busy.count()
+  @chosen.add_all(busy)
+  @tied.remove_all(busy)
+  false
 }

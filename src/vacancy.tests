@@ -29,3 +29,17 @@ test "there's no room for more machines than exist, or after the end of time" {
   expect start_of(with_busy(1, []), 1, end_of_time) == 0
   expect start_of(with_busy(1, [slot(0, 1, [0])]), 1, end_of_time) is none
 }
+
+fn machines_for(vacancy: Vacancy, machines: Int, limit: Minutes) -> List<Size>? {
+  vacancy.earliest(Request { machines, limit })?.machines.list()
+}
+
+test "a job takes the machines that were busy until its start, and leaves an idle one alone" {
+  expect machines_for(with_busy(4, [slot(0, 10, [2, 3])]), 3, 5) == [0, 2, 3]
+}
+
+test "a short job takes the shortest gap that it fits" {
+  vacancy = with_busy(4, [slot(50, 60, [1]), slot(20, 60, [2]), slot(5, 60, [3])])
+  expect machines_for(vacancy, 1, 10) == [2]
+  expect machines_for(vacancy, 2, 10) == [1, 2]
+}
