@@ -11,8 +11,8 @@ pub spec fn Slot.covers(self, machine: Int, minute: Int) -> Bool {
 
 pub data Request { machines: Int, limit: Minutes } where machines >= 1
 
-// A stretch of time in which the same machines are free. `count` saves counting them in a search.
-data Step { start: Minute, end: Minute, free: BitSet, count: Size }
+// A stretch of time in which the same machines are free.
+data Step { start: Minute, end: Minute, free: BitSet }
 
 spec fn Step.covers(self, machine: Int, minute: Int) -> Bool {
   @start <= minute < @end and @free.has(machine)
@@ -25,7 +25,6 @@ fn Step.remove(edit self, machines: BitSet) {
   }
 
   @free.remove_all(machines)
-  @count = @free.count()
 }
 
 pub type Vacancy { steps: List<Step> }
@@ -48,7 +47,7 @@ pub fn Vacancy.new(machine_count: Size, start: Minute) -> Vacancy {
   }
 
   free = BitSet.new().complement(machine_count)
-  Vacancy { steps: [Step { start, end: end_of_time, free, count: machine_count }] }
+  Vacancy { steps: [Step { start, end: end_of_time, free }] }
 }
 
 // Makes sure that no step runs across this minute.
@@ -124,47 +123,53 @@ pub fn Vacancy.earliest(self, request: Request) -> Slot? {
     }
   }
 
-  for first, step in @steps {
-    if step.count < request.machines { continue }
-    end = try Minute.of(step.start + request.limit)
-    candidates = @free_throughout(first, end, request.machines) else continue
-    machines = @tightest(candidates, request.machines, first)
-    if machines.count() != request.machines {
-      panic("a job was given the wrong number of machines")
+  var first = 0
+  while first < @steps.size {
+    start = @steps[first].start
+    end = try Minute.of(start + request.limit)
+    last = @steps.partition_point(step => step.end < end)
+    match @free_throughout(first, last, request.machines) {
+      :too_few_from(index) => first = index + 1
+      :enough(candidates) => {
+        machines = @tightest(candidates, request.machines, first)
+        if machines.count() != request.machines { panic("a job got the wrong number of machines") }
+        return Slot { start, end, machines }
+      }
     }
-
-    return Slot { start: step.start, end, machines }
   }
 
   none
 }
 
-// Returns the machines that are free from step `first` until `end`, unless they're too few.
-fn Vacancy.free_throughout(self, first: Size, end: Minute, wanted: Int) -> BitSet? {
-  require first < @steps.size
-  claim if result is some(machines) {
+type Search = enough(BitSet) | too_few_from(Size)
+
+// Finds the machines that are free in all of the steps from `first` to `last`. It works backward,
+// since a shortage among the later steps also rules out every start up to them.
+fn Vacancy.free_throughout(self, first: Size, last: Size, wanted: Int) -> Search {
+  require first <= last < @steps.size
+  claim if result is :enough(machines) {
     every machine: Int, minute: Int {
-      if machines.has(machine) and @steps[first].start <= minute < end { @is_free(machine, minute) }
+      if machines.has(machine) and @steps[first].start <= minute < @steps[last].end {
+        @is_free(machine, minute)
+      }
     }
   }
 
-  var machines = copy @steps[first].free
-  for index in first..@steps.size {
+  var machines = copy @steps[last].free
+  for index in reverse first..last + 1 {
     invariant every machine: Int, minute: Int {
       if machines.has(machine)
-          and index > first
-          and @steps[first].start <= minute < @steps[index - 1].end {
+          and index <= last
+          and @steps[index].start <= minute < @steps[last].end {
         @is_free(machine, minute)
       }
     }
 
-    step = @steps[index]
-    machines.retain_all(step.free)
-    if machines.count() < wanted { return none }
-    if step.end >= end { return machines }
+    machines.retain_all(@steps[index].free)
+    if machines.count() < wanted { return :too_few_from(index) }
   }
 
-  none
+  :enough(machines)
 }
 
 // Chooses among the machines that a job could start on at step `first`, so as to leave long gaps
