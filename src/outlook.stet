@@ -1,0 +1,20 @@
+// A snapshot with its two forecasts, each of which is worked out without the other.
+import ./forecast { Basis, Forecast }
+import ./snapshot { Snapshot }
+
+pub type Outlook { pub readonly snapshot: Snapshot, by_limits: Forecast, by_typical: Forecast }
+
+pub fn Outlook.of(take snapshot: Snapshot) -> Outlook {
+  Outlook {
+    by_limits: Forecast.of(snapshot, :limits),
+    by_typical: Forecast.of(snapshot, :typical),
+    snapshot,
+  }
+}
+
+pub fn Outlook.forecast(self, basis: Basis) -> read Forecast {
+  match basis {
+    :limits => @by_limits
+    :typical => @by_typical
+  }
+}

@@ -1,0 +1,51 @@
+"""Runs the built program, $PROGRAM, on a terminal of its own."""
+import fcntl
+import os
+import pty
+import select
+import struct
+import subprocess
+import termios
+import time
+
+PATIENCE_SECONDS = 60
+
+
+class Program:
+    def __init__(self, *arguments):
+        self.keyboard, terminal = pty.openpty()
+        fcntl.ioctl(terminal, termios.TIOCSWINSZ, struct.pack("4H", 40, 120, 0, 0))
+        command = [os.environ["PROGRAM"], *arguments]
+        self.process = subprocess.Popen(command, stdin=terminal, stdout=terminal)
+        os.close(terminal)
+
+    def __enter__(self):
+        return self
+
+    def __exit__(self, *_):
+        self.process.kill()
+        self.process.wait()
+
+    def type(self, keys):
+        os.write(self.keyboard, keys.encode())
+
+    def wait_for(self, text):
+        """Only changes are drawn, so this asks for the whole screen with Ctrl-L as it waits."""
+        deadline = time.monotonic() + PATIENCE_SECONDS
+        output = b""
+        while text.encode() not in output:
+            assert time.monotonic() < deadline, f"it didn't show {text!r}, but {output[-9000:]}"
+            if select.select([self.keyboard], [], [], 0.1)[0]:
+                output += os.read(self.keyboard, 65536)
+            elif output:
+                self.type("\x0c")
+
+    def quit(self):
+        self.type("q")
+        try:
+            while select.select([self.keyboard], [], [], PATIENCE_SECONDS)[0]:
+                if not os.read(self.keyboard, 65536):
+                    break
+        except OSError:
+            pass  # On Linux, this is how a read says that the program has closed the terminal.
+        assert self.process.wait(PATIENCE_SECONDS) == 0
