@@ -5,12 +5,12 @@ import cli
 import io
 import screen_io { ScreenIo }
 import system
+import tasks
 import terminal
 import zone
 import extra/term_ui as ui
 import ./app { App }
-import ./outlook { Outlook }
-import ./snapshot { Snapshot }
+import ./source { News, Source }
 import ./view
 
 // Forecasts when a cluster's waiting jobs will start, from the snapshot in FILE.
@@ -24,13 +24,36 @@ Options is cli.Cli { file as "FILE" }
 // How long the program has to finish after a signal such as SIGTERM.
 const time_to_stop = 5s
 
+// News waits here, on its way from the task that reads the file to the view.
+shared port Inbox = Unread { post, collect }
+
+type Unread { news: List<News> = [] }
+
+fn Unread.post(edit self, take news: News) { @news.push(news) }
+
+fn Unread.collect(edit self) -> List<News> { replace(edit @news, []) }
+
+const tick = 250ms
+
+fn run_view(edit app: App, clock_offset: Duration) -> ui.Ending {
+  ui.run(edit app, (edit draft, edit provider) => with ui.View = edit provider {
+    if ui.every("tick", tick) {
+      for news in take Inbox.collect() { draft.receive(news) }
+      draft.set_time(Clock.now() + clock_offset)
+    }
+
+    view.show(edit draft)
+  })
+}
+
+fn watch(take source: Source) { source.watch(news => Inbox.post(news)) }
+
 // Takes over the terminal, runs the view until it ends, and then puts the terminal back.
-fn run_on_screen(edit app: App, clock_offset: Duration) -> ui.Ending {
-  (ending, received) = terminal.full_screen(time_to_stop, screen => with ScreenIo = screen.io() {
-    ui.run(edit app, (edit draft, edit provider) => with ui.View = edit provider {
-      if ui.every("clock", 1s) { draft.set_time(Clock.now() + clock_offset) }
-      view.show(edit draft)
-    })
+fn run_on_screen(edit app: App, source: Source, clock_offset: Duration) -> ui.Ending {
+  (ending, received) = terminal.full_screen(time_to_stop, screen => {
+    with ScreenIo = screen.io(), Inbox = Unread {} {
+      tasks.cancel_when(() => run_view(edit app, clock_offset), () => watch(source))
+    }
   })
 
   // If a signal stopped the program, it exits by that signal once main has returned.
@@ -41,15 +64,16 @@ fn run_on_screen(edit app: App, clock_offset: Duration) -> ui.Ending {
 fn main() -> u8 {
   options = cli.read<Options>("jobstart") catch e { return cli.report(e) }
   local = zone.local(system.time_zone()) catch e { return io.report(2, "jobstart: {e}") }
-  bytes = io.read(options.file.path()) catch e { return io.report(1, "jobstart: {e}") }
-  first = Snapshot.parse(bytes) catch e {
-    return io.report(1, "jobstart: bad snapshot: {system.unquoted_line(e.message)}")
+  var source = Source.new(options.file.path())
+  first = match source.poll() else panic("the first read is always news") {
+    :outlook(outlook) => outlook
+    :problem(message) => return io.report(1, "jobstart: {system.unquoted_line(message)}")
   }
 
-  clock_offset = if options.replay { first.taken - Clock.now() } else { 0s }
-  var app = App.new(Frozen.of(Outlook.of(first)), local)
+  clock_offset = if options.replay { first.snapshot.taken - Clock.now() } else { 0s }
+  var app = App.new(first, local)
   app.set_time(Clock.now() + clock_offset)
-  ending = run_on_screen(edit app, clock_offset) catch e {
+  ending = run_on_screen(edit app, source, clock_offset) catch e {
     return io.report(1, "jobstart: can't use the terminal: {e}")
   }
 

@@ -2,6 +2,7 @@
 import sockets { FakeSignals }
 import system { FakeDisk, FakeEnv, FakeLog, FakeStdin, FakeStdout }
 import unix { FakeTerminal }
+import extra/tui
 
 const aurora: [u8] = embed "../examples/aurora.json"
 
@@ -55,4 +56,42 @@ test "it says what's wrong with a bad snapshot" {
   run_as_written()
   Fs.files["now.json"] = aurora.replace("4111", "4110")
   expect main() == 1 and Log.lines == ["jobstart: bad snapshot: job 4110 is listed twice"]
+}
+
+// Runs the program while `change` changes the file, and returns what the screen ends up showing.
+fn screen_after_change(change: concurrent fn()) -> Text {
+  Stdin.after(4s, "\x1b[B")
+  Stdin.after(6s, "t")
+  var shown = ""
+  tasks.all(
+    () => {
+      _ = tasks.sleep(3s)
+      change()
+      _ = tasks.sleep(7s)
+      var pane = tui.Pane.new(80, 24, 0)
+      _ = pane.push(Stdout.out)
+      shown = pane.frame(0).text()
+      Stdin.after(1s, "q")
+    },
+    () => expect main() == 0,
+  )
+  shown
+}
+
+test "a new snapshot appears while keys are being pressed" {
+  run_as_written()
+  screen = screen_after_change(() => io.save("now.json", aurora.replace("amara", "zelda")))
+  expect screen.contains("zelda") and screen.contains("by typical run times")
+}
+
+test "a half-written snapshot leaves the last good one on the screen" {
+  run_as_written()
+  screen = screen_after_change(() => io.save("now.json", aurora[..100]))
+  expect screen.contains("Not updated: bad snapshot") and screen.contains("amara")
+}
+
+test "the screen says when the snapshot has become old" {
+  run_as_written()
+  Stdin.after(6m, "q")
+  expect main() == 0 and Stdout.out.contains("Out of date: this snapshot is 6m old.")
 }

@@ -6,6 +6,7 @@ import ./forecast { Basis }
 import ./wording
 
 const bold = Style { bold: true }
+const dim = Style { dim: true }
 
 // Each forecast has its own name and color wherever its times appear.
 table basis_name(basis: Basis) -> Str {
@@ -21,6 +22,7 @@ table basis_style(basis: Basis) -> Style {
 // This runs again after every key or timer.
 pub fn show(edit app: App) {
   header(app)
+  warnings(app)
   queue(edit app)
   if ui.is_pressed(:char('t'), help: "limits/typical") { app.switch_basis() }
   if ui.is_pressed(:char('q'), help: "quit") { ui.quit() }
@@ -35,7 +37,24 @@ fn header(app: App) {
     Run { text: basis_name(app.basis), style: Style { ..basis_style(app.basis), bold: true } },
     Run { text: "  {snapshot.running.size} running, {snapshot.waiting.size} waiting" },
   ]
-  ui.styled_text(runs, wraps: false)
+  ui.row(gap: 1, () => {
+    ui.styled_text(runs, wraps: false, width: :fill)
+    ui.label("as of {app.calendar.time(snapshot.start)}", style: dim)
+  })
+}
+
+fn warnings(app: App) {
+  if app.problem is some(problem) {
+    ui.text("Not updated: {problem}", style: Style { color: :red, bold: true })
+  }
+
+  if app.is_stale() {
+    age = wording.length(app.snapshot_age())
+    ui.label("Out of date: this snapshot is {age} old.", style: Style {
+      color: :yellow,
+      bold: true,
+    })
+  }
 }
 
 fn queue(edit app: App) {

@@ -1,0 +1,39 @@
+import ./clusters { cluster, waits }
+import ./screens { app_for }
+
+fn with_queue(ids: [Str]) -> Snapshot { cluster(1, [], ids.map(id => waits(id, 1, 10))) }
+
+fn news_of(take snapshot: Snapshot) -> News { :outlook(Frozen.of(Outlook.of(snapshot))) }
+
+test "the selection follows its job, and stays in the queue if the job leaves" {
+  var app = app_for(with_queue(["a", "b", "c"]))
+  app.select(1)
+  app.receive(news_of(with_queue(["x", "y", "z", "b"])))
+  expect app.selected == 3
+  app.receive(news_of(with_queue(["x", "y"])))
+  expect app.selected == 1
+  app.receive(news_of(with_queue([])))
+  expect app.selected == 0
+}
+
+test "a problem is remembered until there's a good snapshot" {
+  var app = app_for(with_queue(["a"]))
+  app.receive(:problem("no such file"))
+  expect app.problem == "no such file" and app.snapshot().waiting.size == 1
+  app.receive(news_of(with_queue([])))
+  expect app.problem is none
+}
+
+test "a snapshot is out of date after five minutes" {
+  var app = app_for(with_queue([]))
+  app.set_time(Moment.epoch() + 5m)
+  expect not app.is_stale()
+  app.set_time(Moment.epoch() + 5m + 1s)
+  expect app.is_stale()
+}
+
+test "a clock that's behind the cluster's doesn't show a time before the snapshot" {
+  var app = app_for(Snapshot { ..with_queue([]), taken: Moment.epoch() + 1h, start: 60 })
+  app.set_time(Moment.epoch())
+  expect app.calendar.now == 60
+}
