@@ -1,6 +1,6 @@
 {
   "cluster": "Aurora",
-  "taken": "2027-01-08T09:00:00Z",
+  "taken": "2027-01-08T08:59:01Z",
   "machines": 32,
   "running": [
     {"id": "4101", "user": "ines", "name": "ocean-model", "on": "1-12", "started": "2027-01-08T01:00:00Z", "limit": "12h", "typical": "10h30m"},

@@ -2,21 +2,14 @@
 import extra/term_ui as ui
 import extra/tui { Run, Style }
 import ./app { App }
+import ./details
 import ./forecast { Basis }
+import ./styles
 import ./wording
 
-const bold = Style { bold: true }
-const dim = Style { dim: true }
-
-// Each forecast has its own name and color wherever its times appear.
 table basis_name(basis: Basis) -> Str {
   :limits  => "requested limits"
   :typical => "typical run times"
-}
-
-table basis_style(basis: Basis) -> Style {
-  :limits  => Style { color: :cyan }
-  :typical => Style { color: :magenta }
 }
 
 // This runs again after every key or timer.
@@ -24,6 +17,8 @@ pub fn show(edit app: App) {
   header(app)
   warnings(app)
   queue(edit app)
+  ui.separator()
+  details.show(app)
   if ui.is_pressed(:char('t'), help: "limits/typical") { app.switch_basis() }
   if ui.is_pressed(:char('q'), help: "quit") { ui.quit() }
   ui.key_help()
@@ -32,14 +27,14 @@ pub fn show(edit app: App) {
 fn header(app: App) {
   snapshot = app.snapshot()
   runs: List<Run> = [
-    Run { text: snapshot.cluster, style: bold },
+    Run { text: snapshot.cluster, style: styles.bold },
     Run { text: "  by " },
-    Run { text: basis_name(app.basis), style: Style { ..basis_style(app.basis), bold: true } },
+    Run { text: basis_name(app.basis), style: Style { ..styles.of_basis(app.basis), bold: true } },
     Run { text: "  {snapshot.running.size} running, {snapshot.waiting.size} waiting" },
   ]
   ui.row(gap: 1, () => {
     ui.styled_text(runs, wraps: false, width: :fill)
-    ui.label("as of {app.calendar.time(snapshot.start)}", style: dim)
+    ui.label("as of {app.calendar.time(snapshot.start)}", style: styles.dim)
   })
 }
 
@@ -69,6 +64,7 @@ fn queue(edit app: App) {
     ui.TableColumn { title: "Request", width: :fixed(11) },
     ui.TableColumn { title: "By limits", width: :fixed(12) },
     ui.TableColumn { title: "Typical", width: :fixed(12) },
+    ui.TableColumn { title: "Why" },
   ]
   selected = ui.table_list("queue", columns, jobs.size, app.selected, (row, column) => {
     job = jobs[row]
@@ -77,7 +73,8 @@ fn queue(edit app: App) {
       1 => ui.label(job.label.user)
       2 => ui.label(wording.request(job.request))
       3 => start_cell(app, row, :limits)
-      else => start_cell(app, row, :typical)
+      4 => start_cell(app, row, :typical)
+      else => ui.label(details.short_reason(app, row), style: styles.of_basis(app.basis))
     }
   })
 
@@ -86,5 +83,5 @@ fn queue(edit app: App) {
 
 fn start_cell(app: App, position: Size, basis: Basis) {
   start = app.outlook.value.forecast(basis).waiting[position]?.start
-  ui.label(app.calendar.start(start), style: basis_style(basis))
+  ui.label(app.calendar.start(start), style: styles.of_basis(basis))
 }

@@ -3,7 +3,7 @@ import ./screens { app_for, aurora, line_from, screen_after }
 
 test "each job has one start by limits and another by typical run times" {
   screen = screen_after(app_for(aurora()), each("", "t"))
-  expect line_from(screen, "4110") == "4110 amara 28 × 4h 15:00 13:00"
+  expect line_from(screen, "4110") == "4110 amara 28 × 4h 15:00 13:00 4108 is running"
 }
 
 test "t switches between the forecasts" {

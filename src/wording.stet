@@ -15,6 +15,10 @@ expect [0, 45, 60, 1565, 2885].map(total => length(total)) == ["0m", "45m", "1h"
 
 pub fn request(asked: Request) -> Text { "{asked.machines} × {length(asked.limit)}" }
 
+pub fn maintenance(name: Str) -> Text {
+  if name.is_empty() { "maintenance" } else { "maintenance ({name})" }
+}
+
 // The reader's time zone and the current minute, which decide how much of a date has to be shown.
 pub data Calendar { zone: Zone, now: Minute }
 

@@ -1,0 +1,96 @@
+// The part of the screen that explains the selected job.
+import extra/term_ui as ui
+import extra/tui { Run }
+import ./app { App }
+import ./reasons { Reason }
+import ./snapshot { Label, Snapshot, WaitingJob }
+import ./styles
+import ./wording
+
+pub fn show(app: App) {
+  job = app.snapshot().waiting.get(app.selected) else return
+  ui.styled_text(title(app, job), wraps: false)
+  ui.column(height: :fixed(2), () => ui.text(explanation(app)))
+}
+
+fn title(app: App, job: WaitingJob) -> List<Run> {
+  start = app.forecast().waiting[app.selected]?.start
+  wait = if start is some(minute) and minute > app.calendar.now {
+    ", in {wording.length(minute - app.calendar.now)}"
+  } else {
+    ""
+  }
+
+  typical = if job.typical is some(length) {
+    "typically runs {wording.length(length)}"
+  } else {
+    "no typical run time"
+  }
+
+  [
+    Run { text: "{job.label.id} {job.label.name}".trim(), style: styles.bold },
+    Run { text: "  start: {app.calendar.start(start)}{wait}", style: styles.of_basis(app.basis) },
+    Run { text: "  ({typical})", style: styles.dim },
+  ]
+}
+
+// A few words, for the job's row in the queue.
+pub fn short_reason(app: App, position: Size) -> Text {
+  snapshot = app.snapshot()
+  match reasons.reason(snapshot, app.forecast(), position) {
+    :ready => if reasons.jobs_passed(app.forecast(), position) > 0 {
+      "fits a gap"
+    } else {
+      "machines are free"
+    }
+    :too_large => "too many machines"
+    :out_of_time => "too far off"
+    :maintenance(_) => "maintenance"
+    :running(index) => "{snapshot.running[index].label.id} is running"
+    :ahead(index) => "behind {snapshot.waiting[index].label.id}"
+  }
+}
+
+fn explanation(app: App) -> Text {
+  snapshot = app.snapshot()
+  reason = reasons.reason(snapshot, app.forecast(), app.selected)
+  var text = "It {predicate(snapshot, reason)}"
+  if reason is :ahead(next) {
+    head = reasons.head_of_chain(snapshot, app.forecast(), next)
+    if head != next {
+      text.add(", in a chain led by {job_name(snapshot.waiting[head].label)}")
+    }
+
+    text.add(", which {predicate(snapshot, reasons.reason(snapshot, app.forecast(), head))}")
+  }
+
+  passed = reasons.jobs_passed(app.forecast(), app.selected)
+  if passed > 0 {
+    text.add(". It passes {passed.with_noun("job", "jobs")} and delays none")
+  }
+
+  "{text}."
+}
+
+fn predicate(snapshot: Snapshot, reason: Reason) -> Text {
+  match reason {
+    :ready => "can start at once"
+    :too_large => "asks for more machines than the {snapshot.machine_count} that exist"
+    :out_of_time => "couldn't finish before the year 10000"
+    :maintenance(index) => {
+      window = snapshot.maintenance[index]
+      name = wording.maintenance(window.name)
+      if window.slot.start <= snapshot.start {
+        "waits for {name} to end"
+      } else {
+        "can't fit in before {name}"
+      }
+    }
+    :running(index) => "waits for running job {job_name(snapshot.running[index].label)} to end"
+    :ahead(index) => "is behind {job_name(snapshot.waiting[index].label)}"
+  }
+}
+
+fn job_name(label: Label) -> Text {
+  if label.user.is_empty() { label.id } else { "{label.id} ({label.user})" }
+}

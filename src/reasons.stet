@@ -1,0 +1,50 @@
+// Why each job is waiting.
+import ./forecast { Forecast }
+import ./snapshot { Snapshot }
+import ./vacancy { Slot }
+
+// Each number is a position in one of the snapshot's lists.
+pub type Reason =
+  | ready
+  | too_large
+  | out_of_time  // It couldn't finish before the year 10000.
+  | maintenance(Size)
+  | running(Size)
+  | ahead(Size)
+
+// A job starts as soon as it can, so something leaves one of its machines just then. That's what
+// it's waiting for.
+pub fn reason(snapshot: Snapshot, forecast: Forecast, position: Size) -> Reason {
+  if snapshot.waiting[position].request.machines > snapshot.machine_count { return :too_large }
+  slot = forecast.waiting[position] else return :out_of_time
+  if slot.start == snapshot.start { return :ready }
+
+  window = snapshot.maintenance.find_where(window => makes_way(window.slot, slot))
+  if window is some(index) { return :maintenance(index) }
+
+  running = forecast.running.find_where(other => makes_way(other, slot))
+  if running is some(index) { return :running(index) }
+
+  ahead = forecast.waiting[..position].find_where(
+    place => place is some(other) and makes_way(other, slot)
+  )
+  :ahead(ahead else panic("a job only waits for something that's in its way"))
+}
+
+fn makes_way(first: Slot, next: Slot) -> Bool {
+  first.end == next.start and first.machines.has_any(next.machines)
+}
+
+// Follows the jobs that wait for each other back to the one at the front of that chain, and returns
+// its position.
+pub fn head_of_chain(snapshot: Snapshot, forecast: Forecast, position: Size) -> Size {
+  var head = position
+  while reason(snapshot, forecast, head) is :ahead(other) { head = other }
+  head
+}
+
+// Returns how many jobs that are ahead in the queue will start after this one.
+pub fn jobs_passed(forecast: Forecast, position: Size) -> Size {
+  slot = forecast.waiting[position] else return 0
+  forecast.waiting[..position].count(place => place is some(other) and other.start > slot.start)
+}

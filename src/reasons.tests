@@ -1,0 +1,44 @@
+import ./clusters { Generated, closes, cluster, runs, waits }
+import ./forecast { Basis }
+import ./minutes { end_of_time }
+
+test "each kind of wait has its reason" {
+  queue = [
+    waits("wide", 2, 10),
+    waits("next", 2, 10),
+    waits("short", 1, 60),
+    waits("long", 1, 100),
+    waits("huge", 3, 1),
+    waits("endless", 1, end_of_time),
+  ]
+  snapshot = cluster(2, [runs("r", [0], 60)], queue, [closes("power", [0, 1], 100, 120)])
+  forecast = Forecast.of(snapshot, :limits)
+  expect List.filled_by(6, position => reason(snapshot, forecast, position))
+    == [:running(0), :ahead(0), :ready, :maintenance(0), :too_large, :out_of_time]
+  expect head_of_chain(snapshot, forecast, 1) == 0
+  expect List.filled_by(6, position => jobs_passed(forecast, position)) == [0, 0, 2, 0, 0, 0]
+}
+
+test "a job never waits for one that's behind it, or that's on other machines" (
+  generated: Generated,
+  basis: Basis,
+) {
+  snapshot = generated.snapshot()
+  forecast = Forecast.of(snapshot, basis)
+  for position, place in forecast.waiting {
+    why = reason(snapshot, forecast, position)
+    expect (why is :too_large) == (place is none)
+    expect (why is :ready) == (place?.start == snapshot.start)
+    if why is :ahead(other) { expect other < position }
+
+    slot = place else continue
+    cause = match why {
+      :maintenance(index) => snapshot.maintenance[index].slot
+      :running(index) => forecast.running[index]
+      :ahead(index) => forecast.waiting[index] else panic("that job never starts")
+      :ready | :too_large | :out_of_time => continue
+    }
+
+    expect cause.end == slot.start and cause.machines.count_shared(slot.machines) > 0
+  }
+}
