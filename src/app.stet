@@ -5,10 +5,14 @@ import ./minutes { Minute }
 import ./outlook { Outlook }
 import ./snapshot { Snapshot }
 import ./source { News }
+import ./viewport { Viewport }
 import ./wording { Calendar }
 
 // A snapshot that's older than this many minutes is pointed out.
 const stale_age = 5
+
+// Left to itself, the chart shows no more than this, unless the selection is further off.
+const usual_horizon = 24 * 60
 
 // `selected` is a position in the queue. `basis` chooses the forecast that's drawn and explained.
 // `problem` is why the file couldn't be used when it was last read.
@@ -18,6 +22,7 @@ pub type App {
   pub readonly basis: Basis = :limits,
   pub readonly selected: Size = 0,
   pub readonly problem: Text? = none,
+  pub viewport: Viewport? = none,  // With none, the chart fits itself to the selection.
 }
 
 pub fn App.new(take outlook: Frozen<Outlook>, take zone: Zone) -> App {
@@ -67,3 +72,22 @@ pub fn App.switch_basis(edit self) {
 }
 
 pub fn App.select(edit self, position: Size) { @selected = position }
+
+// Returns how many minutes ahead the chart should reach. It's the same for both forecasts, so that
+// they can be compared.
+pub fn App.horizon(self) -> Int {
+  var last_end = @calendar.now + 60, selected_start = @calendar.now
+  for basis in Basis.all {
+    forecast = @outlook.value.forecast(basis)
+    for slot in forecast.running { last_end = max(last_end, slot.end) }
+    for place in forecast.waiting {
+      if place is some(slot) { last_end = max(last_end, slot.end) }
+    }
+
+    if forecast.waiting.get(@selected) is some(some(slot)) {
+      selected_start = max(selected_start, slot.start)
+    }
+  }
+
+  max(min(last_end - @calendar.now, usual_horizon), (selected_start - @calendar.now) * 8 / 7)
+}

@@ -2,6 +2,7 @@
 import extra/term_ui as ui
 import extra/tui { Run, Style }
 import ./app { App }
+import ./chart
 import ./details
 import ./forecast { Basis }
 import ./styles
@@ -12,16 +13,36 @@ table basis_name(basis: Basis) -> Str {
   :typical => "typical run times"
 }
 
+// The rows that the chart and the queue can't have: the header, the headings, the details and the
+// keys.
+const other_rows = 11
+
+const keys = [("↑↓", "select"), ("t", "typical"), ("←→+-0", "chart"), ("q", "quit")]
+
 // This runs again after every key or timer.
 pub fn show(edit app: App) {
-  header(app)
-  warnings(app)
-  queue(edit app)
-  ui.separator()
-  details.show(app)
-  if ui.is_pressed(:char('t'), help: "limits/typical") { app.switch_basis() }
-  if ui.is_pressed(:char('q'), help: "quit") { ui.quit() }
-  ui.key_help()
+  ui.with_size((columns, rows) => {
+    header(app)
+    warnings(app)
+    chart.show(edit app, columns, max((rows - other_rows) * 2 / 3, 1))
+    queue(edit app)
+    ui.separator()
+    details.show(app)
+    key_help()
+  })
+
+  if ui.is_pressed(:char('t')) { app.switch_basis() }
+  if ui.is_pressed(:char('q')) { ui.quit() }
+}
+
+fn key_help() {
+  var runs = List<Run>()
+  for (key, meaning) in keys {
+    runs.push(Run { text: key, style: styles.bold })
+    runs.push(Run { text: " {meaning}  ", style: styles.dim })
+  }
+
+  ui.styled_text(runs, wraps: false)
 }
 
 fn header(app: App) {

@@ -2,7 +2,7 @@ import ./clusters { cluster, waits }
 import ./screens { app_for, aurora, line_from, screen_after }
 
 test "each job has one start by limits and another by typical run times" {
-  screen = screen_after(app_for(aurora()), each("", "t"))
+  screen = screen_after(app_for(aurora()), each("", "t"), (80, 40))
   expect line_from(screen, "4110") == "4110 amara 28 × 4h 15:00 13:00 4108 is running"
 }
 

@@ -1,0 +1,171 @@
+// Draws machines, from top to bottom, against time, from left to right.
+import extra/term_ui as ui
+import extra/tui { Frame, Run, Style }
+import ./app { App }
+import ./forecast { Basis }
+import ./minutes
+import ./styles
+import ./vacancy { Slot }
+import ./viewport { MachineAxis, TimeAxis, Viewport }
+import ./wording
+
+const tick_spacing = 11
+const pan_columns = 12
+
+// The fills differ as well as the colors, for terminals that have no color.
+data Look { fill: Text, style: Style }
+
+const free_look = Look { fill: "·", style: styles.dim }
+const maintenance_look = Look { fill: "/", style: Style { color: :red } }
+const selected_look = Look { fill: "▒", style: Style { color: :yellow, bold: true } }
+
+// Jobs take turns among a few shades, so that neighbors can be told apart.
+const running_shades: [u8; 3] = [71, 108, 65]
+
+table waiting_shades(basis: Basis) -> [u8; 5] {
+  :limits  => [38, 67, 74, 31, 110]
+  :typical => [134, 97, 176, 104, 140]
+}
+
+fn solid(shades: [u8], index: Size) -> Look {
+  Look { fill: " ", style: Style { color: :numbered(shades[index % shades.size]), reverse: true } }
+}
+
+data Block { label: Text, look: Look }
+
+// `block` has more of the cell's machines than any other, and `busy` counts those of all blocks.
+data Cell { block: Size? = none, share: Int = 0, busy: Int = 0 }
+
+type Picture { time: TimeAxis, machines: MachineAxis, blocks: List<Block>, cells: List<List<Cell>> }
+
+fn Picture.new(time: TimeAxis, machines: MachineAxis) -> Picture {
+  cells = List.filled(machines.rows, List.filled(time.columns, Cell {}))
+  Picture { time, machines, blocks: [], cells }
+}
+
+// A prominent block covers every row that it has a machine in, and is at least a column wide.
+fn Picture.add(edit self, slot: Slot, label: Str, look: Look, is_prominent: Bool = false) {
+  (left, right) = @time.span(slot.start, slot.end, Int(is_prominent))
+  if left >= right { return }
+
+  block = @blocks.size
+  @blocks.push(Block { label, look })
+  for row in 0..@machines.rows {
+    (first, end) = @machines.machines(row)
+    count = slot.machines.count_in(first, end)
+    if count == 0 { continue }
+
+    for edit cell in @cells[row][left..right] {
+      cell.busy += if is_prominent { end - first } else { count }
+      if is_prominent or count > cell.share { (cell.block, cell.share) = (block, count) }
+    }
+  }
+}
+
+// A cell is drawn as free unless at least half of its machines are busy.
+fn Picture.block_at(self, row: Size, column: Size) -> Size? {
+  (first, end) = @machines.machines(row)
+  cell = @cells[row][column]
+  if cell.busy * 2 >= end - first { cell.block } else { none }
+}
+
+fn Picture.draw_row(self, edit frame: Frame, row: Size, x: Int, y: Int) {
+  var left = 0
+  while left < @time.columns {
+    index = @block_at(row, left)
+    var right = left + 1
+    while right < @time.columns and @block_at(row, right) == index { right += 1 }
+
+    block = if index is some(found) { @blocks[found] } else { Block { label: "", look: free_look } }
+    frame.put(x + left, y, block.look.fill.repeat(right - left), block.look.style)
+    if block.look.style.reverse { frame.put(x + left, y, "▏", block.look.style) }
+
+    is_top = row == 0 or @block_at(row - 1, left) != index
+    if is_top and tui.display_width(block.label) < right - left {
+      frame.put(x + left + 1, y, block.label, block.look.style)
+    }
+
+    left = right
+  }
+}
+
+fn picture_of(app: App, time: TimeAxis, machines: MachineAxis) -> Picture {
+  snapshot = app.snapshot()
+  forecast = app.forecast()
+  var picture = Picture.new(time, machines)
+  for window in snapshot.maintenance { picture.add(window.slot, window.name, maintenance_look) }
+  for index, slot in forecast.running {
+    picture.add(slot, snapshot.running[index].label.id, solid(running_shades, index))
+  }
+
+  for index, place in forecast.waiting {
+    slot = place else continue
+    picture.add(slot, snapshot.waiting[index].label.id, solid(waiting_shades(app.basis), index))
+  }
+
+  if forecast.waiting.get(app.selected) is some(some(slot)) {
+    picture.add(slot, snapshot.waiting[app.selected].label.id, selected_look, is_prominent: true)
+  }
+
+  picture
+}
+
+// `margin` is the width of the machines' numbers.
+fn draw(edit frame: Frame, app: App, time: TimeAxis, machines: MachineAxis, margin: Size) {
+  utc_offset = app.calendar.zone.offset_at(minutes.moment(app.calendar.now)).seconds / 60
+  for tick in time.ticks(tick_spacing + Int(time.scale >= 120) * 2, utc_offset) {
+    label = "▏{app.calendar.time(tick)}"
+    column = time.column(tick)
+    is_clear_of_now = time.left != app.calendar.now or column > 4
+    if is_clear_of_now and column + label.char_count() <= time.columns {
+      frame.put(margin + column, 0, label, Style {})
+    }
+  }
+
+  if time.left == app.calendar.now { frame.put(margin, 0, "▏now", styles.bold) }
+
+  picture = picture_of(app, time, machines)
+  for row in 0..machines.rows {
+    frame.put(0, row + 1, "{machines.machines(row).0 + 1}".pad_start(margin - 1), styles.dim)
+    picture.draw_row(edit frame, row, margin, row + 1)
+  }
+}
+
+fn legend(app: App, time: TimeAxis, machines: MachineAxis) -> List<Run> {
+  var runs = List<Run>()
+  for (look, meaning) in [
+    (solid(running_shades, 0), "running"),
+    (solid(waiting_shades(app.basis), 0), "waiting"),
+    (selected_look, "selected"),
+    (maintenance_look, "maintenance"),
+    (free_look, "free"),
+  ] {
+    runs.push(Run { text: look.fill, style: look.style })
+    runs.push(Run { text: " {meaning}  ", style: styles.dim })
+  }
+
+  cell = "cell: {machines.per_row} × {wording.length(time.scale)}"
+  runs.push(Run { text: cell, style: styles.dim })
+  runs
+}
+
+pub fn show(edit app: App, width: Size, max_rows: Size) {
+  machine_count = app.snapshot().machine_count
+  margin = "{machine_count}".size + 1
+  columns = max(width - margin, 1)
+  machines = MachineAxis.new(machine_count, max_rows)
+  viewport = app.viewport else Viewport.reaching(app.horizon(), columns)
+  time = viewport.axis(app.calendar.now, columns)
+  ui.canvas(
+    height: :fixed(machines.rows + 1),
+    (edit frame) => draw(edit frame, app, time, machines, margin),
+  )
+  ui.styled_text(legend(app, time, machines), wraps: false, align: :right)
+
+  oldest = -app.snapshot_age()
+  if ui.is_pressed(:left) { app.viewport = viewport.panned(-pan_columns, oldest) }
+  if ui.is_pressed(:right) { app.viewport = viewport.panned(pan_columns, oldest) }
+  if ui.is_pressed(:char('+')) or ui.is_pressed(:char('=')) { app.viewport = viewport.zoomed(-1) }
+  if ui.is_pressed(:char('-')) { app.viewport = viewport.zoomed(1) }
+  if ui.is_pressed(:char('0')) { app.viewport = none }
+}

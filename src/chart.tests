@@ -1,0 +1,50 @@
+import ./clusters { closes, cluster, runs, waits }
+import ./screens { app_for, aurora, screen_after }
+import ./snapshot { Snapshot }
+
+// Four machines for two hours, which fit 25 columns at five minutes each.
+fn small() -> Snapshot {
+  queue = [waits("a", 1, 20), waits("wide", 4, 30, typical: 15)]
+  cluster(4, [runs("r", [0, 1], 60)], queue, [closes("fan", [3], 90, 120)])
+}
+
+fn chart_rows(take app: App, keys: Str = "") -> List<Text> {
+  screen_after(app, keys, (27, 24)).lines()[1..6].map(line => line.trim_end())
+}
+
+test "the chart shows jobs, maintenance and free machines where they are" {
+  expect chart_rows(app_for(small())) == [
+    "  ▏now        ▏01:00",
+    "1 ▏r          ▏wide ·······",
+    "2 ▏           ▏     ·······",
+    "3 ············▏     ·······",
+    "4 ▒a▒▒········▏     /fan//·",
+  ]
+}
+
+test "the chart moves with the clock" {
+  var app = app_for(small())
+  app.set_time(Moment.epoch() + 5m)
+  expect chart_rows(app)[1] == "1 ▏r         ▏wide ········"
+}
+
+test "the chart can be zoomed, moved and reset, but not moved to before the snapshot" {
+  usual = chart_rows(app_for(small()))
+  expect chart_rows(app_for(small()), "-")[1] == "1 ▏r    ▏  ················"
+  expect chart_rows(app_for(small()), "\x1b[C")[1] == "1 ▏wide ···················"
+  expect chart_rows(app_for(small()), each("\x1b[D", "-+", "--\x1b[C0")) == usual
+}
+
+test "the selected job can be seen, however small it is and however late it starts" {
+  snapshot = cluster(
+    5000,
+    [],
+    [waits("tiny", 1, 1)],
+    [closes("", List.filled_by(5000, i => Size(i)), 0, 9000)],
+  )
+  expect screen_after(app_for(snapshot), "").lines()[2].contains("▒")
+}
+
+test "no screen is too small" (columns: u8, rows: u8) {
+  _ = screen_after(app_for(aurora()), "", (columns % 40, rows % 20))
+}
