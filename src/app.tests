@@ -37,3 +37,15 @@ test "a clock that's behind the cluster's doesn't show a time before the snapsho
   app.set_time(Moment.epoch())
   expect app.calendar.now == 60
 }
+
+test "the gaps follow the clock, the basis and the snapshot" {
+  var app = app_for(cluster(1, [], [waits("a", 1, 60, typical: 20)]))
+  app.toggle_gaps()
+  expect app.gap_list?.slot?.start == 60
+  app.switch_basis()
+  expect app.gap_list?.slot?.start == 20
+  app.receive(news_of(with_queue([])))
+  expect app.gap_list?.slot?.start == 0
+  app.set_time(Moment.epoch() + 3m)
+  expect app.gap_list?.slot?.start == 3
+}

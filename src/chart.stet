@@ -103,7 +103,9 @@ fn picture_of(app: App, time: TimeAxis, machines: MachineAxis) -> Picture {
     picture.add(slot, snapshot.waiting[index].label.id, solid(waiting_shades(app.basis), index))
   }
 
-  if forecast.waiting.get(app.selected) is some(some(slot)) {
+  if app.gap_list is some(list) {
+    if list.slot is some(slot) { picture.add(slot, "gap", selected_look, is_prominent: true) }
+  } else if forecast.waiting.get(app.selected) is some(some(slot)) {
     picture.add(slot, snapshot.waiting[app.selected].label.id, selected_look, is_prominent: true)
   }
 
@@ -154,7 +156,8 @@ pub fn show(edit app: App, width: Size, max_rows: Size) {
   margin = "{machine_count}".size + 1
   columns = max(width - margin, 1)
   machines = MachineAxis.new(machine_count, max_rows)
-  viewport = app.viewport else Viewport.reaching(app.horizon(), columns)
+  oldest = -app.snapshot_age()
+  viewport = app.viewport?.panned(0, oldest) else Viewport.reaching(app.horizon(), columns)
   time = viewport.axis(app.calendar.now, columns)
   ui.canvas(
     height: :fixed(machines.rows + 1),
@@ -162,7 +165,6 @@ pub fn show(edit app: App, width: Size, max_rows: Size) {
   )
   ui.styled_text(legend(app, time, machines), wraps: false, align: :right)
 
-  oldest = -app.snapshot_age()
   if ui.is_pressed(:left) { app.viewport = viewport.panned(-pan_columns, oldest) }
   if ui.is_pressed(:right) { app.viewport = viewport.panned(pan_columns, oldest) }
   if ui.is_pressed(:char('+')) or ui.is_pressed(:char('=')) { app.viewport = viewport.zoomed(-1) }

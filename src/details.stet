@@ -1,13 +1,34 @@
 // The part of the screen that explains the selected job.
 import extra/term_ui as ui
 import extra/tui { Run }
-import ./app { App }
+import ./app { App, GapList }
 import ./reasons { Reason }
 import ./snapshot { Label, Snapshot, WaitingJob }
 import ./styles
 import ./wording
 
 pub fn show(app: App) {
+  if app.gap_list is some(list) { show_gap(app, list) } else { show_job(app) }
+}
+
+fn show_gap(app: App, list: GapList) {
+  gap = list.gaps.value.get(list.selected) else return
+  machines = gap.request.machines.with_noun("machine", "machines")
+  length = if gap.is_endless() {
+    "any length of time"
+  } else {
+    "up to {wording.length(gap.request.limit)}"
+  }
+
+  when = if gap.start == app.calendar.now { "now" } else { "by {app.calendar.time(gap.start)}" }
+  ui.column(height: :fixed(2), () => {
+    ui.text(
+      "A new job that asks for up to {machines} for {length} would start {when}, and delay none that's waiting."
+    )
+  })
+}
+
+fn show_job(app: App) {
   job = app.snapshot().waiting.get(app.selected) else return
   ui.styled_text(title(app, job), wraps: false)
   ui.column(height: :fixed(2), () => ui.text(explanation(app)))

@@ -89,6 +89,15 @@ pub fn Vacancy.reserve(edit self, slot: Slot) {
   }
 }
 
+// Returns what's left once the time is `now`.
+pub fn Vacancy.since(self, now: Minute) -> Vacancy {
+  first = @steps.find_where(step => step.end >= now) else panic("the last step never ends")
+  var steps = copy @steps[first..]
+  steps[0].start = max(steps[0].start, now)
+  if steps.size > 1 and steps[0].end == now { _ = steps.remove(0) }
+  Vacancy { steps }
+}
+
 // Returns a slot on these machines from the very start. It ends at `end`, or sooner if one of them
 // stops being free.
 pub fn Vacancy.stay_on(self, machines: BitSet, end: Minute) -> Slot {
@@ -225,4 +234,49 @@ fn Choice.prefer_busy(edit self, step: Step) -> Bool {
   @chosen.add_all(busy)
   @tied.remove_all(busy)
   false
+}
+
+// The largest request that could begin at `start`.
+pub data Gap { start: Minute, request: Request }
+
+pub fn Gap.is_endless(self) -> Bool { @start + @request.limit == end_of_time }
+
+// Returns the gaps in order of their starts, and the widest first among those that start together.
+// It leaves out any whose request would also fit an earlier one.
+pub fn Vacancy.gaps(self, machine_count: Size) -> List<Gap> {
+  var gaps = List<Gap>()
+  var longest = List.filled(machine_count + 1, 0)  // So far, for each number of machines.
+  for first, step in @steps {
+    for request in @largest_requests(first) {
+      if request.limit <= longest[request.machines] { continue }
+      gaps.push(Gap { start: step.start, request })
+      for edit limit in longest[..request.machines + 1] { limit = max(limit, request.limit) }
+    }
+  }
+
+  gaps
+}
+
+// Returns the requests that could begin at step `first` and couldn't be any wider or longer.
+fn Vacancy.largest_requests(self, first: Size) -> List<Request> {
+  var requests = List<Request>(), machines = copy @steps[first].free
+  var count = machines.count()
+  for index in first..@steps.size {
+    // Whatever fits these machines could have begun a step sooner.
+    if count == 0 or (first > 0 and @steps[first - 1].free.has_all(machines)) { break }
+
+    if @steps.get(index + 1) is some(next) {
+      machines.retain_all(next.free)
+    } else {
+      machines.clear()
+    }
+
+    if machines.count() < count
+        and Minutes.of(@steps[index].end - @steps[first].start) is some(limit) {
+      requests.push(Request { machines: count, limit })
+      count = machines.count()
+    }
+  }
+
+  requests
 }

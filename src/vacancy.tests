@@ -43,3 +43,43 @@ test "a short job takes the shortest gap that it fits" {
   expect machines_for(vacancy, 1, 10) == [2]
   expect machines_for(vacancy, 2, 10) == [1, 2]
 }
+
+fn gap(start: Minute, machines: Int, limit: Minutes) -> Gap {
+  Gap { start, request: Request { machines, limit } }
+}
+
+test "a gap is listed unless an earlier one is as good" {
+  vacancy = with_busy(3, [slot(0, 10, [0]), slot(20, 30, [0, 1]), slot(35, 60, [0, 1, 2])])
+  expect vacancy.gaps(3)
+    == [gap(0, 2, 20), gap(0, 1, 35), gap(10, 3, 10), gap(60, 3, end_of_time - 60)]
+}
+
+test "gaps shrink as time passes" {
+  vacancy = with_busy(1, [slot(20, 30, [0])])
+  expect vacancy.since(15).gaps(1) == [gap(15, 1, 5), gap(30, 1, end_of_time - 30)]
+  expect vacancy.since(20).gaps(1) == [gap(30, 1, end_of_time - 30)]
+  expect vacancy.since(end_of_time).gaps(1).is_empty()
+}
+
+type Small = Int where 0 <= it <= 12
+
+test "every request starts at the first gap that it fits" (
+  busy: [(Small, Small, u8); 8],
+  now: Small,
+) {
+  slots = busy.map(((start, length, machine)) => slot(start * 2, start * 2 + length, [machine % 4]))
+  vacancy = with_busy(4, slots).since(now)
+  gaps = vacancy.gaps(4)
+  for listed in gaps {
+    expect vacancy.earliest(listed.request)?.start == listed.start
+  }
+
+  for machines in 1..=5 {
+    for limit in 1..=40 {
+      first = gaps.first_where(
+        listed => listed.request.machines >= machines and listed.request.limit >= limit
+      )
+      expect start_of(vacancy, machines, limit) == first?.start
+    }
+  }
+}

@@ -1,7 +1,7 @@
 // What the screen shows, and what each key does.
 import extra/term_ui as ui
 import extra/tui { Run, Style }
-import ./app { App }
+import ./app { App, GapList }
 import ./chart
 import ./details
 import ./forecast { Basis }
@@ -17,25 +17,31 @@ table basis_name(basis: Basis) -> Str {
 // keys.
 const other_rows = 11
 
-const keys = [("↑↓", "select"), ("t", "typical"), ("←→+-0", "chart"), ("q", "quit")]
-
 // This runs again after every key or timer.
 pub fn show(edit app: App) {
   ui.with_size((columns, rows) => {
     header(app)
     warnings(app)
     chart.show(edit app, columns, max((rows - other_rows) * 2 / 3, 1))
-    queue(edit app)
+    if app.gap_list is some(list) { gaps(edit app, list) } else { queue(edit app) }
     ui.separator()
     details.show(app)
-    key_help()
+    key_help(app)
   })
 
   if ui.is_pressed(:char('t')) { app.switch_basis() }
+  if ui.is_pressed(:char('g')) { app.toggle_gaps() }
   if ui.is_pressed(:char('q')) { ui.quit() }
 }
 
-fn key_help() {
+fn key_help(app: App) {
+  keys = [
+    ("↑↓", "select"),
+    ("g", if app.gap_list is none { "gaps" } else { "queue" }),
+    ("t", if app.basis is :limits { "typical" } else { "limits" }),
+    ("←→+-0", "chart"),
+    ("q", "quit"),
+  ]
   var runs = List<Run>()
   for (key, meaning) in keys {
     runs.push(Run { text: key, style: styles.bold })
@@ -95,7 +101,8 @@ fn queue(edit app: App) {
       2 => ui.label(wording.request(job.request))
       3 => start_cell(app, row, :limits)
       4 => start_cell(app, row, :typical)
-      else => ui.label(details.short_reason(app, row), style: styles.of_basis(app.basis))
+      else =>
+        ui.label(details.short_reason(app, row), style: cell_style(app.basis, row == app.selected))
     }
   })
 
@@ -104,5 +111,30 @@ fn queue(edit app: App) {
 
 fn start_cell(app: App, position: Size, basis: Basis) {
   start = app.outlook.value.forecast(basis).waiting[position]?.start
-  ui.label(app.calendar.start(start), style: styles.of_basis(basis))
+  ui.label(app.calendar.start(start), style: cell_style(basis, position == app.selected))
+}
+
+// The selected row is drawn in reverse, which would turn colors into patches.
+fn cell_style(basis: Basis, is_selected: Bool) -> Style {
+  if is_selected { Style {} } else { styles.of_basis(basis) }
+}
+
+fn gaps(edit app: App, list: GapList) {
+  columns = [
+    ui.TableColumn { title: "Gap opens", width: :fixed(12) },
+    ui.TableColumn { title: "Machines", width: :fixed(9) },
+    ui.TableColumn { title: "Longest time request" },
+  ]
+  selected = ui.table_list("gaps", columns, list.gaps.value.size, list.selected, (row, column) => {
+    gap = list.gaps.value[row]
+    text = match column {
+      0 => app.calendar.start(gap.start)
+      1 => "{gap.request.machines}"
+      else => if gap.is_endless() { "any" } else { wording.length(gap.request.limit) }
+    }
+
+    ui.label(text, style: cell_style(app.basis, row == list.selected))
+  })
+
+  app.select_gap(selected)
 }
