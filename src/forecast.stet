@@ -118,3 +118,9 @@ fn Forecast.add_waiting(edit self, job: WaitingJob, basis: Basis) {
   @vacancy.reserve(slot)
   @waiting.push(slot)
 }
+
+// Returns the room that the job at this position found, which is all that the jobs ahead of it
+// left.
+pub fn Forecast.room_for(self, position: Size) -> Vacancy {
+  @vacancy.without(@waiting[position..].filter_map(place => place))
+}

@@ -11,6 +11,10 @@ pub spec fn Slot.covers(self, machine: Int, minute: Int) -> Bool {
 
 pub data Request { machines: Int, limit: Minutes } where machines >= 1
 
+pub fn Request.is_within(self, other: Request) -> Bool {
+  @machines <= other.machines and @limit <= other.limit
+}
+
 // A stretch of time in which the same machines are free.
 data Step { start: Minute, end: Minute, free: BitSet }
 
@@ -86,6 +90,42 @@ pub fn Vacancy.reserve(edit self, slot: Slot) {
     }
 
     if slot.start <= @steps[index].start < slot.end { @steps[index].remove(slot.machines) }
+  }
+}
+
+// Undoes the reservations of these slots, none of which may overlap another reservation.
+pub fn Vacancy.without(self, slots: [Slot]) -> Vacancy {
+  var starting = Map<Minute, List<Size>>(), ending = Map<Minute, List<Size>>()
+  for index, slot in slots {
+    starting.get_or_insert(slot.start, []).push(index)
+    ending.get_or_insert(slot.end, []).push(index)
+  }
+
+  var vacancy = Vacancy {
+    steps: [Step { start: @steps[0].start, end: @steps[0].start, free: BitSet.new() }],
+  }
+
+  var released = BitSet.new()
+  for step in @steps {
+    for index in ending.get(step.start) else [] { released.remove_all(slots[index].machines) }
+    for index in starting.get(step.start) else [] { released.add_all(slots[index].machines) }
+    var free = copy step.free
+    free.add_all(released)
+    vacancy.extend(step.end, free)
+  }
+
+  vacancy
+}
+
+// Adds a step, or lengthens the last if that has the same machines.
+fn Vacancy.extend(edit self, end: Minute, take free: BitSet) {
+  require end >= @steps[@steps.size - 1].end
+
+  last = @steps.size - 1
+  if @steps[last].start == @steps[last].end or @steps[last].free.key() == free.key() {
+    @steps[last] = Step { start: @steps[last].start, end, free }
+  } else {
+    @steps.push(Step { start: @steps[last].end, end, free })
   }
 }
 

@@ -1,0 +1,74 @@
+import ./clusters { Generated, cluster, runs, waits }
+import ./forecast { Basis }
+import ./minutes { Minutes, end_of_time }
+
+fn offer(machines: Int, limit: Minutes, start: Minute) -> Offer {
+  Offer { request: Request { machines, limit }, start }
+}
+
+// The wide job starts at 60 and ends at 160. Two machines are idle until then, and a third from 20.
+fn advice_at(now: Minute) -> Advice {
+  running = [runs("r1", [0], 60), runs("r2", [1], 20)]
+  snapshot = cluster(4, running, [waits("wide", 4, 100), waits("mine", 3, 50)])
+  Advice.of(snapshot, Forecast.of(snapshot, :limits), 1, now)
+}
+
+test "a job is offered a shorter time, or fewer machines" {
+  mine = Request { machines: 3, limit: 50 }
+  expect advice_at(0).offers(mine, :time) == [offer(3, 40, 20)]
+  expect advice_at(0).offers(mine, :machines) == [offer(2, 50, 0)]
+}
+
+test "no offer relies on time that has passed" {
+  mine = Request { machines: 3, limit: 50 }
+  expect advice_at(30).offers(mine, :time) == [offer(3, 30, 30)]
+  expect advice_at(30).offers(mine, :machines).is_empty()
+}
+
+test "a cut that doesn't help by itself is a half" {
+  mine = Request { machines: 3, limit: 70 }
+  expect advice_at(0).next_cut(mine, :machines) == Request { machines: 2, limit: 70 }
+  expect advice_at(0).next_cut(mine, :time) == Request { machines: 3, limit: 40 }
+}
+
+// Makes the whole forecast again, with one job's request changed.
+fn start_if_changed(
+  take snapshot: Snapshot,
+  basis: Basis,
+  position: Size,
+  request: Request,
+) -> Minute? {
+  snapshot.waiting[position].request = request
+  Forecast.of(snapshot, basis).waiting[position]?.start
+}
+
+test "the offers are just what forecasting every smaller request would find" (
+  generated: Generated,
+  basis: Basis,
+  cut: Cut,
+  choice: u8,
+) {
+  snapshot = generated.snapshot()
+  position = choice % snapshot.waiting.size
+  asked = snapshot.waiting[position].request
+  forecast = Forecast.of(snapshot, basis)
+  advice = Advice.of(snapshot, forecast, position, snapshot.start)
+
+  var expected = List<Offer>(), best = forecast.waiting[position]?.start else end_of_time
+  for amount in reverse 1..if cut is :time { asked.limit } else { asked.machines } {
+    request = if cut is :time {
+      Request { ..asked, limit: amount }
+    } else {
+      Request { ..asked, machines: amount }
+    }
+
+    start = start_if_changed(snapshot, basis, position, request)
+    expect advice.slot_for(request)?.start == start
+    if start is some(minute) and minute < best {
+      expected.push(Offer { request, start: minute })
+      best = minute
+    }
+  }
+
+  expect advice.offers(asked, cut) == expected
+}
