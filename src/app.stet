@@ -1,11 +1,13 @@
 // The state of the interface, and what the user can do to it.
+import unicode
 import zone { Zone }
+import ./advice { Advice, Cut }
 import ./forecast { Basis, Forecast }
 import ./minutes { Minute }
 import ./outlook { Outlook }
 import ./snapshot { Snapshot }
 import ./source { News }
-import ./vacancy { Gap, Slot }
+import ./vacancy { Gap, Request, Slot }
 import ./viewport { Viewport }
 import ./wording { Calendar }
 
@@ -18,6 +20,11 @@ const usual_horizon = 24 * 60
 // The gaps that a new job could use, at the back of the queue. `slot` is the selected one's.
 pub data GapList { gaps: Frozen<List<Gap>>, selected: Size, slot: Slot? }
 
+// A smaller request that the user is trying for the selected job, and where it would go.
+pub data Trial { request: Request, slot: Slot? }
+
+pub data Search { text: Text = "", is_open: Bool = false, has_failed: Bool = false }
+
 // `selected` is a position in the queue. `basis` chooses the forecast that's drawn and explained.
 // `problem` is why the file couldn't be used when it was last read.
 pub type App {
@@ -26,12 +33,17 @@ pub type App {
   pub readonly basis: Basis = :limits,
   pub readonly selected: Size = 0,
   pub readonly problem: Text? = none,
+  pub readonly advice: Frozen<Advice>? = none,  // There's none for a job that's about to start.
+  pub readonly trial: Trial? = none,
   pub readonly gap_list: GapList? = none,  // This is shown in place of the queue.
-  pub viewport: Viewport? = none,          // With none, the chart fits itself to the selection.
+  pub search: Search = Search {},
+  pub viewport: Viewport? = none,  // With none, the chart fits itself to the selection.
 }
 
 pub fn App.new(take outlook: Frozen<Outlook>, take zone: Zone) -> App {
-  App { calendar: Calendar { zone, now: outlook.snapshot.start }, outlook }
+  var app = App { calendar: Calendar { zone, now: outlook.snapshot.start }, outlook }
+  app.refresh()
+  app
 }
 
 pub fn App.snapshot(self) -> read Snapshot { @outlook.snapshot }
@@ -64,9 +76,14 @@ pub fn App.receive(edit self, take news: News) {
 // The selection follows its job as the queue moves up.
 fn App.replace_outlook(edit self, take outlook: Frozen<Outlook>) {
   id = @snapshot().waiting.get(@selected)?.label.id
+  asked = @snapshot().waiting.get(@selected)?.request
   queue = outlook.snapshot.waiting
   @selected =
     queue.find_where(job => job.label.id == id) else min(@selected, max(queue.size - 1, 0))
+  if queue.get(@selected)?.label.id != id or queue.get(@selected)?.request != asked {
+    @trial = none
+  }
+
   @calendar.now = max(@calendar.now, outlook.snapshot.start)
   @problem = none
   @outlook = outlook
@@ -82,7 +99,48 @@ pub fn App.switch_basis(edit self) {
   @refresh()
 }
 
-pub fn App.select(edit self, position: Size) { @selected = position }
+pub fn App.select(edit self, position: Size) {
+  if position == @selected { return }
+  @selected = position
+  @trial = none
+  @refresh()
+}
+
+// Selects the next job whose id, user or name has the search's text, going around at the end. The
+// search stays open if there's none.
+pub fn App.find_next(edit self) {
+  queue = @snapshot().waiting
+  text = unicode.lower(@search.text.trim())
+  for step in 1..=queue.size {
+    position = (@selected + step) % queue.size
+    label = queue[position].label
+    if unicode.lower("{label.id}\n{label.user}\n{label.name}").contains(text) {
+      @search = Search { text: @search.text }
+      return @select(position)
+    }
+  }
+
+  @search = Search { text: @search.text, is_open: true, has_failed: true }
+}
+
+// Returns the request that's being tried, or else the selected job's own.
+pub fn App.request(self) -> Request { @trial?.request else @snapshot().waiting[@selected].request }
+
+// Returns when the request that's being tried would start, or else the selected job.
+pub fn App.start(self) -> Minute? {
+  if @trial is some(trial) { trial.slot?.start } else { @forecast().waiting[@selected]?.start }
+}
+
+pub fn App.try_cut(edit self, cut: Cut) {
+  advice = @advice else return
+  if @start() == @calendar.now { return }
+  request = advice.value.next_cut(@request(), cut)
+  if request != @request() {
+    @trial = Trial { request, slot: advice.value.slot_for(request) }
+  }
+}
+
+pub fn App.end_trial(edit self) { @trial = none }
 
 pub fn App.toggle_gaps(edit self) {
   @gap_list = if @gap_list is none { @gaps_now(0) } else { none }
@@ -97,6 +155,14 @@ pub fn App.select_gap(edit self, position: Size) {
 // Works out again what depends on the snapshot, the basis or the time.
 fn App.refresh(edit self) {
   if @gap_list is some(list) { @gap_list = @gaps_now(list.selected) }
+  if @forecast().waiting.get(@selected) is some(place)
+      and not (place is some(slot) and slot.start <= @calendar.now) {
+    advice = Advice.of(@snapshot(), @forecast(), @selected, @calendar.now)
+    if edit @trial is some(trial) { trial.slot = advice.slot_for(trial.request) }
+    @advice = Frozen.of(advice)
+  } else {
+    (@advice, @trial) = (none, none)
+  }
 }
 
 fn App.gaps_now(self, selected: Size) -> GapList {

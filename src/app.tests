@@ -49,3 +49,14 @@ test "the gaps follow the clock, the basis and the snapshot" {
   app.set_time(Moment.epoch() + 3m)
   expect app.gap_list?.slot?.start == 3
 }
+
+test "a trial outlasts a new snapshot, unless the job's own request has changed" {
+  ahead = waits("ahead", 1, 10)
+  var app = app_for(cluster(1, [], [ahead, waits("mine", 1, 10)]))
+  app.select(1)
+  app.try_cut(:time)
+  app.receive(news_of(cluster(1, [], [ahead, waits("urgent", 1, 10), waits("mine", 1, 10)])))
+  expect app.request().limit == 5 and app.start() == 20
+  app.receive(news_of(cluster(1, [], [ahead, waits("mine", 1, 8)])))
+  expect app.trial is none
+}

@@ -18,6 +18,7 @@ data Look { fill: Text, style: Style }
 const free_look = Look { fill: "·", style: styles.dim }
 const maintenance_look = Look { fill: "/", style: Style { color: :red } }
 const selected_look = Look { fill: "▒", style: Style { color: :yellow, bold: true } }
+const trial_look = Look { fill: "▓", style: styles.bold }
 
 // Jobs take turns among a few shades, so that neighbors can be told apart.
 const running_shades: [u8; 3] = [71, 108, 65]
@@ -105,9 +106,14 @@ fn picture_of(app: App, time: TimeAxis, machines: MachineAxis) -> Picture {
 
   if app.gap_list is some(list) {
     if list.slot is some(slot) { picture.add(slot, "gap", selected_look, is_prominent: true) }
-  } else if forecast.waiting.get(app.selected) is some(some(slot)) {
+    return picture
+  }
+
+  if forecast.waiting.get(app.selected) is some(some(slot)) {
     picture.add(slot, snapshot.waiting[app.selected].label.id, selected_look, is_prominent: true)
   }
+
+  if app.trial?.slot is some(slot) { picture.add(slot, "try", trial_look, is_prominent: true) }
 
   picture
 }

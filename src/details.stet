@@ -1,14 +1,20 @@
 // The part of the screen that explains the selected job.
 import extra/term_ui as ui
 import extra/tui { Run }
-import ./app { App, GapList }
+import ./advice { Cut, Offer }
+import ./app { App, GapList, Trial }
+import ./minutes { Minute }
 import ./reasons { Reason }
 import ./snapshot { Label, Snapshot, WaitingJob }
 import ./styles
+import ./vacancy { Request }
 import ./wording
 
-pub fn show(app: App) {
-  if app.gap_list is some(list) { show_gap(app, list) } else { show_job(app) }
+// The rows that a job's details take, apart from its offers.
+pub const fixed_rows = 4
+
+pub fn show(app: App, offer_rows: Size) {
+  if app.gap_list is some(list) { show_gap(app, list) } else { show_job(app, offer_rows) }
 }
 
 fn show_gap(app: App, list: GapList) {
@@ -28,10 +34,76 @@ fn show_gap(app: App, list: GapList) {
   })
 }
 
-fn show_job(app: App) {
+fn show_job(app: App, offer_rows: Size) {
   job = app.snapshot().waiting.get(app.selected) else return
   ui.styled_text(title(app, job), wraps: false)
-  ui.column(height: :fixed(2), () => ui.text(explanation(app)))
+  ui.column(height: :fixed(2), () => {
+    if app.trial is some(trial) {
+      ui.text(trial_result(app, trial), style: styles.bold)
+    } else {
+      ui.text(explanation(app))
+    }
+  })
+
+  ui.row(height: :fixed(offer_rows + 1), gap: 1, () => {
+    if app.advice is some(advice) and app.start() != app.calendar.now {
+      for cut in Cut.all {
+        ui.column(
+          width: :fill,
+          () => show_offers(app, advice.value.offers(app.request(), cut), cut, offer_rows),
+        )
+      }
+    }
+  })
+}
+
+table cut_heading(cut: Cut) -> Str {
+  :time     => "With a shorter time (s)"
+  :machines => "With fewer machines (f)"
+}
+
+// If they don't all fit, this shows the smallest cuts and the earliest start.
+fn show_offers(app: App, offers: [Offer], cut: Cut, rows: Size) {
+  ui.label(cut_heading(cut), style: styles.bold)
+  if offers.is_empty() { ui.label("no earlier by that alone", style: styles.dim) }
+  for index, offer in offers {
+    if index >= rows - 1 and index != offers.size - 1 { continue }
+    amount = match cut {
+      :time => wording.length(offer.request.limit)
+      :machines => "{offer.request.machines}"
+    }
+
+    runs: List<Run> = [
+      Run { text: "{amount} → {gain(app, offer.start)}", style: styles.of_basis(app.basis) },
+      Run {
+        text: if cut is :time and is_risky(app, offer.request) { " (risky)" } else { "" },
+        style: styles.caution,
+      },
+    ]
+    ui.styled_text(runs, wraps: false)
+  }
+}
+
+// Words a start, and how it compares with the job's own.
+fn gain(app: App, start: Minute?) -> Text {
+  when = app.calendar.start(start)
+  (some(minute), some(own)) = (start, app.forecast().waiting[app.selected]?.start) else return when
+  if minute < own { "{when}, {wording.length(own - minute)} earlier" } else { "{when}, no earlier" }
+}
+
+// A job is stopped at its limit, so starting sooner is no use if that's too short for it.
+fn is_risky(app: App, request: Request) -> Bool {
+  app.snapshot().waiting[app.selected].typical is some(typical) and request.limit < typical
+}
+
+fn trial_result(app: App, trial: Trial) -> Text {
+  risk = if is_risky(app, trial.request) {
+    " That's less time than it typically needs."
+  } else {
+    ""
+  }
+
+  "Trying {wording.request(trial.request)}. Start: {gain(app, trial.slot?.start)}.{risk} Press u to undo."
 }
 
 fn title(app: App, job: WaitingJob) -> List<Run> {

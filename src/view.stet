@@ -1,7 +1,7 @@
 // What the screen shows, and what each key does.
 import extra/term_ui as ui
 import extra/tui { Run, Style }
-import ./app { App, GapList }
+import ./app { App, GapList, Search }
 import ./chart
 import ./details
 import ./forecast { Basis }
@@ -13,35 +13,52 @@ table basis_name(basis: Basis) -> Str {
   :typical => "typical run times"
 }
 
-// The rows that the chart and the queue can't have: the header, the headings, the details and the
-// keys.
-const other_rows = 11
+// The header, the chart's times and legend, the queue's headings, the separator and the keys.
+const fixed_rows = 6
 
 // This runs again after every key or timer.
 pub fn show(edit app: App) {
   ui.with_size((columns, rows) => {
+    offer_rows = (rows / 10).clamp(2, 5)
+    shared_rows = rows - fixed_rows - details.fixed_rows - offer_rows
     header(app)
     warnings(app)
-    chart.show(edit app, columns, max((rows - other_rows) * 2 / 3, 1))
+    chart.show(edit app, columns, max(shared_rows * 2 / 3, 1))
     if app.gap_list is some(list) { gaps(edit app, list) } else { queue(edit app) }
     ui.separator()
-    details.show(app)
+    details.show(app, offer_rows)
     key_help(app)
   })
 
   if ui.is_pressed(:char('t')) { app.switch_basis() }
   if ui.is_pressed(:char('g')) { app.toggle_gaps() }
   if ui.is_pressed(:char('q')) { ui.quit() }
+  if app.search.is_open { search_dialog(edit app) }
+}
+
+fn search_dialog(edit app: App) {
+  ui.dialog("search", "Find a job by its id, user or name", () => {
+    if ui.text_input("text", edit app.search.text) { app.find_next() }
+    if ui.has_changed("typed", app.search.text) { app.search.has_failed = false }
+    if app.search.has_failed {
+      ui.label("No waiting job matches.", style: styles.caution)
+    } else {
+      ui.label("Enter finds it, and then n finds the next.", style: styles.dim)
+    }
+
+    if ui.is_pressed(:escape) { app.search.is_open = false }
+  })
 }
 
 fn key_help(app: App) {
-  keys = [
-    ("↑↓", "select"),
-    ("g", if app.gap_list is none { "gaps" } else { "queue" }),
-    ("t", if app.basis is :limits { "typical" } else { "limits" }),
-    ("←→+-0", "chart"),
-    ("q", "quit"),
-  ]
+  page_keys: List<(Str, Str)> = if app.gap_list is none {
+    [("/", "find"), ("s f", "try less"), ("g", "gaps")]
+  } else {
+    [("g", "queue")]
+  }
+
+  other_basis = if app.basis is :limits { "typical" } else { "limits" }
+  keys = [("↑↓", "select")] + page_keys + [("t", other_basis), ("←→+-0", "chart"), ("q", "quit")]
   var runs = List<Run>()
   for (key, meaning) in keys {
     runs.push(Run { text: key, style: styles.bold })
@@ -107,6 +124,11 @@ fn queue(edit app: App) {
   })
 
   app.select(selected)
+  if ui.is_pressed(:char('s')) { app.try_cut(:time) }
+  if ui.is_pressed(:char('f')) { app.try_cut(:machines) }
+  if ui.is_pressed(:char('u')) { app.end_trial() }
+  if ui.is_pressed(:char('/')) { app.search = Search { is_open: true } }
+  if ui.is_pressed(:char('n')) { app.find_next() }
 }
 
 fn start_cell(app: App, position: Size, basis: Basis) {

@@ -1,5 +1,7 @@
-import ./clusters { cluster, runs, waits }
-import ./screens { app_for, aurora, down, line_from, screen_after }
+import ./clusters { Generated, cluster, runs, waits }
+import ./minutes
+import ./outlook { Outlook }
+import ./screens { app_for, aurora, down, line_from, render, screen_after }
 
 test "each job has one start by limits and another by typical run times" {
   screen = screen_after(app_for(aurora()), each("", "t"), (80, 40))
@@ -28,4 +30,78 @@ test "g lists the gaps that a new job could use, and marks the selected one" {
   expect screen_after(app_for(snapshot), "g{down}", (120, 24))
     .contains("any length of time would start by 01:30")
   expect screen_after(app_for(snapshot), "gg").contains("By limits")
+}
+
+test "selecting a job shows how much earlier it could start, by each forecast" {
+  expect line_from(screen_after(app_for(aurora()), down), "5h")
+    == "5h → now, 18h earlier 4 → now, 18h earlier"
+  expect line_from(screen_after(app_for(aurora()), "{down}t"), "4h")
+    == "4h → now, 7h earlier no earlier by that alone"
+}
+
+test "a smaller request can be tried on the chart, and undone" {
+  screen = screen_after(app_for(aurora()), "{down}s")
+  expect screen.contains("Trying 8 × 5h. Start: now, 18h earlier.") and screen.contains("▓try▓")
+  expect screen_after(app_for(aurora()), "{down}su") == screen_after(app_for(aurora()), down)
+  expect not screen_after(app_for(aurora()), "{down}s{down}").contains("Trying")
+}
+
+test "both kinds of cut can be combined, and a limit below the typical time is pointed out" {
+  snapshot =
+    cluster(4, [runs("r", [0, 1], 60)], [waits("wide", 4, 30), waits("mine", 4, 100, typical: 70)])
+  expect screen_after(app_for(snapshot), "{down}f")
+    .contains("Trying 2 × 1h40m. Start: 01:30, no earlier.")
+  expect screen_after(app_for(snapshot), "{down}f").contains("1h → now, 1h30m earlier (risky)")
+  expect screen_after(app_for(snapshot), "{down}fs", (120, 24))
+    .contains("Trying 2 × 1h. Start: now, 1h30m earlier. That's less time than it typically needs.")
+}
+
+test "/ finds a job, and n the next one" {
+  expect screen_after(app_for(aurora()), "/JONAS\r").contains("4111 genome-align")
+  expect screen_after(app_for(aurora()), "/jonas\rn").contains("4120 variant-call")
+  expect screen_after(app_for(aurora()), "/jonas\rnn").contains("4111 genome-align")
+  expect screen_after(app_for(aurora()), "/sheet\r{down}").contains("4117 docking")
+  expect screen_after(app_for(aurora()), "/quark\r").contains("No waiting job matches.")
+  expect screen_after(app_for(aurora()), "/quark\r\x1b") == screen_after(app_for(aurora()), "")
+}
+
+const keys = [
+  down,
+  "\x1b[A",
+  "\x1b[F",
+  "\x1b[C",
+  "\x1b[D",
+  "+",
+  "-",
+  "0",
+  "t",
+  "g",
+  "s",
+  "f",
+  "u",
+  "/w\r",
+  "n",
+]
+
+type Happening = key(u8) | wait(u8) | new_snapshot(Generated) | empty_queue
+
+test "whatever happens, the selection is a job and a trial starts no later than it" (
+  first: Generated,
+  happenings: List<Happening>,
+) {
+  var app = app_for(first.snapshot()), session = ui.Session.new((80, 24))
+  for happening in happenings.first_items(30) {
+    match happening {
+      :key(choice) => session.send_keys(keys[choice % keys.size])
+      :wait(length) => app.set_time(minutes.moment(app.calendar.now + length % 8))
+      :new_snapshot(next) => app.receive(:outlook(Frozen.of(Outlook.of(next.snapshot()))))
+      :empty_queue => app.receive(:outlook(Frozen.of(Outlook.of(cluster(3)))))
+    }
+
+    _ = render(edit session, edit app)
+    expect app.selected < max(app.snapshot().waiting.size, 1)
+    if app.trial is some(trial) and app.forecast().waiting[app.selected] is some(own) {
+      expect trial.slot is some(slot) and app.calendar.now <= slot.start <= own.start
+    }
+  }
 }
