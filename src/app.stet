@@ -33,6 +33,7 @@ pub type App {
   pub readonly basis: Basis = :limits,
   pub readonly selected: Size = 0,
   pub readonly problem: Text? = none,
+  pub readonly clock_lag: Duration = 0s,        // How far our clock is behind the snapshot's time.
   pub readonly advice: Frozen<Advice>? = none,  // There's none for a job that's about to start.
   pub readonly trial: Trial? = none,
   pub readonly gap_list: GapList? = none,  // This is shown in place of the queue.
@@ -52,6 +53,7 @@ pub fn App.forecast(self) -> read Forecast { @outlook.value.forecast(@basis) }
 
 // The cluster's clock may be ahead of ours, so the time is never earlier than the snapshot's.
 pub fn App.set_time(edit self, clock: Moment) {
+  @clock_lag = max(@snapshot().taken - clock, 0s)
   now = minutes.rounded_up(max(clock, @snapshot().taken))
     else panic("the clock is past the year 9999")
   if now == @calendar.now { return }
@@ -62,6 +64,9 @@ pub fn App.set_time(edit self, clock: Moment) {
 pub fn App.snapshot_age(self) -> Int { @calendar.now - @snapshot().start }
 
 pub fn App.is_stale(self) -> Bool { @snapshot_age() > stale_age }
+
+// A snapshot that's dated in the future would otherwise look fresh, however old it got.
+pub fn App.is_postdated(self) -> Bool { @clock_lag > 1m * stale_age }
 
 pub fn App.receive(edit self, take news: News) {
   // A bad file never replaces a good snapshot, and never goes unmentioned.

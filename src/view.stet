@@ -89,10 +89,12 @@ fn warnings(app: App) {
 
   if app.is_stale() {
     age = wording.length(app.snapshot_age())
-    ui.label("Out of date: this snapshot is {age} old.", style: Style {
-      color: :yellow,
-      bold: true,
-    })
+    ui.label("Out of date: this snapshot is {age} old.", style: styles.caution)
+  }
+
+  if app.is_postdated() {
+    lag = wording.length(app.clock_lag.seconds() / 60)
+    ui.label("This snapshot is dated {lag} ahead of this computer's clock.", style: styles.caution)
   }
 }
 

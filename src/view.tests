@@ -105,3 +105,11 @@ test "whatever happens, the selection is a job and a trial starts no later than 
     }
   }
 }
+
+test "a snapshot that's dated in the future is pointed out" {
+  var app = app_for(aurora())
+  app.set_time(aurora().taken - 5m)
+  expect not screen_after(app, "").contains("ahead of")
+  app.set_time(aurora().taken - 1h)
+  expect screen_after(app, "").contains("This snapshot is dated 1h ahead of this computer's clock.")
+}
