@@ -42,6 +42,17 @@ pub spec fn is_in_service(snapshot: Snapshot, machine: Int, minute: Int) -> Bool
     and every window in snapshot.maintenance { not window.slot.covers(machine, minute) }
 }
 
+// A job has as many machines as it asks for, and by limits it has them for as long as it asks.
+pub spec fn is_served(job: WaitingJob, place: Slot?, basis: Basis) -> Bool {
+  if place is some(slot) {
+    slot.machines.count() == job.request.machines
+      and slot.start < slot.end <= slot.start + job.request.limit
+      and (basis is :typical or slot.end == slot.start + job.request.limit)
+  } else {
+    true
+  }
+}
+
 pub fn Forecast.of(snapshot: Snapshot, basis: Basis) -> Forecast {
   // No machine has two jobs at once, and one that doesn't exist has none.
   claim every machine: Int, minute: Int {
@@ -55,6 +66,7 @@ pub fn Forecast.of(snapshot: Snapshot, basis: Basis) -> Forecast {
 
   claim result.running.size == snapshot.running.size
     and result.waiting.size == snapshot.waiting.size
+  claim every position, job in snapshot.waiting { is_served(job, result.waiting[position], basis) }
 
   var forecast = Forecast { running: [], waiting: [], vacancy: in_service(snapshot) }
   for job in snapshot.running {
@@ -112,6 +124,8 @@ fn Forecast.add_waiting(edit self, job: WaitingJob, basis: Basis) {
   claim every machine: Int, minute: Int {
     @capacity(machine, minute) == (old self).capacity(machine, minute)
   }
+
+  claim is_served(job, @waiting[@waiting.size - 1], basis)
 
   room = @vacancy.earliest(job.request) else return @waiting.push(none)
   slot = Slot { ..room, end: room.start + run_time(basis, job.request.limit, job.typical) }
