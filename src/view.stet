@@ -24,7 +24,7 @@ pub fn show(edit app: App) {
     header(app)
     warnings(app)
     chart.show(edit app, columns, max(shared_rows * 2 / 3, 1))
-    if app.gap_list is some(list) { gaps(edit app, list) } else { queue(edit app) }
+    if app.gap_list is some(list) { gaps(edit app, list) } else { queue(edit app, columns) }
     ui.separator()
     details.show(app, offer_rows)
     key_help(app)
@@ -98,29 +98,41 @@ fn warnings(app: App) {
   }
 }
 
-fn queue(edit app: App) {
+const wide_screen = 110
+
+table QueueColumn | title: Str  | narrow: ui.Length | wide: ui.Length {
+  id              | "Job"       | :fixed(8)         | :fixed(12)
+  user            | "User"      | :fixed(8)         | :fixed(12)
+  job_name        | "Name"      | :fixed(0)         | :fixed(16)
+  request         | "Request"   | :fixed(12)        | :fixed(16)
+  by_limits       | "By limits" | :fixed(12)        | :fixed(12)
+  by_typical      | "Typical"   | :fixed(12)        | :fixed(12)
+  reason          | "Why"       | :fill             | :fill
+}
+
+fn queue(edit app: App, width: Size) {
   jobs = app.snapshot().waiting
   if jobs.is_empty() {
     return ui.column(height: :fill, () => ui.label("No jobs are waiting."))
   }
 
-  columns = [
-    ui.TableColumn { title: "Job", width: :fixed(8) },
-    ui.TableColumn { title: "User", width: :fixed(8) },
-    ui.TableColumn { title: "Request", width: :fixed(11) },
-    ui.TableColumn { title: "By limits", width: :fixed(12) },
-    ui.TableColumn { title: "Typical", width: :fixed(12) },
-    ui.TableColumn { title: "Why" },
-  ]
+  is_wide = width >= wide_screen
+  shown = QueueColumn.all.filter(column => is_wide or column is not :job_name)
+  columns = shown.map(column => ui.TableColumn {
+    title: column.title,
+    width: if is_wide { column.wide } else { column.narrow },
+  })
+
   selected = ui.table_list("queue", columns, jobs.size, app.selected, (row, column) => {
     job = jobs[row]
-    match column {
-      0 => ui.label(job.label.id)
-      1 => ui.label(job.label.user)
-      2 => ui.label(wording.request(job.request))
-      3 => start_cell(app, row, :limits)
-      4 => start_cell(app, row, :typical)
-      else =>
+    match shown[column] {
+      :id => ui.label(job.label.id)
+      :user => ui.label(job.label.user)
+      :job_name => ui.label(job.label.name)
+      :request => ui.label(wording.request(job.request))
+      :by_limits => start_cell(app, row, :limits)
+      :by_typical => start_cell(app, row, :typical)
+      :reason =>
         ui.label(details.short_reason(app, row), style: cell_style(app.basis, row == app.selected))
     }
   })

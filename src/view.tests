@@ -113,3 +113,8 @@ test "a snapshot that's dated in the future is pointed out" {
   app.set_time(aurora().taken - 1h)
   expect screen_after(app, "").contains("This snapshot is dated 1h ahead of this computer's clock.")
 }
+
+test "a wide screen has room for the jobs' names" {
+  expect line_from(screen_after(app_for(aurora()), "", (110, 40)), "4110")
+    == "4110 amara turbulence 28 × 4h 15:00 13:00 4108 is running"
+}
