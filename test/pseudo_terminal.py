@@ -2,6 +2,7 @@
 import fcntl
 import os
 import pty
+import re
 import select
 import struct
 import subprocess
@@ -9,6 +10,11 @@ import termios
 import time
 
 PATIENCE_SECONDS = 60
+
+
+def words(output):
+    """The program moves the cursor in place of some spaces, so each escape counts as one."""
+    return " ".join(re.sub(r"\x1b\[[0-9;?]*[A-Za-z]", " ", output.decode(errors="replace")).split())
 
 
 class Program:
@@ -33,8 +39,8 @@ class Program:
         """Only changes are drawn, so this asks for the whole screen with Ctrl-L as it waits."""
         deadline = time.monotonic() + PATIENCE_SECONDS
         output = b""
-        while text.encode() not in output:
-            assert time.monotonic() < deadline, f"it didn't show {text!r}, but {output[-9000:]}"
+        while text not in words(output):
+            assert time.monotonic() < deadline, f"no {text!r} in: {words(output)[-2000:]}"
             if select.select([self.keyboard], [], [], 0.1)[0]:
                 output += os.read(self.keyboard, 65536)
             elif output:

@@ -1,0 +1,46 @@
+#!/usr/bin/env python3
+"""Runs the built program on a long queue, and on the most machines that it allows."""
+import json
+import random
+import time
+from pseudo_terminal import Program
+
+TAKEN = "2027-01-08T09:00:00Z"
+rng = random.Random(1)
+
+
+def job(name, **fields):
+    limit = rng.choice([20, 60, 120, 240, 480, 720, 1440, 2880])
+    return {"id": name, "limit": f"{limit}m", "typical": f"{rng.randint(1, limit)}m", **fields}
+
+
+def snapshot(machines, queue_length):
+    sizes = [1, 1, 1, 2, 4, 8, 16, 32, 64, 128] * 10 + [machines // 16] * 3 + [machines // 2]
+    share = machines // 200
+    running = [
+        job(f"r{i}", on=f"{i * share + 1}-{(i + 1) * share}", started=TAKEN) for i in range(190)
+    ]
+    waiting = [job(f"w{i}", machines=rng.choice(sizes)) for i in range(queue_length)]
+    waiting.append({"id": "last", "machines": machines // 4, "limit": "2d"})
+    maintenance = [
+        {"start": "2027-01-11T08:00:00Z", "end": "2027-01-11T16:00:00Z"},
+        {"on": f"1-{machines // 8}", "start": "2027-01-08T19:00:00Z", "end": "2027-01-08T21:00:00Z"},
+    ]
+    return dict(
+        taken=TAKEN, machines=machines, running=running, waiting=waiting, maintenance=maintenance
+    )
+
+
+for machines, queue_length in [(6_000, 10_000), (1_000_000, 300)]:
+    with open("large.json", "w") as file:
+        json.dump(snapshot(machines, queue_length), file)
+
+    began = time.monotonic()
+    with Program("--replay", "large.json") as program:
+        program.wait_for(f"{queue_length + 1} waiting")
+        program.type("/last\rs")
+        program.wait_for("Trying")
+        program.type("tg")
+        program.wait_for("Gap opens")
+        program.quit()
+    print(f"{machines} machines, {queue_length} jobs: {time.monotonic() - began:.1f} s")
