@@ -3,13 +3,29 @@
 ## Open questions
 - The spec gives no snapshot format. A snapshot is one JSON file, so that its running jobs, waiting jobs and maintenance always belong together. Something else has to write it from the cluster's scheduler.
 - The spec doesn't say where typical run times come from. The snapshot gives one for each job, or leaves it out.
-- What if a job that's already running has a limit that reaches into maintenance on its machines? The forecast stops it when the maintenance begins, and says so. The other choice would be to delay the maintenance.
+- What if a job that's already running has a limit that reaches into maintenance on its machines? The forecast stops it when the maintenance begins, and frees all of its machines then. The other choice would be to delay the maintenance.
+- Does the cluster have partitions, shared machines, job dependencies or changing priorities? The spec names none, so the forecast has none.
 
 ## Rules that must always hold
 1. The forecast never uses more machines than exist, and never gives one machine to two jobs at once.
 2. No job is forecast to run into maintenance.
 3. A job behind mine in the queue never makes my forecast start later.
 4. Typical run times never affect a time that's shown as coming from requested limits.
-5. My job is forecast to start as soon as the machines that it asks for are free for as long as it asks.
+5. My job is forecast to start as soon as the jobs ahead of it leave as many machines as it asks for, for as long as it asks.
 6. If I'm told that a smaller request would start at some time, the forecast for that request says the same.
 7. A snapshot that can't be read never replaces a good one, and I'm told when what I see is out of date.
+
+## Other rules
+- Times are whole minutes, rounded the way that leaves less room. So "now" is the next whole minute.
+- The forecast starts from the snapshot's time. Gaps and offers start from the current time, so none relies on time that has passed.
+- A job's machines needn't be neighbors. It gets those that were busy most recently, and then those that are needed soonest, and isn't moved to others to make room for a later job.
+- By typical run times, a job still needs room for its whole limit before it can start, since a scheduler can't know that it will end early. The typical start is usually the earlier one, but needn't be.
+- A job with no typical run time, or one above its limit, is supposed to run to its limit. So is a running job that has outlasted its typical time. One that has outlasted its limit keeps its machines for one more minute.
+- A job that asks for more machines than exist, or couldn't finish before the year 10000, never starts and holds nobody up.
+- A job's reason is whatever leaves one of its machines just as it starts. In a tie, maintenance comes first, then a running job, then a job ahead of it.
+- An offer keeps the job's place in the queue, so taking it may change the starts of the jobs behind. A gap is for a new job, at the back.
+- A gap isn't listed if an earlier one is at least as wide and as long.
+- If the offers don't all fit, the smallest cuts and the earliest start are shown. `s` and `f` take the smallest cut, or halve the request if that kind of cut doesn't help by itself.
+- The file is reread every 2 seconds. There's a warning if it can't be used, or if its time is more than 5 minutes from the clock's. If it can't be used at the start, the program exits with 1.
+- A snapshot is refused if it has an unknown field, repeats an id, has two running jobs on a machine, has a job that started after it was taken, or has more than 1,000,000 machines.
+- A cell of the chart is drawn as free unless at least half of its machines are busy, and then shows the job that has most of them. The selection is always drawn, however small.
