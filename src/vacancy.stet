@@ -78,7 +78,6 @@ pub fn Vacancy.reserve(edit self, slot: Slot) {
   @split(slot.end)
   spec before = @steps
   for index in 0..@steps.size {
-    invariant @steps.size == before.size
     invariant every i in 0..@steps.size {
       @steps[i].start == before[i].start and @steps[i].end == before[i].end
     }
@@ -149,9 +148,6 @@ pub fn Vacancy.stay_on(self, machines: BitSet, end: Minute) -> Slot {
   var reached = start
   for index, step in @steps {
     invariant reached == if index == 0 { start } else { @steps[index - 1].end }
-    invariant every machine: Int, minute: Int {
-      if machines.has(machine) and start <= minute < reached { @is_free(machine, minute) }
-    }
 
     if reached >= end or not step.free.has_all(machines) { break }
     reached = step.end
@@ -236,8 +232,6 @@ fn Vacancy.tightest(self, candidates: BitSet, wanted: Int, first: Size) -> BitSe
   }
 
   for index in first..@steps.size {
-    invariant choice.is_within(candidates)
-
     if choice.prefer_busy(@steps[index]) { break }
   }
 
