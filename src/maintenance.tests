@@ -1,0 +1,93 @@
+// What the screen shows when a running job's machine is already in maintenance.
+import ./screens { app_for, line_from, screen_after }
+import ./snapshot { Snapshot }
+
+// It's Friday at 09:00, and big has 22 hours of its limit left.
+const bad_disk = `
+  {"taken": "2027-01-08T08:59:01Z", "machines": 8,
+   "running": [{"id": "big", "on": "1-8", "started": "2027-01-08T07:00:00Z", "limit": "24h"}],
+   "waiting": [{"id": "w", "machines": 6, "limit": "1h"}],
+   "maintenance": [{"name": "bad disk", "on": "8",
+                    "start": "2027-01-08T08:30:00Z", "end": "2027-01-08T19:00:00Z"}]}
+  `
+
+// Returns the screen for that snapshot, with each of these texts replaced.
+fn screen_with(changes: [(Str, Str)], keys: Str = "", size: (Int, Int) = (80, 24)) -> Text {
+  var file: Text = bad_disk
+  for (from, to) in changes {
+    expect file.count(from) == 1
+    file = file.replace(from, to)
+  }
+
+  screen_after(app_for(Snapshot.parse(file)), keys, size)
+}
+
+fn row_of_w(changes: [(Str, Str)]) -> Text? { line_from(screen_with(changes), "w ") }
+
+test "maintenance that's under way doesn't stop a running job" {
+  screen = screen_with([], each("", "t"))
+  expect line_from(screen, "w ") == "w 6 × 1h Sat 07:00 Sat 07:00 big is running"
+  expect screen.count("no earlier by that alone") == 2
+}
+
+test "the chart shows a machine in maintenance, and then with its job" {
+  // At this width, a column is an hour.
+  expect screen_with([], each("", "t"), (28, 24)).lines()[2..10] == [
+    "1 ▏big                  ▒···",
+    "2 ▏                     ▒···",
+    "3 ▏                     ▒···",
+    "4 ▏                     ▒···",
+    "5 ▏                     ▒···",
+    "6 ▏                     ▒···",
+    "7 ▏                     ····",
+    "8 /bad disk/▏           ····",
+  ]
+}
+
+test "the job ends at its typical time in that forecast" {
+  expect row_of_w([(`"24h"`, `"24h", "typical": "5h"`)])
+    == "w 6 × 1h Sat 07:00 12:00 big is running"
+}
+
+test "a machine goes back to its job after maintenance" {
+  expect row_of_w([("19:00", "10:00"), (`"machines": 6`, `"machines": 1`)])
+    == "w 1 × 1h Sat 07:00 Sat 07:00 big is running"
+}
+
+test "a machine stays in maintenance after its job has ended" {
+  queue = `"a", "machines": 8, "limit": "1h"}, {"id": "b", "machines": 7`
+  screen = screen_with([("24h", "4h"), (`"w", "machines": 6`, queue)], each("", "t"))
+  expect line_from(screen, "a ") == "a 8 × 1h 19:00 19:00 maintenance"
+  expect line_from(screen, "b ") == "b 7 × 1h 11:00 11:00 big is running"
+}
+
+test "maintenance is under way if it covers the first minute, and stops the job if it's later" {
+  expect row_of_w([("08:30", "09:00")]) == "w 6 × 1h Sat 07:00 Sat 07:00 big is running"
+  expect row_of_w([("08:30", "09:01")]) == "w 6 × 1h 09:01 09:01 big is running"
+  expect row_of_w([("08:30", "10:00")]) == "w 6 × 1h 10:00 10:00 big is running"
+}
+
+test "later maintenance stops the job, even on the machine that's closed already" {
+  later = `{"start": "2027-01-08T14:00:00Z", "end": "2027-01-08T15:00:00Z", "on": `
+    + each(`"1"}, `, `"8"}, `)
+  expect row_of_w([(`{"name"`, later + `{"name"`)]) == "w 6 × 1h 14:00 14:00 big is running"
+}
+
+test "offers and gaps leave the job's machines alone" {
+  larger = [(`"machines": 8`, `"machines": 10`)]
+  expect row_of_w(larger) == "w 6 × 1h Sat 07:00 Sat 07:00 big is running"
+
+  screen = screen_with(larger, each("", "t"))
+  expect line_from(screen, "no earlier") == "no earlier by that alone 2 → now, 22h earlier"
+  expect screen.count(" → ") == 1
+
+  lines = screen_with(larger, each("g", "tg"), (80, 40))
+    .lines()
+    .map(line => line.words().list().join(" "))
+  heading = lines.find("Gap opens Machines Longest time request") else panic("no gaps are listed")
+  expect lines[heading + 1..heading + 5] == ["now 2 any", "Sat 07:00 4 any", "Sat 08:00 10 any", ""]
+}
+
+test "a job that has outlasted its limit keeps its machines for a minute" {
+  expect row_of_w([("24h", "1h")]) == "w 6 × 1h 09:01 09:01 big is running"
+}
