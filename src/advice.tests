@@ -31,6 +31,21 @@ test "a cut that doesn't help by itself is a half" {
   expect advice_at(0).next_cut(mine, :time) == Request { machines: 3, limit: 40 }
 }
 
+test "no smaller request is put on a machine that's in use" (generated: Generated, basis: Basis) {
+  snapshot = generated.snapshot()
+  forecast = Forecast.of(snapshot, basis)
+  for position in 0..snapshot.waiting.size {
+    advice = Advice.of(snapshot, forecast, position, snapshot.start)
+    for gap in advice.gaps {
+      slot = advice.slot_for(gap.request) else panic("a gap has room for its own request")
+      for index, job in snapshot.running {
+        if not slot.machines.has_any(job.machines) { continue }
+        expect slot.start >= forecast.running[index].end and slot.start > snapshot.start
+      }
+    }
+  }
+}
+
 // Makes the whole forecast again, with one job's request changed.
 fn start_if_changed(
   take snapshot: Snapshot,

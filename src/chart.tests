@@ -1,4 +1,4 @@
-import ./clusters { closes, cluster, runs, waits }
+import ./clusters { Generated, closes, cluster, runs, waits }
 import ./screens { app_for, aurora, screen_after }
 import ./snapshot { Snapshot }
 
@@ -20,6 +20,31 @@ test "the chart shows jobs, maintenance and free machines where they are" {
     "3 ············▏     ·······",
     "4 ▒a▒▒········▏     /fan//·",
   ]
+}
+
+test "a machine that's in use is drawn with its job until that ends, except during maintenance" (
+  generated: Generated,
+  basis: Basis,
+) {
+  snapshot = generated.snapshot()
+  var app = app_for(snapshot)
+  if basis != app.basis { app.switch_basis() }
+
+  time = TimeAxis { left: snapshot.start, scale: 1, columns: 12 }
+  picture = picture_of(app, time, MachineAxis.new(snapshot.machine_count, snapshot.machine_count))
+  for index, job in snapshot.running {
+    for machine in job.machines.list() {
+      for minute in snapshot.start..max(app.forecast().running[index].end, snapshot.start + 1) {
+        windows = snapshot.maintenance.filter(window => {
+          window.slot.start <= minute < window.slot.end and window.slot.machines.has(machine)
+        })
+
+        drawn = picture.block_at(machine, minute - snapshot.start)
+        expect drawn.map(block => picture.blocks[block].label)
+          == (windows.first()?.name else job.label.id)
+      }
+    }
+  }
 }
 
 test "the chart moves with the clock" {

@@ -27,8 +27,16 @@ pub type Forecast {
 
 // How many jobs have this machine at this minute.
 pub spec fn Forecast.jobs_on(self, machine: Int, minute: Int) -> Int {
-  @running.count(slot => slot.covers(machine, minute))
-    + @waiting.count(place => place is some(slot) and slot.covers(machine, minute))
+  @running.count(slot => slot.covers(machine, minute)) + @waiting_on(machine, minute)
+}
+
+spec fn Forecast.waiting_on(self, machine: Int, minute: Int) -> Int {
+  @waiting.count(place => place is some(slot) and slot.covers(machine, minute))
+}
+
+// The machine is given to a waiting job, or is free to be shown as a gap.
+spec fn Forecast.gives_away(self, machine: Int, minute: Int) -> Bool {
+  @waiting_on(machine, minute) > 0 or @vacancy.is_free(machine, minute)
 }
 
 // Each machine is free or has a job, so placing a job leaves this as it was.
@@ -53,6 +61,21 @@ pub spec fn is_served(job: WaitingJob, place: Slot?, basis: Basis) -> Bool {
   }
 }
 
+spec fn maintenance_begins(snapshot: Snapshot, job: RunningJob, minute: Int) -> Bool {
+  any window in snapshot.maintenance {
+    window.slot.start == minute and window.slot.machines.has_any(job.machines)
+  }
+}
+
+// A running job lasts at least a minute, if there's one left. After that, maintenance that begins
+// on one of its machines stops it, and nothing else cuts it short.
+spec fn is_right_end(snapshot: Snapshot, job: RunningJob, basis: Basis, end: Int) -> Bool {
+  expected = expected_end(job, basis, snapshot.start)
+  min(snapshot.start + 1, end_of_time) <= end <= expected
+    and (end == expected or maintenance_begins(snapshot, job, end))
+    and every minute in snapshot.start + 1..end { not maintenance_begins(snapshot, job, minute) }
+}
+
 pub fn Forecast.of(snapshot: Snapshot, basis: Basis) -> Forecast {
   // No machine has two jobs at once, and one that doesn't exist has none.
   claim every machine: Int, minute: Int {
@@ -67,6 +90,16 @@ pub fn Forecast.of(snapshot: Snapshot, basis: Basis) -> Forecast {
   claim result.running.size == snapshot.running.size
     and result.waiting.size == snapshot.waiting.size
   claim every position, job in snapshot.waiting { is_served(job, result.waiting[position], basis) }
+  claim every index, job in snapshot.running {
+    is_right_end(snapshot, job, basis, result.running[index].end)
+  }
+
+  // A machine that's in use isn't given away before the job on it ends.
+  claim every index, job in snapshot.running, machine: Int, minute: Int {
+    if job.machines.has(machine) and minute < result.running[index].end {
+      not result.gives_away(machine, minute)
+    }
+  }
 
   var forecast = Forecast { running: [], waiting: [], vacancy: in_service(snapshot) }
   for job in snapshot.running {

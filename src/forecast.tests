@@ -78,8 +78,9 @@ test "the forecast agrees with a grid that's filled minute by minute" (
       end = usual
     }
 
-    while not job.machines.list().all(machine => grid.is_clear(machine, snapshot.start, end)) {
-      end -= 1
+    for minute in reverse snapshot.start + 1..end {
+      beginning = snapshot.maintenance.filter(window => window.slot.start == minute)
+      if beginning.any(window => window.slot.machines.has_any(job.machines)) { end = minute }
     }
 
     slot = forecast.running[index]
