@@ -1,19 +1,20 @@
 # Notes
 
 ## Open questions
+The owner has said that these three choices stand for now.
 - The spec gives no snapshot format. A snapshot is one JSON file, so that its running jobs, waiting jobs and maintenance always belong together. Something else has to write it from the cluster's scheduler.
 - The spec doesn't say where typical run times come from. The snapshot gives one for each job, or leaves it out.
-- What if a job that's already running has a limit that reaches into maintenance on its machines? The forecast stops it when the maintenance begins, and frees all of its machines then. The other choice would be to delay the maintenance.
 - Does the cluster have partitions, shared machines, job dependencies or changing priorities? The spec names none, so the forecast has none.
 
 ## Rules that must always hold
 1. The forecast never uses more machines than exist, and never gives one machine to two jobs at once.
-2. No job is forecast to run into maintenance.
+2. No job is forecast to run into maintenance, and no machine is counted as a job's during its maintenance.
 3. A job behind mine in the queue never makes my forecast start later.
 4. Typical run times never affect a time that's shown as coming from requested limits.
 5. My job is forecast to start as soon as the jobs ahead of it leave as many machines as it asks for, for as long as it asks.
 6. If I'm told that a smaller request would start at some time, the forecast for that request says the same.
 7. A snapshot that can't be read never replaces a good one, and I'm told when what I see is out of date.
+8. A machine that the snapshot shows in use is never given to a waiting job, or shown as a gap, before the job on it is forecast to end. That's never sooner than a minute after the forecast begins.
 
 ## Other rules
 - Times are whole minutes, rounded the way that leaves less room. So "now" is the next whole minute.
@@ -21,6 +22,8 @@
 - A job's machines needn't be neighbors. It gets those that were busy most recently, and then those that are needed soonest, and isn't moved to others to make room for a later job.
 - By typical run times, a job still needs room for its whole limit before it can start, since a scheduler can't know that it will end early. The typical start is usually the earlier one, but needn't be.
 - A job with no typical run time, or one above its limit, is supposed to run to its limit. So is a running job that has outlasted its typical time. One that has outlasted its limit keeps its machines for one more minute.
+- Maintenance that's under way, which means that it covers the forecast's first minute, doesn't stop a running job. The machine is counted and drawn as in maintenance while that lasts, and then as the job's if that's still running. No waiting job gets it until both are over.
+- Maintenance that begins after the first minute, on any of a running job's machines, stops the job and frees its other machines. It does so even on a machine that's in maintenance already, as when one window follows another.
 - A job that asks for more machines than exist, or couldn't finish before the year 10000, never starts and holds nobody up.
 - A job's reason is whatever leaves one of its machines just as it starts. In a tie, maintenance comes first, then a running job, then a job ahead of it.
 - An offer keeps the job's place in the queue, so taking it may change the starts of the jobs behind. A gap is for a new job, at the back.

@@ -65,13 +65,15 @@ A moving timetable for a computing cluster. It rereads a snapshot of the running
 }
 ```
 
-Machines are alike, are numbered from 1, and run one job at a time. `waiting` is in the queue's order. `cluster`, `user`, `name`, `typical` and the three lists can be left out, and maintenance with no `on` closes every machine.
+Machines are alike, are numbered from 1, and run one job at a time. `waiting` is in the queue's order. `cluster`, `user`, `name`, `typical` and the three lists can be left out, and maintenance with no `on` closes every machine. Maintenance that's already under way lets a running job finish, and any that begins later on one of its machines stops it.
 
 ## What's proved, and what's tested
 
 Proved, for both forecasts of any snapshot that has been read:
 - No machine has two jobs at once, and no job is on a machine that doesn't exist.
 - No job is on a machine during its maintenance.
+- A running job lasts at least a minute, unless the year 9999 ends first. Maintenance that begins after the first minute on one of its machines stops it, and no other maintenance does.
+- Until a running job ends, none of its machines is given to a waiting job or counted as free. That the gaps, the offers and the chart follow this is only tested.
 - Placing a job leaves the times and machines of all the jobs placed before it as they were. That the jobs behind yours make no difference to your start in the finished forecast is only tested.
 - In the forecast by limits, a waiting job that gets a start is given exactly the time that it asked for, whatever its typical run time.
 
@@ -80,7 +82,7 @@ It's also proved that once the screen is told of a bad file, it keeps its snapsh
 Checked on every call: a waiting job is given as many machines as it asked for.
 
 Only tested:
-- Each job starts as early as it can, and running jobs end when they should. This is compared with a plain minute-by-minute version, on generated clusters.
+- Each job starts as early as it can, and a running job that maintenance doesn't stop ends when it should. This is compared with a plain minute-by-minute version, on generated clusters.
 - Typical run times make no difference to the starts by limits.
 - The offers are just what a new forecast for each smaller request would find, and a new request starts at the first listed gap that it fits.
 - The reasons, reading and rereading snapshots, and the screen.

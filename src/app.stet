@@ -187,7 +187,7 @@ pub fn App.horizon(self) -> Int {
   var last_end = @calendar.now + 60, selected_start = @calendar.now
   for basis in Basis.all {
     forecast = @outlook.value.forecast(basis)
-    for slot in forecast.running { last_end = max(last_end, slot.end) }
+    for stay in forecast.running { last_end = max(last_end, stay.end) }
     for place in forecast.waiting {
       if place is some(slot) { last_end = max(last_end, slot.end) }
     }

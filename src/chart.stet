@@ -44,13 +44,21 @@ fn Picture.new(time: TimeAxis, machines: MachineAxis) -> Picture {
   Picture { time, machines, blocks: [], cells }
 }
 
-// A prominent block covers every row that it has a machine in, and is at least a column wide.
 fn Picture.add(edit self, slot: Slot, label: Str, look: Look, is_prominent: Bool = false) {
+  block = @new_block(label, look)
+  @cover(slot, block, is_prominent)
+}
+
+fn Picture.new_block(edit self, label: Str, look: Look) -> Size {
+  @blocks.push(Block { label, look })
+  @blocks.size - 1
+}
+
+// A prominent block covers every row that it has a machine in, and is at least a column wide.
+fn Picture.cover(edit self, slot: Slot, block: Size, is_prominent: Bool = false) {
   (left, right) = @time.span(slot.start, slot.end, Int(is_prominent))
   if left >= right { return }
 
-  block = @blocks.size
-  @blocks.push(Block { label, look })
   for row in 0..@machines.rows {
     (first, end) = @machines.machines(row)
     count = slot.machines.count_in(first, end)
@@ -95,8 +103,9 @@ fn picture_of(app: App, time: TimeAxis, machines: MachineAxis) -> Picture {
   forecast = app.forecast()
   var picture = Picture.new(time, machines)
   for window in snapshot.maintenance { picture.add(window.slot, window.name, maintenance_look) }
-  for index, slot in forecast.running {
-    picture.add(slot, snapshot.running[index].label.id, solid(running_shades, index))
+  for index, stay in forecast.running {
+    block = picture.new_block(snapshot.running[index].label.id, solid(running_shades, index))
+    for slot in stay.slots { picture.cover(slot, block) }
   }
 
   for index, place in forecast.waiting {

@@ -47,6 +47,19 @@ test "a machine that's in use is drawn with its job until that ends, except duri
   }
 }
 
+// Returns what a row of eight machines shows in each of the first three minutes.
+fn one_row(on: [Size], closed: [Size]) -> List<Text?> {
+  app = app_for(cluster(8, [runs("r", on, 2)], [], [closes("m", closed, 0, 1)]))
+  picture = picture_of(app, TimeAxis { left: 0, scale: 1, columns: 3 }, MachineAxis.new(8, 1))
+  List.filled_by(3, column => picture.block_at(0, column).map(block => picture.blocks[block].label))
+}
+
+test "a cell doesn't count a machine as a job's during its maintenance" {
+  expect one_row(on: [0, 1, 2], closed: [0, 1, 2]) == [none, none, none]
+  expect one_row(on: [0, 1, 2, 3, 4], closed: [0, 1, 2]) == ["m", "r", none]
+  expect one_row(on: [0, 1, 2, 3, 4], closed: [0, 1]) == ["r", "r", none]
+}
+
 test "the chart moves with the clock" {
   var app = app_for(small())
   app.set_time(Moment.epoch() + 5m)

@@ -17,17 +17,25 @@ pub fn run_time(basis: Basis, limit: Minutes, typical: Minutes?) -> Minutes {
   }
 }
 
-// `running` and `waiting` have a slot for each of the snapshot's jobs, in its order. A waiting job
-// that can never start has none.
+// A running job keeps its machines until `end`. Its slots follow each other until then, and leave
+// out each machine for as long as that's in maintenance.
+pub data Stay { end: Minute, slots: List<Slot> }
+
+spec fn Stay.covers(self, machine: Int, minute: Int) -> Bool {
+  any slot in @slots { slot.covers(machine, minute) }
+}
+
+// `running` and `waiting` have an item for each of the snapshot's jobs, in its order. A waiting job
+// that can never start has no slot.
 pub type Forecast {
-  pub readonly running: List<Slot>,
+  pub readonly running: List<Stay>,
   pub readonly waiting: List<Slot?>,
   pub readonly vacancy: Vacancy,
 }
 
 // How many jobs have this machine at this minute.
 pub spec fn Forecast.jobs_on(self, machine: Int, minute: Int) -> Int {
-  @running.count(slot => slot.covers(machine, minute)) + @waiting_on(machine, minute)
+  @running.count(stay => stay.covers(machine, minute)) + @waiting_on(machine, minute)
 }
 
 spec fn Forecast.waiting_on(self, machine: Int, minute: Int) -> Int {
@@ -37,6 +45,15 @@ spec fn Forecast.waiting_on(self, machine: Int, minute: Int) -> Int {
 // The machine is given to a waiting job, or is free to be shown as a gap.
 spec fn Forecast.gives_away(self, machine: Int, minute: Int) -> Bool {
   @waiting_on(machine, minute) > 0 or @vacancy.is_free(machine, minute)
+}
+
+// None of these running jobs' machines is given away before the job on it ends.
+spec fn Forecast.spares(self, jobs: [RunningJob]) -> Bool {
+  jobs.size <= @running.size and every index, job in jobs, machine: Int, minute: Int {
+    if job.machines.has(machine) and minute < @running[index].end {
+      not @gives_away(machine, minute)
+    }
+  }
 }
 
 // Each machine is free or has a job, so placing a job leaves this as it was.
@@ -95,18 +112,32 @@ pub fn Forecast.of(snapshot: Snapshot, basis: Basis) -> Forecast {
   }
 
   // A machine that's in use isn't given away before the job on it ends.
-  claim every index, job in snapshot.running, machine: Int, minute: Int {
-    if job.machines.has(machine) and minute < result.running[index].end {
-      not result.gives_away(machine, minute)
-    }
-  }
+  claim result.spares(snapshot.running)
 
   var forecast = Forecast { running: [], waiting: [], vacancy: in_service(snapshot) }
-  for job in snapshot.running {
-    forecast.add_running(job, expected_end(job, basis, snapshot.start))
+  for index, job in snapshot.running {
+    invariant forecast.running.size == index and forecast.waiting.is_empty()
+    invariant forecast.spares(snapshot.running[..index])
+    invariant every i in 0..index {
+      is_right_end(snapshot, snapshot.running[i], basis, forecast.running[i].end)
+    }
+
+    invariant every machine: Int, minute: Int {
+      if minute < snapshot.start { not forecast.vacancy.is_free(machine, minute) }
+    }
+
+    end = running_end(snapshot, job, basis)
+    forecast.add_running(Slot { start: snapshot.start, end, machines: job.machines })
   }
 
-  for job in snapshot.waiting { forecast.add_waiting(job, basis) }
+  spec running = forecast.running
+  for job in snapshot.waiting {
+    invariant identical(forecast.running, running)
+    invariant forecast.spares(snapshot.running)
+
+    forecast.add_waiting(job, basis)
+  }
+
   forecast
 }
 
@@ -138,14 +169,28 @@ pub fn expected_end(job: RunningJob, basis: Basis, now: Minute) -> Minute {
   min(end, end_of_time)
 }
 
-fn Forecast.add_running(edit self, job: RunningJob, end: Minute) {
+// Maintenance that's under way doesn't stop a running job, but any that begins later does. That
+// can't be read from the vacancy, since it may begin on a machine that's closed already.
+fn running_end(snapshot: Snapshot, job: RunningJob, basis: Basis) -> Minute {
+  claim is_right_end(snapshot, job, basis, result)
+
+  var end = expected_end(job, basis, snapshot.start)
+  for window in snapshot.maintenance {
+    if snapshot.start < window.slot.start < end and window.slot.machines.has_any(job.machines) {
+      end = window.slot.start
+    }
+  }
+
+  end
+}
+
+fn Forecast.add_running(edit self, slot: Slot) {
   claim every machine: Int, minute: Int {
     @capacity(machine, minute) == (old self).capacity(machine, minute)
   }
 
-  slot = @vacancy.stay_on(job.machines, end)
+  @running.push(Stay { end: slot.end, slots: @vacancy.free_parts(slot) })
   @vacancy.reserve(slot)
-  @running.push(slot)
 }
 
 // A scheduler can't know that a job will end early. So on either basis the job needs room for its
@@ -156,6 +201,10 @@ fn Forecast.add_waiting(edit self, job: WaitingJob, basis: Basis) {
   claim identical(@waiting[..@waiting.size - 1], old @waiting) and identical(@running, old @running)
   claim every machine: Int, minute: Int {
     @capacity(machine, minute) == (old self).capacity(machine, minute)
+  }
+
+  claim every machine: Int, minute: Int {
+    if @gives_away(machine, minute) { (old self).gives_away(machine, minute) }
   }
 
   claim is_served(job, @waiting[@waiting.size - 1], basis)

@@ -83,9 +83,15 @@ test "the forecast agrees with a grid that's filled minute by minute" (
       if beginning.any(window => window.slot.machines.has_any(job.machines)) { end = minute }
     }
 
-    slot = forecast.running[index]
-    expect (slot.start, slot.end, slot.machines.list())
-      == (snapshot.start, end, job.machines.list())
+    stay = forecast.running[index]
+    expect stay.end == end
+    for minute in 0..grid_minutes {
+      held = stay.slots.filter(slot => slot.start <= minute < slot.end)
+      expect held.flat_map(slot => slot.machines.list()) == job.machines.list().filter(machine => {
+        snapshot.start <= minute < end and grid.is_clear(machine, minute, minute + 1)
+      })
+    }
+
     grid.fill(job.machines.list(), snapshot.start, end)
   }
 

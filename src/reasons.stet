@@ -22,7 +22,7 @@ pub fn reason(snapshot: Snapshot, forecast: Forecast, position: Size) -> Reason 
   window = snapshot.maintenance.find_where(window => makes_way(window.slot, slot))
   if window is some(index) { return :maintenance(index) }
 
-  running = forecast.running.find_where(other => makes_way(other, slot))
+  running = forecast.running.find_where(stay => stay.slots.any(other => makes_way(other, slot)))
   if running is some(index) { return :running(index) }
 
   ahead = forecast.waiting[..position].find_where(

@@ -34,7 +34,7 @@ test "a job never waits for one that's behind it, or that's on other machines" (
     slot = place else continue
     cause = match why {
       :maintenance(index) => snapshot.maintenance[index].slot
-      :running(index) => forecast.running[index]
+      :running(index) => forecast.running[index].slots.last() else panic("that job never runs")
       :ahead(index) => forecast.waiting[index] else panic("that job never starts")
       :ready | :too_large | :out_of_time => continue
     }

@@ -137,23 +137,51 @@ pub fn Vacancy.since(self, now: Minute) -> Vacancy {
   Vacancy { steps }
 }
 
-// Returns a slot on these machines from the very start. It ends at `end`, or sooner if one of them
-// stops being free.
-pub fn Vacancy.stay_on(self, machines: BitSet, end: Minute) -> Slot {
+// Returns what's free of this slot, in order of time. A new part begins whenever that changes.
+pub fn Vacancy.free_parts(self, slot: Slot) -> List<Slot> {
   claim every machine: Int, minute: Int {
-    if result.covers(machine, minute) { @is_free(machine, minute) }
+    (any part in result { part.covers(machine, minute) })
+      == (slot.covers(machine, minute) and @is_free(machine, minute))
   }
 
-  start = @steps[0].start
-  var reached = start
+  var parts = List<Slot>()
+  var left_out = BitSet.new()  // The slot's machines that aren't in the last part.
   for index, step in @steps {
-    invariant reached == if index == 0 { start } else { @steps[index - 1].end }
+    invariant every machine: Int, minute: Int {
+      (any part in parts { part.covers(machine, minute) })
+        == (slot.covers(machine, minute)
+          and any done in @steps[..index] { done.covers(machine, minute) })
+    }
 
-    if reached >= end or not step.free.has_all(machines) { break }
-    reached = step.end
+    invariant if parts.last() is some(last) {
+      index > 0
+        and last.start < last.end
+        and last.end == min(@steps[index - 1].end, slot.end)
+        and last.start >= slot.start
+        and slot.machines.has_all(last.machines)
+        and every machine: Int {
+          left_out.has(machine) == (slot.machines.has(machine) and not last.machines.has(machine))
+        }
+    }
+
+    (start, end) = (max(step.start, slot.start), min(step.end, slot.end))
+    if start >= end { continue }
+
+    if edit parts.last() is some(last)
+        and step.free.has_all(last.machines)
+        and not step.free.has_any(left_out) {
+      last.end = end
+    } else {
+      var machines = copy slot.machines
+      machines.retain_all(step.free)
+      left_out = copy slot.machines
+      left_out.remove_all(machines)
+      if left_out.is_empty() { left_out = BitSet.new() }  // An emptied set is slow to search.
+      parts.push(Slot { start, end, machines })
+    }
   }
 
-  Slot { start, end: min(reached, end), machines }
+  parts
 }
 
 // Returns the first slot in which enough machines stay free for the whole of the request.

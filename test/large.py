@@ -26,6 +26,10 @@ def snapshot(machines, queue_length):
         {"start": "2027-01-11T08:00:00Z", "end": "2027-01-11T16:00:00Z"},
         {"on": f"1-{machines // 8}", "start": "2027-01-08T19:00:00Z", "end": "2027-01-08T21:00:00Z"},
     ]
+    maintenance += [
+        {"on": f"{i * share + 1}", "start": TAKEN, "end": f"2027-01-08T{10 + i % 12}:00:00Z"}
+        for i in range(0, 190, 5)
+    ]
     return dict(
         taken=TAKEN, machines=machines, running=running, waiting=waiting, maintenance=maintenance
     )
