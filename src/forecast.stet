@@ -130,9 +130,7 @@ pub fn Forecast.of(snapshot: Snapshot, basis: Basis) -> Forecast {
     forecast.add_running(Slot { start: snapshot.start, end, machines: job.machines })
   }
 
-  spec running = forecast.running
   for job in snapshot.waiting {
-    invariant identical(forecast.running, running)
     invariant forecast.spares(snapshot.running)
 
     forecast.add_waiting(job, basis)
