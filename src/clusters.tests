@@ -33,38 +33,49 @@ pub fn closes(name: Str, on: [Size], start: Minute, end: Minute) -> Maintenance 
   Maintenance { name, slot: Slot { start, end, machines: BitSet.of(on) } }
 }
 
-// A generated cluster has five machines and short jobs, so that ties and exact fits are common.
-pub const generated_size = 5
+// A generated cluster has five racks and short jobs, so that ties and exact fits are common.
+const rack_count = 5
 pub type Length = Int where 1 <= it <= 12
-pub type Width = Int where 1 <= it <= generated_size + 1
+pub type Width = Int where 1 <= it <= rack_count + 1
 pub type Early = Int where 0 <= it <= 30
 pub data Times { limit: Length, typical: Length? }
 
+// How many machines each rack has. A set of machines takes a word for every 64, so the larger
+// layouts have racks that end just before, at and just after the end of a word.
+pub table Layout | racks: [Size; rack_count] {
+  one_word       | [1, 1, 1, 1, 1]
+  two_words      | [1, 62, 1, 1, 3]
+  three_words    | [64, 2, 30, 33, 1]
+}
+
 pub data Generated {
+  layout: Layout,
   age: Early,
   running: [Times; 3],
-  owners: [u8; generated_size],
+  owners: [u8; rack_count],
   waiting: [(Width, Times); 9],
-  windows: [(Early, Length, [Bool; generated_size]); 2],
+  windows: [(Early, Length, [Bool; rack_count]); 2],
 }
 
 pub fn Generated.snapshot(self) -> Snapshot {
-  var result = cluster(generated_size)
+  var result = cluster(@layout.racks.sum())
   result.start = @age % 6
   result.taken = minutes.moment(result.start)
   for index, times in @running {
-    on = machines_where(machine => @owners[machine] % 5 == index)
+    on = @layout.machines_where(rack => @owners[rack] % 5 == index)
     if not on.is_empty() {
       result.running.push(runs("r{index}", on, times.limit, times.typical))
     }
   }
 
+  // A job asks for as many machines as a few racks have, though it may get those of others.
   for index, (width, times) in @waiting {
-    result.waiting.push(waits("w{index}", width, times.limit, times.typical))
+    machines = List.filled_by(width, rack => @layout.racks[(index + rack) % rack_count]).sum()
+    result.waiting.push(waits("w{index}", machines, times.limit, times.typical))
   }
 
   for index, (start, length, is_closed) in @windows {
-    on = machines_where(machine => is_closed[machine])
+    on = @layout.machines_where(rack => is_closed[rack])
     if not on.is_empty() {
       result.maintenance.push(closes("m{index}", on, start, start + length))
     }
@@ -73,6 +84,14 @@ pub fn Generated.snapshot(self) -> Snapshot {
   result
 }
 
-fn machines_where(is_chosen: fn(Size) -> Bool) -> List<Size> {
-  List.filled_by(generated_size, machine => Size(machine)).filter(machine => is_chosen(machine))
+fn Layout.machines_where(self, is_chosen: fn(Size) -> Bool) -> List<Size> {
+  var machines = List<Size>()
+  for rack, size in @racks {
+    first = @racks[..rack].sum()
+    if is_chosen(rack) {
+      machines.append(List.filled_by(size, offset => Size(first + offset)))
+    }
+  }
+
+  machines
 }

@@ -44,6 +44,15 @@ test "a short job takes the shortest gap that it fits" {
   expect machines_for(vacancy, 2, 10) == [1, 2]
 }
 
+test "machines are counted and chosen across the words of a set" {
+  all_but_three = BitSet.of([63, 64, 129]).complement(130).list()
+  vacancy = with_busy(130, [slot(0, 10, all_but_three), slot(5, 10, [129])])
+  expect machines_for(vacancy, 1, 5) == [129]
+  expect machines_for(vacancy, 2, 6) == [63, 64]
+  expect start_of(vacancy, 3, 5) == 0 and start_of(vacancy, 3, 6) == 10
+  expect start_of(vacancy, 130, 1) == 10 and start_of(vacancy, 131, 1) is none
+}
+
 fn gap(start: Minute, machines: Int, limit: Minutes) -> Gap {
   Gap { start, request: Request { machines, limit } }
 }
@@ -66,10 +75,19 @@ type Small = Int where 0 <= it <= 12
 test "every request starts at the first gap that it fits" (
   busy: [(Small, Small, u8); 8],
   now: Small,
+  is_spread_out: Bool,
 ) {
-  slots = busy.map(((start, length, machine)) => slot(start * 2, start * 2 + length, [machine % 4]))
-  vacancy = with_busy(4, slots).since(now)
-  gaps = vacancy.gaps(4)
+  // Only four machines are ever free, and they're in one word of a set or in three.
+  usable: [Size; 4] = if is_spread_out { [0, 63, 64, 128] } else { [0, 1, 2, 3] }
+  machine_count = usable[3] + 1
+  var slots = busy.map(((start, length, machine)) => slot(start * 2, start * 2 + length, [
+    usable[machine % 4],
+  ]))
+  others = BitSet.of(usable).complement(machine_count)
+  slots.push(Slot { start: 0, end: end_of_time, machines: others })
+
+  vacancy = with_busy(machine_count, slots).since(now)
+  gaps = vacancy.gaps(machine_count)
   for listed in gaps {
     expect vacancy.earliest(listed.request)?.start == listed.start
   }
