@@ -1,7 +1,7 @@
 // Plays the queue forward. Each job in turn gets the first room that the jobs ahead of it have
 // left, and keeps it. So a job passes others only by using a gap that none of them could.
 import ./minutes { Minute, Minutes, end_of_time }
-import ./snapshot { RunningJob, Snapshot, WaitingJob }
+import ./snapshot { RunningJob, Snapshot, WaitingJob, are_apart }
 import ./vacancy { Slot, Vacancy }
 
 // How long a forecast supposes that jobs run for.
@@ -67,12 +67,20 @@ pub spec fn is_in_service(snapshot: Snapshot, machine: Int, minute: Int) -> Bool
     and every window in snapshot.maintenance { not window.slot.covers(machine, minute) }
 }
 
-// A job has as many machines as it asks for, and by limits it has them for as long as it asks.
+// A waiting job runs for as long as it asks, or for its typical time if that counts and is shorter.
+spec fn supposed_length(job: WaitingJob, basis: Basis) -> Int {
+  if basis is :typical and job.typical is some(usual) and usual < job.request.limit {
+    usual
+  } else {
+    job.request.limit
+  }
+}
+
+// A job that gets a start has as many machines as it asks for, for as long as it's supposed to run.
 pub spec fn is_served(job: WaitingJob, place: Slot?, basis: Basis) -> Bool {
   if place is some(slot) {
     slot.machines.count() == job.request.machines
-      and slot.start < slot.end <= slot.start + job.request.limit
-      and (basis is :typical or slot.end == slot.start + job.request.limit)
+      and slot.end - slot.start == supposed_length(job, basis)
   } else {
     true
   }
@@ -84,13 +92,35 @@ spec fn maintenance_begins(snapshot: Snapshot, job: RunningJob, minute: Int) -> 
   }
 }
 
+// Left alone, a running job ends at the first of these that's still to come: its typical time, if
+// that counts and is below its limit, then its limit, and then a minute from now.
+spec fn undisturbed_end(job: RunningJob, basis: Basis, now: Int) -> Int {
+  age = now - job.started
+  if basis is :typical and job.typical is some(usual) and age < usual < job.limit {
+    job.started + usual
+  } else if age < job.limit {
+    job.started + job.limit
+  } else {
+    now + 1
+  }
+}
+
 // A running job lasts at least a minute, if there's one left. After that, maintenance that begins
 // on one of its machines stops it, and nothing else cuts it short.
 spec fn is_right_end(snapshot: Snapshot, job: RunningJob, basis: Basis, end: Int) -> Bool {
-  expected = expected_end(job, basis, snapshot.start)
+  expected = min(undisturbed_end(job, basis, snapshot.start), end_of_time)
   min(snapshot.start + 1, end_of_time) <= end <= expected
     and (end == expected or maintenance_begins(snapshot, job, end))
     and every minute in snapshot.start + 1..end { not maintenance_begins(snapshot, job, minute) }
+}
+
+// A running job is on its own machines and no others, from the first minute until it ends, except
+// while they're in maintenance.
+spec fn Stay.is_on_machines_of(self, job: RunningJob, snapshot: Snapshot) -> Bool {
+  every machine: Int, minute: Int {
+    @covers(machine, minute)
+      == (job.machines.has(machine) and minute < @end and is_in_service(snapshot, machine, minute))
+  }
 }
 
 pub fn Forecast.of(snapshot: Snapshot, basis: Basis) -> Forecast {
@@ -104,11 +134,22 @@ pub fn Forecast.of(snapshot: Snapshot, basis: Basis) -> Forecast {
     if window.slot.covers(machine, minute) { result.jobs_on(machine, minute) == 0 }
   }
 
+  // A machine is free just when it's in service and no job has it.
+  claim every machine: Int, minute: Int {
+    result.vacancy.is_free(machine, minute)
+      == (is_in_service(snapshot, machine, minute) and result.jobs_on(machine, minute) == 0)
+  }
+
   claim result.running.size == snapshot.running.size
     and result.waiting.size == snapshot.waiting.size
   claim every position, job in snapshot.waiting { is_served(job, result.waiting[position], basis) }
   claim every index, job in snapshot.running {
     is_right_end(snapshot, job, basis, result.running[index].end)
+  }
+
+  // Reading a snapshot makes sure of the condition.
+  claim if are_apart(snapshot.running) {
+    every index, job in snapshot.running { result.running[index].is_on_machines_of(job, snapshot) }
   }
 
   // A machine that's in use isn't given away before the job on it ends.
@@ -124,6 +165,19 @@ pub fn Forecast.of(snapshot: Snapshot, basis: Basis) -> Forecast {
 
     invariant every machine: Int, minute: Int {
       if minute < snapshot.start { not forecast.vacancy.is_free(machine, minute) }
+    }
+
+    invariant if are_apart(snapshot.running) {
+      every i in 0..index {
+        forecast.running[i].is_on_machines_of(snapshot.running[i], snapshot)
+      }
+    }
+
+    invariant every machine: Int, minute: Int {
+      forecast.vacancy.is_free(machine, minute)
+        == (is_in_service(snapshot, machine, minute) and every i in 0..index {
+          not (snapshot.running[i].machines.has(machine) and minute < forecast.running[i].end)
+        })
     }
 
     end = running_end(snapshot, job, basis)
@@ -162,6 +216,8 @@ fn in_service(snapshot: Snapshot) -> Vacancy {
 // Returns when a running job should end, if no maintenance stops it. One that has outlasted its
 // typical time may run to its limit, and one that has outlasted that is about to be stopped.
 pub fn expected_end(job: RunningJob, basis: Basis, now: Minute) -> Minute {
+  claim result == min(undisturbed_end(job, basis, now), end_of_time)
+
   usual_end = job.started + run_time(basis, job.limit, job.typical)
   end = if usual_end > now { usual_end } else { max(job.started + job.limit, now + 1) }
   min(end, end_of_time)

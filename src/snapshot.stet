@@ -34,6 +34,13 @@ pub data Snapshot {
   maintenance: List<Maintenance>,
 }
 
+// No two of these jobs have a machine in common.
+pub spec fn are_apart(jobs: [RunningJob]) -> Bool {
+  every later in 0..jobs.size, earlier in 0..later, machine: Int {
+    not (jobs[earlier].machines.has(machine) and jobs[later].machines.has(machine))
+  }
+}
+
 pub data Invalid { message: Text }
 
 data SnapshotJson is Json {
@@ -67,6 +74,8 @@ data WaitingJson is Json {
 data MaintenanceJson is Json { name: Text = "", on: Text?, start: Moment, end: Moment }
 
 pub fn Snapshot.parse(bytes: [u8]) -> Snapshot {
+  claim if succeeds { are_apart(result.running) }
+
   file = json.decode_strict<SnapshotJson>(bytes) catch e {
     fail Invalid { message: if e.path.is_empty() { "{e.reason}" } else { "{e.path} {e.reason}" } }
   }
@@ -134,8 +143,15 @@ fn Snapshot.check_ids(self) {
 }
 
 fn Snapshot.check_machines(self) {
+  claim succeeds == are_apart(@running)
+
   var busy = BitSet.new()
-  for job in @running {
+  for index, job in @running {
+    invariant are_apart(@running[..index])
+    invariant every machine: Int {
+      busy.has(machine) == any i in 0..index { @running[i].machines.has(machine) }
+    }
+
     if busy.has_any(job.machines) {
       fail invalid("job {job.label.id}", "is on a machine that another job is using")
     }
