@@ -1,5 +1,6 @@
 // Plays the queue forward. Each job in turn gets the first room that the jobs ahead of it have
 // left, and keeps it. So a job passes others only by using a gap that none of them could.
+import ./counting { size_of }
 import ./minutes { Minute, Minutes, end_of_time }
 import ./snapshot { RunningJob, Snapshot, WaitingJob, are_apart }
 import ./vacancy { Slot, Vacancy }
@@ -79,7 +80,7 @@ spec fn supposed_length(job: WaitingJob, basis: Basis) -> Int {
 // A job that gets a start has as many machines as it asks for, for as long as it's supposed to run.
 pub spec fn is_served(job: WaitingJob, place: Slot?, basis: Basis) -> Bool {
   if place is some(slot) {
-    slot.machines.count() == job.request.machines
+    size_of(slot.machines) == job.request.machines
       and slot.end - slot.start == supposed_length(job, basis)
   } else {
     true

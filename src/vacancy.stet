@@ -1,5 +1,6 @@
 // Which machines are free at each minute, and the search for room among them.
 import bitset { BitSet }
+import ./counting { count, size_of }
 import ./minutes { Minute, Minutes, end_of_time }
 
 // Some machines, from `start` until just before `end`. Machines are numbered from 0.
@@ -187,7 +188,7 @@ pub fn Vacancy.free_parts(self, slot: Slot) -> List<Slot> {
 // Returns the first slot in which enough machines stay free for the whole of the request.
 pub fn Vacancy.earliest(self, request: Request) -> Slot? {
   claim if result is some(slot) {
-    slot.end == slot.start + request.limit and slot.machines.count() == request.machines
+    slot.end == slot.start + request.limit and size_of(slot.machines) == request.machines
   }
 
   claim if result is some(slot) {
@@ -205,7 +206,6 @@ pub fn Vacancy.earliest(self, request: Request) -> Slot? {
       :too_few_from(index) => first = index + 1
       :enough(candidates) => {
         machines = @tightest(candidates, request.machines, first)
-        if machines.count() != request.machines { panic("a job got the wrong number of machines") }
         return Slot { start, end, machines }
       }
     }
@@ -220,6 +220,7 @@ type Search = enough(BitSet) | too_few_from(Size)
 // since a shortage among the later steps also rules out every start up to them.
 fn Vacancy.free_throughout(self, first: Size, last: Size, wanted: Int) -> Search {
   require first <= last < @steps.size
+  claim if result is :enough(machines) { size_of(machines) >= wanted }
   claim if result is :enough(machines) {
     every machine: Int, minute: Int {
       if machines.has(machine) and @steps[first].start <= minute < @steps[last].end {
@@ -238,8 +239,10 @@ fn Vacancy.free_throughout(self, first: Size, last: Size, wanted: Int) -> Search
       }
     }
 
+    invariant index > last or size_of(machines) >= wanted
+
     machines.retain_all(@steps[index].free)
-    if machines.count() < wanted { return :too_few_from(index) }
+    if count(machines) < wanted { return :too_few_from(index) }
   }
 
   :enough(machines)
@@ -250,20 +253,27 @@ fn Vacancy.free_throughout(self, first: Size, last: Size, wanted: Int) -> Search
 // soonest.
 fn Vacancy.tightest(self, candidates: BitSet, wanted: Int, first: Size) -> BitSet {
   require first < @steps.size
-  claim candidates.has_all(result)
+  proved require 0 <= wanted <= size_of(candidates)
+  claim candidates.has_all(result) and size_of(result) == wanted
 
   var choice = Choice { chosen: BitSet.new(), tied: candidates, missing: wanted }
+  proof counting.list_has_its_size(choice.chosen, [])
   for index in reverse 0..first {
-    invariant choice.is_within(candidates)
+    invariant choice.is_within(candidates) and choice.can_reach(wanted)
 
     if choice.prefer_busy(@steps[index]) { break }
   }
 
   for index in first..@steps.size {
+    invariant choice.is_within(candidates) and choice.can_reach(wanted)
+
     if choice.prefer_busy(@steps[index]) { break }
   }
 
-  choice.chosen.add_all(BitSet.of(choice.tied.list().first_items(choice.missing)))
+  rest = counting.lowest(choice.tied, choice.missing)
+  spec preferred = choice.chosen
+  choice.chosen.add_all(rest)
+  proof counting.parts_add_up(preferred, rest, choice.chosen)
   choice.chosen
 }
 
@@ -276,6 +286,12 @@ spec fn Choice.is_within(self, machines: BitSet) -> Bool {
   }
 }
 
+spec fn Choice.can_reach(self, wanted: Int) -> Bool {
+  size_of(@chosen) + @missing == wanted
+    and 0 <= @missing <= size_of(@tied)
+    and every machine: Int { not (@chosen.has(machine) and @tied.has(machine)) }
+}
+
 // Prefers the machines that are busy in this step, and returns true if there are enough of those.
 fn Choice.prefer_busy(edit self, step: Step) -> Bool {
   claim every machine: Int {
@@ -284,17 +300,26 @@ fn Choice.prefer_busy(edit self, step: Step) -> Bool {
     }
   }
 
+  claim every wanted: Int {
+    if (old self).can_reach(wanted) { @can_reach(wanted) }
+  }
+
   if step.free.has_all(@tied) { return false }
   var busy = copy @tied
   busy.remove_all(step.free)
-  if busy.count() >= @missing {
+  if count(busy) >= @missing {
     @tied = busy
     return true
   }
 
-  @missing -= busy.count()
+  @missing -= count(busy)
   @chosen.add_all(busy)
   @tied.remove_all(busy)
+  proof counting.parts_add_up(@tied, busy, old @tied)
+  proof if not (old @chosen).has_any(old @tied) {
+    counting.parts_add_up(old @chosen, busy, @chosen)
+  }
+
   false
 }
 
@@ -322,10 +347,10 @@ pub fn Vacancy.gaps(self, machine_count: Size) -> List<Gap> {
 // Returns the requests that could begin at step `first` and couldn't be any wider or longer.
 fn Vacancy.largest_requests(self, first: Size) -> List<Request> {
   var requests = List<Request>(), machines = copy @steps[first].free
-  var count = machines.count()
+  var width = count(machines)
   for index in first..@steps.size {
     // Whatever fits these machines could have begun a step sooner.
-    if count == 0 or (first > 0 and @steps[first - 1].free.has_all(machines)) { break }
+    if width == 0 or (first > 0 and @steps[first - 1].free.has_all(machines)) { break }
 
     if @steps.get(index + 1) is some(next) {
       machines.retain_all(next.free)
@@ -333,10 +358,10 @@ fn Vacancy.largest_requests(self, first: Size) -> List<Request> {
       machines.clear()
     }
 
-    if machines.count() < count
+    if count(machines) < width
         and Minutes.of(@steps[index].end - @steps[first].start) is some(limit) {
-      requests.push(Request { machines: count, limit })
-      count = machines.count()
+      requests.push(Request { machines: width, limit })
+      width = count(machines)
     }
   }
 
