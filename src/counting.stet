@@ -5,6 +5,9 @@ pub spec fn size_of(machines: BitSet) -> Int {
   opaque
 
   claim result >= 0
+  claim if result > 0 {
+    any machine: Int { machines.has(machine) }
+  }
 
   size_below(machines, bound(machines))
 }

@@ -16,6 +16,11 @@ pub fn Request.is_within(self, other: Request) -> Bool {
   @machines <= other.machines and @limit <= other.limit
 }
 
+// The slot has enough machines for this request, for just as long as it asks.
+pub spec fn Slot.suits(self, request: Request) -> Bool {
+  @end == @start + request.limit and size_of(@machines) >= request.machines
+}
+
 // A stretch of time in which the same machines are free.
 data Step { start: Minute, end: Minute, free: BitSet }
 
@@ -38,10 +43,18 @@ pub type Vacancy { steps: List<Step> }
   claim every i in 0..@steps.size, j in 0..@steps.size {
     if i < j { @steps[i].end <= @steps[j].start }
   }
-  claim every step in @steps { step.start <= step.end }
+  claim every step in @steps {
+    step.start < step.end or (step.start == step.end and @steps.size == 1)
+  }
 
 pub spec fn Vacancy.is_free(self, machine: Int, minute: Int) -> Bool {
   any step in @steps { step.covers(machine, minute) }
+}
+
+pub spec fn Vacancy.has_room(self, slot: Slot) -> Bool {
+  every machine: Int, minute: Int {
+    if slot.covers(machine, minute) { @is_free(machine, minute) }
+  }
 }
 
 // Every machine is free from `start` on.
@@ -106,7 +119,10 @@ pub fn Vacancy.without(self, slots: [Slot]) -> Vacancy {
   }
 
   var released = BitSet.new()
-  for step in @steps {
+  for at, step in @steps {
+    invariant vacancy.steps[0].start == @steps[0].start
+    invariant at == @steps.size or vacancy.steps[vacancy.steps.size - 1].end == @steps[at].start
+
     for index in ending.get(step.start) else [] { released.remove_all(slots[index].machines) }
     for index in starting.get(step.start) else [] { released.add_all(slots[index].machines) }
     var free = copy step.free
@@ -120,6 +136,8 @@ pub fn Vacancy.without(self, slots: [Slot]) -> Vacancy {
 // Adds a step, or lengthens the last if that has the same machines.
 fn Vacancy.extend(edit self, end: Minute, take free: BitSet) {
   require end >= @steps[@steps.size - 1].end
+  proved require end > @steps[@steps.size - 1].end or end == @steps[0].start
+  claim @steps[@steps.size - 1].end == end and @steps[0].start == (old @steps)[0].start
 
   last = @steps.size - 1
   if @steps[last].start == @steps[last].end or @steps[last].free.key() == free.key() {
@@ -191,19 +209,44 @@ pub fn Vacancy.earliest(self, request: Request) -> Slot? {
     slot.end == slot.start + request.limit and size_of(slot.machines) == request.machines
   }
 
-  claim if result is some(slot) {
-    every machine: Int, minute: Int {
-      if slot.covers(machine, minute) { @is_free(machine, minute) }
+  claim if result is some(slot) { @has_room(slot) }
+
+  // No choice of machines would let it start sooner, and it's none only if there's no room at all.
+  claim every other: Slot {
+    if other.suits(request) and @has_room(other) {
+      result is some(slot) and slot.start <= other.start
     }
+  }
+
+  prove every other: Slot {
+    if other.suits(request) and @has_room(other) { @steps[0].start <= other.start }
+  } by {
+    room_is_in_steps(self, other, 0, 0)
   }
 
   var first = 0
   while first < @steps.size {
+    invariant every other: Slot {
+      if other.suits(request) and @has_room(other) {
+        first < @steps.size and @steps[first].start <= other.start
+      }
+    }
+
     start = @steps[first].start
     end = try Minute.of(start + request.limit)
     last = @steps.partition_point(step => step.end < end)
     match @free_throughout(first, last, request.machines) {
-      :too_few_from(index) => first = index + 1
+      :too_few_from(index) => {
+        prove every other: Slot {
+          if other.suits(request) and @has_room(other) {
+            index + 1 < @steps.size and @steps[index + 1].start <= other.start
+          }
+        } by {
+          room_is_in_steps(self, other, index, last)
+        }
+
+        first = index + 1
+      }
       :enough(candidates) => {
         machines = @tightest(candidates, request.machines, first)
         return Slot { start, end, machines }
@@ -212,6 +255,35 @@ pub fn Vacancy.earliest(self, request: Request) -> Slot? {
   }
 
   none
+}
+
+// These machines are free in all of the steps from `first` to `last`.
+spec fn Vacancy.keeps_free(self, machines: BitSet, first: Int, last: Int) -> Bool {
+  every i, step in @steps, machine: Int {
+    if first <= i <= last and machines.has(machine) { step.free.has(machine) }
+  }
+}
+
+// Free room lies within the steps, and its machines are free in each step that it touches.
+proof fn room_is_in_steps(vacancy: Vacancy, room: Slot, first: Int, last: Int) {
+  require vacancy.has_room(room) and room.start < room.end and size_of(room.machines) > 0
+  require 0 <= first <= last < vacancy.steps.size
+  claim vacancy.steps[0].start <= room.start < vacancy.steps[vacancy.steps.size - 1].end
+  claim if room.start < vacancy.steps[first].end and vacancy.steps[last].start < room.end {
+    vacancy.keeps_free(room.machines, first, last)
+  }
+
+  prove every machine: Int {
+    if room.machines.has(machine) { vacancy.is_free(machine, room.start) }
+  }
+
+  prove every step in vacancy.steps, machine: Int {
+    if room.start < step.end and step.start < room.end and room.machines.has(machine) {
+      step.free.has(machine)
+    }
+  } by {
+    prove vacancy.is_free(machine, max(step.start, room.start))
+  }
 }
 
 type Search = enough(BitSet) | too_few_from(Size)
@@ -229,8 +301,19 @@ fn Vacancy.free_throughout(self, first: Size, last: Size, wanted: Int) -> Search
     }
   }
 
+  claim if result is :too_few_from(index) {
+    first <= index <= last and every other: BitSet {
+      if @keeps_free(other, index, last) { size_of(other) < wanted }
+    }
+  }
+
   var machines = copy @steps[last].free
   for index in reverse first..last + 1 {
+    invariant every machine: Int {
+      machines.has(machine)
+        or any i in min(index, last)..last + 1 { not @steps[i].free.has(machine) }
+    }
+
     invariant every machine: Int, minute: Int {
       if machines.has(machine)
           and index <= last
@@ -242,7 +325,15 @@ fn Vacancy.free_throughout(self, first: Size, last: Size, wanted: Int) -> Search
     invariant index > last or size_of(machines) >= wanted
 
     machines.retain_all(@steps[index].free)
-    if count(machines) < wanted { return :too_few_from(index) }
+    if count(machines) < wanted {
+      prove every other: BitSet {
+        if @keeps_free(other, index, last) { size_of(other) < wanted }
+      } by {
+        counting.part_is_no_larger(other, machines)
+      }
+
+      return :too_few_from(index)
+    }
   }
 
   :enough(machines)
