@@ -64,6 +64,15 @@ proof fn any_bound_will_do(machines: BitSet, limit: Int) {
   prove every more in bound(machines)..limit + 1 { size_below(machines, more) == size_of(machines) }
 }
 
+pub proof fn all_are_counted(machines: BitSet, machine_count: Size) {
+  require every machine: Int { machines.has(machine) == (0 <= machine < machine_count) }
+  claim size_of(machines) == machine_count
+
+  limit = max(bound(machines), machine_count)
+  any_bound_will_do(machines, limit)
+  prove every below in 0..limit + 1 { size_below(machines, below) == min(below, machine_count) }
+}
+
 pub proof fn part_is_no_larger(part: BitSet, whole: BitSet) {
   require every machine: Int {
     if part.has(machine) { whole.has(machine) }

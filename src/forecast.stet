@@ -1,9 +1,10 @@
 // Plays the queue forward. Each job in turn gets the first room that the jobs ahead of it have
 // left, and keeps it. So a job passes others only by using a gap that none of them could.
+import bitset { BitSet }
 import ./counting { size_of }
 import ./minutes { Minute, Minutes, end_of_time }
 import ./snapshot { RunningJob, Snapshot, WaitingJob, are_apart }
-import ./vacancy { Slot, Vacancy }
+import ./vacancy { Request, Slot, Vacancy }
 
 // How long a forecast supposes that jobs run for.
 pub type Basis = limits | typical
@@ -87,6 +88,42 @@ pub spec fn is_served(job: WaitingJob, place: Slot?, basis: Basis) -> Bool {
   }
 }
 
+// All that a waiting job has to fit around: the maintenance, the running jobs and those ahead of
+// it.
+spec data Ahead { snapshot: Snapshot, running: List<Stay>, waiting: List<Slot?> }
+
+spec fn Forecast.ahead_of(self, snapshot: Snapshot, position: Int) -> Ahead {
+  require 0 <= position <= @waiting.size
+
+  Ahead { snapshot, running: @running, waiting: @waiting[..position] }
+}
+
+spec fn Ahead.leaves(self, machine: Int, minute: Int) -> Bool {
+  is_in_service(@snapshot, machine, minute)
+    and not (any stay in @running { stay.covers(machine, minute) })
+    and not (any place in @waiting { place is some(slot) and slot.covers(machine, minute) })
+}
+
+spec fn Ahead.leaves_room(self, slot: Slot, length: Int) -> Bool {
+  every machine: Int, minute: Int {
+    if slot.machines.has(machine) and slot.start <= minute < slot.start + length {
+      @leaves(machine, minute)
+    }
+  }
+}
+
+// There's room in `place` for the request's whole limit, and none sooner on any choice of machines.
+// It's none only if there's never any room.
+spec fn Ahead.first_room_is(self, request: Request, place: Slot?) -> Bool {
+  opaque
+  (place is none or (place is some(slot) and @leaves_room(slot, request.limit)))
+    and every other: Slot {
+      if other.suits(request) and @leaves_room(other, request.limit) {
+        place is some(slot) and slot.start <= other.start
+      }
+    }
+}
+
 spec fn maintenance_begins(snapshot: Snapshot, job: RunningJob, minute: Int) -> Bool {
   any window in snapshot.maintenance {
     window.slot.start == minute and window.slot.machines.has_any(job.machines)
@@ -144,6 +181,12 @@ pub fn Forecast.of(snapshot: Snapshot, basis: Basis) -> Forecast {
   claim result.running.size == snapshot.running.size
     and result.waiting.size == snapshot.waiting.size
   claim every position, job in snapshot.waiting { is_served(job, result.waiting[position], basis) }
+
+  // Each job starts as soon as the jobs ahead of it leave it room.
+  claim every position, job in snapshot.waiting {
+    result.ahead_of(snapshot, position).first_room_is(job.request, result.waiting[position])
+  }
+
   claim every index, job in snapshot.running {
     is_right_end(snapshot, job, basis, result.running[index].end)
   }
@@ -155,6 +198,74 @@ pub fn Forecast.of(snapshot: Snapshot, basis: Basis) -> Forecast {
 
   // A machine that's in use isn't given away before the job on it ends.
   claim result.spares(snapshot.running)
+
+  var forecast = Forecast.of_running(snapshot, basis)
+  for position, job in snapshot.waiting {
+    invariant forecast.spares(snapshot.running)
+    invariant forecast.waiting.size == position
+    invariant every i in 0..position { is_served(snapshot.waiting[i], forecast.waiting[i], basis) }
+    invariant every machine: Int, minute: Int {
+      forecast.capacity(machine, minute) == Int(is_in_service(snapshot, machine, minute))
+    }
+
+    invariant every machine: Int, minute: Int {
+      forecast.vacancy.is_free(machine, minute)
+        == forecast.ahead_of(snapshot, position).leaves(machine, minute)
+    }
+
+    invariant every i, place in forecast.waiting {
+      forecast.ahead_of(snapshot, i).first_room_is(snapshot.waiting[i].request, place)
+    }
+
+    spec before = forecast
+    forecast.add_waiting(job, basis)
+    prove before.ahead_of(snapshot, position).first_room_is(job.request, forecast.waiting[position])
+    prove every i in 0..position + 1 {
+      identical(forecast.ahead_of(snapshot, i), before.ahead_of(snapshot, i))
+    }
+  }
+
+  forecast
+}
+
+// A job that the cluster is large enough for always gets a start, if it could finish in time by
+// beginning at a minute when all that's ahead of it is over.
+pub proof fn no_job_is_forgotten(snapshot: Snapshot, basis: Basis, position: Size, quiet: Minute) {
+  require position < snapshot.waiting.size
+
+  spec request = snapshot.waiting[position].request
+  spec forecast = Forecast.of(snapshot, basis)
+
+  require request.machines <= snapshot.machine_count
+  require snapshot.start <= quiet <= end_of_time - request.limit
+  require every window in snapshot.maintenance { window.slot.end <= quiet }
+  require every stay in forecast.running, slot in stay.slots { slot.end <= quiet }
+  require every place in forecast.waiting[..position] { (place?.end else 0) <= quiet }
+
+  claim forecast.waiting[position] is some(slot) and slot.start <= quiet
+
+  machines = BitSet.new().complement(snapshot.machine_count)
+  counting.all_are_counted(machines, snapshot.machine_count)
+  whole = Slot { start: quiet, end: quiet + request.limit, machines }
+  prove whole.suits(request)
+    and forecast.ahead_of(snapshot, position).leaves_room(whole, request.limit)
+}
+
+// The forecast before any waiting job is placed.
+fn Forecast.of_running(snapshot: Snapshot, basis: Basis) -> Forecast {
+  claim result.running.size == snapshot.running.size and result.waiting.is_empty()
+  claim result.spares(snapshot.running)
+  claim every machine: Int, minute: Int {
+    result.capacity(machine, minute) == Int(is_in_service(snapshot, machine, minute))
+  }
+
+  claim every index, job in snapshot.running {
+    is_right_end(snapshot, job, basis, result.running[index].end)
+  }
+
+  claim if are_apart(snapshot.running) {
+    every index, job in snapshot.running { result.running[index].is_on_machines_of(job, snapshot) }
+  }
 
   var forecast = Forecast { running: [], waiting: [], vacancy: in_service(snapshot) }
   for index, job in snapshot.running {
@@ -183,12 +294,6 @@ pub fn Forecast.of(snapshot: Snapshot, basis: Basis) -> Forecast {
 
     end = running_end(snapshot, job, basis)
     forecast.add_running(Slot { start: snapshot.start, end, machines: job.machines })
-  }
-
-  for job in snapshot.waiting {
-    invariant forecast.spares(snapshot.running)
-
-    forecast.add_waiting(job, basis)
   }
 
   forecast
