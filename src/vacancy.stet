@@ -38,7 +38,7 @@ fn Step.remove(edit self, machines: BitSet) {
 }
 
 pub type Vacancy { steps: List<Step> }
-  claim @steps.size > 0
+  claim @steps.size > 0 and @steps[@steps.size - 1].end == end_of_time
   claim every i in 1..@steps.size { @steps[i - 1].end == @steps[i].start }
   claim every i in 0..@steps.size, j in 0..@steps.size {
     if i < j { @steps[i].end <= @steps[j].start }
@@ -114,41 +114,41 @@ pub fn Vacancy.without(self, slots: [Slot]) -> Vacancy {
     ending.get_or_insert(slot.end, []).push(index)
   }
 
-  var vacancy = Vacancy {
-    steps: [Step { start: @steps[0].start, end: @steps[0].start, free: BitSet.new() }],
-  }
-
-  var released = BitSet.new()
+  var vacancy = Vacancy.new(0, @steps[0].start), released = BitSet.new()
   for at, step in @steps {
-    invariant vacancy.steps[0].start == @steps[0].start
-    invariant at == @steps.size or vacancy.steps[vacancy.steps.size - 1].end == @steps[at].start
+    invariant at == @steps.size or vacancy.steps[vacancy.steps.size - 1].start <= @steps[at].start
 
     for index in ending.get(step.start) else [] { released.remove_all(slots[index].machines) }
     for index in starting.get(step.start) else [] { released.add_all(slots[index].machines) }
     var free = copy step.free
     free.add_all(released)
-    vacancy.extend(step.end, free)
+    vacancy.set_free_from(step.start, free)
   }
 
   vacancy
 }
 
-// Adds a step, or lengthens the last if that has the same machines.
-fn Vacancy.extend(edit self, end: Minute, take free: BitSet) {
-  require end >= @steps[@steps.size - 1].end
-  proved require end > @steps[@steps.size - 1].end or end == @steps[0].start
-  claim @steps[@steps.size - 1].end == end and @steps[0].start == (old @steps)[0].start
+// Makes these the machines that are free from `start` on. That only adds a step if they differ.
+fn Vacancy.set_free_from(edit self, start: Minute, take free: BitSet) {
+  proved require start == @steps[@steps.size - 1].start
+    or @steps[@steps.size - 1].start < start < end_of_time
+  claim @steps[@steps.size - 1].start <= start
 
   last = @steps.size - 1
-  if @steps[last].start == @steps[last].end or @steps[last].free.key() == free.key() {
-    @steps[last] = Step { start: @steps[last].start, end, free }
-  } else {
-    @steps.push(Step { start: @steps[last].end, end, free })
+  if @steps[last].start == start {
+    @steps[last].free = free
+  } else if @steps[last].free.key() != free.key() {
+    @steps[last].end = start
+    @steps.push(Step { start, end: end_of_time, free })
   }
 }
 
 // Returns what's left once the time is `now`.
 pub fn Vacancy.since(self, now: Minute) -> Vacancy {
+  claim every machine: Int, minute: Int {
+    result.is_free(machine, minute) == (minute >= now and @is_free(machine, minute))
+  }
+
   first = @steps.find_where(step => step.end >= now) else panic("the last step never ends")
   var steps = copy @steps[first..]
   steps[0].start = max(steps[0].start, now)
@@ -205,6 +205,8 @@ pub fn Vacancy.free_parts(self, slot: Slot) -> List<Slot> {
 
 // Returns the first slot in which enough machines stay free for the whole of the request.
 pub fn Vacancy.earliest(self, request: Request) -> Slot? {
+  claim never panics
+  claim terminates
   claim if result is some(slot) {
     slot.end == slot.start + request.limit and size_of(slot.machines) == request.machines
   }
