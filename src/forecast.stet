@@ -1,5 +1,7 @@
 // Plays the queue forward. Each job in turn gets the first room that the jobs ahead of it have
 // left, and keeps it. So a job passes others only by using a gap that none of them could.
+part independence
+
 import bitset { BitSet }
 import ./counting { size_of }
 import ./minutes { Minute, Minutes, end_of_time }
@@ -199,6 +201,9 @@ pub fn Forecast.of(snapshot: Snapshot, basis: Basis) -> Forecast {
   // A machine that's in use isn't given away before the job on it ends.
   claim result.spares(snapshot.running)
 
+  // The lemmas that compare two forecasts start from this.
+  claim played(snapshot, snapshot.waiting, basis) is some(same) and identical(same, result)
+
   var forecast = Forecast.of_running(snapshot, basis)
   for position, job in snapshot.waiting {
     invariant forecast.spares(snapshot.running)
@@ -217,8 +222,11 @@ pub fn Forecast.of(snapshot: Snapshot, basis: Basis) -> Forecast {
       forecast.ahead_of(snapshot, i).first_room_is(snapshot.waiting[i].request, place)
     }
 
+    invariant played(snapshot, snapshot.waiting[..position], basis) is some(same)
+      and identical(same, forecast)
+
     spec before = forecast
-    forecast.add_waiting(job, basis)
+    forecast.add_waiting(job.request, run_time(basis, job.request.limit, job.typical))
     prove before.ahead_of(snapshot, position).first_room_is(job.request, forecast.waiting[position])
     prove every i in 0..position + 1 {
       identical(forecast.ahead_of(snapshot, i), before.ahead_of(snapshot, i))
@@ -267,8 +275,12 @@ fn Forecast.of_running(snapshot: Snapshot, basis: Basis) -> Forecast {
     every index, job in snapshot.running { result.running[index].is_on_machines_of(job, snapshot) }
   }
 
+  claim started(snapshot, snapshot.running, basis) is some(same) and identical(same, result)
+
   var forecast = Forecast { running: [], waiting: [], vacancy: in_service(snapshot) }
   for index, job in snapshot.running {
+    invariant started(snapshot, snapshot.running[..index], basis) is some(same)
+      and identical(same, forecast)
     invariant forecast.running.size == index and forecast.waiting.is_empty()
     invariant forecast.spares(snapshot.running[..index])
     invariant every i in 0..index {
@@ -355,7 +367,9 @@ fn Forecast.add_running(edit self, slot: Slot) {
 
 // A scheduler can't know that a job will end early. So on either basis the job needs room for its
 // whole limit, though it keeps the machines only for its run time.
-fn Forecast.add_waiting(edit self, job: WaitingJob, basis: Basis) {
+fn Forecast.add_waiting(edit self, request: Request, length: Minutes) {
+  require length <= request.limit
+
   // The jobs that are ahead of this one keep their times and their machines.
   claim @waiting.size == (old @waiting).size + 1
   claim identical(@waiting[..@waiting.size - 1], old @waiting) and identical(@running, old @running)
@@ -367,10 +381,12 @@ fn Forecast.add_waiting(edit self, job: WaitingJob, basis: Basis) {
     if @gives_away(machine, minute) { (old self).gives_away(machine, minute) }
   }
 
-  claim is_served(job, @waiting[@waiting.size - 1], basis)
+  claim if @waiting[@waiting.size - 1] is some(slot) {
+    size_of(slot.machines) == request.machines and slot.end == slot.start + length
+  }
 
-  room = @vacancy.earliest(job.request) else return @waiting.push(none)
-  slot = Slot { ..room, end: room.start + run_time(basis, job.request.limit, job.typical) }
+  room = @vacancy.earliest(request) else return @waiting.push(none)
+  slot = Slot { ..room, end: room.start + length }
   @vacancy.reserve(slot)
   @waiting.push(slot)
 }
