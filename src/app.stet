@@ -40,8 +40,55 @@ pub type App {
   pub search: Search = Search {},
   pub viewport: Viewport? = none,  // With none, the chart fits itself to the selection.
 }
+  // The advice, the trial and the gaps never outlast the snapshot, basis, selection or minute that
+  // they were worked out for.
+  claim every method {
+    if old is_current_advice(@advice, @trial, @outlook, @basis, @selected, @calendar.now) {
+      is_current_advice(@advice, @trial, @outlook, @basis, @selected, @calendar.now)
+    }
+  }
+  claim every method {
+    if old are_current_gaps(@gap_list, @outlook, @basis, @calendar.now) {
+      are_current_gaps(@gap_list, @outlook, @basis, @calendar.now)
+    }
+  }
+
+spec fn is_current_advice(
+  advice: Frozen<Advice>?,
+  trial: Trial?,
+  outlook: Frozen<Outlook>,
+  basis: Basis,
+  selected: Size,
+  now: Minute,
+) -> Bool {
+  shown = advice else return trial is none
+  identical(shown.value, Advice.of(outlook.snapshot, outlook.value.forecast(basis), selected, now))
+    and if trial is some(tried) {
+      identical(tried.slot, shown.value.slot_for(tried.request))
+    } else {
+      true
+    }
+}
+
+spec fn are_current_gaps(
+  list: GapList?,
+  outlook: Frozen<Outlook>,
+  basis: Basis,
+  now: Minute,
+) -> Bool {
+  shown = list else return true
+  vacancy = outlook.value.forecast(basis).vacancy.since(now)
+  identical(shown.gaps.value, vacancy.gaps(outlook.snapshot.machine_count))
+}
+
+spec fn App.is_up_to_date(self) -> Bool {
+  is_current_advice(@advice, @trial, @outlook, @basis, @selected, @calendar.now)
+    and are_current_gaps(@gap_list, @outlook, @basis, @calendar.now)
+}
 
 pub fn App.new(take outlook: Frozen<Outlook>, take zone: Zone) -> App {
+  claim result.is_up_to_date()
+
   var app = App { calendar: Calendar { zone, now: outlook.snapshot.start }, outlook }
   app.refresh()
   app
@@ -49,7 +96,11 @@ pub fn App.new(take outlook: Frozen<Outlook>, take zone: Zone) -> App {
 
 pub fn App.snapshot(self) -> read Snapshot { @outlook.snapshot }
 
-pub fn App.forecast(self) -> read Forecast { @outlook.value.forecast(@basis) }
+pub fn App.forecast(self) -> read Forecast {
+  claim identical(result, Forecast.of(@snapshot(), @basis))
+
+  @outlook.value.forecast(@basis)
+}
 
 // The cluster's clock may be ahead of ours, so the time is never earlier than the snapshot's.
 pub fn App.set_time(edit self, clock: Moment) {
@@ -159,6 +210,8 @@ pub fn App.select_gap(edit self, position: Size) {
 
 // Works out again what depends on the snapshot, the basis or the time.
 fn App.refresh(edit self) {
+  claim @is_up_to_date()
+
   if @gap_list is some(list) { @gap_list = @gaps_now(list.selected) }
   if @forecast().waiting.get(@selected) is some(place)
       and not (place is some(slot) and slot.start <= @calendar.now) {
