@@ -1,4 +1,5 @@
-import ./clusters { Generated, cluster, runs, waits }
+import bitset { BitSet }
+import ./clusters { Early, Generated, cluster, runs, waits }
 import ./forecast { Basis }
 import ./minutes { Minutes, end_of_time }
 
@@ -46,44 +47,80 @@ test "no smaller request is put on a machine that's in use" (generated: Generate
   }
 }
 
-// Makes the whole forecast again, with one job's request changed.
+// Makes the whole forecast again, with one job's request changed, and returns that job's start. If
+// that's before `now`, it's too late for it, so each minute from `now` on is tried in turn.
 fn start_if_changed(
   take snapshot: Snapshot,
   basis: Basis,
   position: Size,
   request: Request,
+  now: Minute,
 ) -> Minute? {
   snapshot.waiting[position].request = request
-  Forecast.of(snapshot, basis).waiting[position]?.start
+  forecast = Forecast.of(snapshot, basis)
+  var start = try forecast.waiting[position]?.start
+  if start >= now { return start }
+
+  in_the_way = snapshot.maintenance.map(window => window.slot)
+    + forecast.running.flat_map(stay => stay.slots)
+    + forecast.waiting[..position].filter_map(place => place)
+  start = now
+  while busy_during(in_the_way, start, request.limit) + request.machines > snapshot.machine_count {
+    start += 1
+  }
+
+  start
 }
 
+fn busy_during(slots: [Slot], start: Minute, length: Minutes) -> Size {
+  var busy = BitSet.new()
+  for slot in slots {
+    if slot.start < start + length and start < slot.end { busy.add_all(slot.machines) }
+  }
+
+  busy.count()
+}
+
+// This is tried at the snapshot's own minute, and then once the clock has moved on.
 test "the offers are just what forecasting every smaller request would find" (
   generated: Generated,
   basis: Basis,
   cut: Cut,
   choice: u8,
+  elapsed: Early,
 ) {
   snapshot = generated.snapshot()
   position = choice % snapshot.waiting.size
   asked = snapshot.waiting[position].request
   forecast = Forecast.of(snapshot, basis)
-  advice = Advice.of(snapshot, forecast, position, snapshot.start)
+  for now in [snapshot.start, snapshot.start + 1 + elapsed] {
+    advice = Advice.of(snapshot, forecast, position, now)
+    var expected = List<Offer>()
+    var best = start_if_changed(snapshot, basis, position, asked, now) else end_of_time
+    for amount in reverse 1..if cut is :time { asked.limit } else { asked.machines } {
+      request = if cut is :time {
+        Request { ..asked, limit: amount }
+      } else {
+        Request { ..asked, machines: amount }
+      }
 
-  var expected = List<Offer>(), best = forecast.waiting[position]?.start else end_of_time
-  for amount in reverse 1..if cut is :time { asked.limit } else { asked.machines } {
-    request = if cut is :time {
-      Request { ..asked, limit: amount }
-    } else {
-      Request { ..asked, machines: amount }
+      start = start_if_changed(snapshot, basis, position, request, now)
+      expect advice.slot_for(request)?.start == start
+      if start is some(minute) and minute < best {
+        expected.push(Offer { request, start: minute })
+        best = minute
+      }
     }
 
-    start = start_if_changed(snapshot, basis, position, request)
-    expect advice.slot_for(request)?.start == start
-    if start is some(minute) and minute < best {
-      expected.push(Offer { request, start: minute })
-      best = minute
-    }
+    expect advice.offers(asked, cut) == expected
   }
+}
 
-  expect advice.offers(asked, cut) == expected
+// NOTES.md has an open question about this.
+test "an offer may take the machines of a job that's behind and due, since that hasn't been seen to start" {
+  queue = [waits("wide", 2, 10), waits("mine", 1, 100), waits("behind", 1, 60)]
+  snapshot = cluster(2, [runs("r", [0], 60)], queue)
+  forecast = Forecast.of(snapshot, :limits)
+  expect forecast.waiting.map(place => place?.start) == [60, 70, 0]
+  expect Advice.of(snapshot, forecast, 1, 3).offers(queue[1].request, :time) == [offer(1, 57, 3)]
 }

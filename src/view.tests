@@ -2,6 +2,7 @@ import ./clusters { Generated, cluster, runs, waits }
 import ./minutes
 import ./outlook { Outlook }
 import ./screens { app_for, aurora, down, line_from, render, screen_after }
+import ./snapshot { Snapshot }
 
 test "each job has one start by limits and another by typical run times" {
   screen = screen_after(app_for(aurora()), each("", "t"), (80, 40))
@@ -104,6 +105,33 @@ test "whatever happens, the selection is a job and a trial starts no later than 
       expect trial.slot is some(slot) and app.calendar.now <= slot.start <= own.start
     }
   }
+}
+
+test "an offer on the screen follows the clock, and a snapshot that takes it up starts the job then" {
+  running = [runs("r1", [0], 60), runs("r2", [1], 20)]
+  snapshot = cluster(4, running, [waits("wide", 4, 100), waits("mine", 3, 50)])
+  var app = app_for(snapshot)
+  (now, offer, limit, start) = each(
+    (0, "40m → 00:20, 2h20m earlier", 40, "00:20"),
+    (19, "40m → 00:20, 2h20m earlier", 40, "00:20"),
+    (20, "40m → now, 2h20m earlier", 40, "now"),
+    (21, "39m → now, 2h19m earlier", 39, "now"),
+    (59, "1m → now, 1h41m earlier", 1, "now"),
+  )
+  app.set_time(minutes.moment(now))
+  expect screen_after(app, down).contains(offer)
+  expect screen_after(app, "{down}s").contains("Trying 3 × {limit}m. Start: {start},")
+
+  next = Snapshot {
+    ..snapshot,
+    taken: minutes.moment(now),
+    start: now,
+    running: running.filter(job => job.limit > now),
+    waiting: [waits("wide", 4, 100), waits("mine", 3, limit)],
+  }
+
+  app.receive(:outlook(Frozen.of(Outlook.of(next))))
+  expect screen_after(app, down).contains("mine  start: {start}")
 }
 
 test "a snapshot that's dated in the future is pointed out" {
