@@ -6,7 +6,7 @@ import bitset { BitSet }
 import ./counting { size_of }
 import ./minutes { Minute, Minutes, end_of_time }
 import ./snapshot { RunningJob, Snapshot, WaitingJob, are_apart }
-import ./vacancy { Request, Slot, Vacancy }
+import ./vacancy { Request, Slot, Vacancy, any_covers, never_overlap }
 
 // How long a forecast supposes that jobs run for.
 pub type Basis = limits | typical
@@ -36,6 +36,13 @@ pub type Forecast {
   pub readonly waiting: List<Slot?>,
   pub readonly vacancy: Vacancy,
 }
+  claim never_overlap(@waiting)
+  claim every place in @waiting {
+    if place is some(slot) { @vacancy.is_split_for(slot) }
+  }
+  claim every machine: Int, minute: Int {
+    not (any_covers(@waiting, machine, minute) and @vacancy.is_free(machine, minute))
+  }
 
 // How many jobs have this machine at this minute.
 pub spec fn Forecast.jobs_on(self, machine: Int, minute: Int) -> Int {
@@ -103,7 +110,7 @@ spec fn Forecast.ahead_of(self, snapshot: Snapshot, position: Int) -> Ahead {
 spec fn Ahead.leaves(self, machine: Int, minute: Int) -> Bool {
   is_in_service(@snapshot, machine, minute)
     and not (any stay in @running { stay.covers(machine, minute) })
-    and not (any place in @waiting { place is some(slot) and slot.covers(machine, minute) })
+    and not any_covers(@waiting, machine, minute)
 }
 
 spec fn Ahead.leaves_room(self, slot: Slot, length: Int) -> Bool {
@@ -394,5 +401,10 @@ fn Forecast.add_waiting(edit self, request: Request, length: Minutes) {
 // Returns the room that the job at this position found, which is all that the jobs ahead of it
 // left.
 pub fn Forecast.room_for(self, position: Size) -> Vacancy {
-  @vacancy.without(@waiting[position..].filter_map(place => place))
+  claim every machine: Int, minute: Int {
+    result.is_free(machine, minute)
+      == (@vacancy.is_free(machine, minute) or any_covers(@waiting[position..], machine, minute))
+  }
+
+  @vacancy.without(@waiting[position..])
 }

@@ -57,6 +57,16 @@ pub spec fn Vacancy.has_room(self, slot: Slot) -> Bool {
   }
 }
 
+// No step runs across this minute, and it isn't before the first.
+spec fn Vacancy.is_split_at(self, minute: Int) -> Bool {
+  @steps[0].start <= minute and every step in @steps { not step.start < minute < step.end }
+}
+
+// Steps begin and end with this slot, as they do once it has been reserved.
+pub spec fn Vacancy.is_split_for(self, slot: Slot) -> Bool {
+  slot.start < slot.end and @is_split_at(slot.start) and @is_split_at(slot.end)
+}
+
 // Every machine is free from `start` on.
 pub fn Vacancy.new(machine_count: Size, start: Minute) -> Vacancy {
   claim every machine: Int, minute: Int {
@@ -75,6 +85,10 @@ fn Vacancy.split(edit self, at: Minute) {
   }
 
   claim every step in @steps { not step.start < at < step.end }
+  claim @steps[0].start == (old @steps)[0].start
+  claim every minute: Int {
+    if (old self).is_split_at(minute) { @is_split_at(minute) }
+  }
 
   index = @steps.find_where(step => step.start < at < step.end) else return
   later = Step { ..@steps[index], start: at }
@@ -86,6 +100,20 @@ pub fn Vacancy.reserve(edit self, slot: Slot) {
   claim every machine: Int, minute: Int {
     @is_free(machine, minute)
       == ((old self).is_free(machine, minute) and not slot.covers(machine, minute))
+  }
+
+  claim every other: Slot {
+    if (old self).is_split_for(other) { @is_split_for(other) }
+  }
+
+  claim if slot.start < slot.end and (old self).has_room(slot) and size_of(slot.machines) > 0 {
+    @is_split_for(slot)
+  }
+
+  prove if slot.start < slot.end and @has_room(slot) and size_of(slot.machines) > 0 {
+    @steps[0].start <= slot.start
+  } by {
+    room_is_in_steps(self, slot, 0, 0)
   }
 
   @split(slot.start)
@@ -106,20 +134,63 @@ pub fn Vacancy.reserve(edit self, slot: Slot) {
   }
 }
 
-// Undoes the reservations of these slots, none of which may overlap another reservation.
-pub fn Vacancy.without(self, slots: [Slot]) -> Vacancy {
-  var starting = Map<Minute, List<Size>>(), ending = Map<Minute, List<Size>>()
-  for index, slot in slots {
-    starting.get_or_insert(slot.start, []).push(index)
-    ending.get_or_insert(slot.end, []).push(index)
+pub spec fn any_covers(places: [Slot?], machine: Int, minute: Int) -> Bool {
+  any place in places { place is some(slot) and slot.covers(machine, minute) }
+}
+
+pub spec fn never_overlap(places: [Slot?]) -> Bool {
+  every i, first in places, j, second in places, machine: Int, minute: Int {
+    if first is some(a)
+        and second is some(b)
+        and a.covers(machine, minute)
+        and b.covers(machine, minute) {
+      i == j
+    }
+  }
+}
+
+// Undoes these reservations.
+pub fn Vacancy.without(self, places: [Slot?]) -> Vacancy {
+  proved require never_overlap(places)
+  proved require every place in places {
+    if place is some(slot) { @is_split_for(slot) }
   }
 
+  claim every machine: Int, minute: Int {
+    result.is_free(machine, minute)
+      == (@is_free(machine, minute) or any_covers(places, machine, minute))
+  }
+
+  starting = positions_by_time(places, :start)
+  ending = positions_by_time(places, :end)
   var vacancy = Vacancy.new(0, @steps[0].start), released = BitSet.new()
   for at, step in @steps {
     invariant at == @steps.size or vacancy.steps[vacancy.steps.size - 1].start <= @steps[at].start
+    invariant every machine: Int {
+      at == @steps.size
+        or released.has(machine) == any_covers(places, machine, @steps[at].start - 1)
+    }
 
-    for index in ending.get(step.start) else [] { released.remove_all(slots[index].machines) }
-    for index in starting.get(step.start) else [] { released.add_all(slots[index].machines) }
+    invariant every machine: Int, minute: Int {
+      if at == @steps.size or minute < @steps[at].start {
+        vacancy.is_free(machine, minute)
+          == (@is_free(machine, minute) or any_covers(places, machine, minute))
+      }
+    }
+
+    released.remove_all(machines_of(places, ending.get(step.start) else []))
+    released.add_all(machines_of(places, starting.get(step.start) else []))
+    prove every machine: Int {
+      released.has(machine) == any_covers(places, machine, step.start)
+    }
+
+    prove every machine: Int, minute: Int {
+      if step.start <= minute < step.end {
+        any_covers(places, machine, minute) == released.has(machine)
+          and @is_free(machine, minute) == step.free.has(machine)
+      }
+    }
+
     var free = copy step.free
     free.add_all(released)
     vacancy.set_free_from(step.start, free)
@@ -128,11 +199,67 @@ pub fn Vacancy.without(self, slots: [Slot]) -> Vacancy {
   vacancy
 }
 
+type Edge = start | end
+
+fn Slot.time_of(self, edge: Edge) -> Minute {
+  if edge is :start { @start } else { @end }
+}
+
+fn positions_by_time(places: [Slot?], edge: Edge) -> Map<Minute, List<Size>> {
+  claim every minute: Minute, position: Size {
+    (result.get(minute) else []).has(position)
+      == (position < places.size
+        and places[position] is some(slot)
+        and slot.time_of(edge) == minute)
+  }
+
+  var positions = Map<Minute, List<Size>>()
+  for index, place in places {
+    invariant every minute: Minute, position: Size {
+      (positions.get(minute) else []).has(position)
+        == (position < index and places[position] is some(slot) and slot.time_of(edge) == minute)
+    }
+
+    if place is some(slot) { positions.get_or_insert(slot.time_of(edge), []).push(index) }
+  }
+
+  positions
+}
+
+fn machines_of(places: [Slot?], positions: [Size]) -> BitSet {
+  claim every machine: Int {
+    result.has(machine) == any i, place in places {
+      positions.has(i) and place is some(slot) and slot.machines.has(machine)
+    }
+  }
+
+  var machines = BitSet.new()
+  for done, position in positions {
+    invariant every machine: Int {
+      machines.has(machine) == any i, place in places {
+        positions[..done].has(i) and place is some(slot) and slot.machines.has(machine)
+      }
+    }
+
+    if places[position] is some(slot) { machines.add_all(slot.machines) }
+  }
+
+  machines
+}
+
 // Makes these the machines that are free from `start` on. That only adds a step if they differ.
 fn Vacancy.set_free_from(edit self, start: Minute, take free: BitSet) {
   proved require start == @steps[@steps.size - 1].start
     or @steps[@steps.size - 1].start < start < end_of_time
   claim @steps[@steps.size - 1].start <= start
+  claim every machine: Int, minute: Int {
+    @is_free(machine, minute)
+      == if minute < start {
+        (old self).is_free(machine, minute)
+      } else {
+        minute < end_of_time and (old free).has(machine)
+      }
+  }
 
   last = @steps.size - 1
   if @steps[last].start == start {
