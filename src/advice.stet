@@ -2,12 +2,19 @@
 import ./forecast { Forecast }
 import ./minutes { Minute }
 import ./snapshot { Snapshot }
-import ./vacancy { Gap, Request, Slot, Vacancy }
+import ./vacancy { Gap, Request, Slot, Vacancy, any_covers }
 
 // `room` is what the jobs ahead of this one leave, from now on.
-pub type Advice { room: Vacancy, gaps: List<Gap> }
+pub type Advice { pub readonly room: Vacancy, gaps: List<Gap> }
 
 pub fn Advice.of(snapshot: Snapshot, forecast: Forecast, position: Size, now: Minute) -> Advice {
+  claim every machine: Int, minute: Int {
+    result.room.is_free(machine, minute)
+      == (minute >= now
+        and (forecast.vacancy.is_free(machine, minute)
+          or any_covers(forecast.waiting[position..], machine, minute)))
+  }
+
   room = forecast.room_for(position).since(now)
   Advice { gaps: room.gaps(snapshot.machine_count), room }
 }

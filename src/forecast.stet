@@ -1,8 +1,9 @@
 // Plays the queue forward. Each job in turn gets the first room that the jobs ahead of it have
 // left, and keeps it. So a job passes others only by using a gap that none of them could.
-part independence
+part independence, trials
 
 import bitset { BitSet }
+import ./advice { Advice }
 import ./counting { size_of }
 import ./minutes { Minute, Minutes, end_of_time }
 import ./snapshot { RunningJob, Snapshot, WaitingJob, are_apart }

@@ -52,7 +52,11 @@ spec fn started(snapshot: Snapshot, jobs: [RunningJob], basis: Basis) -> Forecas
 }
 
 spec fn played(snapshot: Snapshot, queue: [WaitingJob], basis: Basis) -> Forecast? {
-  claim if result is some(forecast) { forecast.waiting.size == queue.size }
+  claim if result is some(forecast) {
+    forecast.waiting.size == queue.size
+      and started(snapshot, snapshot.running, basis) is some(start)
+      and identical(forecast.running, start.running)
+  }
 
   job = queue.last() else return started(snapshot, snapshot.running, basis)
   before = try played(snapshot, queue[..queue.size - 1], basis)
