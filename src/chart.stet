@@ -1,9 +1,11 @@
 // Draws machines, from top to bottom, against time, from left to right.
+import bitset { BitSet }
 import extra/term_ui as ui
 import extra/tui { Frame, Run, Style }
 import ./app { App }
 import ./forecast { Basis }
 import ./minutes
+import ./snapshot { Maintenance }
 import ./styles
 import ./vacancy { Slot }
 import ./viewport { MachineAxis, TimeAxis, Viewport }
@@ -71,6 +73,30 @@ fn Picture.cover(edit self, slot: Slot, block: Size, is_prominent: Bool = false)
   }
 }
 
+// This has to come before any job is added. Windows may overlap, so their machines are counted
+// together, which is only done again at a column where one begins or ends.
+fn Picture.add_maintenance(edit self, windows: [Maintenance]) {
+  for window in windows { @add(window.slot, window.name, maintenance_look) }
+
+  spans = windows.map(window => @time.span(window.slot.start, window.slot.end))
+  var counts = List.filled(@machines.rows, 0)
+  for column in 0..@time.columns {
+    if spans.any(((left, right)) => left == column or right == column) {
+      var closed = BitSet.new()
+      for index, (left, right) in spans {
+        if left <= column < right { closed.add_all(windows[index].slot.machines) }
+      }
+
+      for row in 0..@machines.rows {
+        (first, end) = @machines.machines(row)
+        counts[row] = closed.count_in(first, end)
+      }
+    }
+
+    for row, count in counts { @cells[row][column].busy = count }
+  }
+}
+
 // A cell is drawn as free unless at least half of its machines are busy.
 fn Picture.block_at(self, row: Size, column: Size) -> Size? {
   (first, end) = @machines.machines(row)
@@ -102,7 +128,7 @@ fn picture_of(app: App, time: TimeAxis, machines: MachineAxis) -> Picture {
   snapshot = app.snapshot()
   forecast = app.forecast()
   var picture = Picture.new(time, machines)
-  for window in snapshot.maintenance { picture.add(window.slot, window.name, maintenance_look) }
+  picture.add_maintenance(snapshot.maintenance)
   for index, stay in forecast.running {
     block = picture.new_block(snapshot.running[index].label.id, solid(running_shades, index))
     for slot in stay.slots { picture.cover(slot, block) }

@@ -1,4 +1,4 @@
-import ./clusters { Generated, closes, cluster, runs, waits }
+import ./clusters { Generated, Width, closes, cluster, runs, waits }
 import ./screens { app_for, aurora, screen_after }
 import ./snapshot { Snapshot }
 
@@ -58,6 +58,43 @@ test "a cell doesn't count a machine as a job's during its maintenance" {
   expect one_row(on: [0, 1, 2], closed: [0, 1, 2]) == [none, none, none]
   expect one_row(on: [0, 1, 2, 3, 4], closed: [0, 1, 2]) == ["m", "r", none]
   expect one_row(on: [0, 1, 2, 3, 4], closed: [0, 1]) == ["r", "r", none]
+}
+
+test "a machine is counted once, however many maintenance windows it's in" {
+  windows = [closes("a", [0, 1], 0, 3), closes("b", [0, 1, 2], 1, 3), closes("c", [0, 3], 2, 4)]
+  app = app_for(cluster(8, [], [], windows))
+  picture = picture_of(app, TimeAxis { left: 0, scale: 1, columns: 4 }, MachineAxis.new(8, 1))
+  drawn = List.filled_by(4, column => picture.block_at(0, column))
+  expect drawn.map(cell => cell.map(block => picture.blocks[block].label))
+    == [none, none, "b", none]
+}
+
+test "a cell is drawn as free just when less than half of its machines are busy" (
+  generated: Generated,
+  basis: Basis,
+  rows: Width,
+) {
+  snapshot = generated.snapshot()
+  var app = app_for(snapshot)
+  if basis != app.basis { app.switch_basis() }
+
+  // The selection is drawn however small it is, so this moves it off the queue.
+  app.select(snapshot.waiting.size)
+  slots = snapshot.maintenance.map(window => window.slot)
+    + app.forecast().running.flat_map(stay => stay.slots)
+    + app.forecast().waiting.filter_map(place => place)
+  axis = MachineAxis.new(snapshot.machine_count, rows)
+  picture = picture_of(app, TimeAxis { left: 0, scale: 1, columns: 45 }, axis)
+  for minute in 0..45 {
+    busy = Set.of(
+      slots.filter(slot => slot.start <= minute < slot.end).flat_map(slot => slot.machines.list())
+    )
+    for row in 0..axis.rows {
+      (first, end) = axis.machines(row)
+      expect (picture.block_at(row, minute) is none)
+        == (busy.count(machine => first <= machine < end) * 2 < end - first)
+    }
+  }
 }
 
 test "the chart moves with the clock" {
