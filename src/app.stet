@@ -40,6 +40,10 @@ pub type App {
   pub search: Search = Search {},
   pub viewport: Viewport? = none,  // With none, the chart fits itself to the selection.
 }
+  // Only news changes the snapshot or the problem.
+  claim every method except [receive, replace_outlook] {
+    identical(@outlook, old @outlook) and @problem == old @problem
+  }
   // The advice, the trial and the gaps never outlast the snapshot, basis, selection or minute that
   // they were worked out for.
   claim every method {
@@ -122,6 +126,7 @@ pub fn App.is_postdated(self) -> Bool { @clock_lag > 1m * stale_age }
 pub fn App.receive(edit self, take news: News) {
   // A bad file never replaces a good snapshot, and never goes unmentioned.
   claim if old news is :problem(_) { identical(@outlook, old @outlook) and @problem is not none }
+  claim if old news is :outlook(good) { identical(@outlook, good) and @problem is none }
 
   match take news {
     :problem(message) => @problem = message

@@ -1,4 +1,6 @@
 import system { FakeDisk }
+import ./clusters { cluster }
+import ./screens { app_for, screen_after }
 
 with Fs, Disk = FakeDisk.new()
 
@@ -18,4 +20,52 @@ test "a file is news only when it has changed, or has come back" {
 
   Fs.files["now.json"] = copy good.bytes[..20]
   expect source.poll() is some(:problem(_))
+}
+
+type Content = four_machines | five_machines | cut_short | empty | missing
+
+// Returns the number of machines, if it's a good snapshot.
+fn put_in_file(content: Content) -> Int? {
+  match content {
+    :four_machines => Fs.files["now.json"] = copy good.bytes
+    :five_machines => Fs.files["now.json"] = good.bytes.replace(": 4", ": 5")
+    :cut_short => Fs.files["now.json"] = copy good.bytes[..20]
+    :empty => Fs.files["now.json"] = []
+    :missing => Fs.files = Map()
+  }
+
+  if content is :four_machines { 4 } else if content is :five_machines { 5 } else { none }
+}
+
+test "whatever happens to the file, the last good snapshot is shown, with a warning if it's not the file's" (
+  contents: List<Content>,
+) {
+  run_as_written()
+  var source = Source.new("now.json"), app = app_for(cluster(1)), last_good = 1
+  for content in contents.first_items(12) {
+    machines = put_in_file(content)
+    last_good = machines else last_good
+    if source.poll() is some(news) { app.receive(news) }
+
+    expect app.snapshot().machine_count == last_good
+    expect screen_after(app, "").contains("Not updated") == (machines is none)
+  }
+}
+
+test "a disk that fails doesn't leave an old snapshot or a warning behind once it works again" (
+  contents: [Content; 3],
+) {
+  var source = Source.new("now.json"), app = app_for(cluster(1))
+  simulate(
+    () => for content in contents {
+      machines = put_in_file(content)
+      if source.poll() is some(news) { app.receive(news) }
+      expect app.problem is not none or app.snapshot().machine_count == machines
+    }
+  )
+
+  run_as_written()
+  machines = put_in_file(contents[2])
+  if source.poll() is some(news) { app.receive(news) }
+  expect (if app.problem is none { app.snapshot().machine_count } else { none }) == machines
 }
