@@ -3,7 +3,7 @@ import unicode
 import zone { Zone }
 import ./advice { Advice, Cut }
 import ./forecast { Basis, Forecast }
-import ./minutes { Minute }
+import ./minutes { Minute, end_of_time }
 import ./outlook { Outlook }
 import ./snapshot { Snapshot }
 import ./source { News }
@@ -106,11 +106,11 @@ pub fn App.forecast(self) -> read Forecast {
   @outlook.value.forecast(@basis)
 }
 
-// The cluster's clock may be ahead of ours, so the time is never earlier than the snapshot's.
+// The cluster's clock may be ahead of ours, so the time is never earlier than the snapshot's. A
+// replay can reach the end of time, and its clock then stops.
 pub fn App.set_time(edit self, clock: Moment) {
   @clock_lag = max(@snapshot().taken - clock, 0s)
-  now = minutes.rounded_up(max(clock, @snapshot().taken))
-    else panic("the clock is past the year 9999")
+  now = minutes.rounded_up(max(clock, @snapshot().taken)) else end_of_time
   if now == @calendar.now { return }
   @calendar.now = now
   @refresh()

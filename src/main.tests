@@ -95,3 +95,13 @@ test "the screen says when the snapshot has become old" {
   Stdin.after(6m, "q")
   expect main() == 0 and Stdout.out.contains("Out of date: this snapshot is 6m old.")
 }
+
+test "a replay of the last minute that there is keeps running" {
+  run_as_written()
+  Fs.files["now.json"] = concat([
+    `{"taken": "9999-12-31T23:59:00Z", "machines": 2, `,
+    `"waiting": [{"id": "a", "machines": 1, "limit": "1m"}]}`,
+  ])
+  screen = screen_after_change(() => Stdin.after(1s, "gg"))
+  expect screen.contains("by typical run times") and screen.contains("too far off")
+}
