@@ -95,3 +95,11 @@ fn Layout.machines_where(self, is_chosen: fn(Size) -> Bool) -> List<Size> {
 
   machines
 }
+
+pub fn without_typical_times(snapshot: Snapshot) -> Snapshot {
+  Snapshot {
+    ..snapshot,
+    running: snapshot.running.map(job => RunningJob { ..job, typical: none }),
+    waiting: snapshot.waiting.map(job => WaitingJob { ..job, typical: none }),
+  }
+}

@@ -1,4 +1,4 @@
-import ./clusters { Generated, closes, cluster, runs, waits }
+import ./clusters { Generated, closes, cluster, runs, waits, without_typical_times }
 
 fn starts(snapshot: Snapshot, basis: Basis = :limits) -> List<Minute?> {
   Forecast.of(snapshot, basis).waiting.map(place => place?.start)
@@ -125,11 +125,5 @@ test "the jobs behind mine make no difference to my start" (generated: Generated
 
 test "typical run times make no difference to the forecast by limits" (generated: Generated) {
   snapshot = generated.snapshot()
-  without = Snapshot {
-    ..snapshot,
-    running: snapshot.running.map(job => RunningJob { ..job, typical: none }),
-    waiting: snapshot.waiting.map(job => WaitingJob { ..job, typical: none }),
-  }
-
-  expect starts(snapshot) == starts(without)
+  expect starts(snapshot) == starts(without_typical_times(snapshot))
 }

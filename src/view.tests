@@ -1,8 +1,9 @@
-import ./clusters { Generated, cluster, runs, waits }
+import ./clusters { Generated, closes, cluster, runs, waits, without_typical_times }
 import ./minutes
 import ./outlook { Outlook }
 import ./screens { app_for, aurora, down, line_from, render, screen_after }
 import ./snapshot { Snapshot }
+import ./viewport { Viewport }
 
 test "each job has one start by limits and another by typical run times" {
   screen = screen_after(app_for(aurora()), each("", "t"), (80, 40))
@@ -145,4 +146,53 @@ test "a snapshot that's dated in the future is pointed out" {
 test "a wide screen has room for the jobs' names" {
   expect line_from(screen_after(app_for(aurora()), "", (110, 40)), "4110")
     == "4110 amara turbulence 28 × 4h 15:00 13:00 4108 is running"
+}
+
+// Returns the screen by limits, without the parts that say they're about typical run times.
+fn screen_by_limits(take snapshot: Snapshot, typed: Str) -> List<Text> {
+  var app = app_for(snapshot)
+  app.viewport = Viewport { zoom: 0 }  // Left to itself, the chart makes room for both forecasts.
+  var lines: List<Text> = screen_after(app, typed, (160, 50)).lines().map(line => copy line)
+  if lines.find_where(line => line.contains("Typical")) is some(heading) {
+    left = lines[heading].cut_text("Typical").0.char_count()
+    for edit line in lines[heading..=heading + app.snapshot().waiting.size] {
+      chars = line.char_list()
+      line = (chars[..left] + chars[left + 12..]).map(char => "{char}").join("")
+    }
+  }
+
+  lines.map(line => {
+    line.cut_text("  (").0
+      .replace("(risky)", "")
+      .replace("That's less time than it typically needs.", "")
+      .words()
+      .list()
+      .join(" ")
+  })
+}
+
+test "typical run times change nothing that the screen shows as coming from limits" (
+  generated: Generated,
+  choice: u8,
+) {
+  snapshot = generated.snapshot()
+  selecting = down.repeat(choice % snapshot.waiting.size)
+  for typed in [selecting, "{selecting}sf", "tt{selecting}", "g{down}"] {
+    expect screen_by_limits(snapshot, typed)
+      == screen_by_limits(without_typical_times(snapshot), typed)
+  }
+}
+
+test "the selected job's start and reason are those of the forecast that's chosen" {
+  snapshot =
+    cluster(1, [runs("r", [0], 60, typical: 20)], [waits("w", 1, 30)], [closes("fan", [0], 70, 80)])
+  by_limits = screen_after(app_for(snapshot), "")
+  expect line_from(by_limits, "w 1") == "w 1 × 30m 01:20 00:20 maintenance"
+  expect line_from(by_limits, "w start") == "w start: 01:20, in 1h20m (no typical run time)"
+  expect line_from(by_limits, "It") == "It can't fit in before maintenance (fan)."
+
+  by_typical = screen_after(app_for(snapshot), "t")
+  expect line_from(by_typical, "w 1") == "w 1 × 30m 01:20 00:20 r is running"
+  expect line_from(by_typical, "w start") == "w start: 00:20, in 20m (no typical run time)"
+  expect line_from(by_typical, "It") == "It waits for running job r to end."
 }
