@@ -60,3 +60,9 @@ test "a trial outlasts a new snapshot, unless the job's own request has changed"
   app.receive(news_of(cluster(1, [], [ahead, waits("mine", 1, 8)])))
   expect app.trial is none
 }
+
+test "a new snapshot that's ahead of the clock moves the time on to its own" {
+  var app = app_for(with_queue([]))
+  app.receive(news_of(Snapshot { ..with_queue([]), taken: Moment.epoch() + 1h, start: 60 }))
+  expect app.calendar.now == 60 and app.snapshot_age() == 0
+}

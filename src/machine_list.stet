@@ -17,3 +17,4 @@ pub fn parse(text: Str, machine_count: Size) -> BitSet? {
 
 expect parse("1-3, 8,2", 8)?.list() == [0, 1, 2, 7]
 expect parse(each("", "0", "9", "3-2", "1-", "1,,2", "1-2-3", "a"), 8) is none
+expect parse("63-66,128-129", 129)?.list() == [62, 63, 64, 65, 127, 128]

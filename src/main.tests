@@ -105,3 +105,10 @@ test "a replay of the last minute that there is keeps running" {
   screen = screen_after_change(() => Stdin.after(1s, "gg"))
   expect screen.contains("by typical run times") and screen.contains("too far off")
 }
+
+test "without --replay, the time is the clock's" {
+  run_as_written()
+  Env.arguments = ["now.json"]
+  Stdin.after(1s, "q")
+  expect main() == 0 and Stdout.out.contains("Out of date: this snapshot is 52d")
+}

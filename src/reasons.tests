@@ -42,3 +42,19 @@ test "a job never waits for one that's behind it, or that's on other machines" (
     expect cause.end == slot.start and cause.machines.count_shared(slot.machines) > 0
   }
 }
+
+fn last_reason(snapshot: Snapshot) -> Reason {
+  reason(snapshot, Forecast.of(snapshot, :limits), snapshot.waiting.size - 1)
+}
+
+test "in a tie, maintenance comes first, then a running job, then a job ahead" {
+  (running, windows) = ([runs("r", [0], 10)], [closes("m", [1], 0, 10)])
+  expect last_reason(cluster(3, running, [waits("a", 1, 10), waits("b", 3, 1)], windows))
+    == :maintenance(0)
+  expect last_reason(cluster(2, running, [waits("a", 1, 10), waits("b", 2, 1)])) == :running(0)
+}
+
+test "a job doesn't pass one that starts at the same time" {
+  snapshot = cluster(2, [], [waits("a", 1, 10), waits("b", 1, 10)])
+  expect jobs_passed(Forecast.of(snapshot, :limits), 1) == 0
+}

@@ -55,6 +55,18 @@ test "a snapshot that makes no sense is refused, with the reason" {
   expect problem_with(`"machines": 4`, `"machines": 1000001`) == "machines must be 1 to 1000000"
 }
 
+test "a job may have started just as the snapshot was taken, but maintenance has to take some time" {
+  expect problem_with("T00:10:01", "T01:00:30") == "no problem"
+  expect problem_with("T00:10:01", "T01:00:31") == "job r1 started after the snapshot was taken"
+  expect problem_with("T06:00:01", "T05:00:59") == "maintenance (power) has to end after it starts"
+}
+
+test "maintenance with no list closes every machine of a large cluster" {
+  snapshot = Snapshot.parse(sample.replace(`"machines": 4`, `"machines": 1000000`))
+  closed = snapshot.maintenance[0].slot.machines
+  expect closed.count() == 1_000_000 and closed.last() == 999_999
+}
+
 test "a file that's only partly written is refused" {
   for size in 0..sample.size {
     expect Snapshot.parse(sample.bytes[..size]) fails Invalid { .. }

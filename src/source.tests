@@ -69,3 +69,20 @@ test "a disk that fails doesn't leave an old snapshot or a warning behind once i
   if source.poll() is some(news) { app.receive(news) }
   expect (if app.problem is none { app.snapshot().machine_count } else { none }) == machines
 }
+
+fn count_news(edit heard: Int) {
+  var source = Source.new("now.json")
+  source.watch(_ => heard += 1)
+}
+
+test "a change is seen within two seconds" {
+  run_as_written()
+  _ = put_in_file(:four_machines)
+  var heard = 0
+  _ = tasks.cancel_when_with(
+    edit heard,
+    () => tasks.sleep(2100ms),
+    (edit lent) => count_news(edit lent),
+  )
+  expect heard == 1
+}

@@ -1,5 +1,5 @@
 import ./clusters { Generated, closes, cluster, runs, waits, without_typical_times }
-import ./minutes
+import ./minutes { Minutes }
 import ./outlook { Outlook }
 import ./screens { app_for, aurora, down, line_from, render, screen_after }
 import ./snapshot { Snapshot }
@@ -195,4 +195,20 @@ test "the selected job's start and reason are those of the forecast that's chose
   expect line_from(by_typical, "w 1") == "w 1 × 30m 01:20 00:20 r is running"
   expect line_from(by_typical, "w start") == "w start: 00:20, in 20m (no typical run time)"
   expect line_from(by_typical, "It") == "It waits for running job r to end."
+}
+
+test "if the offers don't all fit, the smallest cuts and the earliest start are shown" {
+  running = List.filled_by(5, machine => runs("r{machine}", [Size(machine)], 10 * (machine + 1)))
+  screen = screen_after(app_for(cluster(5, running, [waits("mine", 5, 60)])), "", (80, 30))
+  expect screen.lines()
+      .filter(line => line.contains(" → "))
+      .map(line => line.cut_text(" → ").0.words().last())
+    == ["4", "3", "1"]
+}
+
+test "an offer is risky only if it's less than the typical time" {
+  typical: Minutes = each(60, 61)
+  snapshot = cluster(1, [], [waits("mine", 1, 100, typical)], [closes("", [0], 60, 90)])
+  screen = screen_after(app_for(snapshot), "")
+  expect screen.contains("1h → now") and screen.contains("(risky)") == (typical == 61)
 }
