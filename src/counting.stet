@@ -60,8 +60,6 @@ proof fn any_bound_will_do(machines: BitSet, limit: Int) {
   prove every machine: Int {
     if machines.has(machine) { machine < bound(machines) }
   }
-
-  prove every more in bound(machines)..limit + 1 { size_below(machines, more) == size_of(machines) }
 }
 
 pub proof fn all_are_counted(machines: BitSet, machine_count: Size) {
@@ -69,7 +67,6 @@ pub proof fn all_are_counted(machines: BitSet, machine_count: Size) {
   claim size_of(machines) == machine_count
 
   limit = max(bound(machines), machine_count)
-  any_bound_will_do(machines, limit)
   prove every below in 0..limit + 1 { size_below(machines, below) == min(below, machine_count) }
 }
 
@@ -108,9 +105,6 @@ pub proof fn list_has_its_size(machines: BitSet, listed: [Size]) {
 
   members = range_list(0, bound(machines)).filter(machine => machines.has(machine))
   numbers = listed.map(item => Int(item))
-  prove every machine: Int {
-    if machines.has(machine) { 0 <= machine < bound(machines) }
-  }
 
   prove every number in numbers { machines.has(number) }
   prove every number in numbers { members.has(number) } by {

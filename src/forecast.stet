@@ -214,7 +214,6 @@ pub fn Forecast.of(snapshot: Snapshot, basis: Basis) -> Forecast {
 
   var forecast = Forecast.of_running(snapshot, basis)
   for position, job in snapshot.waiting {
-    invariant forecast.spares(snapshot.running)
     invariant forecast.waiting.size == position
     invariant every i in 0..position { is_served(snapshot.waiting[i], forecast.waiting[i], basis) }
     invariant every machine: Int, minute: Int {
@@ -226,6 +225,7 @@ pub fn Forecast.of(snapshot: Snapshot, basis: Basis) -> Forecast {
         == forecast.ahead_of(snapshot, position).leaves(machine, minute)
     }
 
+    // A job's room depends only on what's ahead of it, which later jobs leave as it was.
     invariant every i, place in forecast.waiting {
       forecast.ahead_of(snapshot, i).first_room_is(snapshot.waiting[i].request, place)
     }

@@ -122,9 +122,6 @@ proof fn same_start(
       == maintenance_begins(second, others[last], end)
     prove maintenance_begins(first, jobs[last], other_end)
       == maintenance_begins(second, others[last], other_end)
-    prove is_right_end(first, jobs[last], basis, end)
-      and is_right_end(second, others[last], basis, other_end)
-    prove end == other_end
   }
 }
 

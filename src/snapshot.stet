@@ -147,7 +147,6 @@ fn Snapshot.check_machines(self) {
 
   var busy = BitSet.new()
   for index, job in @running {
-    invariant are_apart(@running[..index])
     invariant every machine: Int {
       busy.has(machine) == any i in 0..index { @running[i].machines.has(machine) }
     }

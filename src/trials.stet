@@ -58,13 +58,6 @@ proof fn left_is_free_or_behind(
   claim forecast.ahead_of(snapshot, mine).leaves(machine, minute)
     == (forecast.vacancy.is_free(machine, minute)
       or any_covers(forecast.waiting[mine..], machine, minute))
-
-  count_join(
-    forecast.waiting[..mine],
-    forecast.waiting[mine..],
-    place => place is some(slot) and slot.covers(machine, minute),
-  )
-  prove identical(forecast.waiting[..mine] + forecast.waiting[mine..], forecast.waiting)
 }
 
 proof fn first_rooms_agree(

@@ -234,13 +234,7 @@ fn machines_of(places: [Slot?], positions: [Size]) -> BitSet {
   }
 
   var machines = BitSet.new()
-  for done, position in positions {
-    invariant every machine: Int {
-      machines.has(machine) == any i, place in places {
-        positions[..done].has(i) and place is some(slot) and slot.machines.has(machine)
-      }
-    }
-
+  for position in positions {
     if places[position] is some(slot) { machines.add_all(slot.machines) }
   }
 
@@ -451,8 +445,6 @@ fn Vacancy.free_throughout(self, first: Size, last: Size, wanted: Int) -> Search
       }
     }
 
-    invariant index > last or size_of(machines) >= wanted
-
     machines.retain_all(@steps[index].free)
     if count(machines) < wanted {
       prove every other: BitSet {
@@ -477,7 +469,6 @@ fn Vacancy.tightest(self, candidates: BitSet, wanted: Int, first: Size) -> BitSe
   claim candidates.has_all(result) and size_of(result) == wanted
 
   var choice = Choice { chosen: BitSet.new(), tied: candidates, missing: wanted }
-  proof counting.list_has_its_size(choice.chosen, [])
   for index in reverse 0..first {
     invariant choice.is_within(candidates) and choice.can_reach(wanted)
 
