@@ -172,6 +172,9 @@ spec fn Stay.is_on_machines_of(self, job: RunningJob, snapshot: Snapshot) -> Boo
 }
 
 pub fn Forecast.of(snapshot: Snapshot, basis: Basis) -> Forecast {
+  claim never panics
+  claim terminates
+
   // No machine has two jobs at once, and one that doesn't exist has none.
   claim every machine: Int, minute: Int {
     result.jobs_on(machine, minute) <= Int(0 <= machine < snapshot.machine_count)
