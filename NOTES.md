@@ -19,7 +19,7 @@ The owner has said that these three choices stand for now.
 8. A machine that the snapshot shows in use is never given to a waiting job, or shown as a gap, before the job on it is forecast to end. That's never sooner than a minute after the forecast begins.
 
 ## Other rules
-- Times are whole minutes, rounded the way that leaves less room. So "now" is the next whole minute.
+- Times are whole minutes, rounded the way that leaves less room. So "now" is the next whole minute, and it stops at the end of the year 9999.
 - The forecast starts from the snapshot's time. Gaps and offers start from the current time, so none relies on time that has passed. So where the forecast for a smaller request would be a minute that has passed, the offer is the first room from now on.
 - A job's machines needn't be neighbors. It gets those that were busy most recently, and then those that are needed soonest, and isn't moved to others to make room for a later job.
 - By typical run times, a job still needs room for its whole limit before it can start, since a scheduler can't know that it will end early. The typical start is usually the earlier one, but needn't be.

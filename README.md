@@ -70,21 +70,29 @@ Machines are alike, are numbered from 1, and run one job at a time. `waiting` is
 ## What's proved, and what's tested
 
 Proved, for both forecasts of any snapshot that has been read:
+- Making the forecast always finishes, given enough memory.
 - No machine has two jobs at once, and no job is on a machine that doesn't exist.
-- No job is on a machine during its maintenance.
-- A running job lasts at least a minute, unless the year 9999 ends first. Maintenance that begins after the first minute on one of its machines stops it, and no other maintenance does.
-- Until a running job ends, none of its machines is given to a waiting job or counted as free. That the gaps, the offers and the chart follow this is only tested.
-- Placing a job leaves the times and machines of all the jobs placed before it as they were. That the jobs behind yours make no difference to your start in the finished forecast is only tested.
-- In the forecast by limits, a waiting job that gets a start is given exactly the time that it asked for, whatever its typical run time.
+- No job is on a machine during its maintenance. A machine counts as free just when it has neither.
+- A running job ends at its limit, or in the typical forecast at its typical time if that's sooner and still to come. It lasts at least a minute, unless the year 9999 ends first. Maintenance that begins after the first minute on one of its machines stops it, and no other maintenance does.
+- Until a running job ends, it's on its own machines and no others, except while they're in maintenance. None of them is given to a waiting job or counted as free.
+- A waiting job starts at the first minute when the maintenance, the running jobs and the jobs ahead of it leave as many machines as it asks for, for its whole limit. It gets no start only if they never do before the year 10000.
+- It's given just that many machines. It keeps them for its limit, or in the typical forecast for its typical time if that's shorter.
+- The jobs behind yours make no difference to when or where it starts.
+- Typical run times make no difference to any part of the forecast by limits.
 
-It's also proved that once the screen is told of a bad file, it keeps its snapshot and records the problem. Noticing a bad file and showing the warning are only tested.
-
-Checked on every call: a waiting job is given as many machines as it asked for.
+Proved, about what the screen is drawn from:
+- The forecast that's kept for each basis is the one for that basis and the current snapshot.
+- The room for offers, the request that's being tried and the list of gaps are worked out again whenever the snapshot, the basis, the selection or the minute changes.
+- Trying a request with `s` or `f` gives the start that the same snapshot would if the job had asked for that, unless that start has passed. It never gives one that has passed.
+- Once the screen is told of a bad file, it keeps its snapshot and records the problem. A good snapshot replaces both, and nothing else does.
 
 Only tested:
-- Each job starts as early as it can, and a running job that maintenance doesn't stop ends when it should. This is compared with a plain minute-by-minute version, on generated clusters.
-- Typical run times make no difference to the starts by limits.
-- The offers are just what a new forecast for each smaller request would find, and a new request starts at the first listed gap that it fits.
-- The reasons, reading and rereading snapshots, and the screen.
+- Reading a snapshot, including how its times are rounded and which machines it names. The proofs start from what was read, though it's proved that two running jobs on one machine are refused.
+- The lists of offers and gaps. The offers are compared with a new forecast for each smaller request, at the snapshot's minute and later, and a new request starts at the first listed gap that it fits. That they leave running jobs and maintenance alone is only tested too.
+- Which of the free machines a job gets, and the reasons for waiting.
+- Noticing that the file is new, bad or old, including on a failing disk.
+- The screen, including that each time on it comes from the forecast that it's said to.
+
+The forecast is also compared with a plain minute-by-minute version, on generated clusters of 5, 68 and 130 machines.
 
 With 6,000 machines and 10,000 waiting jobs, a snapshot takes about a second and 50 MB. With 160,000 machines it takes about a minute and 850 MB, and selecting a job can take a second. Keys keep working while a new snapshot is worked through.
