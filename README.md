@@ -82,7 +82,7 @@ Proved, for both forecasts of any snapshot that has been read:
 
 Proved, about what the screen is drawn from:
 - The forecast that's kept for each basis is the one for that basis and the current snapshot.
-- The room for offers, the request that's being tried and the list of gaps are worked out again whenever the snapshot, the basis, the selection or the minute changes.
+- The room for offers, the start of a request that's being tried and the list of gaps are never left over from another snapshot, basis, selection or minute. That they're there when they should be is only tested.
 - Trying a request with `s` or `f` gives the start that the same snapshot would if the job had asked for that, unless that start has passed. It never gives one that has passed.
 - Once the screen is told of a bad file, it keeps its snapshot and records the problem. A good snapshot replaces both, and nothing else does.
 
