@@ -212,3 +212,11 @@ test "an offer is risky only if it's less than the typical time" {
   screen = screen_after(app_for(snapshot), "")
   expect screen.contains("1h → now") and screen.contains("(risky)") == (typical == 61)
 }
+
+test "an offer that's days away is marked as risky on a screen of the usual width" {
+  day = 24 * 60
+  windows = [closes("", [0], 0, 6 * day + 15), closes("", [0], 7 * day - 60, 9 * day + 720)]
+  snapshot = cluster(1, [], [waits("mine", 1, 3 * day, typical: 2 * day)], windows)
+  expect line_from(screen_after(app_for(snapshot), ""), "22h45m") is some(offer)
+    and offer.contains("(risky)")
+}
