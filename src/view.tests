@@ -220,3 +220,23 @@ test "an offer that's days away is marked as risky on a screen of the usual widt
   expect line_from(screen_after(app_for(snapshot), ""), "22h45m") is some(offer)
     and offer.contains("(risky)")
 }
+
+type UpToAYear = Int where 1 <= it <= 365 * 24 * 60
+type Columns = Int where 60 <= it <= 130
+
+test "a time that's less than the job typically needs is never offered or tried without a warning" (
+  opens: UpToAYear,
+  room: UpToAYear,
+  closed: UpToAYear,
+  typical: UpToAYear,
+  columns: Columns,
+) {
+  windows = [closes("", [0], 0, opens), closes("", [0], opens + room, opens + room + closed)]
+  app = app_for(cluster(1, [], [waits("mine", 1, room + 1, typical)], windows))
+  offered = screen_after(app, "", (columns, 24))
+  expect line_from(offered, "{wording.length(room)} ") is not none
+  expect offered.contains("(risky)") == (room < typical)
+
+  tried = screen_after(app, "s", (columns, 24)).words().list().join(" ")
+  expect tried.contains("less time than it typically needs") == (room < typical)
+}
