@@ -73,12 +73,14 @@ fn show_offers(app: App, offers: [Offer], cut: Cut, rows: Size) {
       :machines => "{offer.request.machines}"
     }
 
+    // A long line loses its end, so the warning comes early.
     runs: List<Run> = [
-      Run { text: "{amount} → {gain(app, offer.start)}", style: styles.of_basis(app.basis) },
+      Run { text: amount, style: styles.of_basis(app.basis) },
       Run {
         text: if cut is :time and is_risky(app, offer.request) { " (risky)" } else { "" },
         style: styles.caution,
       },
+      Run { text: " → {gain(app, offer.start)}", style: styles.of_basis(app.basis) },
     ]
     ui.styled_text(runs, wraps: false)
   }

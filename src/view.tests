@@ -53,7 +53,7 @@ test "both kinds of cut can be combined, and a limit below the typical time is p
     cluster(4, [runs("r", [0, 1], 60)], [waits("wide", 4, 30), waits("mine", 4, 100, typical: 70)])
   expect screen_after(app_for(snapshot), "{down}f")
     .contains("Trying 2 × 1h40m. Start: 01:30, no earlier.")
-  expect screen_after(app_for(snapshot), "{down}f").contains("1h → now, 1h30m earlier (risky)")
+  expect screen_after(app_for(snapshot), "{down}f").contains("1h (risky) → now, 1h30m earlier")
   expect screen_after(app_for(snapshot), "{down}fs", (120, 24))
     .contains("Trying 2 × 1h. Start: now, 1h30m earlier. That's less time than it typically needs.")
 }
@@ -210,7 +210,8 @@ test "an offer is risky only if it's less than the typical time" {
   typical: Minutes = each(60, 61)
   snapshot = cluster(1, [], [waits("mine", 1, 100, typical)], [closes("", [0], 60, 90)])
   screen = screen_after(app_for(snapshot), "")
-  expect screen.contains("1h → now") and screen.contains("(risky)") == (typical == 61)
+  expect screen.contains(if typical == 61 { "1h (risky) → now" } else { "1h → now" })
+    and screen.contains("(risky)") == (typical == 61)
 }
 
 test "an offer that's days away is marked as risky on a screen of the usual width" {
