@@ -1,6 +1,6 @@
 import system { FakeDisk }
 import ./clusters { cluster }
-import ./screens { app_for, screen_after }
+import ./screens { app_for, aurora, line_from, screen_after }
 
 with Fs, Disk = FakeDisk.new()
 
@@ -85,4 +85,30 @@ test "a change is seen within two seconds" {
     (edit lent) => count_news(edit lent),
   )
   expect heard == 1
+}
+
+// Returns the screen ten minutes after a good snapshot, once the file has become this.
+fn screen_with_bad_file(file: Str) -> Text {
+  var app = app_for(aurora())
+  app.receive(news_from(file))
+  app.set_time(aurora().taken + 10m)
+  screen_after(app, "")
+}
+
+fn file_with_job_on(machines: [Text]) -> Text {
+  job = `{"id": "r", "limit": "1h", "started": "2027-01-08T09:00:00Z", "on": "`
+    + machines.join(",")
+    + `"}`
+  good.replace(": 4", `: 500, "running": [` + job + "]")
+}
+
+test "a bad file with a long list of machines leaves the queue on the screen" {
+  screen = screen_with_bad_file(file_with_job_on(List.filled_by(24, i => "node{i.zero_pad(3)}")))
+  expect screen.contains("Not updated") and screen.contains("Out of date")
+  expect line_from(screen, "4110 amara") is not none
+}
+
+test "the screen says what's wrong with a long list of machines" {
+  screen = screen_with_bad_file(file_with_job_on(List.filled_by(251, i => "{2 * i + 1}")))
+  expect screen.words().list().join(" ").contains(`501", which isn't a list within 1-500`)
 }
