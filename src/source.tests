@@ -112,3 +112,17 @@ test "the screen says what's wrong with a long list of machines" {
   screen = screen_with_bad_file(file_with_job_on(List.filled_by(251, i => "{2 * i + 1}")))
   expect screen.words().list().join(" ").contains(`501", which isn't a list within 1-500`)
 }
+
+test "the screen says what's wrong with a list or a length, however long that is" (
+  good_items: u8,
+  repeats: u8,
+) {
+  mistake = "?{"1 ".repeat(repeats)}"
+  items = List.filled_by(good_items, i => "{i + 1}")
+  (file, reason) = each(
+    (file_with_job_on(items + [mistake]), "isn't a list within 1-500"),
+    (file_with_job_on(["1"]).replace("1h", mistake), "where a length such as 1h30m belongs"),
+  )
+  screen = screen_with_bad_file(file).words().list().join(" ")
+  expect screen.contains(`"?`) and screen.contains(reason)
+}

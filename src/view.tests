@@ -241,3 +241,30 @@ test "a time that's less than the job typically needs is never offered or tried 
   tried = screen_after(app, "s", (columns, 24)).words().list().join(" ")
   expect tried.contains("less time than it typically needs") == (room < typical)
 }
+
+type Rows = Int where 20 <= it <= 50
+type Freshness = fresh | stale | postdated
+
+test "whatever the warnings say, they and every other part of the screen are in sight" (
+  word: Text,
+  repeats: u8,
+  freshness: Freshness,
+  columns: Columns,
+  rows: Rows,
+) {
+  var app = app_for(aurora())
+  app.receive(:problem("{word}x".repeat(repeats)))
+  if freshness is :stale { app.set_time(aurora().taken + 10m) }
+  if freshness is :postdated { app.set_time(aurora().taken - 10m) }
+
+  queue = screen_after(app, "", (columns, rows))
+  for part in [
+    "Aurora", "Not updated:", "▏now", "4110 amara", "4110 turbulence", "1h (risky)", "↑↓",
+  ] {
+    expect line_from(queue, part) is not none
+  }
+
+  expect queue.contains("Out of date") == (freshness is :stale)
+  expect queue.contains("This snapshot is dated") == (freshness is :postdated)
+  expect line_from(screen_after(app, "g{down}", (columns, rows)), "11:30") is not none
+}
