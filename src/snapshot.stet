@@ -1,6 +1,7 @@
 // What the cluster was doing at one moment, and how that's read from JSON.
 import bitset { BitSet }
 import json { Json }
+import unicode
 import ./machine_list
 import ./minutes { Minute, Minutes }
 import ./vacancy { Request, Slot }
@@ -160,14 +161,18 @@ fn Snapshot.check_machines(self) {
 }
 
 fn machines_on(text: Str, machine_count: MachineCount, subject: Str) -> BitSet {
-  machine_list.parse(text, machine_count)
-    else fail invalid(subject, "is on \"{text}\", which isn't a list within 1-{machine_count}")
+  machine_list.parse(text, machine_count) catch e {
+    fail invalid(subject, "is on {quoted(e.item)}, which isn't a list within 1-{machine_count}")
+  }
 }
 
 fn length(text: Str, subject: Str) -> Minutes {
   minutes.parse_length(text)
-    else fail invalid(subject, "has \"{text}\" where a length such as 1h30m belongs")
+    else fail invalid(subject, "has {quoted(text)} where a length such as 1h30m belongs")
 }
+
+// This keeps a message short enough for all of it to be shown above the chart.
+fn quoted(text: Str) -> Text { "\"{unicode.truncate(text, 24)}\"" }
 
 fn in_range(minute: Minute?, subject: Str) -> Minute {
   minute else fail invalid(subject, "has a time outside the years 1970 to 9999")

@@ -20,9 +20,9 @@ const fixed_rows = 6
 pub fn show(edit app: App) {
   ui.with_size((columns, rows) => {
     offer_rows = (rows / 10).clamp(2, 5)
-    shared_rows = rows - fixed_rows - details.fixed_rows - offer_rows
     header(app)
-    warnings(app)
+    warning_rows = warnings(app, columns)
+    shared_rows = rows - fixed_rows - warning_rows - details.fixed_rows - offer_rows
     chart.show(edit app, columns, max(shared_rows * 2 / 3, 1))
     if app.gap_list is some(list) { gaps(edit app, list) } else { queue(edit app, columns) }
     ui.separator()
@@ -82,20 +82,31 @@ fn header(app: App) {
   })
 }
 
-fn warnings(app: App) {
+const max_problem_rows = 3
+
+// Returns how many rows they take.
+fn warnings(app: App, width: Size) -> Int {
+  var rows = 0
   if app.problem is some(problem) {
-    ui.text("Not updated: {problem}", style: Style { color: :red, bold: true })
+    run = Run { text: "Not updated: {problem}", style: Style { color: :red, bold: true } }
+    height = min(tui.wrap([run], width).size, max_problem_rows)
+    ui.column(height: :fixed(height), () => ui.styled_text([run]))
+    rows += height
   }
 
   if app.is_stale() {
     age = wording.length(app.snapshot_age())
     ui.label("Out of date: this snapshot is {age} old.", style: styles.caution)
+    rows += 1
   }
 
   if app.is_postdated() {
     lag = wording.length(app.clock_lag.seconds() / 60)
     ui.label("This snapshot is dated {lag} ahead of this computer's clock.", style: styles.caution)
+    rows += 1
   }
+
+  rows
 }
 
 const wide_screen = 110

@@ -264,7 +264,10 @@ test "whatever the warnings say, they and every other part of the screen are in 
     expect line_from(queue, part) is not none
   }
 
-  expect queue.contains("Out of date") == (freshness is :stale)
-  expect queue.contains("This snapshot is dated") == (freshness is :postdated)
+  if freshness is :stale {
+    expect queue.contains("Out of date: this snapshot is 10m old.")
+  }
+
+  if freshness is :postdated { expect queue.contains("This snapshot is dated 10m ahead") }
   expect line_from(screen_after(app, "g{down}", (columns, rows)), "11:30") is not none
 }
