@@ -91,3 +91,9 @@ test "offers and gaps leave the job's machines alone" {
 test "a job that has outlasted its limit keeps its machines for a minute" {
   expect row_of_w([("24h", "1h")]) == "w 6 × 1h 09:01 09:01 big is running"
 }
+
+test "a machine can be closed until further notice, by the last second of the year 9999" {
+  forever = each("9999-12-31T23:59:59Z", "9999-12-31T23:59:59-05:00")
+  expect row_of_w([("2027-01-08T19:00:00Z", forever)])
+    == "w 6 × 1h Sat 07:00 Sat 07:00 big is running"
+}
