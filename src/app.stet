@@ -3,7 +3,7 @@ import unicode
 import zone { Zone }
 import ./advice { Advice, Cut }
 import ./forecast { Basis, Forecast }
-import ./minutes { Minute, end_of_time }
+import ./minutes { Minute }
 import ./outlook { Outlook }
 import ./snapshot { Snapshot }
 import ./source { News }
@@ -110,7 +110,7 @@ pub fn App.forecast(self) -> read Forecast {
 // replay can reach the end of time, and its clock then stops.
 pub fn App.set_time(edit self, clock: Moment) {
   @clock_lag = max(@snapshot().taken - clock, 0s)
-  now = minutes.rounded_up(max(clock, @snapshot().taken)) else end_of_time
+  now = minutes.rounded_up(max(clock, @snapshot().taken)) else panic("no snapshot is before 1970")
   if now == @calendar.now { return }
   @calendar.now = now
   @refresh()

@@ -10,7 +10,7 @@ pub type Minute = Int where 0 <= it <= end_of_time
 // A length of time.
 pub type Minutes = Int where 1 <= it <= end_of_time
 
-// These return none for a time that's before 1970 or after the end of time.
+// These return none for a time that's before 1970. One after the end of time counts as that end.
 pub fn rounded_down(moment: Moment) -> Minute? {
   claim moment.ms() < 0 or result is not none
   claim if result is some(minute) {
@@ -18,7 +18,7 @@ pub fn rounded_down(moment: Moment) -> Minute? {
       and (moment.ms() < (minute + 1) * 60_000 or minute == end_of_time)
   }
 
-  Minute.of(moment.ms().floor_div(60_000))
+  Minute.of(min(moment.ms().floor_div(60_000), end_of_time))
 }
 
 pub fn rounded_up(moment: Moment) -> Minute? {
@@ -28,7 +28,7 @@ pub fn rounded_up(moment: Moment) -> Minute? {
       and (moment.ms() <= minute * 60_000 or minute == end_of_time)
   }
 
-  Minute.of(moment.ms().ceil_div(60_000))
+  Minute.of(min(moment.ms().ceil_div(60_000), end_of_time))
 }
 
 pub fn moment(minute: Minute) -> Moment { Moment.from_ms(minute * 60_000) }

@@ -175,7 +175,7 @@ fn length(text: Str, subject: Str) -> Minutes {
 fn quoted(text: Str) -> Text { "\"{unicode.truncate(text, 24)}\"" }
 
 fn in_range(minute: Minute?, subject: Str) -> Minute {
-  minute else fail invalid(subject, "has a time outside the years 1970 to 9999")
+  minute else fail invalid(subject, "has a time before 1970")
 }
 
 fn invalid(subject: Str, problem: Str) -> Invalid { Invalid { message: "{subject} {problem}" } }

@@ -50,8 +50,7 @@ test "a snapshot that makes no sense is refused, with the reason" {
     == "job w1 has to ask for at least 1 machine"
   expect problem_with("90s", "0s") == `job w1 has "0s" where a length such as 1h30m belongs`
   expect problem_with("T06", "T04") == "maintenance (power) has to end after it starts"
-  expect problem_with("1970-01-01T00", "1969-01-01T00")
-    == "job r1 has a time outside the years 1970 to 9999"
+  expect problem_with("1970-01-01T00", "1969-01-01T00") == "job r1 has a time before 1970"
   expect problem_with(`"machines": 4`, `"machines": 1000001`) == "machines must be 1 to 1000000"
 }
 
