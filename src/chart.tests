@@ -123,3 +123,8 @@ test "the selected job can be seen, however small it is and however late it star
 test "no screen is too small" (columns: u8, rows: u8) {
   _ = screen_after(app_for(aurora()), "", (columns % 40, rows % 20))
 }
+
+test "the times above the chart aren't cut short when it's moved a week ahead" {
+  ruler = screen_after(app_for(aurora()), "-" + "\x1b[C".repeat(28)).lines()[1]
+  expect ruler.trim().starts_with("▏Jan 15 12:00")
+}
