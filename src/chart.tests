@@ -128,3 +128,33 @@ test "the times above the chart aren't cut short when it's moved a week ahead" {
   ruler = screen_after(app_for(aurora()), "-" + "\x1b[C".repeat(28)).lines()[1]
   expect ruler.trim().starts_with("▏Jan 15 12:00")
 }
+
+type Columns = Int where 20 <= it <= 130
+type Days = Int where -200 <= it <= 200
+
+test "each time above the chart is whole, and is one that its column stands for" (
+  zoom: u8,
+  days: Days,
+  columns: Columns,
+) {
+  var app = app_for(aurora())
+  app.set_time(aurora().taken + 24h * 200)
+  viewport = Viewport { zoom: 0, offset: days * 24 * 60 }.zoomed(zoom % 13)
+  app.viewport = viewport
+  margin = 3
+  time = viewport.axis(app.calendar.now, columns - margin)
+  labels = screen_after(app, "", (columns, 24)).lines()[2].split_text("▏").list()
+  var column = labels[0].size - margin
+  for label in labels[1..] {
+    var times: List<Text> = if days == 0 and column == 0 { ["now"] } else { [] }
+    middle = time.left + column * time.scale
+    for minute in (middle - time.scale).round_up(15)..middle + time.scale by 15 {
+      if time.column(minute) == column { times.push(app.calendar.time(minute)) }
+    }
+
+    expect times.has(label.trim_end())
+    column += label.size + 1
+  }
+
+  if columns >= 80 { expect labels.size > 1 }
+}
