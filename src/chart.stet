@@ -155,17 +155,21 @@ fn picture_of(app: App, time: TimeAxis, machines: MachineAxis) -> Picture {
 
 // `margin` is the width of the machines' numbers.
 fn draw(edit frame: Frame, app: App, time: TimeAxis, machines: MachineAxis, margin: Size) {
-  utc_offset = app.calendar.zone.offset_at(minutes.moment(app.calendar.now)).seconds / 60
-  for tick in time.ticks(tick_spacing + Int(time.scale >= 120) * 2, utc_offset) {
-    label = "▏{app.calendar.time(tick)}"
-    column = time.column(tick)
-    is_clear_of_now = time.left != app.calendar.now or column > 4
-    if is_clear_of_now and column + label.char_count() <= time.columns {
-      frame.put(margin + column, 0, label, Style {})
-    }
+  var first_clear = 0  // A time is left out if the one before it is in its way.
+  if time.left == app.calendar.now {
+    frame.put(margin, 0, "▏now", styles.bold)
+    first_clear = "▏now ".char_count()
   }
 
-  if time.left == app.calendar.now { frame.put(margin, 0, "▏now", styles.bold) }
+  utc_offset = app.calendar.zone.offset_at(minutes.moment(app.calendar.now)).seconds / 60
+  for tick in time.ticks(tick_spacing, utc_offset) {
+    label = "▏{app.calendar.time(tick)}"
+    column = time.column(tick)
+    if first_clear <= column and column + label.char_count() <= time.columns {
+      frame.put(margin + column, 0, label, Style {})
+      first_clear = column + label.char_count()
+    }
+  }
 
   picture = picture_of(app, time, machines)
   for row in 0..machines.rows {
