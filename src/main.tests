@@ -112,3 +112,24 @@ test "without --replay, the time is the clock's" {
   Stdin.after(1s, "q")
   expect main() == 0 and Stdout.out.contains("Out of date: this snapshot is 52d")
 }
+
+// The view can be busy for longer than it takes to read the file twice.
+test "news that has piled up is all taken in, in the order that it came" {
+  run_as_written()
+  var source = Source.new("now.json")
+  some(:outlook(first)) = source.poll() else panic("the file is good")
+  io.save("now.json", aurora.replace("amara", "zelda"))
+  second = source.poll() else panic("the file has changed")
+
+  var app = App.new(first, zone.Zone.new_utc())
+  Stdin.after(400ms, "q")
+  _ = terminal.full_screen(time_to_stop, screen => {
+    with ScreenIo = screen.io(), Inbox = Unread {} {
+      Inbox.post(second)
+      Inbox.post(:problem("no such file"))
+      run_view(edit app, 0s)
+    }
+  })
+
+  expect app.snapshot().waiting[0].label.user == "zelda" and app.problem == "no such file"
+}
