@@ -3,6 +3,16 @@
 ## Open questions
 Should an offer leave alone a job that's behind mine and "due"? Such a job has probably started since the snapshot, and then the offer can't be had, which the next snapshot will show. For now it counts as still waiting, so an offer may take its machines. Sparing it would make offers later than the forecast for the same request, against rule 6.
 
+Should a running job that's far past its limit still be expected to end in a minute? If it's stuck, each snapshot tells the next job that it starts "now", and a minute later lists the stuck job's other machines as a gap. Nothing on the screen says that the job is overdue. It could be marked, or be given longer.
+
+Should the screen say when it expects maintenance to stop a running job? For now a job behind it just "waits for running job … to end". If the cluster lets that job finish after all, the start slips once the maintenance has begun.
+
+Should `/` prefer a job whose id is just what was typed? For now it takes the next job that contains the text, so `123_1` can find `123_10` first. At 80 columns the queue shows only the start of such an id.
+
+Should a typical run time of `0s` be accepted? For now it has the whole snapshot refused, as a limit of `0s` does. It could count as a minute.
+
+How long can a queue be? README.md gives the times, which grow with the square of its length. Much over 100,000 jobs would need another way to search for room.
+
 The owner has said that these three choices stand for now.
 - The spec gives no snapshot format. A snapshot is one JSON file, so that its running jobs, waiting jobs and maintenance always belong together. Something else has to write it from the cluster's scheduler.
 - The spec doesn't say where typical run times come from. The snapshot gives one for each job, or leaves it out.
@@ -19,18 +29,19 @@ The owner has said that these three choices stand for now.
 8. A machine that the snapshot shows in use is never given to a waiting job, or shown as a gap, before the job on it is forecast to end. That's never sooner than a minute after the forecast begins.
 
 ## Other rules
-- Times are whole minutes, rounded the way that leaves less room. So "now" is the next whole minute, and it stops at the end of the year 9999.
+- Times are whole minutes, rounded the way that leaves less room. So "now" is the next whole minute. Time stops at the last minute of the year 9999, and any later time counts as that one, so maintenance that ends then never ends.
 - The forecast starts from the snapshot's time. Gaps and offers start from the current time, so none relies on time that has passed. So where the forecast for a smaller request would be a minute that has passed, the offer is the first room from now on.
 - A job's machines needn't be neighbors. It gets those that were busy most recently, and then those that are needed soonest, and isn't moved to others to make room for a later job.
 - By typical run times, a job still needs room for its whole limit before it can start, since a scheduler can't know that it will end early. The typical start is usually the earlier one, but needn't be.
 - A job with no typical run time, or one above its limit, is supposed to run to its limit. So is a running job that has outlasted its typical time. One that has outlasted its limit keeps its machines for one more minute.
 - Maintenance that's under way, which means that it covers the forecast's first minute, doesn't stop a running job. The machine is counted and drawn as in maintenance while that lasts, and then as the job's if that's still running. No waiting job gets it until both are over.
 - Maintenance that begins after the first minute, on any of a running job's machines, stops the job and frees its other machines. It does so even on a machine that's in maintenance already, as when one window follows another.
-- A job that asks for more machines than exist, or couldn't finish before the year 10000, never starts and holds nobody up.
+- A job that asks for more machines than exist, or couldn't finish before the year 10000, never starts and holds nobody up. That's also the reason given to one that needs a machine whose maintenance never ends.
 - A job's reason is whatever leaves one of its machines just as it starts. In a tie, maintenance comes first, then a running job, then a job ahead of it.
 - An offer keeps the job's place in the queue, so taking it may change the starts of the jobs behind. A gap is for a new job, at the back.
 - A gap isn't listed if an earlier one is at least as wide and as long.
-- If the offers don't all fit, the smallest cuts and the earliest start are shown. `s` and `f` take the smallest cut, or halve the request if that kind of cut doesn't help by itself.
+- If the offers don't all fit, the smallest cuts and the earliest start are shown. `s` and `f` take the smallest cut, or halve the request if that kind of cut doesn't help by itself. On a screen of 60 columns or more, an offer's line may lose its end, but never its "(risky)".
 - The file is reread every 2 seconds. There's a warning if it can't be used, or if its time is more than 5 minutes from the clock's. If it can't be used at the start, the program exits with 1.
-- A snapshot is refused if it has an unknown field, repeats an id, has two running jobs on a machine, has a job that started after it was taken, or has more than 1,000,000 machines.
-- A cell of the chart is drawn as free unless at least half of its machines are busy, and then shows the job that has most of them. The selection is always drawn, however small.
+- On a screen of at least 60 by 20, warnings never hide the queue. A bad file's warning takes at most three rows, and quotes just the start of the length, or of the item in a list of machines, that's wrong.
+- A snapshot is refused if it has an unknown field, repeats an id, has two running jobs on a machine, has a job that started after it was taken, has a time before 1970, or has more than 1,000,000 machines.
+- A cell of the chart is drawn as free unless at least half of its machines are busy, and then shows the job that has most of them. The selection is drawn however small it is, if it's within the chart's times. The chart goes up to a week for each column to reach it, so at 80 columns it has to be moved to see a start that's more than about 17 months off.

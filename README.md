@@ -82,17 +82,17 @@ Proved, for both forecasts of any snapshot that has been read:
 
 Proved, about what the screen is drawn from:
 - The forecast that's kept for each basis is the one for that basis and the current snapshot.
-- The room for offers, the start of a request that's being tried and the list of gaps are never left over from another snapshot, basis, selection or minute. That they're there when they should be is only tested.
+- The room for offers, the start of a request that's being tried and the list of gaps are never left over from another snapshot, basis, selection or minute. That they're there when they should be, and that the minute follows the clock, is only tested.
 - Trying a request with `s` or `f` gives the start that the same snapshot would if the job had asked for that, unless that start has passed. It never gives one that has passed.
 - Once the screen is told of a bad file, it keeps its snapshot and records the problem. A good snapshot replaces both, and nothing else does.
 
 Only tested:
-- Reading a snapshot, including how its times are rounded and which machines it names. The proofs start from what was read, though it's proved that two running jobs on one machine are refused.
+- Reading a snapshot, including which way each of its times is rounded and which machines it names. The proofs start from what was read, though it's proved that two running jobs on one machine are refused, and that no time is too late to be rounded.
 - The lists of offers and gaps. The offers are compared with a new forecast for each smaller request, at the snapshot's minute and later, and a new request starts at the first listed gap that it fits. That they leave running jobs and maintenance alone is only tested too.
 - Which of the free machines a job gets, and the reasons for waiting.
-- Noticing that the file is new, bad or old, including on a failing disk.
+- Noticing that the file is new, bad or old, including on a failing disk, and telling the screen.
 - The screen, including that each time on it comes from the forecast that it's said to.
 
 The forecast is also compared with a plain minute-by-minute version, on generated clusters of 5, 68 and 130 machines.
 
-With 6,000 machines and 10,000 waiting jobs, a snapshot takes about a second and 50 MB. With 160,000 machines it takes about a minute and 850 MB, and selecting a job can take a second. Keys keep working while a new snapshot is worked through.
+With 6,000 machines and 10,000 waiting jobs, a snapshot takes about a second and 50 MB. With 160,000 machines it takes up to a minute and about 1 GB, and selecting a job can take a second. The time grows with the square of the queue: 100,000 jobs on 2,000 machines take half a minute, and so do 30,000 that have to run one after another. With the last of those selected, each key takes a second. Keys keep working while a new snapshot is worked through.
