@@ -271,3 +271,9 @@ test "whatever the warnings say, they and every other part of the screen are in 
   if freshness is :postdated { expect queue.contains("This snapshot is dated 10m ahead") }
   expect line_from(screen_after(app, "g{down}", (columns, rows)), "11:30") is not none
 }
+
+test "no screen is too small for a warning" (problem: Text, columns: u8, rows: u8) {
+  var app = app_for(aurora())
+  app.receive(:problem(problem))
+  _ = screen_after(app, "", (columns % 40, rows % 20))
+}
