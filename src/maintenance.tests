@@ -12,7 +12,7 @@ const bad_disk = `
   `
 
 // Returns the screen for that snapshot, with each of these texts replaced.
-fn screen_with(changes: [(Str, Str)], keys: Str = "", size: (Int, Int) = (80, 24)) -> Text {
+fn screen_with(changes: [(Text, Text)], keys: Str = "", size: (Int, Int) = (80, 24)) -> Text {
   var file: Text = bad_disk
   for (from, to) in changes {
     expect file.count(from) == 1
@@ -22,7 +22,7 @@ fn screen_with(changes: [(Str, Str)], keys: Str = "", size: (Int, Int) = (80, 24
   screen_after(app_for(Snapshot.parse(file)), keys, size)
 }
 
-fn row_of_w(changes: [(Str, Str)]) -> Text? { line_from(screen_with(changes), "w ") }
+fn row_of_w(changes: [(Text, Text)]) -> Text? { line_from(screen_with(changes), "w ") }
 
 test "maintenance that's under way doesn't stop a running job" {
   screen = screen_with([], each("", "t"))
@@ -73,8 +73,25 @@ test "later maintenance stops the job, even on the machine that's closed already
   expect row_of_w([(`{"name"`, later + `{"name"`)]) == "w 6 × 1h 14:00 14:00 big is running"
 }
 
+// Lists another window after "bad disk", on the same day.
+fn also(name: Str, on: Str, start: Str, end: Str) -> (Text, Text) {
+  times = "\"start\": \"2027-01-08T{start}:00Z\", \"end\": \"2027-01-08T{end}:00Z\""
+  (`T19:00:00Z"}`, `T19:00:00Z"}, {"name": "` + name + `", "on": "` + on + `", ` + times + "}")
+}
+
+test "extending a repair doesn't stop the job" {
+  (start, end) = each(("19:00", "23:00"), ("18:00", "23:00"), ("12:00", "13:00"))
+  screen = screen_with([also("more", "8", start, end)], each("", "t"))
+  expect line_from(screen, "w ") == "w 6 × 1h Sat 07:00 Sat 07:00 big is running"
+}
+
+test "a window stops the job if one of its machines was open, even for a minute" {
+  (on, start) = each(("8", "19:01"), ("7-8", "19:00"))
+  expect row_of_w([also("fans", on, start, "23:00")]) == "w 6 × 1h {start} {start} big is running"
+}
+
 test "offers and gaps leave the job's machines alone" {
-  larger = [(`"machines": 8`, `"machines": 10`)]
+  larger: List<(Text, Text)> = [(`"machines": 8`, `"machines": 10`)]
   expect row_of_w(larger) == "w 6 × 1h Sat 07:00 Sat 07:00 big is running"
 
   screen = screen_with(larger, each("", "t"))
