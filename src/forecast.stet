@@ -6,7 +6,7 @@ import bitset { BitSet }
 import ./advice { Advice }
 import ./counting { size_of }
 import ./minutes { Minute, Minutes, end_of_time }
-import ./snapshot { RunningJob, Snapshot, WaitingJob, are_apart }
+import ./snapshot { Maintenance, RunningJob, Snapshot, WaitingJob, are_apart }
 import ./vacancy { Request, Slot, Vacancy, any_covers, never_overlap }
 
 // How long a forecast supposes that jobs run for.
@@ -134,9 +134,16 @@ spec fn Ahead.first_room_is(self, request: Request, place: Slot?) -> Bool {
     }
 }
 
+spec fn is_closed(windows: [Maintenance], machine: Int, minute: Int) -> Bool {
+  any window in windows { window.slot.covers(machine, minute) }
+}
+
+// One of the job's machines goes from open to closed at this minute.
 spec fn maintenance_begins(snapshot: Snapshot, job: RunningJob, minute: Int) -> Bool {
-  any window in snapshot.maintenance {
-    window.slot.start == minute and window.slot.machines.has_any(job.machines)
+  any machine: Int {
+    job.machines.has(machine)
+      and is_closed(snapshot.maintenance, machine, minute)
+      and not is_closed(snapshot.maintenance, machine, minute - 1)
   }
 }
 
@@ -153,8 +160,8 @@ spec fn undisturbed_end(job: RunningJob, basis: Basis, now: Int) -> Int {
   }
 }
 
-// A running job lasts at least a minute, if there's one left. After that, maintenance that begins
-// on one of its machines stops it, and nothing else cuts it short.
+// A running job lasts at least a minute, if there's one left. After that, it's stopped when one of
+// its machines goes from open to closed, and nothing else cuts it short.
 spec fn is_right_end(snapshot: Snapshot, job: RunningJob, basis: Basis, end: Int) -> Bool {
   expected = min(undisturbed_end(job, basis, snapshot.start), end_of_time)
   min(snapshot.start + 1, end_of_time) <= end <= expected

@@ -1,4 +1,4 @@
-import ./clusters { Generated, closes, cluster, runs, waits, without_typical_times }
+import ./clusters { Early, Generated, closes, cluster, runs, waits, without_typical_times }
 
 fn starts(snapshot: Snapshot, basis: Basis = :limits) -> List<Minute?> {
   Forecast.of(snapshot, basis).waiting.map(place => place?.start)
@@ -79,8 +79,12 @@ test "the forecast agrees with a grid that's filled minute by minute" (
     }
 
     for minute in reverse snapshot.start + 1..end {
-      beginning = snapshot.maintenance.filter(window => window.slot.start == minute)
-      if beginning.any(window => window.slot.machines.has_any(job.machines)) { end = minute }
+      is_stopped = job.machines.list().any(machine => {
+        grid.is_clear(machine, minute - 1, minute)
+          and not grid.is_clear(machine, minute, minute + 1)
+      })
+
+      if is_stopped { end = minute }
     }
 
     stay = forecast.running[index]
@@ -126,4 +130,23 @@ test "the jobs behind mine make no difference to my start" (generated: Generated
 test "typical run times make no difference to the forecast by limits" (generated: Generated) {
   snapshot = generated.snapshot()
   expect starts(snapshot) == starts(without_typical_times(snapshot))
+}
+
+test "splitting a closure into windows that touch or overlap changes no job's end or start" (
+  generated: Generated,
+  basis: Basis,
+  cut: Early,
+  overlap: Early,
+) {
+  whole = generated.snapshot()
+  var split = Snapshot { ..whole, maintenance: [] }
+  for window in whole.maintenance {
+    Slot { start, end, machines } = window.slot
+    middle = start + cut % (end - start)
+    split.maintenance.push(closes("rest", machines.list(), middle, end))
+    split.maintenance.push(closes("first", machines.list(), start, min(middle + overlap % 3, end)))
+  }
+
+  (before, after) = (Forecast.of(whole, basis), Forecast.of(split, basis))
+  expect after.running == before.running and after.waiting == before.waiting
 }

@@ -37,6 +37,27 @@ pub proof fn typical_times_make_no_difference(first: Snapshot, second: Snapshot)
   same_play(first, second, first.waiting, second.waiting, :limits)
 }
 
+// It makes no difference to a running job's end, or to which machines are in service, how the
+// closures are split into windows.
+pub proof fn splitting_makes_no_difference(first: Snapshot, second: Snapshot, basis: Basis) {
+  require identical(second, Snapshot { ..first, maintenance: second.maintenance })
+  require every machine: Int, minute: Int {
+    is_closed(first.maintenance, machine, minute) == is_closed(second.maintenance, machine, minute)
+  }
+
+  claim every index in 0..first.running.size {
+    Forecast.of(first, basis).running[index].end == Forecast.of(second, basis).running[index].end
+  }
+
+  claim every machine: Int, minute: Int {
+    is_in_service(first, machine, minute) == is_in_service(second, machine, minute)
+  }
+
+  prove every job in first.running, minute: Int {
+    maintenance_begins(first, job, minute) == maintenance_begins(second, job, minute)
+  }
+}
+
 // These two are the forecast once some running jobs have been placed, and then some waiting ones.
 // They're none if a step wouldn't return.
 spec fn started(snapshot: Snapshot, jobs: [RunningJob], basis: Basis) -> Forecast? {

@@ -67,10 +67,13 @@ test "maintenance is under way if it covers the first minute, and stops the job 
   expect row_of_w([("08:30", "10:00")]) == "w 6 × 1h 10:00 10:00 big is running"
 }
 
-test "later maintenance stops the job, even on the machine that's closed already" {
-  later = `{"start": "2027-01-08T14:00:00Z", "end": "2027-01-08T15:00:00Z", "on": `
-    + each(`"1"}, `, `"8"}, `)
-  expect row_of_w([(`{"name"`, later + `{"name"`)]) == "w 6 × 1h 14:00 14:00 big is running"
+test "later maintenance stops the job, unless it's on the machine that's closed already" {
+  (on, row) = each(
+    (`"1"}, `, "w 6 × 1h 14:00 14:00 big is running"),
+    (`"8"}, `, "w 6 × 1h Sat 07:00 Sat 07:00 big is running"),
+  )
+  later = `{"start": "2027-01-08T14:00:00Z", "end": "2027-01-08T15:00:00Z", "on": ` + on
+  expect row_of_w([(`{"name"`, later + `{"name"`)]) == row
 }
 
 // Lists another window after "bad disk", on the same day.
