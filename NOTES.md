@@ -27,6 +27,7 @@ The owner has said that these three choices stand for now.
 6. If I'm told that a smaller request would start at some time, the forecast for that request says the same.
 7. A snapshot that can't be read never replaces a good one, and I'm told when what I see is out of date.
 8. A machine that the snapshot shows in use is never given to a waiting job, or shown as a gap, before the job on it is forecast to end. That's never sooner than a minute after the forecast begins.
+9. Splitting a closure into windows that touch or overlap never changes when a running job ends, or which machines are in service.
 
 ## Other rules
 - Times are whole minutes, rounded the way that leaves less room. So "now" is the next whole minute. Time stops at the last minute of the year 9999, and any later time counts as that one, so maintenance that ends then never ends.
@@ -35,7 +36,7 @@ The owner has said that these three choices stand for now.
 - By typical run times, a job still needs room for its whole limit before it can start, since a scheduler can't know that it will end early. The typical start is usually the earlier one, but needn't be.
 - A job with no typical run time, or one above its limit, is supposed to run to its limit. So is a running job that has outlasted its typical time. One that has outlasted its limit keeps its machines for one more minute.
 - Maintenance that's under way, which means that it covers the forecast's first minute, doesn't stop a running job. The machine is counted and drawn as in maintenance while that lasts, and then as the job's if that's still running. No waiting job gets it until both are over.
-- Maintenance that begins after the first minute, on any of a running job's machines, stops the job and frees its other machines. It does so even on a machine that's in maintenance already, as when one window follows another.
+- Windows that touch or overlap on a machine, in whole minutes, are one closure. A running job is stopped only when one of its machines goes from open to closed after the first minute, and that frees its other machines.
 - A job that asks for more machines than exist, or couldn't finish before the year 10000, never starts and holds nobody up. That's also the reason given to one that needs a machine whose maintenance never ends.
 - A job's reason is whatever leaves one of its machines just as it starts. In a tie, maintenance comes first, then a running job, then a job ahead of it.
 - An offer keeps the job's place in the queue, so taking it may change the starts of the jobs behind. A gap is for a new job, at the back.

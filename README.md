@@ -65,7 +65,7 @@ A moving timetable for a computing cluster. It rereads a snapshot of the running
 }
 ```
 
-Machines are alike, are numbered from 1, and run one job at a time. `waiting` is in the queue's order. `cluster`, `user`, `name`, `typical` and the three lists can be left out, and maintenance with no `on` closes every machine. Maintenance that's already under way lets a running job finish, and any that begins later on one of its machines stops it.
+Machines are alike, are numbered from 1, and run one job at a time. `waiting` is in the queue's order. `cluster`, `user`, `name`, `typical` and the three lists can be left out, and maintenance with no `on` closes every machine. Windows that touch or overlap on a machine are one closure. One that's already under way lets a running job finish, and one that begins later on any of its machines stops it.
 
 ## What's proved, and what's tested
 
@@ -73,7 +73,8 @@ Proved, for both forecasts of any snapshot that has been read:
 - Making the forecast always finishes, given enough memory.
 - No machine has two jobs at once, and no job is on a machine that doesn't exist.
 - No job is on a machine during its maintenance. A machine counts as free just when it has neither.
-- A running job ends at its limit, or in the typical forecast at its typical time if that's sooner and still to come. It lasts at least a minute, unless the year 9999 ends first. Maintenance that begins after the first minute on one of its machines stops it, and no other maintenance does.
+- A running job ends at its limit, or in the typical forecast at its typical time if that's sooner and still to come. It lasts at least a minute, unless the year 9999 ends first. It's stopped when one of its machines goes from open to closed after the first minute, and by no other maintenance.
+- How a closure is split into windows makes no difference to when a running job ends, or to which machines are in service.
 - Until a running job ends, it's on its own machines and no others, except while they're in maintenance. None of them is given to a waiting job or counted as free.
 - A waiting job starts at the first minute when the maintenance, the running jobs and the jobs ahead of it leave as many machines as it asks for, for its whole limit. It gets no start only if they never do before the year 10000.
 - It's given just that many machines. It keeps them for its limit, or in the typical forecast for its typical time if that's shorter.

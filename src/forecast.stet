@@ -295,6 +295,7 @@ fn Forecast.of_running(snapshot: Snapshot, basis: Basis) -> Forecast {
 
   claim started(snapshot, snapshot.running, basis) is some(same) and identical(same, result)
 
+  closed = newly_closed(snapshot.maintenance)
   var forecast = Forecast { running: [], waiting: [], vacancy: in_service(snapshot) }
   for index, job in snapshot.running {
     invariant started(snapshot, snapshot.running[..index], basis) is some(same)
@@ -322,7 +323,7 @@ fn Forecast.of_running(snapshot: Snapshot, basis: Basis) -> Forecast {
         })
     }
 
-    end = running_end(snapshot, job, basis)
+    end = running_end(snapshot, closed, job, basis)
     forecast.add_running(Slot { start: snapshot.start, end, machines: job.machines })
   }
 
@@ -359,14 +360,64 @@ pub fn expected_end(job: RunningJob, basis: Basis, now: Minute) -> Minute {
   min(end, end_of_time)
 }
 
-// Maintenance that's under way doesn't stop a running job, but any that begins later does. That
-// can't be read from the vacancy, since it may begin on a machine that's closed already.
-fn running_end(snapshot: Snapshot, job: RunningJob, basis: Basis) -> Minute {
+// The window begins on this machine, and doesn't just carry on a closure.
+spec fn newly_closes(windows: [Maintenance], window: Maintenance, machine: Int) -> Bool {
+  window.slot.covers(machine, window.slot.start)
+    and not is_closed(windows, machine, window.slot.start - 1)
+}
+
+spec fn are_newly_closed(windows: [Maintenance], sets: [BitSet]) -> Bool {
+  sets.size == windows.size and every index, window in windows, machine: Int {
+    sets[index].has(machine) == newly_closes(windows, window, machine)
+  }
+}
+
+// Returns, for each window, its machines that were open until it began.
+fn newly_closed(windows: [Maintenance]) -> List<BitSet> {
+  claim are_newly_closed(windows, result)
+
+  windows.map(window => newly_closed_by(windows, window))
+}
+
+fn newly_closed_by(windows: [Maintenance], window: Maintenance) -> BitSet {
+  claim every machine: Int {
+    result.has(machine) == newly_closes(windows, window, machine)
+  }
+
+  start = window.slot.start
+  if window.slot.end <= start { return BitSet.new() }
+
+  var machines = copy window.slot.machines
+  for index, other in windows {
+    invariant every machine: Int {
+      machines.has(machine)
+        == (window.slot.machines.has(machine)
+          and not is_closed(windows[..index], machine, start - 1))
+    }
+
+    if other.slot.start < start <= other.slot.end { machines.remove_all(other.slot.machines) }
+  }
+
+  if machines.is_empty() { BitSet.new() } else { machines }  // An emptied set is slow to search.
+}
+
+// A running job is stopped when one of its machines goes from open to closed, after the first
+// minute. `closed` is what `newly_closed` gives, which is the same for every job.
+fn running_end(snapshot: Snapshot, closed: [BitSet], job: RunningJob, basis: Basis) -> Minute {
+  proved require are_newly_closed(snapshot.maintenance, closed)
   claim is_right_end(snapshot, job, basis, result)
 
   var end = expected_end(job, basis, snapshot.start)
-  for window in snapshot.maintenance {
-    if snapshot.start < window.slot.start < end and window.slot.machines.has_any(job.machines) {
+  spec expected = end
+  for index, window in snapshot.maintenance {
+    invariant min(snapshot.start + 1, end_of_time) <= end <= expected
+    invariant end == expected or maintenance_begins(snapshot, job, end)
+    invariant every i in 0..index {
+      not (snapshot.start < snapshot.maintenance[i].slot.start < end
+        and closed[i].has_any(job.machines))
+    }
+
+    if snapshot.start < window.slot.start < end and closed[index].has_any(job.machines) {
       end = window.slot.start
     }
   }

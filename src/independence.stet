@@ -67,7 +67,7 @@ spec fn started(snapshot: Snapshot, jobs: [RunningJob], basis: Basis) -> Forecas
   before = try started(snapshot, jobs[..jobs.size - 1], basis)
   before.with_running(Slot {
     start: snapshot.start,
-    end: running_end(snapshot, job, basis),
+    end: running_end(snapshot, newly_closed(snapshot.maintenance), job, basis),
     machines: job.machines,
   })
 }
@@ -137,8 +137,9 @@ proof fn same_start(
   if jobs.size > 0 {
     last = jobs.size - 1
     same_start(first, second, jobs[..last], others[..last], basis)
-    (end, other_end) =
-      (running_end(first, jobs[last], basis), running_end(second, others[last], basis))
+    closed = newly_closed(first.maintenance)
+    end = running_end(first, closed, jobs[last], basis)
+    other_end = running_end(second, closed, others[last], basis)
     prove maintenance_begins(first, jobs[last], end)
       == maintenance_begins(second, others[last], end)
     prove maintenance_begins(first, jobs[last], other_end)
