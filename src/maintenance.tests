@@ -109,7 +109,7 @@ test "offers and gaps leave the job's machines alone" {
 }
 
 test "a job that has outlasted its limit keeps its machines for a minute" {
-  expect row_of_w([("24h", "1h")]) == "w 6 × 1h 09:01 09:01 big is running"
+  expect row_of_w([("24h", "1h")]) == "w 6 × 1h 09:01 09:01 big is overdue"
 }
 
 test "a machine can be closed until further notice, by the last second of the year 9999" {
