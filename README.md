@@ -46,6 +46,8 @@ A moving timetable for a computing cluster. It rereads a snapshot of the running
 
 "By limits" supposes that every job runs for as long as it asked. "Typical" supposes that jobs end when they usually do. A start is "due" if it has passed since the snapshot was taken. An offer is "risky" if it's less time than the job typically needs.
 
+A running job is "overdue" if its limit ran out at least a minute before the forecast's first minute. Nobody knows when it will end, so the forecast gives it one more minute, however long it has been stuck. The jobs that wait for it, directly or in a chain, are told that their starts may slip.
+
 ## The snapshot
 
 ```json
@@ -90,7 +92,7 @@ Proved, about what the screen is drawn from:
 Only tested:
 - Reading a snapshot, including which way each of its times is rounded and which machines it names. The proofs start from what was read, though it's proved that two running jobs on one machine are refused, and that no time is too late to be rounded.
 - The lists of offers and gaps. The offers are compared with a new forecast for each smaller request, at the snapshot's minute and later, and a new request starts at the first listed gap that it fits. That they leave running jobs and maintenance alone is only tested too.
-- Which of the free machines a job gets, and the reasons for waiting.
+- Which of the free machines a job gets, the reasons for waiting, which jobs are overdue, and the warning that a start may slip.
 - Noticing that the file is new, bad or old, including on a failing disk, and telling the screen.
 - The screen, including that each time on it comes from the forecast that it's said to.
 

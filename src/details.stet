@@ -105,7 +105,9 @@ fn trial_result(app: App, trial: Trial) -> Text {
     ""
   }
 
-  "Trying {wording.request(trial.request)}. Start: {gain(app, trial.slot?.start)}.{risk} Press u to undo."
+  is_doubtful = reasons.doubtful_cause(app.snapshot(), app.forecast(), app.selected) is not none
+  slip = if is_doubtful { " Its own start may slip." } else { "" }
+  "Trying {wording.request(trial.request)}. Start: {gain(app, trial.slot?.start)}.{risk}{slip} Press u to undo."
 }
 
 fn title(app: App, job: WaitingJob) -> List<Run> {
@@ -129,8 +131,8 @@ fn title(app: App, job: WaitingJob) -> List<Run> {
   ]
 }
 
-// A few words, for the job's row in the queue.
-pub fn short_reason(app: App, position: Size) -> Text {
+// A few words, for the job's row in the queue. A long id makes way for a doubt about its job.
+pub fn short_reason(app: App, position: Size, columns: Size = 80) -> Text {
   snapshot = app.snapshot()
   match reasons.reason(snapshot, app.forecast(), position) {
     :ready => if reasons.jobs_passed(app.forecast(), position) > 0 {
@@ -141,7 +143,15 @@ pub fn short_reason(app: App, position: Size) -> Text {
     :too_large => "too many machines"
     :out_of_time => "too far off"
     :maintenance(_) => "maintenance"
-    :running(index) => "{snapshot.running[index].label.id} is running"
+    :running(index) => {
+      id = snapshot.running[index].label.id
+      doubt = reasons.doubt_about(snapshot, index) else return "{id} is running"
+      words = match doubt {
+        :overdue(_) => " is overdue"
+      }
+
+      wording.id(id, max(columns - words.size, 4)) + words
+    }
     :ahead(index) => "behind {snapshot.waiting[index].label.id}"
   }
 }
@@ -149,14 +159,15 @@ pub fn short_reason(app: App, position: Size) -> Text {
 fn explanation(app: App) -> Text {
   snapshot = app.snapshot()
   reason = reasons.reason(snapshot, app.forecast(), app.selected)
-  var text = "It {predicate(snapshot, reason)}"
+  var text = "It {predicate(snapshot, reason)}", first_cause = reason
   if reason is :ahead(next) {
     head = reasons.head_of_chain(snapshot, app.forecast(), next)
     if head != next {
       text.add(", in a chain led by {job_name(snapshot.waiting[head].label)}")
     }
 
-    text.add(", which {predicate(snapshot, reasons.reason(snapshot, app.forecast(), head))}")
+    first_cause = reasons.reason(snapshot, app.forecast(), head)
+    text.add(", which {predicate(snapshot, first_cause)}")
   }
 
   passed = reasons.jobs_passed(app.forecast(), app.selected)
@@ -164,7 +175,27 @@ fn explanation(app: App) -> Text {
     text.add(". It passes {passed.with_noun("job", "jobs")} and delays none")
   }
 
-  "{text}."
+  // A long explanation loses its end, so the warning comes first.
+  if why_it_may_slip(app, first_cause) is some(why) {
+    "The start may slip: {why}. {text}."
+  } else {
+    "{text}."
+  }
+}
+
+// If there are several doubtful jobs, this prefers the one that the rest of the explanation names.
+fn why_it_may_slip(app: App, first_cause: Reason) -> Text? {
+  snapshot = app.snapshot()
+  index = if first_cause is :running(named) and reasons.doubt_about(snapshot, named) is not none {
+    named
+  } else {
+    try reasons.doubtful_cause(snapshot, app.forecast(), app.selected)
+  }
+
+  id = wording.id(snapshot.running[index].label.id, 40)
+  match try reasons.doubt_about(snapshot, index) {
+    :overdue(past) => "{id} is {wording.length(past)} past its limit"
+  }
 }
 
 fn predicate(snapshot: Snapshot, reason: Reason) -> Text {

@@ -132,3 +132,11 @@ test "no name, warning or trial puts it out of sight that my start may slip" (
     }
   }
 }
+
+test "a long id leaves room for the doubt about its job" {
+  id = "nightly-".repeat(30) + "12345679_1"
+  snapshot = on_friday(stuck.replace("LIMIT", "2h").replace(`"r"`, "\"{id}\""))
+  screen = screen_after(app_for(snapshot), "")
+  expect line_from(screen, "w 4") == "w 4 × 1h 09:01 09:01 …12345679_1 is overdue"
+  expect screen.contains("12345679_1 is 6h past its")
+}

@@ -1,5 +1,7 @@
 // Why each job is waiting.
+import bitset { BitSet }
 import ./forecast { Forecast }
+import ./minutes { Minute, Minutes }
 import ./snapshot { Snapshot }
 import ./vacancy { Slot }
 
@@ -22,6 +24,12 @@ pub fn reason(snapshot: Snapshot, forecast: Forecast, position: Size) -> Reason 
   window = snapshot.maintenance.find_where(window => makes_way(window.slot, slot))
   if window is some(index) { return :maintenance(index) }
 
+  doubtful = doubtful_job(snapshot, forecast, (end, machines) => {
+    end == slot.start and machines.has_any(slot.machines)
+  })
+
+  if doubtful is some(index) { return :running(index) }
+
   running = forecast.running.find_where(stay => stay.slots.any(other => makes_way(other, slot)))
   if running is some(index) { return :running(index) }
 
@@ -41,6 +49,47 @@ pub fn head_of_chain(snapshot: Snapshot, forecast: Forecast, position: Size) -> 
   var head = position
   while reason(snapshot, forecast, head) is :ahead(other) { head = other }
   head
+}
+
+// Why a running job may not end when the forecast says.
+pub type Doubt = overdue(Minutes)
+
+pub fn doubt_about(snapshot: Snapshot, index: Size) -> Doubt? {
+  :overdue(try snapshot.running[index].overdue_by(snapshot.start))
+}
+
+// Returns the first running job whose end is in doubt, and is being waited for.
+fn doubtful_job(
+  snapshot: Snapshot,
+  forecast: Forecast,
+  is_awaited: fn(Minute, BitSet) -> Bool,
+) -> Size? {
+  for index, job in snapshot.running {
+    if doubt_about(snapshot, index) is not none
+        and is_awaited(forecast.running[index].end, job.machines) {
+      return index
+    }
+  }
+
+  none
+}
+
+// Returns a doubtful running job that this job's wait goes back to. A reason gives only one cause,
+// but any of those in a tie could delay the start, so this follows them all.
+pub fn doubtful_cause(snapshot: Snapshot, forecast: Forecast, position: Size) -> Size? {
+  mine = try forecast.waiting[position]
+  var needed = Map.of_pairs([(mine.start, mine.machines)])
+  for place in reverse forecast.waiting[..position] {
+    if place is some(slot) and is_needed(needed, slot.end, slot.machines) {
+      needed.get_or_insert(slot.start, BitSet.new()).add_all(slot.machines)
+    }
+  }
+
+  doubtful_job(snapshot, forecast, (end, machines) => is_needed(needed, end, machines))
+}
+
+fn is_needed(needed: Map<Minute, BitSet>, at: Minute, machines: BitSet) -> Bool {
+  needed.get(at) is some(wanted) and wanted.has_any(machines)
 }
 
 // Returns how many jobs that are ahead in the queue will start after this one.

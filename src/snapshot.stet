@@ -19,6 +19,9 @@ pub data RunningJob {
   typical: Minutes? = none,
 }
 
+// Returns how long ago the job's limit ran out, if that's at least a minute.
+pub fn RunningJob.overdue_by(self, now: Minute) -> Minutes? { Minutes.of(now - @started - @limit) }
+
 pub data WaitingJob { label: Label, request: Request, typical: Minutes? = none }
 
 pub data Maintenance { name: Text, slot: Slot }

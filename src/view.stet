@@ -70,11 +70,13 @@ fn key_help(app: App) {
 
 fn header(app: App) {
   snapshot = app.snapshot()
+  overdue = snapshot.running.count(job => job.overdue_by(snapshot.start) is not none)
+  note = if overdue > 0 { " ({overdue} overdue)" } else { "" }
   runs: List<Run> = [
     Run { text: snapshot.cluster, style: styles.bold },
     Run { text: "  by " },
     Run { text: basis_name(app.basis), style: Style { ..styles.of_basis(app.basis), bold: true } },
-    Run { text: "  {snapshot.running.size} running, {snapshot.waiting.size} waiting" },
+    Run { text: "  {snapshot.running.size} running{note}, {snapshot.waiting.size} waiting" },
   ]
   ui.row(gap: 1, () => {
     ui.styled_text(runs, wraps: false, width: :fill)
@@ -143,8 +145,10 @@ fn queue(edit app: App, width: Size) {
       :request => ui.label(wording.request(job.request))
       :by_limits => start_cell(app, row, :limits)
       :by_typical => start_cell(app, row, :typical)
-      :reason =>
-        ui.label(details.short_reason(app, row), style: cell_style(app.basis, row == app.selected))
+      :reason => ui.with_size(height: :fixed(1), (room, _) => {
+        style = cell_style(app.basis, row == app.selected)
+        ui.label(details.short_reason(app, row, room), style: style)
+      })
     }
   })
 

@@ -1,5 +1,6 @@
 // How times, lengths and requests are written on the screen.
 import time
+import unicode
 import zone { Zone }
 import ./minutes { Minute }
 import ./vacancy { Request }
@@ -14,6 +15,9 @@ pub fn length(total: Int) -> Text {
 expect [0, 45, 60, 1565, 2885].map(total => length(total)) == ["0m", "45m", "1h", "1d2h5m", "2d5m"]
 
 pub fn request(asked: Request) -> Text { "{asked.machines} × {length(asked.limit)}" }
+
+// An id that's too long loses its start, since the jobs of an array differ only at the end.
+pub fn id(whole: Str, columns: Int) -> Text { unicode.truncate_start(whole, columns) }
 
 pub fn maintenance(name: Str) -> Text {
   if name.is_empty() { "maintenance" } else { "maintenance ({name})" }
