@@ -63,13 +63,13 @@ test "a machine stays in maintenance after its job has ended" {
 
 test "maintenance is under way if it covers the first minute, and stops the job if it's later" {
   expect row_of_w([("08:30", "09:00")]) == "w 6 × 1h Sat 07:00 Sat 07:00 big is running"
-  expect row_of_w([("08:30", "09:01")]) == "w 6 × 1h 09:01 09:01 big is running"
-  expect row_of_w([("08:30", "10:00")]) == "w 6 × 1h 10:00 10:00 big is running"
+  expect row_of_w([("08:30", "09:01")]) == "w 6 × 1h 09:01 09:01 big will be stopped"
+  expect row_of_w([("08:30", "10:00")]) == "w 6 × 1h 10:00 10:00 big will be stopped"
 }
 
 test "later maintenance stops the job, unless it's on the machine that's closed already" {
   (on, row) = each(
-    (`"1"}, `, "w 6 × 1h 14:00 14:00 big is running"),
+    (`"1"}, `, "w 6 × 1h 14:00 14:00 big will be stopped"),
     (`"8"}, `, "w 6 × 1h Sat 07:00 Sat 07:00 big is running"),
   )
   later = `{"start": "2027-01-08T14:00:00Z", "end": "2027-01-08T15:00:00Z", "on": ` + on
@@ -79,7 +79,8 @@ test "later maintenance stops the job, unless it's on the machine that's closed 
 // Lists another window after "bad disk", on the same day.
 fn also(name: Str, on: Str, start: Str, end: Str) -> (Text, Text) {
   times = "\"start\": \"2027-01-08T{start}:00Z\", \"end\": \"2027-01-08T{end}:00Z\""
-  (`T19:00:00Z"}`, `T19:00:00Z"}, {"name": "` + name + `", "on": "` + on + `", ` + times + "}")
+  bad_disk_times = `T08:30:00Z", "end": "2027-01-08T19:00:00Z"}`
+  (bad_disk_times, "{bad_disk_times}, \{\"name\": \"{name}\", \"on\": \"{on}\", {times}}")
 }
 
 test "extending a repair doesn't stop the job" {
@@ -90,7 +91,33 @@ test "extending a repair doesn't stop the job" {
 
 test "a window stops the job if one of its machines was open, even for a minute" {
   (on, start) = each(("8", "19:01"), ("7-8", "19:00"))
-  expect row_of_w([also("fans", on, start, "23:00")]) == "w 6 × 1h {start} {start} big is running"
+  screen = screen_with([also("fans", on, start, "23:00")])
+  expect line_from(screen, "w ") == "w 6 × 1h {start} {start} big will be stopped"
+  expect screen.contains("The start may slip: big will be stopped by maintenance (fans).")
+}
+
+test "a job isn't said to be stopped if it ends by then anyway, on the basis that's shown" {
+  fans = also("fans", "7-8", "19:00", "23:00")
+  (times, keys, row) = each(
+    (`"24h", "typical": "5h"`, "", "w 6 × 1h 19:00 12:00 big will be stopped"),
+    (`"24h", "typical": "5h"`, "t", "w 6 × 1h 19:00 12:00 big is running"),
+    (`"12h"`, "", "w 6 × 1h 19:00 19:00 big is running"),
+  )
+  screen = screen_with([fans, (`"24h"`, times)], keys)
+  expect line_from(screen, "w ") == row
+  expect screen.contains("may slip") == row.contains("stopped")
+}
+
+test "the maintenance that's named is the first listed of those that close an open machine" {
+  // Each of these is listed before the one above it.
+  windows = [
+    also("pump", "1", "19:00", "20:00"),
+    also("fans", "7", "19:00", "23:00"),
+    also("more", "8", "19:00", "23:00"),
+    also("later", "2", "19:30", "20:00"),
+  ]
+  expect screen_with(windows + [(`"machines": 6`, `"machines": 1`)])
+    .contains("big will be stopped by maintenance (fans).")
 }
 
 test "offers and gaps leave the job's machines alone" {
