@@ -2,9 +2,9 @@
 import ./app { App }
 import ./clusters { Generated }
 import ./details
-import ./forecast { Basis }
+import ./forecast { Basis, Forecast }
 import ./screens { app_for, down, line_from, on_friday, screen_after }
-import ./snapshot { Label }
+import ./snapshot { Label, Maintenance, Snapshot }
 
 // r has been running for 8 hours.
 const stuck = `
@@ -39,8 +39,26 @@ test "a job whose limit runs out at the first minute isn't overdue" {
 fn doubt_about(app: App, index: Size) -> (Text, Text)? {
   snapshot = app.snapshot()
   job = snapshot.running[index]
-  if job.limit >= snapshot.start { return none }
-  ("{job.label.id} is overdue", "{job.label.id} is {snapshot.start - job.limit}m past its limit.")
+  id = job.label.id
+  if job.limit < snapshot.start {
+    return ("{id} is overdue", "{id} is {snapshot.start - job.limit}m past its limit.")
+  }
+
+  end = app.forecast().running[index].end
+  if end == Forecast.of(Snapshot { ..snapshot, maintenance: [] }, app.basis).running[index].end {
+    return none
+  }
+
+  window = snapshot.maintenance.first_where(window => job.machines.list().any(machine => {
+    closes_at(window, machine, end)
+      and not snapshot.maintenance.any(other => closes_at(other, machine, end - 1))
+  })) else panic("only maintenance stops a job")
+
+  ("{id} will be stopped", "{id} will be stopped by maintenance ({window.name}).")
+}
+
+fn closes_at(window: Maintenance, machine: Size, minute: Int) -> Bool {
+  window.slot.start <= minute < window.slot.end and window.slot.machines.has(machine)
 }
 
 // Returns the doubts about the running jobs that give up a machine to this job just as it starts.
