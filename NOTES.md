@@ -3,8 +3,6 @@
 ## Open questions
 Should an offer leave alone a job that's behind mine and "due"? Such a job has probably started since the snapshot, and then the offer can't be had, which the next snapshot will show. For now it counts as still waiting, so an offer may take its machines. Sparing it would make offers later than the forecast for the same request, against rule 6.
 
-Should the screen say when it expects maintenance to stop a running job? For now a job behind it just "waits for running job … to end". If the cluster lets that job finish after all, the start slips once the maintenance has begun.
-
 Should `/` prefer a job whose id is just what was typed? For now it takes the next job that contains the text, so `123_1` can find `123_10` first. At 80 columns the queue shows only the start of such an id.
 
 Should a typical run time of `0s` be accepted? For now it has the whole snapshot refused, as a limit of `0s` does. It could count as a minute.
@@ -26,7 +24,7 @@ The owner has said that these three choices stand for now.
 7. A snapshot that can't be read never replaces a good one, and I'm told when what I see is out of date.
 8. A machine that the snapshot shows in use is never given to a waiting job, or shown as a gap, before the job on it is forecast to end. That's never sooner than a minute after the forecast begins.
 9. Splitting a closure into windows that touch or overlap never changes when a running job ends, or which machines are in service.
-10. If the running job at the head of my wait is overdue, I'm told that my start may slip. On a screen of at least 80 by 24, long names never push that out of sight.
+10. If the running job at the head of my wait is overdue, or will be stopped, I'm told that my start may slip. On a screen of at least 80 by 24, long names never push that out of sight.
 
 ## Other rules
 - Times are whole minutes, rounded the way that leaves less room. So "now" is the next whole minute. Time stops at the last minute of the year 9999, and any later time counts as that one, so maintenance that ends then never ends.
@@ -37,7 +35,8 @@ The owner has said that these three choices stand for now.
 - Maintenance that's under way, which means that it covers the forecast's first minute, doesn't stop a running job. The machine is counted and drawn as in maintenance while that lasts, and then as the job's if that's still running. No waiting job gets it until both are over.
 - Windows that touch or overlap on a machine, in whole minutes, are one closure. A running job is stopped only when one of its machines goes from open to closed after the first minute, and that frees its other machines.
 - A job that asks for more machines than exist, or couldn't finish before the year 10000, never starts and holds nobody up. That's also the reason given to one that needs a machine whose maintenance never ends.
-- A job's reason is whatever leaves one of its machines just as it starts. In a tie, maintenance comes first, then an overdue job, then another running job, then a job ahead of it.
+- A job's reason is whatever leaves one of its machines just as it starts. In a tie, maintenance comes first, then a running job that's overdue or will be stopped, then another running job, then a job ahead of it.
+- The maintenance that's named as stopping a job is the first listed of those that close one of its open machines at that minute.
 - The warning that a start may slip follows every cause in a tie, so it can name a running job that the reason doesn't. While a smaller request is being tried, it's about the job's own start.
 - An offer keeps the job's place in the queue, so taking it may change the starts of the jobs behind. A gap is for a new job, at the back.
 - A gap isn't listed if an earlier one is at least as wide and as long.

@@ -46,7 +46,7 @@ A moving timetable for a computing cluster. It rereads a snapshot of the running
 
 "By limits" supposes that every job runs for as long as it asked. "Typical" supposes that jobs end when they usually do. A start is "due" if it has passed since the snapshot was taken. An offer is "risky" if it's less time than the job typically needs.
 
-A running job is "overdue" if its limit ran out at least a minute before the forecast's first minute. Nobody knows when it will end, so the forecast gives it one more minute, however long it has been stuck. The jobs that wait for it, directly or in a chain, are told that their starts may slip.
+A running job is "overdue" if its limit ran out at least a minute before the forecast's first minute. Nobody knows when it will end, so the forecast gives it one more minute, however long it has been stuck. One "will be stopped" if maintenance ends it sooner than it would otherwise end, on the basis that's shown. The jobs that wait for either kind, directly or in a chain, are told that their starts may slip.
 
 ## The snapshot
 
@@ -76,6 +76,7 @@ Proved, for both forecasts of any snapshot that has been read:
 - No machine has two jobs at once, and no job is on a machine that doesn't exist.
 - No job is on a machine during its maintenance. A machine counts as free just when it has neither.
 - A running job ends at its limit, or in the typical forecast at its typical time if that's sooner and still to come. It lasts at least a minute, unless the year 9999 ends first. It's stopped when one of its machines goes from open to closed after the first minute, and by no other maintenance.
+- The forecast records that a running job is stopped just when maintenance ends it early, and by the first listed window that does.
 - How a closure is split into windows makes no difference to when a running job ends, or to which machines are in service.
 - Until a running job ends, it's on its own machines and no others, except while they're in maintenance. None of them is given to a waiting job or counted as free.
 - A waiting job starts at the first minute when the maintenance, the running jobs and the jobs ahead of it leave as many machines as it asks for, for its whole limit. It gets no start only if they never do before the year 10000.

@@ -145,9 +145,10 @@ pub fn short_reason(app: App, position: Size, columns: Size = 80) -> Text {
     :maintenance(_) => "maintenance"
     :running(index) => {
       id = snapshot.running[index].label.id
-      doubt = reasons.doubt_about(snapshot, index) else return "{id} is running"
+      doubt = reasons.doubt_about(snapshot, app.forecast(), index) else return "{id} is running"
       words = match doubt {
         :overdue(_) => " is overdue"
+        :stopped(_) => " will be stopped"
       }
 
       wording.id(id, max(columns - words.size, 4)) + words
@@ -186,15 +187,18 @@ fn explanation(app: App) -> Text {
 // If there are several doubtful jobs, this prefers the one that the rest of the explanation names.
 fn why_it_may_slip(app: App, first_cause: Reason) -> Text? {
   snapshot = app.snapshot()
-  index = if first_cause is :running(named) and reasons.doubt_about(snapshot, named) is not none {
+  index = if first_cause is :running(named)
+      and reasons.doubt_about(snapshot, app.forecast(), named) is not none {
     named
   } else {
     try reasons.doubtful_cause(snapshot, app.forecast(), app.selected)
   }
 
   id = wording.id(snapshot.running[index].label.id, 40)
-  match try reasons.doubt_about(snapshot, index) {
+  match try reasons.doubt_about(snapshot, app.forecast(), index) {
     :overdue(past) => "{id} is {wording.length(past)} past its limit"
+    :stopped(window) =>
+      "{id} will be stopped by {wording.maintenance(snapshot.maintenance[window].name)}"
   }
 }
 

@@ -23,8 +23,9 @@ pub fn run_time(basis: Basis, limit: Minutes, typical: Minutes?) -> Minutes {
 }
 
 // A running job keeps its machines until `end`. Its slots follow each other until then, and leave
-// out each machine for as long as that's in maintenance.
-pub data Stay { end: Minute, slots: List<Slot> }
+// out each machine for as long as that's in maintenance. If it would otherwise end later,
+// `stopped_by` is the position of the maintenance that stops it.
+pub data Stay { end: Minute, stopped_by: Size?, slots: List<Slot> }
 
 spec fn Stay.covers(self, machine: Int, minute: Int) -> Bool {
   any slot in @slots { slot.covers(machine, minute) }
@@ -169,6 +170,35 @@ spec fn is_right_end(snapshot: Snapshot, job: RunningJob, basis: Basis, end: Int
     and every minute in snapshot.start + 1..end { not maintenance_begins(snapshot, job, minute) }
 }
 
+// A job is said to be stopped just when it ends early, and by the first listed window that closes
+// one of its machines then.
+spec fn is_right_stop(
+  snapshot: Snapshot,
+  job: RunningJob,
+  basis: Basis,
+  end: Int,
+  stopped_by: Size?,
+) -> Bool {
+  windows = snapshot.maintenance
+  is_early = end < min(undisturbed_end(job, basis, snapshot.start), end_of_time)
+  index = stopped_by else return not is_early
+  is_early
+    and index < windows.size
+    and stops_at(windows, windows[index], job.machines, end)
+    and every i in 0..index { not stops_at(windows, windows[i], job.machines, end) }
+}
+
+spec fn stops_at(
+  windows: [Maintenance],
+  window: Maintenance,
+  machines: BitSet,
+  minute: Int,
+) -> Bool {
+  window.slot.start == minute and any machine: Int {
+    machines.has(machine) and newly_closes(windows, window, machine)
+  }
+}
+
 // A running job is on its own machines and no others, from the first minute until it ends, except
 // while they're in maintenance.
 spec fn Stay.is_on_machines_of(self, job: RunningJob, snapshot: Snapshot) -> Bool {
@@ -209,6 +239,10 @@ pub fn Forecast.of(snapshot: Snapshot, basis: Basis) -> Forecast {
 
   claim every index, job in snapshot.running {
     is_right_end(snapshot, job, basis, result.running[index].end)
+  }
+
+  claim every index, job in snapshot.running {
+    is_right_stop(snapshot, job, basis, result.running[index].end, result.running[index].stopped_by)
   }
 
   // Reading a snapshot makes sure of the condition.
@@ -289,6 +323,10 @@ fn Forecast.of_running(snapshot: Snapshot, basis: Basis) -> Forecast {
     is_right_end(snapshot, job, basis, result.running[index].end)
   }
 
+  claim every index, job in snapshot.running {
+    is_right_stop(snapshot, job, basis, result.running[index].end, result.running[index].stopped_by)
+  }
+
   claim if are_apart(snapshot.running) {
     every index, job in snapshot.running { result.running[index].is_on_machines_of(job, snapshot) }
   }
@@ -304,6 +342,10 @@ fn Forecast.of_running(snapshot: Snapshot, basis: Basis) -> Forecast {
     invariant forecast.spares(snapshot.running[..index])
     invariant every i in 0..index {
       is_right_end(snapshot, snapshot.running[i], basis, forecast.running[i].end)
+    }
+
+    invariant every i, stay in forecast.running {
+      is_right_stop(snapshot, snapshot.running[i], basis, stay.end, stay.stopped_by)
     }
 
     invariant every machine: Int, minute: Int {
@@ -323,8 +365,8 @@ fn Forecast.of_running(snapshot: Snapshot, basis: Basis) -> Forecast {
         })
     }
 
-    end = running_end(snapshot, closed, job, basis)
-    forecast.add_running(Slot { start: snapshot.start, end, machines: job.machines })
+    (end, stopped_by) = running_end(snapshot, closed, job, basis)
+    forecast.add_running(Slot { start: snapshot.start, end, machines: job.machines }, stopped_by)
   }
 
   forecast
@@ -402,35 +444,44 @@ fn newly_closed_by(windows: [Maintenance], window: Maintenance) -> BitSet {
 }
 
 // A running job is stopped when one of its machines goes from open to closed, after the first
-// minute. `closed` is what `newly_closed` gives, which is the same for every job.
-fn running_end(snapshot: Snapshot, closed: [BitSet], job: RunningJob, basis: Basis) -> Minute {
+// minute. Returns its end, and the window that stops it. `closed` is what `newly_closed` gives,
+// which is the same for every job.
+fn running_end(
+  snapshot: Snapshot,
+  closed: [BitSet],
+  job: RunningJob,
+  basis: Basis,
+) -> (Minute, Size?) {
   proved require are_newly_closed(snapshot.maintenance, closed)
-  claim is_right_end(snapshot, job, basis, result)
+  claim is_right_end(snapshot, job, basis, result.0)
+  claim is_right_stop(snapshot, job, basis, result.0, result.1)
 
   var end = expected_end(job, basis, snapshot.start)
+  var stopped_by: Size? = none
   spec expected = end
   for index, window in snapshot.maintenance {
     invariant min(snapshot.start + 1, end_of_time) <= end <= expected
     invariant end == expected or maintenance_begins(snapshot, job, end)
+    invariant is_right_stop(snapshot, job, basis, end, stopped_by)
     invariant every i in 0..index {
       not (snapshot.start < snapshot.maintenance[i].slot.start < end
         and closed[i].has_any(job.machines))
     }
 
     if snapshot.start < window.slot.start < end and closed[index].has_any(job.machines) {
-      end = window.slot.start
+      (end, stopped_by) = (window.slot.start, index)
     }
   }
 
-  end
+  (end, stopped_by)
 }
 
-fn Forecast.add_running(edit self, slot: Slot) {
+fn Forecast.add_running(edit self, slot: Slot, stopped_by: Size?) {
   claim every machine: Int, minute: Int {
     @capacity(machine, minute) == (old self).capacity(machine, minute)
   }
 
-  @running.push(Stay { end: slot.end, slots: @vacancy.free_parts(slot) })
+  @running.push(Stay { end: slot.end, stopped_by, slots: @vacancy.free_parts(slot) })
   @vacancy.reserve(slot)
 }
 

@@ -148,5 +148,10 @@ test "splitting a closure into windows that touch or overlap changes no job's en
   }
 
   (before, after) = (Forecast.of(whole, basis), Forecast.of(split, basis))
-  expect after.running == before.running and after.waiting == before.waiting
+  expect after.waiting == before.waiting
+  for index, stay in after.running {
+    own = before.running[index]
+    expect stay.end == own.end and stay.slots == own.slots
+    expect (stay.stopped_by is none) == (own.stopped_by is none)
+  }
 }

@@ -65,11 +65,8 @@ spec fn started(snapshot: Snapshot, jobs: [RunningJob], basis: Basis) -> Forecas
 
   job = jobs.last() else return without_jobs(snapshot)
   before = try started(snapshot, jobs[..jobs.size - 1], basis)
-  before.with_running(Slot {
-    start: snapshot.start,
-    end: running_end(snapshot, newly_closed(snapshot.maintenance), job, basis),
-    machines: job.machines,
-  })
+  (end, stopped_by) = running_end(snapshot, newly_closed(snapshot.maintenance), job, basis)
+  before.with_running(Slot { start: snapshot.start, end, machines: job.machines }, stopped_by)
 }
 
 spec fn played(snapshot: Snapshot, queue: [WaitingJob], basis: Basis) -> Forecast? {
@@ -88,9 +85,9 @@ fn without_jobs(snapshot: Snapshot) -> Forecast? {
   Forecast { running: [], waiting: [], vacancy: in_service(snapshot) }
 }
 
-fn Forecast.with_running(self, slot: Slot) -> Forecast? {
+fn Forecast.with_running(self, slot: Slot, stopped_by: Size?) -> Forecast? {
   var next = copy self
-  next.add_running(slot)
+  next.add_running(slot, stopped_by)
   next
 }
 
@@ -138,8 +135,8 @@ proof fn same_start(
     last = jobs.size - 1
     same_start(first, second, jobs[..last], others[..last], basis)
     closed = newly_closed(first.maintenance)
-    end = running_end(first, closed, jobs[last], basis)
-    other_end = running_end(second, closed, others[last], basis)
+    (end, _) = running_end(first, closed, jobs[last], basis)
+    (other_end, _) = running_end(second, closed, others[last], basis)
     prove maintenance_begins(first, jobs[last], end)
       == maintenance_begins(second, others[last], end)
     prove maintenance_begins(first, jobs[last], other_end)

@@ -52,9 +52,12 @@ pub fn head_of_chain(snapshot: Snapshot, forecast: Forecast, position: Size) -> 
 }
 
 // Why a running job may not end when the forecast says.
-pub type Doubt = overdue(Minutes)
+pub type Doubt =
+  | overdue(Minutes)  // It's this far past its limit.
+  | stopped(Size)     // It would go on, but for this maintenance.
 
-pub fn doubt_about(snapshot: Snapshot, index: Size) -> Doubt? {
+pub fn doubt_about(snapshot: Snapshot, forecast: Forecast, index: Size) -> Doubt? {
+  if forecast.running[index].stopped_by is some(window) { return :stopped(window) }
   :overdue(try snapshot.running[index].overdue_by(snapshot.start))
 }
 
@@ -65,7 +68,7 @@ fn doubtful_job(
   is_awaited: fn(Minute, BitSet) -> Bool,
 ) -> Size? {
   for index, job in snapshot.running {
-    if doubt_about(snapshot, index) is not none
+    if doubt_about(snapshot, forecast, index) is not none
         and is_awaited(forecast.running[index].end, job.machines) {
       return index
     }
