@@ -1,5 +1,7 @@
 // Finding a job, and telling it from others whose ids are much like its own.
-import ./screens { app_for, down, on_friday, screen_after }
+import extra/term_ui as ui
+import ./clusters { cluster, waits }
+import ./screens { app_for, down, on_friday, render, screen_after }
 
 const array = `
   "machines": 1,
@@ -24,4 +26,41 @@ test "a whole id finds its own job, even if that's selected already" {
 
 test "part of an id finds the next job that has it" {
   expect array_after("/5679_1\r").contains("12345679_10  start: 10:00")
+}
+
+// With so few letters, ids often contain each other, or differ only in case.
+table Letter | text: Str {
+  lower      | "a"
+  upper      | "A"
+  digit      | "1"
+  space      | " "
+}
+
+test "whatever else is waiting, and whatever is selected, a whole id finds its own job" (
+  spellings: [(Letter, Letter?, Letter?); 6],
+  selected: u8,
+) {
+  ids = Set.of(spellings.map(((a, b, c)) => "{a.text}{b?.text else ""}{c?.text else ""}")).keys()
+  for position, id in ids {
+    var app = app_for(cluster(1, [], ids.map(other => waits(other, 1, 10))))
+    app.select(selected % ids.size)
+    var session = ui.Session.new((80, 24))
+    session.send_keys("/{id}\r")
+    _ = render(edit session, edit app)
+    expect app.selected == position and not app.search.is_open
+  }
+}
+
+type Columns = Int where 60 <= it <= 130
+
+test "whatever comes first in an id, its row shows how it ends" (
+  word: Text,
+  repeats: u8,
+  task: u8,
+  columns: Columns,
+) {
+  id = "{word.repeat(repeats % 20)}x_{task}"
+  screen = screen_after(app_for(cluster(1, [], [waits(id, 1, 10)])), "", (columns, 24))
+  row = screen.lines().first_where(line => line.contains(" 1 × 10m ")) else panic("it has no row")
+  expect row.contains("x_{task} ")
 }
