@@ -3,8 +3,6 @@
 ## Open questions
 Should an offer leave alone a job that's behind mine and "due"? Such a job has probably started since the snapshot, and then the offer can't be had, which the next snapshot will show. For now it counts as still waiting, so an offer may take its machines. Sparing it would make offers later than the forecast for the same request, against rule 6.
 
-Should `/` prefer a job whose id is just what was typed? For now it takes the next job that contains the text, so `123_1` can find `123_10` first. At 80 columns the queue shows only the start of such an id.
-
 Should a typical run time of `0s` be accepted? For now it has the whole snapshot refused, as a limit of `0s` does. It could count as a minute.
 
 How long can a queue be? README.md gives the times, which grow with the square of its length. Much over 100,000 jobs would need another way to search for room.
@@ -41,6 +39,8 @@ The owner has said that these three choices stand for now.
 - An offer keeps the job's place in the queue, so taking it may change the starts of the jobs behind. A gap is for a new job, at the back.
 - A gap isn't listed if an earlier one is at least as wide and as long.
 - If the offers don't all fit, the smallest cuts and the earliest start are shown. `s` and `f` take the smallest cut, or halve the request if that kind of cut doesn't help by itself. On a screen of 60 columns or more, an offer's line may lose its end, but never its "(risky)".
+- If the search's text is a waiting job's whole id, letter for letter, Enter selects that job, even if it's selected already. Spaces around the text are ignored, unless an id has them. `n` takes the next job that contains the text, ignoring case.
+- An id that's too long for the Job column loses its start. So does that of a job that's overdue or will be stopped, in the Why column and in the warning.
 - The file is reread every 2 seconds. There's a warning if it can't be used, or if its time is more than 5 minutes from the clock's. If it can't be used at the start, the program exits with 1.
 - On a screen of at least 60 by 20, warnings never hide the queue. A bad file's warning takes at most three rows, and quotes just the start of the length, or of the item in a list of machines, that's wrong.
 - A snapshot is refused if it has an unknown field, repeats an id, has two running jobs on a machine, has a job that started after it was taken, has a time before 1970, or has more than 1,000,000 machines.

@@ -37,7 +37,7 @@ A moving timetable for a computing cluster. It rereads a snapshot of the running
 | Key | What it does |
 |-|-|
 | ↑ ↓, Page Up, Page Down, Home, End | Selects a job or a gap |
-| `/`, `n` | Finds a job by its id, user or name, and then the next one |
+| `/`, `n` | Finds a job by its id, user or name, and then the next one. A whole id comes first |
 | `s`, `f`, `u` | Tries the selected job with a shorter time or fewer machines, and undoes that |
 | `g` | Switches between the queue and the gaps that a new job could slip into |
 | `t` | Switches the chart, reasons, gaps and offers between requested limits and typical run times |

@@ -167,6 +167,16 @@ pub fn App.select(edit self, position: Size) {
   @refresh()
 }
 
+// Selects the job whose whole id is the search's text, or else the next one that has that text.
+pub fn App.find(edit self) {
+  queue = @snapshot().waiting
+  position = queue.find_where(job => job.label.id == @search.text)
+    else queue.find_where(job => job.label.id == @search.text.trim())
+    else return @find_next()
+  @search = Search { text: @search.text }
+  @select(position)
+}
+
 // Selects the next job whose id, user or name has the search's text, going around at the end. The
 // search stays open if there's none.
 pub fn App.find_next(edit self) {

@@ -64,3 +64,10 @@ test "whatever comes first in an id, its row shows how it ends" (
   row = screen.lines().first_where(line => line.contains(" 1 × 10m ")) else panic("it has no row")
   expect row.contains("x_{task} ")
 }
+
+test "control characters and wide ones count toward an id's width" {
+  id = each("\x18", "\t", "\n", "界").repeat(9) + "x_100"
+  expect screen_after(app_for(cluster(1, [], [waits(id, 1, 10)])), "")
+    .lines()
+    .any(line => line.contains("x_100 ") and line.contains(" 1 × 10m "))
+}

@@ -38,7 +38,7 @@ pub fn show(edit app: App) {
 
 fn search_dialog(edit app: App) {
   ui.dialog("search", "Find a job by its id, user or name", () => {
-    if ui.text_input("text", edit app.search.text) { app.find_next() }
+    if ui.text_input("text", edit app.search.text) { app.find() }
     if ui.has_changed("typed", app.search.text) { app.search.has_failed = false }
     if app.search.has_failed {
       ui.label("No waiting job matches.", style: styles.caution)
@@ -139,7 +139,7 @@ fn queue(edit app: App, width: Size) {
   selected = ui.table_list("queue", columns, jobs.size, app.selected, (row, column) => {
     job = jobs[row]
     match shown[column] {
-      :id => ui.label(job.label.id)
+      :id => ui.with_size(height: :fixed(1), (room, _) => ui.label(wording.id(job.label.id, room)))
       :user => ui.label(job.label.user)
       :job_name => ui.label(job.label.name)
       :request => ui.label(wording.request(job.request))

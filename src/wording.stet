@@ -17,7 +17,11 @@ expect [0, 45, 60, 1565, 2885].map(total => length(total)) == ["0m", "45m", "1h"
 pub fn request(asked: Request) -> Text { "{asked.machines} × {length(asked.limit)}" }
 
 // An id that's too long loses its start, since the jobs of an array differ only at the end.
-pub fn id(whole: Str, columns: Int) -> Text { unicode.truncate_start(whole, columns) }
+pub fn id(whole: Str, columns: Int) -> Text {
+  // The screen draws a control character as ?, but `truncate_start` would give it no width.
+  drawn = whole.char_list().map(char => if char.is_unsafe_to_print() { "?" } else { "{char}" })
+  unicode.truncate_start(drawn.join(""), columns)
+}
 
 pub fn maintenance(name: Str) -> Text {
   if name.is_empty() { "maintenance" } else { "maintenance ({name})" }
