@@ -76,3 +76,25 @@ test "damage to a snapshot never causes a panic" (at: u16, inserted: Text) {
   cut = at % sample.size
   _ = Snapshot.parse(concat([sample[..cut], inserted, sample[cut..]])) catch _ { return }
 }
+
+// Returns a running job's limit and typical time, and then a waiting job's, unless they're refused.
+fn lengths_read(running: (Str, Str), waiting: (Str, Str)) -> List<Minutes?>? {
+  file = sample
+    .replace(`"2h", "typical": "1h"`, "\"{running.0}\", \"typical\": \"{running.1}\"")
+    .replace(`"90s"`, "\"{waiting.0}\", \"typical\": \"{waiting.1}\"")
+  snapshot = Snapshot.parse(file) catch _ { return none }
+  (first, second) = (snapshot.running[0], snapshot.waiting[0])
+  [first.limit, first.typical, second.request.limit, second.typical]
+}
+
+test "any job's typical time may be zero or more, and its limit has to be more" (amount: i8) {
+  for (unit, millis) in [("ms", 1), ("s", 1000), ("m", 60_000), ("d", 86_400_000)] {
+    text = "{amount}{unit}"
+    whole = Minutes(max((Int(amount) * millis).ceil_div(60_000), 1))
+    usual = ("5m", "5m")
+    expect lengths_read(("5m", text), ("5m", text))
+      == if amount >= 0 { [5, whole, 5, whole] } else { none }
+    expect lengths_read((text, "5m"), usual) == if amount > 0 { [whole, 5, 5, 5] } else { none }
+    expect lengths_read(usual, (text, "5m")) == if amount > 0 { [5, 5, whole, 5] } else { none }
+  }
+}
