@@ -3,8 +3,6 @@
 ## Open questions
 Should an offer leave alone a job that's behind mine and "due"? Such a job has probably started since the snapshot, and then the offer can't be had, which the next snapshot will show. For now it counts as still waiting, so an offer may take its machines. Sparing it would make offers later than the forecast for the same request, against rule 6.
 
-Should a typical run time of `0s` be accepted? For now it has the whole snapshot refused, as a limit of `0s` does. It could count as a minute.
-
 How long can a queue be? README.md gives the times, which grow with the square of its length. Much over 100,000 jobs would need another way to search for room.
 
 The owner has said that these three choices stand for now.

@@ -67,7 +67,7 @@ A running job is "overdue" if its limit ran out at least a minute before the for
 }
 ```
 
-Machines are alike, are numbered from 1, and run one job at a time. `waiting` is in the queue's order. `cluster`, `user`, `name`, `typical` and the three lists can be left out, and maintenance with no `on` closes every machine. Windows that touch or overlap on a machine are one closure. One that's already under way lets a running job finish, and one that begins later on any of its machines stops it.
+Machines are alike, are numbered from 1, and run one job at a time. `waiting` is in the queue's order. `cluster`, `user`, `name`, `typical` and the three lists can be left out, and maintenance with no `on` closes every machine. A typical time of zero counts as one minute, but a limit of zero is refused. Windows that touch or overlap on a machine are one closure. One that's already under way lets a running job finish, and one that begins later on any of its machines stops it.
 
 ## What's proved, and what's tested
 

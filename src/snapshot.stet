@@ -1,6 +1,7 @@
 // What the cluster was doing at one moment, and how that's read from JSON.
 import bitset { BitSet }
 import json { Json }
+import time
 import unicode
 import ./machine_list
 import ./minutes { Minute, Minutes }
@@ -110,7 +111,7 @@ fn running_job(job: RunningJson, file: SnapshotJson) -> RunningJob {
     machines: machines_on(job.on, file.machines, subject),
     started: in_range(minutes.rounded_up(job.started), subject),
     limit: length(job.limit, subject),
-    typical: if job.typical is some(text) { length(text, subject) } else { none },
+    typical: if job.typical is some(text) { typical_length(text, subject) } else { none },
   }
 }
 
@@ -121,7 +122,7 @@ fn waiting_job(job: WaitingJson) -> WaitingJob {
   WaitingJob {
     label: Label { id: job.id, user: job.user, name: job.name },
     request: Request { machines: job.machines, limit: length(job.limit, subject) },
-    typical: if job.typical is some(text) { length(text, subject) } else { none },
+    typical: if job.typical is some(text) { typical_length(text, subject) } else { none },
   }
 }
 
@@ -172,6 +173,11 @@ fn machines_on(text: Str, machine_count: MachineCount, subject: Str) -> BitSet {
 fn length(text: Str, subject: Str) -> Minutes {
   minutes.parse_length(text)
     else fail invalid(subject, "has {quoted(text)} where a length such as 1h30m belongs")
+}
+
+// A job that typically ends at once still takes a minute of the forecast.
+fn typical_length(text: Str, subject: Str) -> Minutes {
+  if time.parse_duration(text) == 0s { 1 } else { length(text, subject) }
 }
 
 // This keeps a message short enough for all of it to be shown above the chart.

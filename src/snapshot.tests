@@ -81,7 +81,7 @@ test "damage to a snapshot never causes a panic" (at: u16, inserted: Text) {
 fn lengths_read(running: (Str, Str), waiting: (Str, Str)) -> List<Minutes?>? {
   file = sample
     .replace(`"2h", "typical": "1h"`, "\"{running.0}\", \"typical\": \"{running.1}\"")
-    .replace(`"90s"`, "\"{waiting.0}\", \"typical\": \"{waiting.1}\"")
+    .replace(`"90s"}]`, "\"{waiting.0}\", \"typical\": \"{waiting.1}\"}]")
   snapshot = Snapshot.parse(file) catch _ { return none }
   (first, second) = (snapshot.running[0], snapshot.waiting[0])
   [first.limit, first.typical, second.request.limit, second.typical]
