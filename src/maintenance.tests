@@ -1,5 +1,5 @@
-// What the screen shows when a running job's machine is already in maintenance.
-import ./screens { app_for, line_from, screen_after }
+// What the screen shows when maintenance holds up a job, or is on a running job's machine.
+import ./screens { app_for, line_from, on_friday, screen_after }
 import ./snapshot { Snapshot }
 
 // It's Friday at 09:00, and big has 22 hours of its limit left.
@@ -143,4 +143,27 @@ test "a machine can be closed until further notice, by the last second of the ye
   forever = each("9999-12-31T23:59:59Z", "9999-12-31T23:59:59-05:00")
   expect row_of_w([("2027-01-08T19:00:00Z", forever)])
     == "w 6 × 1h Sat 07:00 Sat 07:00 big is running"
+}
+
+const dead_machine = `
+  "machines": 4,
+  "waiting": [{"id": "a", "machines": 4, "limit": "1h"},
+              {"id": "b", "machines": 3, "limit": "1h"},
+              {"id": "c", "machines": 5, "limit": "1h"}],
+  "maintenance": [{"on": "4", "start": "2027-01-08T08:00:00Z", "end": "9999-12-31T23:59:59Z"}]
+  `
+
+test "a job that needs a dead machine is told so" {
+  screen = screen_after(app_for(on_friday(dead_machine)), each("", "t"))
+  expect line_from(screen, "a 4") == "a 4 × 1h never never endless maintenance"
+  expect line_from(screen, "b 3") == "b 3 × 1h now now machines are free"
+  expect line_from(screen, "c 5") == "c 5 × 1h never never too many machines"
+  expect line_from(screen, "It")
+    == "It needs more machines than endless maintenance leaves: 3 machines are left."
+}
+
+test "a job can still start if it fits in before endless maintenance" {
+  screen = screen_after(app_for(on_friday(dead_machine.replace("T08:00", "T10:00"))), "")
+  expect line_from(screen, "a 4") == "a 4 × 1h now now machines are free"
+  expect line_from(screen, "b 3") == "b 3 × 1h 10:00 10:00 behind a"
 }
