@@ -1,4 +1,5 @@
-import ./clusters { closes, cluster, runs, waits }
+import ./clusters { Generated, closes, cluster, runs, waits }
+import ./minutes { end_of_time }
 import ./screens { app_for }
 
 test "a wait is explained back to its first cause" {
@@ -30,4 +31,35 @@ test "a wait is explained back to its first cause" {
 test "maintenance may have begun already" {
   app = app_for(cluster(1, [], [waits("a", 1, 10)], [closes("", [0], 0, 20)]))
   expect explanation(app) == "It waits for maintenance to end."
+}
+
+test "a job that gets no start is told what's really in its way" (
+  generated: Generated,
+  is_endless: [Bool; 2],
+  too_long: u8,
+) {
+  var snapshot = generated.snapshot(), dead = Set<Size>()
+  snapshot.waiting[too_long % snapshot.waiting.size].request.limit = end_of_time
+  for index in 0..snapshot.maintenance.size {
+    if not is_endless[index] { continue }
+    snapshot.maintenance[index].slot.end = end_of_time
+    dead.extend(snapshot.maintenance[index].slot.machines.list())
+  }
+
+  left = snapshot.machine_count - dead.size
+  count = if left == 1 { "1 machine is" } else { "{left} machines are" }
+  var app = app_for(snapshot)
+  for position, job in snapshot.waiting {
+    app.select(position)
+    why = short_reason(app, position)
+    if app.start() is not none {
+      expect why != "too many machines" and why != "endless maintenance" and why != "too far off"
+    } else if job.request.machines > snapshot.machine_count {
+      expect why == "too many machines"
+    } else if job.request.machines > left {
+      expect why == "endless maintenance" and explanation(app).ends_with(": {count} left.")
+    } else {
+      expect why == "too far off"
+    }
+  }
 }
