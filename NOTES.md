@@ -30,7 +30,7 @@ The owner has said that these three choices stand for now.
 - A job with no typical run time, or one above its limit, is supposed to run to its limit. So is a running job that has outlasted its typical time. One that has outlasted its limit keeps its machines for one more minute.
 - Maintenance that's under way, which means that it covers the forecast's first minute, doesn't stop a running job. The machine is counted and drawn as in maintenance while that lasts, and then as the job's if that's still running. No waiting job gets it until both are over.
 - Windows that touch or overlap on a machine, in whole minutes, are one closure. A running job is stopped only when one of its machines goes from open to closed after the first minute, and that frees its other machines.
-- A job that asks for more machines than exist, or couldn't finish before the year 10000, never starts and holds nobody up. That's also the reason given to one that needs a machine whose maintenance never ends.
+- A job that asks for more machines than exist, or couldn't finish before the year 10000, never starts and holds nobody up. One that gets no start reads "too many machines" if it asks for more than exist, or else "endless maintenance" if it asks for more than maintenance that never ends leaves, or else "too far off".
 - A job's reason is whatever leaves one of its machines just as it starts. In a tie, maintenance comes first, then a running job that's overdue or will be stopped, then another running job, then a job ahead of it.
 - The maintenance that's named as stopping a job is the first listed of those that close one of its open machines at that minute.
 - The warning that a start may slip follows every cause in a tie, so it can name a running job that the reason doesn't. While a smaller request is being tried, it's about the job's own start.

@@ -141,6 +141,7 @@ pub fn short_reason(app: App, position: Size, columns: Size = 80) -> Text {
       "machines are free"
     }
     :too_large => "too many machines"
+    :endless_maintenance(_) => "endless maintenance"
     :out_of_time => "too far off"
     :maintenance(_) => "maintenance"
     :running(index) => {
@@ -206,6 +207,10 @@ fn predicate(snapshot: Snapshot, reason: Reason) -> Text {
   match reason {
     :ready => "can start at once"
     :too_large => "asks for more machines than the {snapshot.machine_count} that exist"
+    :endless_maintenance(left) => {
+      machines = left.with_noun("machine is", "machines are")
+      "needs more machines than endless maintenance leaves: {machines} left"
+    }
     :out_of_time => "couldn't finish before the year 10000"
     :maintenance(index) => {
       window = snapshot.maintenance[index]

@@ -1,14 +1,16 @@
 // Why each job is waiting.
 import bitset { BitSet }
+import ./counting
 import ./forecast { Forecast }
-import ./minutes { Minute, Minutes }
+import ./minutes { Minute, Minutes, end_of_time }
 import ./snapshot { Snapshot }
 import ./vacancy { Slot }
 
-// Each number is a position in one of the snapshot's lists.
+// Each `Size` is a position in one of the snapshot's lists.
 pub type Reason =
   | ready
   | too_large
+  | endless_maintenance(machines_left: Int)
   | out_of_time  // It couldn't finish before the year 10000.
   | maintenance(Size)
   | running(Size)
@@ -17,8 +19,13 @@ pub type Reason =
 // A job starts as soon as it can, so something leaves one of its machines just then. That's what
 // it's waiting for.
 pub fn reason(snapshot: Snapshot, forecast: Forecast, position: Size) -> Reason {
-  if snapshot.waiting[position].request.machines > snapshot.machine_count { return :too_large }
-  slot = forecast.waiting[position] else return :out_of_time
+  wanted = snapshot.waiting[position].request.machines
+  if wanted > snapshot.machine_count { return :too_large }
+  slot = forecast.waiting[position] else {
+    left = machines_left(snapshot)
+    return if wanted > left { :endless_maintenance(left) } else { :out_of_time }
+  }
+
   if slot.start == snapshot.start { return :ready }
 
   window = snapshot.maintenance.find_where(window => makes_way(window.slot, slot))
@@ -37,6 +44,16 @@ pub fn reason(snapshot: Snapshot, forecast: Forecast, position: Size) -> Reason 
     place => place is some(other) and makes_way(other, slot)
   )
   :ahead(ahead else panic("a job only waits for something that's in its way"))
+}
+
+// Returns how many machines have no maintenance that never ends.
+fn machines_left(snapshot: Snapshot) -> Int {
+  var lost = BitSet.new()
+  for window in snapshot.maintenance {
+    if window.slot.end == end_of_time { lost.add_all(window.slot.machines) }
+  }
+
+  snapshot.machine_count - counting.count(lost)
 }
 
 fn makes_way(first: Slot, next: Slot) -> Bool {

@@ -36,7 +36,7 @@ test "a job never waits for one that's behind it, or that's on other machines" (
       :maintenance(index) => snapshot.maintenance[index].slot
       :running(index) => forecast.running[index].slots.last() else panic("that job never runs")
       :ahead(index) => forecast.waiting[index] else panic("that job never starts")
-      :ready | :too_large | :out_of_time => continue
+      :ready | :too_large | :endless_maintenance(_) | :out_of_time => continue
     }
 
     expect cause.end == slot.start and cause.machines.count_shared(slot.machines) > 0
