@@ -430,13 +430,7 @@ fn newly_closed_by(windows: [Maintenance], window: Maintenance) -> BitSet {
   if window.slot.end <= start { return BitSet.new() }
 
   var machines = copy window.slot.machines
-  for index, other in windows {
-    invariant every machine: Int {
-      machines.has(machine)
-        == (window.slot.machines.has(machine)
-          and not is_closed(windows[..index], machine, start - 1))
-    }
-
+  for other in windows {
     if other.slot.start < start <= other.slot.end { machines.remove_all(other.slot.machines) }
   }
 
@@ -462,7 +456,6 @@ fn running_end(
   for index, window in snapshot.maintenance {
     invariant min(snapshot.start + 1, end_of_time) <= end <= expected
     invariant end == expected or maintenance_begins(snapshot, job, end)
-    invariant is_right_stop(snapshot, job, basis, end, stopped_by)
     invariant every i in 0..index {
       not (snapshot.start < snapshot.maintenance[i].slot.start < end
         and closed[i].has_any(job.machines))

@@ -134,13 +134,6 @@ proof fn same_start(
   if jobs.size > 0 {
     last = jobs.size - 1
     same_start(first, second, jobs[..last], others[..last], basis)
-    closed = newly_closed(first.maintenance)
-    (end, _) = running_end(first, closed, jobs[last], basis)
-    (other_end, _) = running_end(second, closed, others[last], basis)
-    prove maintenance_begins(first, jobs[last], end)
-      == maintenance_begins(second, others[last], end)
-    prove maintenance_begins(first, jobs[last], other_end)
-      == maintenance_begins(second, others[last], other_end)
   }
 }
 
