@@ -31,14 +31,14 @@ pub fn reason(snapshot: Snapshot, forecast: Forecast, position: Size) -> Reason 
   window = snapshot.maintenance.find_where(window => makes_way(window.slot, slot))
   if window is some(index) { return :maintenance(index) }
 
-  doubtful = doubtful_job(snapshot, forecast, (end, machines) => {
-    end == slot.start and machines.has_any(slot.machines)
-  })
-
-  if doubtful is some(index) { return :running(index) }
-
   running = forecast.running.find_where(stay => stay.slots.any(other => makes_way(other, slot)))
-  if running is some(index) { return :running(index) }
+  if running is some(index) {
+    doubtful = doubtful_job(snapshot, forecast, (end, machines) => {
+      end == slot.start and machines.has_any(slot.machines)
+    })
+
+    return :running(doubtful else index)
+  }
 
   ahead = forecast.waiting[..position].find_where(
     place => place is some(other) and makes_way(other, slot)
