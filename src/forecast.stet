@@ -135,16 +135,12 @@ spec fn Ahead.first_room_is(self, request: Request, place: Slot?) -> Bool {
     }
 }
 
-spec fn is_closed(windows: [Maintenance], machine: Int, minute: Int) -> Bool {
-  any window in windows { window.slot.covers(machine, minute) }
-}
-
 // One of the job's machines goes from open to closed at this minute.
 spec fn maintenance_begins(snapshot: Snapshot, job: RunningJob, minute: Int) -> Bool {
   any machine: Int {
     job.machines.has(machine)
-      and is_closed(snapshot.maintenance, machine, minute)
-      and not is_closed(snapshot.maintenance, machine, minute - 1)
+      and is_in_service(snapshot, machine, minute - 1)
+      and not is_in_service(snapshot, machine, minute)
   }
 }
 
@@ -184,19 +180,20 @@ spec fn is_right_stop(
   index = stopped_by else return not is_early
   is_early
     and index < windows.size
-    and stops_at(windows, windows[index], job.machines, end)
-    and every i in 0..index { not stops_at(windows, windows[i], job.machines, end) }
+    and stops_at(snapshot, windows[index], job, end)
+    and every i in 0..index { not stops_at(snapshot, windows[i], job, end) }
 }
 
-spec fn stops_at(
-  windows: [Maintenance],
-  window: Maintenance,
-  machines: BitSet,
-  minute: Int,
-) -> Bool {
+spec fn stops_at(snapshot: Snapshot, window: Maintenance, job: RunningJob, minute: Int) -> Bool {
   window.slot.start == minute and any machine: Int {
-    machines.has(machine) and newly_closes(windows, window, machine)
+    job.machines.has(machine) and newly_closes(snapshot, window, machine)
   }
+}
+
+// The window begins on this machine, and doesn't just carry on a closure.
+spec fn newly_closes(snapshot: Snapshot, window: Maintenance, machine: Int) -> Bool {
+  window.slot.covers(machine, window.slot.start)
+    and is_in_service(snapshot, machine, window.slot.start - 1)
 }
 
 // A running job is on its own machines and no others, from the first minute until it ends, except
@@ -333,8 +330,8 @@ fn Forecast.of_running(snapshot: Snapshot, basis: Basis) -> Forecast {
 
   claim started(snapshot, snapshot.running, basis) is some(same) and identical(same, result)
 
-  closed = newly_closed(snapshot.maintenance)
   var forecast = Forecast { running: [], waiting: [], vacancy: in_service(snapshot) }
+  closed = newly_closed(snapshot.maintenance, forecast.vacancy)
   for index, job in snapshot.running {
     invariant started(snapshot, snapshot.running[..index], basis) is some(same)
       and identical(same, forecast)
@@ -402,39 +399,16 @@ pub fn expected_end(job: RunningJob, basis: Basis, now: Minute) -> Minute {
   min(end, end_of_time)
 }
 
-// The window begins on this machine, and doesn't just carry on a closure.
-spec fn newly_closes(windows: [Maintenance], window: Maintenance, machine: Int) -> Bool {
-  window.slot.covers(machine, window.slot.start)
-    and not is_closed(windows, machine, window.slot.start - 1)
+spec fn are_newly_closed(snapshot: Snapshot, sets: [BitSet]) -> Bool {
+  sets.size == snapshot.maintenance.size
+    and every index, window in snapshot.maintenance, machine: Int {
+      sets[index].has(machine) == newly_closes(snapshot, window, machine)
+    }
 }
 
-spec fn are_newly_closed(windows: [Maintenance], sets: [BitSet]) -> Bool {
-  sets.size == windows.size and every index, window in windows, machine: Int {
-    sets[index].has(machine) == newly_closes(windows, window, machine)
-  }
-}
-
-// Returns, for each window, its machines that were open until it began.
-fn newly_closed(windows: [Maintenance]) -> List<BitSet> {
-  claim are_newly_closed(windows, result)
-
-  windows.map(window => newly_closed_by(windows, window))
-}
-
-fn newly_closed_by(windows: [Maintenance], window: Maintenance) -> BitSet {
-  claim every machine: Int {
-    result.has(machine) == newly_closes(windows, window, machine)
-  }
-
-  start = window.slot.start
-  if window.slot.end <= start { return BitSet.new() }
-
-  var machines = copy window.slot.machines
-  for other in windows {
-    if other.slot.start < start <= other.slot.end { machines.remove_all(other.slot.machines) }
-  }
-
-  if machines.is_empty() { BitSet.new() } else { machines }  // An emptied set is slow to search.
+// Returns, for each window, its machines that were in service until it began.
+fn newly_closed(windows: [Maintenance], service: Vacancy) -> List<BitSet> {
+  windows.map(window => service.free_until(window.slot))
 }
 
 // A running job is stopped when one of its machines goes from open to closed, after the first
@@ -446,7 +420,7 @@ fn running_end(
   job: RunningJob,
   basis: Basis,
 ) -> (Minute, Size?) {
-  proved require are_newly_closed(snapshot.maintenance, closed)
+  proved require are_newly_closed(snapshot, closed)
   claim is_right_end(snapshot, job, basis, result.0)
   claim is_right_stop(snapshot, job, basis, result.0, result.1)
 

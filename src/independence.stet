@@ -42,7 +42,8 @@ pub proof fn typical_times_make_no_difference(first: Snapshot, second: Snapshot)
 pub proof fn splitting_makes_no_difference(first: Snapshot, second: Snapshot, basis: Basis) {
   require identical(second, Snapshot { ..first, maintenance: second.maintenance })
   require every machine: Int, minute: Int {
-    is_closed(first.maintenance, machine, minute) == is_closed(second.maintenance, machine, minute)
+    (any window in first.maintenance { window.slot.covers(machine, minute) })
+      == any window in second.maintenance { window.slot.covers(machine, minute) }
   }
 
   claim every index in 0..first.running.size {
@@ -65,7 +66,8 @@ spec fn started(snapshot: Snapshot, jobs: [RunningJob], basis: Basis) -> Forecas
 
   job = jobs.last() else return without_jobs(snapshot)
   before = try started(snapshot, jobs[..jobs.size - 1], basis)
-  (end, stopped_by) = running_end(snapshot, newly_closed(snapshot.maintenance), job, basis)
+  closed = newly_closed(snapshot.maintenance, (try without_jobs(snapshot)).vacancy)
+  (end, stopped_by) = running_end(snapshot, closed, job, basis)
   before.with_running(Slot { start: snapshot.start, end, machines: job.machines }, stopped_by)
 }
 

@@ -324,6 +324,19 @@ pub fn Vacancy.free_parts(self, slot: Slot) -> List<Slot> {
   parts
 }
 
+// Returns the machines that this slot takes, and that are free in the minute before it.
+pub fn Vacancy.free_until(self, slot: Slot) -> BitSet {
+  claim every machine: Int {
+    result.has(machine) == (slot.covers(machine, slot.start) and @is_free(machine, slot.start - 1))
+  }
+
+  if slot.end <= slot.start { return BitSet.new() }
+  before = @steps.first_where(step => step.start < slot.start <= step.end) else return BitSet.new()
+  var machines = copy slot.machines
+  machines.retain_all(before.free)
+  if machines.is_empty() { BitSet.new() } else { machines }  // An emptied set is slow to search.
+}
+
 // Returns the first slot in which enough machines stay free for the whole of the request.
 pub fn Vacancy.earliest(self, request: Request) -> Slot? {
   claim never panics
