@@ -132,7 +132,7 @@ fn title(app: App, job: WaitingJob) -> List<Run> {
 }
 
 // A few words, for the job's row in the queue. A long id makes way for a doubt about its job.
-pub fn short_reason(app: App, position: Size, columns: Size = 80) -> Text {
+pub fn short_reason(app: App, position: Size, columns: Size) -> Text {
   snapshot = app.snapshot()
   match reasons.reason(snapshot, app.forecast(), position) {
     :ready => if reasons.jobs_passed(app.forecast(), position) > 0 {

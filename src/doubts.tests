@@ -109,7 +109,7 @@ test "I'm told that my start may slip, and why, just when my wait goes back to a
     expect doubts.is_empty() or said is not none
 
     // Only maintenance comes before a doubtful job as the reason, and both name the same job.
-    why = details.short_reason(app, position)
+    why = details.short_reason(app, position, 80)
     if not direct_doubts(app, position).is_empty() and why != "maintenance" {
       expect said?.0 == why
     } else {
