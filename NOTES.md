@@ -1,9 +1,13 @@
 # Notes
 
 ## Open questions
-Should an offer leave alone a job that's behind mine and "due"? Such a job has probably started since the snapshot, and then the offer can't be had, which the next snapshot will show. For now it counts as still waiting, so an offer may take its machines. Sparing it would make offers later than the forecast for the same request, against rule 6.
+Should a start also be said to be in doubt when it needs the machines of a job that's overdue or will be stopped, but is waiting for something later? An example is a job that needs every machine, and so waits for the end of the maintenance that stops r. If r runs on, that start slips too. For now the warning is only given where the wait goes back to r itself, and never for an offer or a gap.
 
-How long can a queue be? README.md gives the times, which grow with the square of its length. Much over 100,000 jobs would need another way to search for room.
+Should a job that waits for an extended repair be told that it "waits for" it? For now the explanation goes by the closure's last window, so until that begins it reads "can't fit in before" that window.
+
+The owner has settled these two.
+- An offer may take the machines of a "due" job behind mine. Only a new snapshot can say that it started.
+- The queue lengths and times in README.md are enough.
 
 The owner has said that these three choices stand for now.
 - The spec gives no snapshot format. A snapshot is one JSON file, so that its running jobs, waiting jobs and maintenance always belong together. Something else has to write it from the cluster's scheduler.
