@@ -4,18 +4,18 @@ import ./minutes { Minute }
 import ./snapshot { Snapshot }
 import ./vacancy { Gap, Request, Slot, Vacancy, any_covers }
 
-// `room` is what the jobs ahead of this one leave, from now on.
+// `room` is what the jobs ahead of this one leave, from now on and once it's ready.
 pub type Advice { pub readonly room: Vacancy, gaps: List<Gap> }
 
 pub fn Advice.of(snapshot: Snapshot, forecast: Forecast, position: Size, now: Minute) -> Advice {
   claim every machine: Int, minute: Int {
     result.room.is_free(machine, minute)
-      == (minute >= now
+      == (minute >= max(now, forecast.ready[position])
         and (forecast.vacancy.is_free(machine, minute)
           or any_covers(forecast.waiting[position..], machine, minute)))
   }
 
-  room = forecast.room_for(position).since(now)
+  room = forecast.room_for(position).since(max(now, forecast.ready[position]))
   Advice { gaps: room.gaps(snapshot.machine_count), room }
 }
 

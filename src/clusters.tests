@@ -48,6 +48,9 @@ pub table Layout | racks: [Size; rack_count] {
   three_words    | [64, 2, 30, 33, 1]
 }
 
+// What a job may have to wait for, apart from room.
+pub data Conditions { not_before: Early? }
+
 pub data Generated {
   layout: Layout,
   age: Early,
@@ -55,6 +58,7 @@ pub data Generated {
   owners: [u8; rack_count],
   waiting: [(Width, Times); 9],
   windows: [(Early, Length, [Bool; rack_count]); 2],
+  conditions: [Conditions; 9]?,
 }
 
 pub fn Generated.snapshot(self) -> Snapshot {
@@ -72,6 +76,12 @@ pub fn Generated.snapshot(self) -> Snapshot {
   for index, (width, times) in @waiting {
     machines = List.filled_by(width, rack => @layout.racks[(index + rack) % rack_count]).sum()
     result.waiting.push(waits("w{index}", machines, times.limit, times.typical))
+  }
+
+  if @conditions is some(all_conditions) {
+    for index, conditions in all_conditions {
+      result.waiting[index].not_before = conditions.not_before else 0
+    }
   }
 
   for index, (start, length, is_closed) in @windows {

@@ -5,7 +5,7 @@ import ./advice { Cut, Offer }
 import ./app { App, GapList, Trial }
 import ./minutes { Minute }
 import ./reasons { Reason }
-import ./snapshot { Label, Snapshot, WaitingJob }
+import ./snapshot { Label, WaitingJob }
 import ./styles
 import ./vacancy { Request }
 import ./wording
@@ -140,6 +140,7 @@ pub fn short_reason(app: App, position: Size, columns: Size) -> Text {
     } else {
       "machines are free"
     }
+    :deferred(_) => "deferred"
     :too_large => "too many machines"
     :endless_maintenance(_) => "endless maintenance"
     :out_of_time => "too far off"
@@ -161,7 +162,13 @@ pub fn short_reason(app: App, position: Size, columns: Size) -> Text {
 fn explanation(app: App) -> Text {
   snapshot = app.snapshot()
   reason = reasons.reason(snapshot, app.forecast(), app.selected)
-  var text = "It {predicate(snapshot, reason)}", first_cause = reason
+  var text = "It ", first_cause = reason
+  ready = app.forecast().ready[app.selected]
+  if ready > snapshot.start and app.forecast().waiting[app.selected]?.start != ready {
+    text.add("is ready at {app.calendar.time(ready)}, but ")
+  }
+
+  text.add(predicate(app, reason))
   if reason is :ahead(next) {
     head = reasons.head_of_chain(snapshot, app.forecast(), next)
     if head != next {
@@ -169,7 +176,7 @@ fn explanation(app: App) -> Text {
     }
 
     first_cause = reasons.reason(snapshot, app.forecast(), head)
-    text.add(", which {predicate(snapshot, first_cause)}")
+    text.add(", which {predicate(app, first_cause)}")
   }
 
   passed = reasons.jobs_passed(app.forecast(), app.selected)
@@ -203,9 +210,11 @@ fn why_it_may_slip(app: App, first_cause: Reason) -> Text? {
   }
 }
 
-fn predicate(snapshot: Snapshot, reason: Reason) -> Text {
+fn predicate(app: App, reason: Reason) -> Text {
+  snapshot = app.snapshot()
   match reason {
     :ready => "can start at once"
+    :deferred(until) => "is deferred until {app.calendar.time(until)}"
     :too_large => "asks for more machines than the {snapshot.machine_count} that exist"
     :endless_maintenance(left) => {
       machines = left.with_noun("machine is", "machines are")

@@ -1,5 +1,6 @@
 // Plays the queue forward. Each job in turn gets the first room that the jobs ahead of it have
-// left, and keeps it. So a job passes others only by using a gap that none of them could.
+// left once it's ready, and keeps it. So a job passes others only by using a gap that none of them
+// could.
 part independence, trials
 
 import bitset { BitSet }
@@ -32,12 +33,14 @@ spec fn Stay.covers(self, machine: Int, minute: Int) -> Bool {
 }
 
 // `running` and `waiting` have an item for each of the snapshot's jobs, in its order. A waiting job
-// that can never start has no slot.
+// that can never start has no slot. `ready` says when each could start if there were room.
 pub type Forecast {
   pub readonly running: List<Stay>,
   pub readonly waiting: List<Slot?>,
+  pub readonly ready: List<Minute>,
   pub readonly vacancy: Vacancy,
 }
+  claim @ready.size == @waiting.size
   claim never_overlap(@waiting)
   claim every place in @waiting {
     if place is some(slot) { @vacancy.is_split_for(slot) }
@@ -123,13 +126,14 @@ spec fn Ahead.leaves_room(self, slot: Slot, length: Int) -> Bool {
   }
 }
 
-// There's room in `place` for the request's whole limit, and none sooner on any choice of machines.
-// It's none only if there's never any room.
-spec fn Ahead.first_room_is(self, request: Request, place: Slot?) -> Bool {
+// There's room in `place` for the request's whole limit, and from `ready` on there's none sooner on
+// any choice of machines. It's none only if there's never any room from then on.
+spec fn Ahead.first_room_is(self, request: Request, ready: Minute, place: Slot?) -> Bool {
   opaque
-  (place is none or (place is some(slot) and @leaves_room(slot, request.limit)))
+  (place is none
+      or (place is some(slot) and ready <= slot.start and @leaves_room(slot, request.limit)))
     and every other: Slot {
-      if other.suits(request) and @leaves_room(other, request.limit) {
+      if other.suits(request) and ready <= other.start and @leaves_room(other, request.limit) {
         place is some(slot) and slot.start <= other.start
       }
     }
@@ -229,9 +233,10 @@ pub fn Forecast.of(snapshot: Snapshot, basis: Basis) -> Forecast {
     and result.waiting.size == snapshot.waiting.size
   claim every position, job in snapshot.waiting { is_served(job, result.waiting[position], basis) }
 
-  // Each job starts as soon as the jobs ahead of it leave it room.
+  // Once it's ready, each job starts as soon as the jobs ahead of it leave it room.
   claim every position, job in snapshot.waiting {
-    result.ahead_of(snapshot, position).first_room_is(job.request, result.waiting[position])
+    result.ahead_of(snapshot, position)
+      .first_room_is(job.request, result.ready[position], result.waiting[position])
   }
 
   claim every index, job in snapshot.running {
@@ -268,15 +273,18 @@ pub fn Forecast.of(snapshot: Snapshot, basis: Basis) -> Forecast {
 
     // A job's room depends only on what's ahead of it, which later jobs leave as it was.
     invariant every i, place in forecast.waiting {
-      forecast.ahead_of(snapshot, i).first_room_is(snapshot.waiting[i].request, place)
+      forecast.ahead_of(snapshot, i)
+        .first_room_is(snapshot.waiting[i].request, forecast.ready[i], place)
     }
 
     invariant played(snapshot, snapshot.waiting[..position], basis) is some(same)
       and identical(same, forecast)
 
     spec before = forecast
-    forecast.add_waiting(job.request, run_time(basis, job.request.limit, job.typical))
-    prove before.ahead_of(snapshot, position).first_room_is(job.request, forecast.waiting[position])
+    ready = max(snapshot.start, job.not_before)
+    forecast.add_waiting(job.request, run_time(basis, job.request.limit, job.typical), ready)
+    prove before.ahead_of(snapshot, position)
+      .first_room_is(job.request, ready, forecast.waiting[position])
     prove every i in 0..position + 1 {
       identical(forecast.ahead_of(snapshot, i), before.ahead_of(snapshot, i))
     }
@@ -286,7 +294,7 @@ pub fn Forecast.of(snapshot: Snapshot, basis: Basis) -> Forecast {
 }
 
 // A job that the cluster is large enough for always gets a start, if it could finish in time by
-// beginning at a minute when all that's ahead of it is over.
+// beginning at a minute when it's ready and all that's ahead of it is over.
 pub proof fn no_job_is_forgotten(snapshot: Snapshot, basis: Basis, position: Size, quiet: Minute) {
   require position < snapshot.waiting.size
 
@@ -295,6 +303,7 @@ pub proof fn no_job_is_forgotten(snapshot: Snapshot, basis: Basis, position: Siz
 
   require request.machines <= snapshot.machine_count
   require snapshot.start <= quiet <= end_of_time - request.limit
+  require snapshot.waiting[position].not_before <= quiet
   require every window in snapshot.maintenance { window.slot.end <= quiet }
   require every stay in forecast.running, slot in stay.slots { slot.end <= quiet }
   require every place in forecast.waiting[..position] { (place?.end else 0) <= quiet }
@@ -330,7 +339,7 @@ fn Forecast.of_running(snapshot: Snapshot, basis: Basis) -> Forecast {
 
   claim started(snapshot, snapshot.running, basis) is some(same) and identical(same, result)
 
-  var forecast = Forecast { running: [], waiting: [], vacancy: in_service(snapshot) }
+  var forecast = Forecast { running: [], waiting: [], ready: [], vacancy: in_service(snapshot) }
   closed = newly_closed(snapshot.maintenance, forecast.vacancy)
   for index, job in snapshot.running {
     invariant started(snapshot, snapshot.running[..index], basis) is some(same)
@@ -454,7 +463,7 @@ fn Forecast.add_running(edit self, slot: Slot, stopped_by: Size?) {
 
 // A scheduler can't know that a job will end early. So on either basis the job needs room for its
 // whole limit, though it keeps the machines only for its run time.
-fn Forecast.add_waiting(edit self, request: Request, length: Minutes) {
+fn Forecast.add_waiting(edit self, request: Request, length: Minutes, ready: Minute) {
   require length <= request.limit
 
   // The jobs that are ahead of this one keep their times and their machines.
@@ -472,7 +481,8 @@ fn Forecast.add_waiting(edit self, request: Request, length: Minutes) {
     size_of(slot.machines) == request.machines and slot.end == slot.start + length
   }
 
-  room = @vacancy.earliest(request) else return @waiting.push(none)
+  @ready.push(ready)
+  room = @vacancy.earliest(request, ready) else return @waiting.push(none)
   slot = Slot { ..room, end: room.start + length }
   @vacancy.reserve(slot)
   @waiting.push(slot)

@@ -101,8 +101,8 @@ test "the forecast agrees with a grid that's filled minute by minute" (
 
   for index, job in snapshot.waiting {
     limit = job.request.limit
-    expect forecast.waiting[index]?.start
-      == grid.first_start(snapshot.start, job.request.machines, limit)
+    ready = max(snapshot.start, job.not_before)
+    expect forecast.waiting[index]?.start == grid.first_start(ready, job.request.machines, limit)
 
     slot = forecast.waiting[index] else continue
     length = if basis is :typical and job.typical is some(usual) and usual < limit {

@@ -80,11 +80,12 @@ spec fn played(snapshot: Snapshot, queue: [WaitingJob], basis: Basis) -> Forecas
 
   job = queue.last() else return started(snapshot, snapshot.running, basis)
   before = try played(snapshot, queue[..queue.size - 1], basis)
-  before.with_waiting(job.request, run_time(basis, job.request.limit, job.typical))
+  ready = max(snapshot.start, job.not_before)
+  before.with_waiting(job.request, run_time(basis, job.request.limit, job.typical), ready)
 }
 
 fn without_jobs(snapshot: Snapshot) -> Forecast? {
-  Forecast { running: [], waiting: [], vacancy: in_service(snapshot) }
+  Forecast { running: [], waiting: [], ready: [], vacancy: in_service(snapshot) }
 }
 
 fn Forecast.with_running(self, slot: Slot, stopped_by: Size?) -> Forecast? {
@@ -93,11 +94,11 @@ fn Forecast.with_running(self, slot: Slot, stopped_by: Size?) -> Forecast? {
   next
 }
 
-fn Forecast.with_waiting(self, request: Request, length: Minutes) -> Forecast? {
+fn Forecast.with_waiting(self, request: Request, length: Minutes, ready: Minute) -> Forecast? {
   require length <= request.limit
 
   var next = copy self
-  next.add_waiting(request, length)
+  next.add_waiting(request, length, ready)
   next
 }
 

@@ -9,6 +9,7 @@ import ./vacancy { Slot }
 // Each `Size` is a position in one of the snapshot's lists.
 pub type Reason =
   | ready
+  | deferred(until: Minute)
   | too_large
   | endless_maintenance(machines_left: Int)
   | out_of_time  // It couldn't finish before the year 10000.
@@ -16,8 +17,8 @@ pub type Reason =
   | running(Size)
   | ahead(Size)
 
-// A job starts as soon as it can, so something leaves one of its machines just then. That's what
-// it's waiting for.
+// A job starts as soon as it can. So unless it has only just become ready, something leaves one of
+// its machines just then, and that's what it's waiting for.
 pub fn reason(snapshot: Snapshot, forecast: Forecast, position: Size) -> Reason {
   wanted = snapshot.waiting[position].request.machines
   if wanted > snapshot.machine_count { return :too_large }
@@ -27,6 +28,7 @@ pub fn reason(snapshot: Snapshot, forecast: Forecast, position: Size) -> Reason 
   }
 
   if slot.start == snapshot.start { return :ready }
+  if slot.start == forecast.ready[position] { return :deferred(slot.start) }
 
   window = snapshot.maintenance.find_where(window => makes_way(window.slot, slot))
   if window is some(index) { return :maintenance(index) }

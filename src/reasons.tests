@@ -29,6 +29,8 @@ test "a job never waits for one that's behind it, or that's on other machines" (
     why = reason(snapshot, forecast, position)
     expect (why is :too_large) == (place is none)
     expect (why is :ready) == (place?.start == snapshot.start)
+    not_before = snapshot.waiting[position].not_before
+    expect (why is :deferred(_)) == (place?.start == not_before and not_before > snapshot.start)
     if why is :ahead(other) { expect other < position }
 
     slot = place else continue
@@ -36,7 +38,7 @@ test "a job never waits for one that's behind it, or that's on other machines" (
       :maintenance(index) => snapshot.maintenance[index].slot
       :running(index) => forecast.running[index].slots.last() else panic("that job never runs")
       :ahead(index) => forecast.waiting[index] else panic("that job never starts")
-      :ready | :too_large | :endless_maintenance(_) | :out_of_time => continue
+      :ready | :deferred(_) | :too_large | :endless_maintenance(_) | :out_of_time => continue
     }
 
     expect cause.end == slot.start and cause.machines.count_shared(slot.machines) > 0

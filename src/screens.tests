@@ -39,3 +39,34 @@ pub fn line_from(screen: Str, beginning: Str) -> Text? {
     .map(line => line.words().list().join(" "))
     .first_where(line => line.starts_with(beginning))
 }
+
+// Returns the screen's words, so that it doesn't matter where an explanation is wrapped.
+pub fn words_after(snapshot: Snapshot, keys: Str) -> Text {
+  screen_after(app_for(snapshot), keys).words().list().join(" ")
+}
+
+// Returns each job's row in the queue, without its request. The screen is tall enough for them all.
+pub fn rows_after(snapshot: Snapshot, keys: Str = "") -> List<Text> {
+  screen_after(app_for(snapshot), keys, (80, 40)).lines().filter_map(line => {
+    words = line.words().list()
+    if words.get(2) == "×" and words[0] != "Trying" {
+      (words[..1] + words[4..]).join(" ")
+    } else {
+      none
+    }
+  })
+}
+
+// Returns the offers on the screen, such as "4 → 11:00".
+pub fn offers_after(snapshot: Snapshot, keys: Str) -> List<Text> {
+  screen = screen_after(app_for(snapshot), keys)
+  words = screen.words().list()
+  var offers = List<Text>()
+  for index, word in words {
+    if word == "→" {
+      offers.push(words[index - 1..index + 2].join(" ").trim_suffix(","))
+    }
+  }
+
+  offers
+}

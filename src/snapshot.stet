@@ -23,7 +23,12 @@ pub data RunningJob {
 // Returns how long ago the job's limit ran out, if that's at least a minute.
 pub fn RunningJob.overdue_by(self, now: Minute) -> Minutes? { Minutes.of(now - @started - @limit) }
 
-pub data WaitingJob { label: Label, request: Request, typical: Minutes? = none }
+pub data WaitingJob {
+  label: Label,
+  request: Request,
+  typical: Minutes? = none,
+  not_before: Minute = 0,
+}
 
 pub data Maintenance { name: Text, slot: Slot }
 
@@ -74,6 +79,7 @@ data WaitingJson is Json {
   machines: Int,
   limit: Text,
   typical: Text?,
+  not_before: Moment?,
 }
 
 data MaintenanceJson is Json { name: Text = "", on: Text?, start: Moment, end: Moment }
@@ -123,6 +129,7 @@ fn waiting_job(job: WaitingJson) -> WaitingJob {
     label: Label { id: job.id, user: job.user, name: job.name },
     request: Request { machines: job.machines, limit: length(job.limit, subject) },
     typical: if job.typical is some(text) { typical_length(text, subject) } else { none },
+    not_before: in_range(minutes.rounded_up(job.not_before else Moment.epoch()), subject),
   }
 }
 

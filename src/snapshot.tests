@@ -98,3 +98,13 @@ test "any job's typical time may be zero or more, and its limit has to be more" 
     expect lengths_read(usual, (text, "5m")) == if amount > 0 { [5, 5, whole, 5] } else { none }
   }
 }
+
+fn problem_with_field(field: Str) -> Text { problem_with(`"90s"`, `"90s", ` + field) }
+
+test "not_before is a time, like any other" {
+  expect problem_with_field(`"not_before": "9999-12-31T23:59:59Z"`) == "no problem"
+  expect problem_with_field(`"not_before": "1969-01-01T00:00:00Z"`)
+    == "job w1 has a time before 1970"
+  expect problem_with_field(`"not_before": ` + each(`"12:00"`, `""`, "5", "true", "[]"))
+    .starts_with("waiting[0].not_before ")
+}

@@ -13,6 +13,7 @@ pub proof fn trial_agrees_with_forecast(
   require identical(changed, Snapshot { ..asked, waiting: changed.waiting })
   require mine < asked.waiting.size and mine < changed.waiting.size
   require identical(asked.waiting[..mine], changed.waiting[..mine])
+  require changed.waiting[mine].not_before == asked.waiting[mine].not_before
 
   spec request = changed.waiting[mine].request
   claim if Forecast.of(asked, basis) returns forecast
@@ -32,13 +33,15 @@ pub proof fn trial_agrees_with_forecast(
 
     prove identical(forecast.waiting[..mine], again.waiting[..mine])
     ahead = again.ahead_of(changed, mine)
+    ready = again.ready[mine]
     prove every machine: Int, minute: Int {
-      advice.room.is_free(machine, minute) == (minute >= now and ahead.leaves(machine, minute))
+      advice.room.is_free(machine, minute)
+        == (minute >= max(now, ready) and ahead.leaves(machine, minute))
     } by {
       left_is_free_or_behind(forecast, asked, mine, machine, minute)
     }
 
-    first_rooms_agree(advice.room, ahead, request, again.waiting[mine], now)
+    first_rooms_agree(advice.room, ahead, request, ready, again.waiting[mine], now)
   }
 }
 
@@ -64,14 +67,15 @@ proof fn first_rooms_agree(
   room: Vacancy,
   ahead: Ahead,
   request: Request,
+  ready: Minute,
   place: Slot?,
   now: Minute,
 ) {
   require every machine: Int, minute: Int {
-    room.is_free(machine, minute) == (minute >= now and ahead.leaves(machine, minute))
+    room.is_free(machine, minute) == (minute >= max(now, ready) and ahead.leaves(machine, minute))
   }
 
-  require ahead.first_room_is(request, place)
+  require ahead.first_room_is(request, ready, place)
   require if place is some(slot) { size_of(slot.machines) == request.machines }
   claim agree_from(now, room.earliest(request)?.start, place?.start)
 

@@ -337,19 +337,20 @@ pub fn Vacancy.free_until(self, slot: Slot) -> BitSet {
   if machines.is_empty() { BitSet.new() } else { machines }  // An emptied set is slow to search.
 }
 
-// Returns the first slot in which enough machines stay free for the whole of the request.
-pub fn Vacancy.earliest(self, request: Request) -> Slot? {
+// Returns the first slot, from `ready` on, in which enough machines stay free for the whole of the
+// request.
+pub fn Vacancy.earliest(self, request: Request, ready: Minute = 0) -> Slot? {
   claim never panics
   claim terminates
   claim if result is some(slot) {
     slot.end == slot.start + request.limit and size_of(slot.machines) == request.machines
   }
 
-  claim if result is some(slot) { @has_room(slot) }
+  claim if result is some(slot) { ready <= slot.start and @has_room(slot) }
 
   // No choice of machines would let it start sooner, and it's none only if there's no room at all.
   claim every other: Slot {
-    if other.suits(request) and @has_room(other) {
+    if other.suits(request) and ready <= other.start and @has_room(other) {
       result is some(slot) and slot.start <= other.start
     }
   }
@@ -360,21 +361,22 @@ pub fn Vacancy.earliest(self, request: Request) -> Slot? {
     room_is_in_steps(self, other, 0, 0)
   }
 
-  var first = 0
+  var first = @steps.partition_point(step => step.end <= ready)
   while first < @steps.size {
+    invariant first == @steps.size or ready < @steps[first].end
     invariant every other: Slot {
-      if other.suits(request) and @has_room(other) {
+      if other.suits(request) and ready <= other.start and @has_room(other) {
         first < @steps.size and @steps[first].start <= other.start
       }
     }
 
-    start = @steps[first].start
+    start = max(@steps[first].start, ready)
     end = try Minute.of(start + request.limit)
     last = @steps.partition_point(step => step.end < end)
     match @free_throughout(first, last, request.machines) {
       :too_few_from(index) => {
         prove every other: Slot {
-          if other.suits(request) and @has_room(other) {
+          if other.suits(request) and ready <= other.start and @has_room(other) {
             index + 1 < @steps.size and @steps[index + 1].start <= other.start
           }
         } by {

@@ -101,3 +101,11 @@ test "every request starts at the first gap that it fits" (
     }
   }
 }
+
+test "a request that's ready partway through a gap has just the rest of it" {
+  vacancy = with_busy(2, [slot(0, 10, [1]), slot(30, 40, [0, 1])])
+  request = Request { machines: 1, limit: 15 }
+  expect vacancy.earliest(request, ready: 15) == slot(15, 30, [1])
+  expect vacancy.earliest(request, ready: 16)?.start == 40
+  expect vacancy.earliest(request, ready: end_of_time) is none
+}
