@@ -10,12 +10,12 @@ pub type Advice { pub readonly room: Vacancy, gaps: List<Gap> }
 pub fn Advice.of(snapshot: Snapshot, forecast: Forecast, position: Size, now: Minute) -> Advice {
   claim every machine: Int, minute: Int {
     result.room.is_free(machine, minute)
-      == (minute >= max(now, forecast.ready[position])
+      == (minute >= max(now, forecast.ready[position].first_minute())
         and (forecast.vacancy.is_free(machine, minute)
           or any_covers(forecast.waiting[position..], machine, minute)))
   }
 
-  room = forecast.room_for(position).since(max(now, forecast.ready[position]))
+  room = forecast.room_for(position).since(max(now, forecast.ready[position].first_minute()))
   Advice { gaps: room.gaps(snapshot.machine_count), room }
 }
 

@@ -34,7 +34,7 @@ pub type App {
   pub readonly selected: Size = 0,
   pub readonly problem: Text? = none,
   pub readonly clock_lag: Duration = 0s,        // How far our clock is behind the snapshot's time.
-  pub readonly advice: Frozen<Advice>? = none,  // There's none for a job that's about to start.
+  pub readonly advice: Frozen<Advice>? = none,  // There's none if asking for less couldn't help.
   pub readonly trial: Trial? = none,
   pub readonly gap_list: GapList? = none,  // This is shown in place of the queue.
   pub search: Search = Search {},
@@ -229,6 +229,7 @@ fn App.refresh(edit self) {
 
   if @gap_list is some(list) { @gap_list = @gaps_now(list.selected) }
   if @forecast().waiting.get(@selected) is some(place)
+      and @forecast().ready[@selected] is :at(_)
       and not (place is some(slot) and slot.start <= @calendar.now) {
     advice = Advice.of(@snapshot(), @forecast(), @selected, @calendar.now)
     if edit @trial is some(trial) { trial.slot = advice.slot_for(trial.request) }

@@ -49,7 +49,7 @@ pub table Layout | racks: [Size; rack_count] {
 }
 
 // What a job may have to wait for, apart from room.
-pub data Conditions { not_before: Early? }
+pub data Conditions { not_before: Early?, hold: u8 }
 
 pub data Generated {
   layout: Layout,
@@ -81,6 +81,7 @@ pub fn Generated.snapshot(self) -> Snapshot {
   if @conditions is some(all_conditions) {
     for index, conditions in all_conditions {
       result.waiting[index].not_before = conditions.not_before else 0
+      result.waiting[index].is_held = conditions.hold % 8 == 1
     }
   }
 

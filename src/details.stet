@@ -3,6 +3,7 @@ import extra/term_ui as ui
 import extra/tui { Run }
 import ./advice { Cut, Offer }
 import ./app { App, GapList, Trial }
+import ./forecast { Basis }
 import ./minutes { Minute }
 import ./reasons { Reason }
 import ./snapshot { Label, WaitingJob }
@@ -126,9 +127,18 @@ fn title(app: App, job: WaitingJob) -> List<Run> {
 
   [
     Run { text: "{job.label.id} {job.label.name}".trim(), style: styles.bold },
-    Run { text: "  start: {app.calendar.start(start)}{wait}", style: styles.of_basis(app.basis) },
+    Run {
+      text: "  start: {start_text(app, app.selected, app.basis)}{wait}",
+      style: styles.of_basis(app.basis),
+    },
     Run { text: "  ({typical})", style: styles.dim },
   ]
+}
+
+pub fn start_text(app: App, position: Size, basis: Basis) -> Text {
+  forecast = app.outlook.value.forecast(basis)
+  if forecast.ready[position] is :held { return "held" }
+  app.calendar.start(forecast.waiting[position]?.start)
 }
 
 // A few words, for the job's row in the queue. A long id makes way for a doubt about its job.
@@ -140,6 +150,7 @@ pub fn short_reason(app: App, position: Size, columns: Size) -> Text {
     } else {
       "machines are free"
     }
+    :held => "held"
     :deferred(_) => "deferred"
     :too_large => "too many machines"
     :endless_maintenance(_) => "endless maintenance"
@@ -163,8 +174,9 @@ fn explanation(app: App) -> Text {
   snapshot = app.snapshot()
   reason = reasons.reason(snapshot, app.forecast(), app.selected)
   var text = "It ", first_cause = reason
-  ready = app.forecast().ready[app.selected]
-  if ready > snapshot.start and app.forecast().waiting[app.selected]?.start != ready {
+  if app.forecast().ready[app.selected] is :at(ready)
+      and ready > snapshot.start
+      and app.forecast().waiting[app.selected]?.start != ready {
     text.add("is ready at {app.calendar.time(ready)}, but ")
   }
 
@@ -214,6 +226,7 @@ fn predicate(app: App, reason: Reason) -> Text {
   snapshot = app.snapshot()
   match reason {
     :ready => "can start at once"
+    :held => "is held"
     :deferred(until) => "is deferred until {app.calendar.time(until)}"
     :too_large => "asks for more machines than the {snapshot.machine_count} that exist"
     :endless_maintenance(left) => {

@@ -54,6 +54,8 @@ test "a job that gets no start is told what's really in its way" (
     why = short_reason(app, position, 80)
     if app.start() is not none {
       expect why != "too many machines" and why != "endless maintenance" and why != "too far off"
+    } else if job.is_held {
+      expect why == "held"
     } else if job.request.machines > snapshot.machine_count {
       expect why == "too many machines"
     } else if job.request.machines > left {

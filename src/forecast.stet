@@ -7,6 +7,7 @@ import bitset { BitSet }
 import ./advice { Advice }
 import ./counting { size_of }
 import ./minutes { Minute, Minutes, end_of_time }
+import ./readiness { Readiness }
 import ./snapshot { Maintenance, RunningJob, Snapshot, WaitingJob, are_apart }
 import ./vacancy { Request, Slot, Vacancy, any_covers, never_overlap }
 
@@ -37,7 +38,7 @@ spec fn Stay.covers(self, machine: Int, minute: Int) -> Bool {
 pub type Forecast {
   pub readonly running: List<Stay>,
   pub readonly waiting: List<Slot?>,
-  pub readonly ready: List<Minute>,
+  pub readonly ready: List<Readiness>,
   pub readonly vacancy: Vacancy,
 }
   claim @ready.size == @waiting.size
@@ -128,12 +129,13 @@ spec fn Ahead.leaves_room(self, slot: Slot, length: Int) -> Bool {
 
 // There's room in `place` for the request's whole limit, and from `ready` on there's none sooner on
 // any choice of machines. It's none only if there's never any room from then on.
-spec fn Ahead.first_room_is(self, request: Request, ready: Minute, place: Slot?) -> Bool {
+spec fn Ahead.first_room_is(self, request: Request, ready: Readiness, place: Slot?) -> Bool {
   opaque
+  :at(from) = ready else return place is none
   (place is none
-      or (place is some(slot) and ready <= slot.start and @leaves_room(slot, request.limit)))
+      or (place is some(slot) and from <= slot.start and @leaves_room(slot, request.limit)))
     and every other: Slot {
-      if other.suits(request) and ready <= other.start and @leaves_room(other, request.limit) {
+      if other.suits(request) and from <= other.start and @leaves_room(other, request.limit) {
         place is some(slot) and slot.start <= other.start
       }
     }
@@ -281,7 +283,7 @@ pub fn Forecast.of(snapshot: Snapshot, basis: Basis) -> Forecast {
       and identical(same, forecast)
 
     spec before = forecast
-    ready = max(snapshot.start, job.not_before)
+    ready = readiness.of(job, snapshot.start)
     forecast.add_waiting(job.request, run_time(basis, job.request.limit, job.typical), ready)
     prove before.ahead_of(snapshot, position)
       .first_room_is(job.request, ready, forecast.waiting[position])
@@ -303,7 +305,7 @@ pub proof fn no_job_is_forgotten(snapshot: Snapshot, basis: Basis, position: Siz
 
   require request.machines <= snapshot.machine_count
   require snapshot.start <= quiet <= end_of_time - request.limit
-  require snapshot.waiting[position].not_before <= quiet
+  require forecast.ready[position] is :at(ready) and ready <= quiet
   require every window in snapshot.maintenance { window.slot.end <= quiet }
   require every stay in forecast.running, slot in stay.slots { slot.end <= quiet }
   require every place in forecast.waiting[..position] { (place?.end else 0) <= quiet }
@@ -463,7 +465,7 @@ fn Forecast.add_running(edit self, slot: Slot, stopped_by: Size?) {
 
 // A scheduler can't know that a job will end early. So on either basis the job needs room for its
 // whole limit, though it keeps the machines only for its run time.
-fn Forecast.add_waiting(edit self, request: Request, length: Minutes, ready: Minute) {
+fn Forecast.add_waiting(edit self, request: Request, length: Minutes, ready: Readiness) {
   require length <= request.limit
 
   // The jobs that are ahead of this one keep their times and their machines.
@@ -482,7 +484,8 @@ fn Forecast.add_waiting(edit self, request: Request, length: Minutes, ready: Min
   }
 
   @ready.push(ready)
-  room = @vacancy.earliest(request, ready) else return @waiting.push(none)
+  :at(from) = ready else return @waiting.push(none)
+  room = @vacancy.earliest(request, from) else return @waiting.push(none)
   slot = Slot { ..room, end: room.start + length }
   @vacancy.reserve(slot)
   @waiting.push(slot)

@@ -101,6 +101,12 @@ test "the forecast agrees with a grid that's filled minute by minute" (
 
   for index, job in snapshot.waiting {
     limit = job.request.limit
+    expect (forecast.ready[index] is :held) == job.is_held
+    if job.is_held {
+      expect forecast.waiting[index] is none
+      continue
+    }
+
     ready = max(snapshot.start, job.not_before)
     expect forecast.waiting[index]?.start == grid.first_start(ready, job.request.machines, limit)
 
@@ -125,6 +131,22 @@ test "the jobs behind mine make no difference to my start" (generated: Generated
     expect starts(Snapshot { ..snapshot, waiting: snapshot.waiting[..size] }, basis)
       == all_starts[..size]
   }
+}
+
+test "the jobs that show held make no difference to any other job" (
+  generated: Generated,
+  basis: Basis,
+) {
+  snapshot = generated.snapshot()
+  forecast = Forecast.of(snapshot, basis)
+  var others = List<WaitingJob>(), places = List<Slot?>()
+  for position, job in snapshot.waiting {
+    if forecast.ready[position] is :held { continue }
+    others.push(job)
+    places.push(forecast.waiting[position])
+  }
+
+  expect Forecast.of(Snapshot { ..snapshot, waiting: others }, basis).waiting == places
 }
 
 test "typical run times make no difference to the forecast by limits" (generated: Generated) {

@@ -80,7 +80,7 @@ spec fn played(snapshot: Snapshot, queue: [WaitingJob], basis: Basis) -> Forecas
 
   job = queue.last() else return started(snapshot, snapshot.running, basis)
   before = try played(snapshot, queue[..queue.size - 1], basis)
-  ready = max(snapshot.start, job.not_before)
+  ready = readiness.of(job, snapshot.start)
   before.with_waiting(job.request, run_time(basis, job.request.limit, job.typical), ready)
 }
 
@@ -94,7 +94,7 @@ fn Forecast.with_running(self, slot: Slot, stopped_by: Size?) -> Forecast? {
   next
 }
 
-fn Forecast.with_waiting(self, request: Request, length: Minutes, ready: Minute) -> Forecast? {
+fn Forecast.with_waiting(self, request: Request, length: Minutes, ready: Readiness) -> Forecast? {
   require length <= request.limit
 
   var next = copy self

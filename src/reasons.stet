@@ -9,6 +9,7 @@ import ./vacancy { Slot }
 // Each `Size` is a position in one of the snapshot's lists.
 pub type Reason =
   | ready
+  | held
   | deferred(until: Minute)
   | too_large
   | endless_maintenance(machines_left: Int)
@@ -20,6 +21,7 @@ pub type Reason =
 // A job starts as soon as it can. So unless it has only just become ready, something leaves one of
 // its machines just then, and that's what it's waiting for.
 pub fn reason(snapshot: Snapshot, forecast: Forecast, position: Size) -> Reason {
+  :at(ready) = forecast.ready[position] else return :held
   wanted = snapshot.waiting[position].request.machines
   if wanted > snapshot.machine_count { return :too_large }
   slot = forecast.waiting[position] else {
@@ -28,7 +30,7 @@ pub fn reason(snapshot: Snapshot, forecast: Forecast, position: Size) -> Reason 
   }
 
   if slot.start == snapshot.start { return :ready }
-  if slot.start == forecast.ready[position] { return :deferred(slot.start) }
+  if slot.start == ready { return :deferred(ready) }
 
   window = snapshot.maintenance.find_where(window => makes_way(window.slot, slot))
   if window is some(index) { return :maintenance(index) }

@@ -27,7 +27,8 @@ test "a job never waits for one that's behind it, or that's on other machines" (
   forecast = Forecast.of(snapshot, basis)
   for position, place in forecast.waiting {
     why = reason(snapshot, forecast, position)
-    expect (why is :too_large) == (place is none)
+    expect (why is :held) == snapshot.waiting[position].is_held
+    expect (why is :too_large | :held) == (place is none)
     expect (why is :ready) == (place?.start == snapshot.start)
     not_before = snapshot.waiting[position].not_before
     expect (why is :deferred(_)) == (place?.start == not_before and not_before > snapshot.start)
@@ -38,7 +39,8 @@ test "a job never waits for one that's behind it, or that's on other machines" (
       :maintenance(index) => snapshot.maintenance[index].slot
       :running(index) => forecast.running[index].slots.last() else panic("that job never runs")
       :ahead(index) => forecast.waiting[index] else panic("that job never starts")
-      :ready | :deferred(_) | :too_large | :endless_maintenance(_) | :out_of_time => continue
+      :ready | :held | :deferred(_) | :too_large | :endless_maintenance(_) | :out_of_time =>
+        continue
     }
 
     expect cause.end == slot.start and cause.machines.count_shared(slot.machines) > 0

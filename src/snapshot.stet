@@ -28,6 +28,7 @@ pub data WaitingJob {
   request: Request,
   typical: Minutes? = none,
   not_before: Minute = 0,
+  is_held: Bool = false,
 }
 
 pub data Maintenance { name: Text, slot: Slot }
@@ -80,6 +81,7 @@ data WaitingJson is Json {
   limit: Text,
   typical: Text?,
   not_before: Moment?,
+  held: Bool = false,
 }
 
 data MaintenanceJson is Json { name: Text = "", on: Text?, start: Moment, end: Moment }
@@ -130,6 +132,7 @@ fn waiting_job(job: WaitingJson) -> WaitingJob {
     request: Request { machines: job.machines, limit: length(job.limit, subject) },
     typical: if job.typical is some(text) { typical_length(text, subject) } else { none },
     not_before: in_range(minutes.rounded_up(job.not_before else Moment.epoch()), subject),
+    is_held: job.held,
   }
 }
 

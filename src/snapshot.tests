@@ -108,3 +108,9 @@ test "not_before is a time, like any other" {
   expect problem_with_field(`"not_before": ` + each(`"12:00"`, `""`, "5", "true", "[]"))
     .starts_with("waiting[0].not_before ")
 }
+
+test "held is true or false" {
+  expect problem_with_field(`"held": ` + each("true", "false")) == "no problem"
+  expect problem_with_field(`"held": ` + each(`"true"`, "1", "[]", "null"))
+    .starts_with("waiting[0].held ")
+}

@@ -14,6 +14,7 @@ pub proof fn trial_agrees_with_forecast(
   require mine < asked.waiting.size and mine < changed.waiting.size
   require identical(asked.waiting[..mine], changed.waiting[..mine])
   require changed.waiting[mine].not_before == asked.waiting[mine].not_before
+    and changed.waiting[mine].is_held == asked.waiting[mine].is_held
 
   spec request = changed.waiting[mine].request
   claim if Forecast.of(asked, basis) returns forecast
@@ -36,7 +37,7 @@ pub proof fn trial_agrees_with_forecast(
     ready = again.ready[mine]
     prove every machine: Int, minute: Int {
       advice.room.is_free(machine, minute)
-        == (minute >= max(now, ready) and ahead.leaves(machine, minute))
+        == (minute >= max(now, ready.first_minute()) and ahead.leaves(machine, minute))
     } by {
       left_is_free_or_behind(forecast, asked, mine, machine, minute)
     }
@@ -67,12 +68,13 @@ proof fn first_rooms_agree(
   room: Vacancy,
   ahead: Ahead,
   request: Request,
-  ready: Minute,
+  ready: Readiness,
   place: Slot?,
   now: Minute,
 ) {
   require every machine: Int, minute: Int {
-    room.is_free(machine, minute) == (minute >= max(now, ready) and ahead.leaves(machine, minute))
+    room.is_free(machine, minute)
+      == (minute >= max(now, ready.first_minute()) and ahead.leaves(machine, minute))
   }
 
   require ahead.first_room_is(request, ready, place)

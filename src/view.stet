@@ -161,8 +161,8 @@ fn queue(edit app: App, width: Size) {
 }
 
 fn start_cell(app: App, position: Size, basis: Basis) {
-  start = app.outlook.value.forecast(basis).waiting[position]?.start
-  ui.label(app.calendar.start(start), style: cell_style(basis, position == app.selected))
+  start = details.start_text(app, position, basis)
+  ui.label(start, style: cell_style(basis, position == app.selected))
 }
 
 // The selected row is drawn in reverse, which would turn colors into patches.
