@@ -5,6 +5,7 @@ import time
 import unicode
 import ./machine_list
 import ./minutes { Minute, Minutes }
+import ./pipelines { Group, Groups }
 import ./vacancy { Request, Slot }
 
 // Sets of machines take a bit for each one, so a slip in this number mustn't use up the memory.
@@ -18,15 +19,19 @@ pub data RunningJob {
   started: Minute,
   limit: Minutes,
   typical: Minutes? = none,
+  groups: List<Group> = [],
 }
 
 // Returns how long ago the job's limit ran out, if that's at least a minute.
 pub fn RunningJob.overdue_by(self, now: Minute) -> Minutes? { Minutes.of(now - @started - @limit) }
 
+// A job belongs to each of its `groups`, and follows all that belong to those in `after`.
 pub data WaitingJob {
   label: Label,
   request: Request,
   typical: Minutes? = none,
+  groups: List<Group> = [],
+  after: List<Group> = [],
   not_before: Minute = 0,
   is_held: Bool = false,
 }
@@ -80,6 +85,7 @@ data WaitingJson is Json {
   machines: Int,
   limit: Text,
   typical: Text?,
+  after: List<Text> = [],
   not_before: Moment?,
   held: Bool = false,
 }
@@ -93,22 +99,27 @@ pub fn Snapshot.parse(bytes: [u8]) -> Snapshot {
     fail Invalid { message: if e.path.is_empty() { "{e.reason}" } else { "{e.path} {e.reason}" } }
   }
 
-  snapshot = Snapshot {
+  groups = Groups.of(file.waiting.flat_map(job => job.after))
+  var snapshot = Snapshot {
     cluster: file.cluster,
     taken: file.taken,
     start: in_range(minutes.rounded_up(file.taken), "the snapshot"),
     machine_count: file.machines,
-    running: file.running.map(job => running_job(job, file)),
-    waiting: file.waiting.map(job => waiting_job(job)),
+    running: file.running.map(job => running_job(job, file, groups)),
+    waiting: file.waiting.map(job => waiting_job(job, groups)),
     maintenance: file.maintenance.map(window => maintenance(window, file.machines)),
   }
 
   snapshot.check_ids()
   snapshot.check_machines()
+  snapshot.waiting = pipelines.in_queue_order(snapshot.waiting) catch circle {
+    fail invalid("job {circle.id}", "is in a circle, and would have to follow itself")
+  }
+
   snapshot
 }
 
-fn running_job(job: RunningJson, file: SnapshotJson) -> RunningJob {
+fn running_job(job: RunningJson, file: SnapshotJson, groups: Groups) -> RunningJob {
   subject = "job {job.id}"
   if job.started > file.taken {
     fail invalid(subject, "started after the snapshot was taken")
@@ -120,10 +131,11 @@ fn running_job(job: RunningJson, file: SnapshotJson) -> RunningJob {
     started: in_range(minutes.rounded_up(job.started), subject),
     limit: length(job.limit, subject),
     typical: if job.typical is some(text) { typical_length(text, subject) } else { none },
+    groups: groups.containing(job.id),
   }
 }
 
-fn waiting_job(job: WaitingJson) -> WaitingJob {
+fn waiting_job(job: WaitingJson, groups: Groups) -> WaitingJob {
   subject = "job {job.id}"
   if job.machines < 1 { fail invalid(subject, "has to ask for at least 1 machine") }
 
@@ -131,6 +143,8 @@ fn waiting_job(job: WaitingJson) -> WaitingJob {
     label: Label { id: job.id, user: job.user, name: job.name },
     request: Request { machines: job.machines, limit: length(job.limit, subject) },
     typical: if job.typical is some(text) { typical_length(text, subject) } else { none },
+    groups: groups.containing(job.id),
+    after: job.after.map(entry => groups.named_by(entry)),
     not_before: in_range(minutes.rounded_up(job.not_before else Moment.epoch()), subject),
     is_held: job.held,
   }

@@ -114,3 +114,14 @@ test "held is true or false" {
   expect problem_with_field(`"held": ` + each(`"true"`, "1", "[]", "null"))
     .starts_with("waiting[0].held ")
 }
+
+test "after is a list of ids" {
+  expect problem_with_field(`"after": ` + each("[]", `["r1", "r1", "r*", "gone"]`)) == "no problem"
+  expect problem_with_field(`"after": ` + each(`"r1"`, "[7]", "[null]", `[["r1"]]`, "true", "null"))
+    .starts_with("waiting[0].after")
+}
+
+test "only a waiting job can follow another, be deferred or be held" {
+  field = each(`"after": []`, `"not_before": "1970-01-01T02:00:00Z"`, `"held": false`)
+  expect problem_with(`"1d"`, `"1d", ` + field).starts_with("running[1].")
+}
