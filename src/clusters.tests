@@ -49,7 +49,7 @@ pub table Layout | racks: [Size; rack_count] {
 }
 
 // What a job may have to wait for, apart from room.
-pub data Conditions { not_before: Early?, hold: u8 }
+pub data Conditions { not_before: Early?, hold: u8, after: [u8?; 2] }
 
 pub data Generated {
   layout: Layout,
@@ -78,12 +78,7 @@ pub fn Generated.snapshot(self) -> Snapshot {
     result.waiting.push(waits("w{index}", machines, times.limit, times.typical))
   }
 
-  if @conditions is some(all_conditions) {
-    for index, conditions in all_conditions {
-      result.waiting[index].not_before = conditions.not_before else 0
-      result.waiting[index].is_held = conditions.hold % 8 == 1
-    }
-  }
+  if @conditions is some(conditions) { add_conditions(edit result, conditions) }
 
   for index, (start, length, is_closed) in @windows {
     on = @layout.machines_where(rack => is_closed[rack])
@@ -94,6 +89,36 @@ pub fn Generated.snapshot(self) -> Snapshot {
 
   result
 }
+
+// Every job has a group to itself. There are also two arrays, one of which has running jobs in it.
+const arrays: List<List<Text>> = [["r1", "r2", "w1"], ["w0", "w1", "w3"]]
+
+const own_groups: List<Text> = [
+  "r0", "r1", "r2", "w0", "w1", "w2", "w3", "w4", "w5", "w6", "w7", "w8",
+]
+
+const members: List<List<Text>> = own_groups.map(id => [id]) + arrays
+
+fn groups_of(id: Str) -> List<Size> {
+  List.filled_by(members.size, group => Size(group)).filter(group => members[group].has(id))
+}
+
+fn add_conditions(edit snapshot: Snapshot, all_conditions: [Conditions]) {
+  for edit job in snapshot.running { job.groups = groups_of(job.label.id) }
+  for edit job in snapshot.waiting { job.groups = groups_of(job.label.id) }
+  for index, conditions in all_conditions {
+    ahead = List
+      .filled_by(members.size, group => Size(group))
+      .filter(group => not snapshot.waiting[index..].any(job => job.groups.has(group)))
+    edit job = snapshot.waiting[index]
+    job.after = conditions.after.filter_map(choice => ahead[(try choice) % ahead.size])
+    job.not_before = conditions.not_before else 0
+    job.is_held = conditions.hold % 16 == 3
+  }
+}
+
+// Says whether a generated job follows the one that has this id.
+pub fn follows(job: WaitingJob, id: Str) -> Bool { job.after.any(group => members[group].has(id)) }
 
 fn Layout.machines_where(self, is_chosen: fn(Size) -> Bool) -> List<Size> {
   var machines = List<Size>()

@@ -151,6 +151,8 @@ pub fn short_reason(app: App, position: Size, columns: Size) -> Text {
       "machines are free"
     }
     :held => "held"
+    :after_running(index) => after(snapshot.running[index].label, columns)
+    :after(index) => after(snapshot.waiting[index].label, columns)
     :deferred(_) => "deferred"
     :too_large => "too many machines"
     :endless_maintenance(_) => "endless maintenance"
@@ -170,6 +172,10 @@ pub fn short_reason(app: App, position: Size, columns: Size) -> Text {
   }
 }
 
+fn after(label: Label, columns: Size) -> Text {
+  "after " + wording.id(label.id, max(columns - "after ".size, 4))
+}
+
 fn explanation(app: App) -> Text {
   snapshot = app.snapshot()
   reason = reasons.reason(snapshot, app.forecast(), app.selected)
@@ -181,7 +187,7 @@ fn explanation(app: App) -> Text {
   }
 
   text.add(predicate(app, reason))
-  if reason is :ahead(next) {
+  if reason is :ahead(next) | :after(next) {
     head = reasons.head_of_chain(snapshot, app.forecast(), next)
     if head != next {
       text.add(", in a chain led by {job_name(snapshot.waiting[head].label)}")
@@ -227,6 +233,8 @@ fn predicate(app: App, reason: Reason) -> Text {
   match reason {
     :ready => "can start at once"
     :held => "is held"
+    :after_running(index) => "comes after running job {job_name(snapshot.running[index].label)}"
+    :after(index) => "comes after {job_name(snapshot.waiting[index].label)}"
     :deferred(until) => "is deferred until {app.calendar.time(until)}"
     :too_large => "asks for more machines than the {snapshot.machine_count} that exist"
     :endless_maintenance(left) => {

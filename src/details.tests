@@ -1,4 +1,4 @@
-import ./clusters { Generated, closes, cluster, runs, waits }
+import ./clusters { Generated, closes, cluster, follows, runs, waits }
 import ./minutes { end_of_time }
 import ./screens { app_for }
 
@@ -48,7 +48,7 @@ test "a job that gets no start is told what's really in its way" (
 
   left = snapshot.machine_count - dead.size
   count = if left == 1 { "1 machine is" } else { "{left} machines are" }
-  var app = app_for(snapshot)
+  var app = app_for(snapshot), unstarted = List<Text>()
   for position, job in snapshot.waiting {
     app.select(position)
     why = short_reason(app, position, 80)
@@ -56,6 +56,8 @@ test "a job that gets no start is told what's really in its way" (
       expect why != "too many machines" and why != "endless maintenance" and why != "too far off"
     } else if job.is_held {
       expect why == "held"
+    } else if unstarted.any(id => follows(job, id)) {
+      expect unstarted.any(id => follows(job, id) and why == "after {id}")
     } else if job.request.machines > snapshot.machine_count {
       expect why == "too many machines"
     } else if job.request.machines > left {
@@ -63,5 +65,7 @@ test "a job that gets no start is told what's really in its way" (
     } else {
       expect why == "too far off"
     }
+
+    if app.start() is none { unstarted.push(job.label.id) }
   }
 }

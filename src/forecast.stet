@@ -7,7 +7,7 @@ import bitset { BitSet }
 import ./advice { Advice }
 import ./counting { size_of }
 import ./minutes { Minute, Minutes, end_of_time }
-import ./readiness { Readiness }
+import ./readiness { GroupEnds, Readiness }
 import ./snapshot { Maintenance, RunningJob, Snapshot, WaitingJob, are_apart }
 import ./vacancy { Request, Slot, Vacancy, any_covers, never_overlap }
 
@@ -49,6 +49,12 @@ pub type Forecast {
   claim every machine: Int, minute: Int {
     not (any_covers(@waiting, machine, minute) and @vacancy.is_free(machine, minute))
   }
+
+// Returns when a job that follows just this one would be ready.
+pub fn Forecast.end_of(self, position: Size) -> Readiness {
+  if @waiting[position] is some(slot) { return :at(slot.end) }
+  if @ready[position] is :held { :held } else { :stranded }
+}
 
 // How many jobs have this machine at this minute.
 pub spec fn Forecast.jobs_on(self, machine: Int, minute: Int) -> Int {
@@ -260,7 +266,9 @@ pub fn Forecast.of(snapshot: Snapshot, basis: Basis) -> Forecast {
   // The lemmas that compare two forecasts start from this.
   claim played(snapshot, snapshot.waiting, basis) is some(same) and identical(same, result)
 
-  var forecast = Forecast.of_running(snapshot, basis)
+  var forecast = Forecast.of_running(snapshot, basis), ends = GroupEnds.new()
+  for index, job in snapshot.running { ends.add(job.groups, :at(forecast.running[index].end)) }
+
   for position, job in snapshot.waiting {
     invariant forecast.waiting.size == position
     invariant every i in 0..position { is_served(snapshot.waiting[i], forecast.waiting[i], basis) }
@@ -283,8 +291,9 @@ pub fn Forecast.of(snapshot: Snapshot, basis: Basis) -> Forecast {
       and identical(same, forecast)
 
     spec before = forecast
-    ready = readiness.of(job, snapshot.start)
+    ready = ends.readiness_of(job, snapshot.start)
     forecast.add_waiting(job.request, run_time(basis, job.request.limit, job.typical), ready)
+    ends.add(job.groups, forecast.end_of(position))
     prove before.ahead_of(snapshot, position)
       .first_room_is(job.request, ready, forecast.waiting[position])
     prove every i in 0..position + 1 {

@@ -1,4 +1,4 @@
-import ./clusters { Early, Generated, closes, cluster, runs, waits, without_typical_times }
+import ./clusters { Early, Generated, closes, cluster, follows, runs, waits, without_typical_times }
 
 fn starts(snapshot: Snapshot, basis: Basis = :limits) -> List<Minute?> {
   Forecast.of(snapshot, basis).waiting.map(place => place?.start)
@@ -72,6 +72,7 @@ test "the forecast agrees with a grid that's filled minute by minute" (
     grid.fill(window.slot.machines.list(), window.slot.start, window.slot.end)
   }
 
+  var ends = Map<Text, Minute>()
   for index, job in snapshot.running {
     var end = max(job.limit, snapshot.start + 1)
     if basis is :typical and job.typical is some(usual) and snapshot.start < usual < end {
@@ -97,17 +98,28 @@ test "the forecast agrees with a grid that's filled minute by minute" (
     }
 
     grid.fill(job.machines.list(), snapshot.start, end)
+    ends[job.label.id] = stay.end
   }
 
+  var held_ids = List<Text>(), stranded_ids = List<Text>()
   for index, job in snapshot.waiting {
     limit = job.request.limit
-    expect (forecast.ready[index] is :held) == job.is_held
-    if job.is_held {
+    is_held = job.is_held or held_ids.any(id => follows(job, id))
+    expect (forecast.ready[index] is :held) == is_held
+    if is_held { held_ids.push(job.label.id) }
+    is_stranded = stranded_ids.any(id => follows(job, id))
+    if forecast.waiting[index] is none { stranded_ids.push(job.label.id) }
+    if is_held or is_stranded {
       expect forecast.waiting[index] is none
       continue
     }
 
-    ready = max(snapshot.start, job.not_before)
+    var ready = max(snapshot.start, job.not_before)
+    for id, end in ends {
+      if follows(job, id) { ready = max(ready, end) }
+    }
+
+    expect forecast.ready[index] == :at(ready)
     expect forecast.waiting[index]?.start == grid.first_start(ready, job.request.machines, limit)
 
     slot = forecast.waiting[index] else continue
@@ -121,6 +133,7 @@ test "the forecast agrees with a grid that's filled minute by minute" (
     expect slot.machines.list()
       .all(machine => grid.is_clear(machine, slot.start, slot.start + limit))
     grid.fill(slot.machines.list(), slot.start, slot.end)
+    ends[job.label.id] = slot.end
   }
 }
 

@@ -80,8 +80,37 @@ spec fn played(snapshot: Snapshot, queue: [WaitingJob], basis: Basis) -> Forecas
 
   job = queue.last() else return started(snapshot, snapshot.running, basis)
   before = try played(snapshot, queue[..queue.size - 1], basis)
-  ready = readiness.of(job, snapshot.start)
+  ready = before.readiness_of(snapshot, queue[..queue.size - 1], job)
   before.with_waiting(job.request, run_time(basis, job.request.limit, job.typical), ready)
+}
+
+// When this job is ready, if it's just behind `ahead`.
+spec fn Forecast.readiness_of(
+  self,
+  snapshot: Snapshot,
+  ahead: [WaitingJob],
+  job: WaitingJob,
+) -> Readiness {
+  require snapshot.running.size <= @running.size and ahead.size <= @waiting.size
+
+  other = ahead.last() else return after_running(snapshot.start, snapshot.running, @running, job)
+  before = @readiness_of(snapshot, ahead[..ahead.size - 1], job)
+  end = @end_of(ahead.size - 1)
+  if job.follows(other.groups) and end.rank() > before.rank() { end } else { before }
+}
+
+spec fn after_running(
+  start: Minute,
+  jobs: [RunningJob],
+  stays: [Stay],
+  job: WaitingJob,
+) -> Readiness {
+  require jobs.size <= stays.size
+
+  other = jobs.last() else return if job.is_held { :held } else { :at(max(start, job.not_before)) }
+  before = after_running(start, jobs[..jobs.size - 1], stays, job)
+  end = stays[jobs.size - 1].end
+  if job.follows(other.groups) and end > before.rank() { :at(end) } else { before }
 }
 
 fn without_jobs(snapshot: Snapshot) -> Forecast? {

@@ -3,13 +3,15 @@ import bitset { BitSet }
 import ./counting
 import ./forecast { Forecast }
 import ./minutes { Minute, Minutes, end_of_time }
-import ./snapshot { Snapshot }
+import ./snapshot { RunningJob, Snapshot }
 import ./vacancy { Slot }
 
 // Each `Size` is a position in one of the snapshot's lists.
 pub type Reason =
   | ready
   | held
+  | after_running(Size)
+  | after(Size)
   | deferred(until: Minute)
   | too_large
   | endless_maintenance(machines_left: Int)
@@ -21,7 +23,11 @@ pub type Reason =
 // A job starts as soon as it can. So unless it has only just become ready, something leaves one of
 // its machines just then, and that's what it's waiting for.
 pub fn reason(snapshot: Snapshot, forecast: Forecast, position: Size) -> Reason {
-  :at(ready) = forecast.ready[position] else return :held
+  if snapshot.waiting[position].is_held { return :held }
+  :at(ready) = forecast.ready[position] else {
+    return last_followed(snapshot, forecast, position) else panic("it follows a job with no start")
+  }
+
   wanted = snapshot.waiting[position].request.machines
   if wanted > snapshot.machine_count { return :too_large }
   slot = forecast.waiting[position] else {
@@ -30,15 +36,17 @@ pub fn reason(snapshot: Snapshot, forecast: Forecast, position: Size) -> Reason 
   }
 
   if slot.start == snapshot.start { return :ready }
-  if slot.start == ready { return :deferred(ready) }
+  if slot.start == ready {
+    return last_followed(snapshot, forecast, position) else :deferred(ready)
+  }
 
   window = snapshot.maintenance.find_where(window => makes_way(window.slot, slot))
   if window is some(index) { return :maintenance(index) }
 
   running = forecast.running.find_where(stay => stay.slots.any(other => makes_way(other, slot)))
   if running is some(index) {
-    doubtful = doubtful_job(snapshot, forecast, (end, machines) => {
-      end == slot.start and machines.has_any(slot.machines)
+    doubtful = doubtful_job(snapshot, forecast, (end, job) => {
+      end == slot.start and job.machines.has_any(slot.machines)
     })
 
     return :running(doubtful else index)
@@ -48,6 +56,26 @@ pub fn reason(snapshot: Snapshot, forecast: Forecast, position: Size) -> Reason 
     place => place is some(other) and makes_way(other, slot)
   )
   :ahead(ahead else panic("a job only waits for something that's in its way"))
+}
+
+// Of the jobs that this one follows, returns one that decides when it's ready, if any does.
+fn last_followed(snapshot: Snapshot, forecast: Forecast, position: Size) -> Reason? {
+  (job, ready) = (snapshot.waiting[position], forecast.ready[position])
+  for index, stay in forecast.running {
+    if ready == :at(stay.end) and job.follows(snapshot.running[index].groups) {
+      doubtful = doubtful_job(snapshot, forecast, (end, other) => {
+        end == stay.end and job.follows(other.groups)
+      })
+
+      return :after_running(doubtful else index)
+    }
+  }
+
+  for index, other in snapshot.waiting[..position] {
+    if forecast.end_of(index) == ready and job.follows(other.groups) { return :after(index) }
+  }
+
+  none
 }
 
 // Returns how many machines have no maintenance that never ends.
@@ -68,7 +96,7 @@ fn makes_way(first: Slot, next: Slot) -> Bool {
 // its position.
 pub fn head_of_chain(snapshot: Snapshot, forecast: Forecast, position: Size) -> Size {
   var head = position
-  while reason(snapshot, forecast, head) is :ahead(other) { head = other }
+  while reason(snapshot, forecast, head) is :ahead(other) | :after(other) { head = other }
   head
 }
 
@@ -86,11 +114,11 @@ pub fn doubt_about(snapshot: Snapshot, forecast: Forecast, index: Size) -> Doubt
 fn doubtful_job(
   snapshot: Snapshot,
   forecast: Forecast,
-  is_awaited: fn(Minute, BitSet) -> Bool,
+  is_awaited: fn(Minute, RunningJob) -> Bool,
 ) -> Size? {
   for index, job in snapshot.running {
     if doubt_about(snapshot, forecast, index) is not none
-        and is_awaited(forecast.running[index].end, job.machines) {
+        and is_awaited(forecast.running[index].end, job) {
       return index
     }
   }
@@ -109,7 +137,7 @@ pub fn doubtful_cause(snapshot: Snapshot, forecast: Forecast, position: Size) ->
     }
   }
 
-  doubtful_job(snapshot, forecast, (end, machines) => is_needed(needed, end, machines))
+  doubtful_job(snapshot, forecast, (end, job) => is_needed(needed, end, job.machines))
 }
 
 fn is_needed(needed: Map<Minute, BitSet>, at: Minute, machines: BitSet) -> Bool {

@@ -1,4 +1,4 @@
-import ./clusters { Generated, closes, cluster, runs, waits }
+import ./clusters { Generated, closes, cluster, follows, runs, waits }
 import ./forecast { Basis }
 import ./minutes { end_of_time }
 
@@ -19,6 +19,31 @@ test "each kind of wait has its reason" {
   expect List.filled_by(6, position => jobs_passed(forecast, position)) == [0, 0, 2, 0, 0, 0]
 }
 
+// The four reasons that come before the others, in their order.
+fn reason_apart_from_room(snapshot: Snapshot, forecast: Forecast, position: Size) -> Reason? {
+  job = snapshot.waiting[position]
+  if job.is_held { return :held }
+
+  waiting = positions(snapshot.waiting.size).filter(i => follows(job, snapshot.waiting[i].label.id))
+  unstarted = waiting.first_where(i => forecast.ready[i] is :held)
+    else waiting.first_where(i => forecast.waiting[i] is none)
+  if unstarted is some(index) { return :after(index) }
+
+  start = try forecast.waiting[position]?.start
+  running = positions(snapshot.running.size)
+    .filter(i => follows(job, snapshot.running[i].label.id) and forecast.running[i].end == start)
+  first =
+    running.first_where(i => doubt_about(snapshot, forecast, i) is not none) else running.first()
+  if first is some(index) { return :after_running(index) }
+  if waiting.first_where(i => forecast.waiting[i]?.end == start) is some(index) {
+    return :after(index)
+  }
+
+  if start == job.not_before and start > snapshot.start { :deferred(start) } else { none }
+}
+
+fn positions(size: Size) -> List<Size> { List.filled_by(size, position => Size(position)) }
+
 test "a job never waits for one that's behind it, or that's on other machines" (
   generated: Generated,
   basis: Basis,
@@ -27,11 +52,13 @@ test "a job never waits for one that's behind it, or that's on other machines" (
   forecast = Forecast.of(snapshot, basis)
   for position, place in forecast.waiting {
     why = reason(snapshot, forecast, position)
-    expect (why is :held) == snapshot.waiting[position].is_held
-    expect (why is :too_large | :held) == (place is none)
+    if reason_apart_from_room(snapshot, forecast, position) is some(expected) {
+      expect why == expected
+      continue
+    }
+
+    expect (why is :too_large) == (place is none)
     expect (why is :ready) == (place?.start == snapshot.start)
-    not_before = snapshot.waiting[position].not_before
-    expect (why is :deferred(_)) == (place?.start == not_before and not_before > snapshot.start)
     if why is :ahead(other) { expect other < position }
 
     slot = place else continue
@@ -39,8 +66,8 @@ test "a job never waits for one that's behind it, or that's on other machines" (
       :maintenance(index) => snapshot.maintenance[index].slot
       :running(index) => forecast.running[index].slots.last() else panic("that job never runs")
       :ahead(index) => forecast.waiting[index] else panic("that job never starts")
-      :ready | :held | :deferred(_) | :too_large | :endless_maintenance(_) | :out_of_time =>
-        continue
+      :held | :after(_) | :after_running(_) | :deferred(_) => panic("it only waits for room")
+      :ready | :too_large | :endless_maintenance(_) | :out_of_time => continue
     }
 
     expect cause.end == slot.start and cause.machines.count_shared(slot.machines) > 0

@@ -36,6 +36,9 @@ pub data WaitingJob {
   is_held: Bool = false,
 }
 
+// Says whether this job follows one that belongs to these groups.
+pub fn WaitingJob.follows(self, groups: [Group]) -> Bool { groups.any(group => @after.has(group)) }
+
 pub data Maintenance { name: Text, slot: Slot }
 
 // `waiting` is in the queue's order. Every time is rounded the way that leaves less room, so
