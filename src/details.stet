@@ -213,7 +213,7 @@ fn explanation(app: App) -> Text {
 // If there are several doubtful jobs, this prefers the one that the rest of the explanation names.
 fn why_it_may_slip(app: App, first_cause: Reason) -> Text? {
   snapshot = app.snapshot()
-  index = if first_cause is :running(named)
+  index = if first_cause is :running(named) | :after_running(named)
       and reasons.doubt_about(snapshot, app.forecast(), named) is not none {
     named
   } else {

@@ -1,9 +1,9 @@
 // What the screen says when a start depends on a running job that may not end on time.
 import ./app { App }
-import ./clusters { Generated }
+import ./clusters { Generated, follows }
 import ./details
 import ./forecast { Basis, Forecast }
-import ./screens { app_for, down, line_from, on_friday, screen_after }
+import ./screens { app_for, down, line_from, on_friday, rows_after, screen_after, words_after }
 import ./snapshot { Label, Maintenance, Snapshot }
 
 // r has been running for 8 hours.
@@ -61,13 +61,15 @@ fn closes_at(window: Maintenance, machine: Size, minute: Int) -> Bool {
   window.slot.start <= minute < window.slot.end and window.slot.machines.has(machine)
 }
 
-// Returns the doubts about the running jobs that give up a machine to this job just as it starts.
+// Returns the doubts about the running jobs that end just as this job starts, and that it follows
+// or gets a machine from.
 fn direct_doubts(app: App, position: Size) -> List<(Text, Text)> {
   var doubts = List<(Text, Text)>()
   mine = app.forecast().waiting[position] else return doubts
   for index, job in app.snapshot().running {
     if app.forecast().running[index].end == mine.start
-        and job.machines.has_any(mine.machines)
+        and (job.machines.has_any(mine.machines)
+          or follows(app.snapshot().waiting[position], job.label.id))
         and doubt_about(app, index) is some(doubt) {
       doubts.push(doubt)
     }
@@ -76,12 +78,15 @@ fn direct_doubts(app: App, position: Size) -> List<(Text, Text)> {
   doubts
 }
 
-// Returns those, and the same for every job that it's behind, however long the chain.
+// Returns those, and the same for every job that it's behind or after, however long the chain.
 fn all_doubts(app: App, position: Size) -> List<(Text, Text)> {
   var doubts = direct_doubts(app, position)
   mine = app.forecast().waiting[position] else return doubts
   for ahead, place in app.forecast().waiting[..position] {
-    if place is some(slot) and slot.end == mine.start and slot.machines.has_any(mine.machines) {
+    is_followed = follows(app.snapshot().waiting[position], app.snapshot().waiting[ahead].label.id)
+    if place is some(slot)
+        and slot.end == mine.start
+        and (is_followed or slot.machines.has_any(mine.machines)) {
       doubts.append(all_doubts(app, ahead))
     }
   }
@@ -108,9 +113,16 @@ test "I'm told that my start may slip, and why, just when my wait goes back to a
     said = doubts.first_where(doubt => screen.contains("The start may slip: {doubt.1}"))
     expect doubts.is_empty() or said is not none
 
-    // Only maintenance comes before a doubtful job as the reason, and both name the same job.
+    // Of the reasons that are about room, only maintenance comes before a doubtful job. If the
+    // reason names a doubtful job, the warning names the same one.
     why = details.short_reason(app, position, 80)
-    if not direct_doubts(app, position).is_empty() and why != "maintenance" {
+    if why.strip_prefix("after ") is some(id) {
+      if doubts.any(doubt => doubt.0.starts_with("{id} ")) {
+        expect said is some(doubt) and doubt.0.starts_with("{id} ")
+      }
+    } else if not direct_doubts(app, position).is_empty()
+        and why != "maintenance"
+        and why != "deferred" {
       expect said?.0 == why
     } else {
       expect not doubts.any(doubt => doubt.0 == why)
@@ -157,4 +169,33 @@ test "a long id leaves room for the doubt about its job" {
   screen = screen_after(app_for(snapshot), "")
   expect line_from(screen, "w 4") == "w 4 × 1h 09:01 09:01 …12345679_1 is overdue"
   expect screen.contains("12345679_1 is 6h past its")
+}
+
+const followed = `
+  "machines": 4,
+  "running": [{"id": "r", "on": "1", "started": "2027-01-08T01:00:00Z", "limit": "2h"}],
+  "waiting": [{"id": "a", "machines": 1, "limit": "1h", "after": ["r"]},
+              {"id": "b", "machines": 1, "limit": "1h", "after": ["a"]}]
+  `
+
+test "the steps after an overdue job may slip" {
+  snapshot = on_friday(followed)
+  expect rows_after(snapshot) == ["a 09:01 09:01 after r", "b 10:01 10:01 after a"]
+  expect words_after(snapshot, each("", down))
+    .contains("The start may slip: r is 6h past its limit.")
+}
+
+test "the steps after a job that will be stopped may slip, though they don't use its machine" {
+  fans =
+    `{"name": "fans", "on": "1", "start": "2027-01-08T14:00:00Z", "end": "2027-01-08T15:00:00Z"}`
+  snapshot = on_friday(followed.replace("2h", "24h") + ", \"maintenance\": [{fans}]")
+  expect rows_after(snapshot) == ["a 14:00 14:00 after r", "b 15:00 15:00 after a"]
+  expect words_after(snapshot, each("", down))
+    .contains("The start may slip: r will be stopped by maintenance (fans).")
+}
+
+test "a job that follows an overdue one, but waits for something later, isn't warned" {
+  snapshot = on_friday(followed.replace(`["r"]`, `["r"], "not_before": "2027-01-08T12:00:00Z"`))
+  expect rows_after(snapshot) == ["a 12:00 12:00 deferred", "b 13:00 13:00 after a"]
+  expect not words_after(snapshot, each("", down)).contains("slip")
 }

@@ -3,7 +3,8 @@ import bitset { BitSet }
 import ./counting
 import ./forecast { Forecast }
 import ./minutes { Minute, Minutes, end_of_time }
-import ./snapshot { RunningJob, Snapshot }
+import ./pipelines { Group }
+import ./snapshot { RunningJob, Snapshot, WaitingJob }
 import ./vacancy { Slot }
 
 // Each `Size` is a position in one of the snapshot's lists.
@@ -129,19 +130,29 @@ fn doubtful_job(
 // Returns a doubtful running job that this job's wait goes back to. A reason gives only one cause,
 // but any of those in a tie could delay the start, so this follows them all.
 pub fn doubtful_cause(snapshot: Snapshot, forecast: Forecast, position: Size) -> Size? {
-  mine = try forecast.waiting[position]
-  var needed = Map.of_pairs([(mine.start, mine.machines)])
-  for place in reverse forecast.waiting[..position] {
-    if place is some(slot) and is_needed(needed, slot.end, slot.machines) {
-      needed.get_or_insert(slot.start, BitSet.new()).add_all(slot.machines)
+  var needs = Needs { machines: Map(), groups: Set() }
+  needs.add(snapshot.waiting[position], try forecast.waiting[position])
+  for index, place in reverse forecast.waiting[..position] {
+    job = snapshot.waiting[index]
+    if place is some(slot) and needs.waits_for(slot.end, slot.machines, job.groups) {
+      needs.add(job, slot)
     }
   }
 
-  doubtful_job(snapshot, forecast, (end, job) => is_needed(needed, end, job.machines))
+  doubtful_job(snapshot, forecast, (end, job) => needs.waits_for(end, job.machines, job.groups))
 }
 
-fn is_needed(needed: Map<Minute, BitSet>, at: Minute, machines: BitSet) -> Bool {
-  needed.get(at) is some(wanted) and wanted.has_any(machines)
+// The machines that some jobs take, and the groups that they follow, by the minute when they start.
+type Needs { machines: Map<Minute, BitSet>, groups: Set<(Minute, Group)> }
+
+fn Needs.add(edit self, job: WaitingJob, slot: Slot) {
+  @machines.get_or_insert(slot.start, BitSet.new()).add_all(slot.machines)
+  for group in job.after { @groups.add((slot.start, group)) }
+}
+
+fn Needs.waits_for(self, end: Minute, machines: BitSet, groups: [Group]) -> Bool {
+  (@machines.get(end) is some(wanted) and wanted.has_any(machines))
+    or groups.any(group => @groups.has((end, group)))
 }
 
 // Returns how many jobs that are ahead in the queue will start after this one.
