@@ -1,6 +1,7 @@
 #!/usr/bin/env python3
-"""Runs the built program on a long queue, and on the most machines that it allows."""
+"""Runs the built program on a long queue, the most machines that it allows, and large arrays."""
 import json
+import os
 import random
 import time
 from pseudo_terminal import Program
@@ -48,3 +49,22 @@ for machines, queue_length in [(6_000, 10_000), (1_000_000, 300)]:
         program.wait_for("Gap opens")
         program.quit()
     print(f"{machines} machines, {queue_length} jobs: {time.monotonic() - began:.1f} s")
+
+# Each job of one array follows all of another, which would be 25 million links.
+hour = {"machines": 1, "limit": "1h"}
+first = [{"id": f"1_{i}", **hour} for i in range(1, 5001)]
+second = [{"id": f"2_{i}", "after": ["1_*"], **hour} for i in range(1, 5001)]
+with open("large.json", "w") as file:
+    json.dump(dict(taken="2027-01-08T08:59:01Z", machines=6000, waiting=first + second), file)
+
+os.environ["TZ"] = "UTC"
+began = time.monotonic()
+with Program("--replay", "large.json") as program:
+    program.wait_for("1_1 1 × 1h now now")
+    program.type("/1_5000\r")
+    program.wait_for("1_5000 1 × 1h now now")
+    for name in ["2_1", "2_5000"]:
+        program.type(f"/{name}\r")
+        program.wait_for(f"{name} 1 × 1h 10:00 10:00 after 1_1 ")
+    program.quit()
+print(f"5000 jobs after 5000 others: {time.monotonic() - began:.1f} s")
