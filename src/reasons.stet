@@ -4,6 +4,7 @@ import ./counting
 import ./forecast { Forecast }
 import ./minutes { Minute, Minutes, end_of_time }
 import ./pipelines { Group }
+import ./readiness { Readiness }
 import ./snapshot { RunningJob, Snapshot, WaitingJob }
 import ./vacancy { Slot }
 
@@ -21,12 +22,36 @@ pub type Reason =
   | running(Size)
   | ahead(Size)
 
+pub fn reason(snapshot: Snapshot, forecast: Forecast, position: Size) -> Reason {
+  reason_given(snapshot, forecast, first_to_end(snapshot, forecast, position), position)
+}
+
+// For a group and an end, the first job in the queue that has both. It saves searching the queue
+// at each link of a chain.
+type FirstToEnd = Map<(Group, Readiness), Size>
+
+// This covers the job at this position, and any chain that leads to it.
+fn first_to_end(snapshot: Snapshot, forecast: Forecast, position: Size) -> FirstToEnd {
+  var firsts: FirstToEnd = Map()
+  for index, job in reverse snapshot.waiting[..position] {
+    for group in job.groups { firsts[(group, forecast.end_of(index))] = index }
+  }
+
+  firsts
+}
+
 // A job starts as soon as it can. So unless it has only just become ready, something leaves one of
 // its machines just then, and that's what it's waiting for.
-pub fn reason(snapshot: Snapshot, forecast: Forecast, position: Size) -> Reason {
+fn reason_given(
+  snapshot: Snapshot,
+  forecast: Forecast,
+  firsts: FirstToEnd,
+  position: Size,
+) -> Reason {
   if snapshot.waiting[position].is_held { return :held }
   :at(ready) = forecast.ready[position] else {
-    return last_followed(snapshot, forecast, position) else panic("it follows a job with no start")
+    return last_followed(snapshot, forecast, firsts, position)
+      else panic("it follows a job with no start")
   }
 
   wanted = snapshot.waiting[position].request.machines
@@ -38,7 +63,7 @@ pub fn reason(snapshot: Snapshot, forecast: Forecast, position: Size) -> Reason 
 
   if slot.start == snapshot.start { return :ready }
   if slot.start == ready {
-    return last_followed(snapshot, forecast, position) else :deferred(ready)
+    return last_followed(snapshot, forecast, firsts, position) else :deferred(ready)
   }
 
   window = snapshot.maintenance.find_where(window => makes_way(window.slot, slot))
@@ -60,7 +85,12 @@ pub fn reason(snapshot: Snapshot, forecast: Forecast, position: Size) -> Reason 
 }
 
 // Of the jobs that this one follows, returns one that decides when it's ready, if any does.
-fn last_followed(snapshot: Snapshot, forecast: Forecast, position: Size) -> Reason? {
+fn last_followed(
+  snapshot: Snapshot,
+  forecast: Forecast,
+  firsts: FirstToEnd,
+  position: Size,
+) -> Reason? {
   (job, ready) = (snapshot.waiting[position], forecast.ready[position])
   for index, stay in forecast.running {
     if ready == :at(stay.end) and job.follows(snapshot.running[index].groups) {
@@ -72,11 +102,7 @@ fn last_followed(snapshot: Snapshot, forecast: Forecast, position: Size) -> Reas
     }
   }
 
-  for index, other in snapshot.waiting[..position] {
-    if forecast.end_of(index) == ready and job.follows(other.groups) { return :after(index) }
-  }
-
-  none
+  :after(try job.after.filter_map(group => firsts.get((group, ready))).min())
 }
 
 // Returns how many machines have no maintenance that never ends.
@@ -96,8 +122,12 @@ fn makes_way(first: Slot, next: Slot) -> Bool {
 // Follows the jobs that wait for each other back to the one at the front of that chain, and returns
 // its position.
 pub fn head_of_chain(snapshot: Snapshot, forecast: Forecast, position: Size) -> Size {
+  firsts = first_to_end(snapshot, forecast, position)
   var head = position
-  while reason(snapshot, forecast, head) is :ahead(other) | :after(other) { head = other }
+  while reason_given(snapshot, forecast, firsts, head) is :ahead(other) | :after(other) {
+    head = other
+  }
+
   head
 }
 

@@ -68,3 +68,16 @@ with Program("--replay", "large.json") as program:
         program.wait_for(f"{name} 1 × 1h 10:00 10:00 after 1_1 ")
     program.quit()
 print(f"5000 jobs after 5000 others: {time.monotonic() - began:.1f} s")
+
+# An explanation goes back along the whole of this chain, after every key.
+chain = [{"id": f"c{i}", "after": [f"c{i - 1}"], "held": i == 0, **hour} for i in range(100_000)]
+with open("large.json", "w") as file:
+    json.dump(dict(taken=TAKEN, machines=1, waiting=chain), file)
+
+began = time.monotonic()
+with Program("--replay", "large.json") as program:
+    program.wait_for("100000 waiting")
+    program.type("/c99999\r")
+    program.wait_for("in a chain led by c0, which is held.")
+    program.quit()
+print(f"a held chain of 100000 jobs: {time.monotonic() - began:.1f} s")
