@@ -1,12 +1,13 @@
 // Plays the queue forward. Each job in turn gets the first room that the jobs ahead of it have
 // left once it's ready, and keeps it. So a job passes others only by using a gap that none of them
 // could.
-part independence, trials
+part following, independence, trials
 
 import bitset { BitSet }
 import ./advice { Advice }
 import ./counting { size_of }
 import ./minutes { Minute, Minutes, end_of_time }
+import ./pipelines { Group }
 import ./readiness { GroupEnds, Readiness }
 import ./snapshot { Maintenance, RunningJob, Snapshot, WaitingJob, are_apart }
 import ./vacancy { Request, Slot, Vacancy, any_covers, never_overlap }
@@ -42,6 +43,7 @@ pub type Forecast {
   pub readonly vacancy: Vacancy,
 }
   claim @ready.size == @waiting.size
+  claim every i, place in @waiting { place is none or @ready[i] is :at(_) }
   claim never_overlap(@waiting)
   claim every place in @waiting {
     if place is some(slot) { @vacancy.is_split_for(slot) }
@@ -111,12 +113,17 @@ pub spec fn is_served(job: WaitingJob, place: Slot?, basis: Basis) -> Bool {
 
 // All that a waiting job has to fit around: the maintenance, the running jobs and those ahead of
 // it.
-spec data Ahead { snapshot: Snapshot, running: List<Stay>, waiting: List<Slot?> }
+spec data Ahead {
+  snapshot: Snapshot,
+  running: List<Stay>,
+  waiting: List<Slot?>,
+  ready: List<Readiness>,
+}
 
 spec fn Forecast.ahead_of(self, snapshot: Snapshot, position: Int) -> Ahead {
   require 0 <= position <= @waiting.size
 
-  Ahead { snapshot, running: @running, waiting: @waiting[..position] }
+  Ahead { snapshot, running: @running, waiting: @waiting[..position], ready: @ready[..position] }
 }
 
 spec fn Ahead.leaves(self, machine: Int, minute: Int) -> Bool {
@@ -241,6 +248,10 @@ pub fn Forecast.of(snapshot: Snapshot, basis: Basis) -> Forecast {
     and result.waiting.size == snapshot.waiting.size
   claim every position, job in snapshot.waiting { is_served(job, result.waiting[position], basis) }
 
+  claim every position, job in snapshot.waiting {
+    result.ahead_of(snapshot, position).readiness_is(job, result.ready[position])
+  }
+
   // Once it's ready, each job starts as soon as the jobs ahead of it leave it room.
   claim every position, job in snapshot.waiting {
     result.ahead_of(snapshot, position)
@@ -264,11 +275,11 @@ pub fn Forecast.of(snapshot: Snapshot, basis: Basis) -> Forecast {
   claim result.spares(snapshot.running)
 
   // The lemmas that compare two forecasts start from this.
-  claim played(snapshot, snapshot.waiting, basis) is some(same) and identical(same, result)
+  claim played(snapshot, snapshot.waiting, result.ready, basis) is some(same)
+    and identical(same, result)
 
-  var forecast = Forecast.of_running(snapshot, basis), ends = GroupEnds.new()
-  for index, job in snapshot.running { ends.add(job.groups, :at(forecast.running[index].end)) }
-
+  var forecast = Forecast.of_running(snapshot, basis)
+  var ends = forecast.running_ends(snapshot)
   for position, job in snapshot.waiting {
     invariant forecast.waiting.size == position
     invariant every i in 0..position { is_served(snapshot.waiting[i], forecast.waiting[i], basis) }
@@ -281,19 +292,25 @@ pub fn Forecast.of(snapshot: Snapshot, basis: Basis) -> Forecast {
         == forecast.ahead_of(snapshot, position).leaves(machine, minute)
     }
 
+    invariant forecast.ahead_of(snapshot, position).is_summed_up_by(ends)
+    invariant every i, ready in forecast.ready {
+      forecast.ahead_of(snapshot, i).readiness_is(snapshot.waiting[i], ready)
+    }
+
     // A job's room depends only on what's ahead of it, which later jobs leave as it was.
     invariant every i, place in forecast.waiting {
       forecast.ahead_of(snapshot, i)
         .first_room_is(snapshot.waiting[i].request, forecast.ready[i], place)
     }
 
-    invariant played(snapshot, snapshot.waiting[..position], basis) is some(same)
+    invariant played(snapshot, snapshot.waiting[..position], forecast.ready, basis) is some(same)
       and identical(same, forecast)
 
     spec before = forecast
     ready = ends.readiness_of(job, snapshot.start)
+    proof latest_is_right(forecast.ahead_of(snapshot, position), ends, job)
     forecast.add_waiting(job.request, run_time(basis, job.request.limit, job.typical), ready)
-    ends.add(job.groups, forecast.end_of(position))
+    forecast.add_end(snapshot, position, edit ends)
     prove before.ahead_of(snapshot, position)
       .first_room_is(job.request, ready, forecast.waiting[position])
     prove every i in 0..position + 1 {
@@ -389,6 +406,33 @@ fn Forecast.of_running(snapshot: Snapshot, basis: Basis) -> Forecast {
   forecast
 }
 
+fn Forecast.running_ends(self, snapshot: Snapshot) -> GroupEnds {
+  proved require @running.size == snapshot.running.size
+  claim @ahead_of(snapshot, 0).is_summed_up_by(result)
+
+  var ends = GroupEnds.new()
+  for index, job in snapshot.running {
+    invariant Ahead {
+      snapshot,
+      running: @running[..index],
+      waiting: [],
+      ready: [],
+    }.is_summed_up_by(ends)
+
+    ends.add(job.groups, :at(@running[index].end))
+  }
+
+  ends
+}
+
+fn Forecast.add_end(self, snapshot: Snapshot, position: Size, edit ends: GroupEnds) {
+  proved require position < @waiting.size and position < snapshot.waiting.size
+  proved require @ahead_of(snapshot, position).is_summed_up_by(ends)
+  claim @ahead_of(snapshot, position + 1).is_summed_up_by(ends)
+
+  ends.add(snapshot.waiting[position].groups, @end_of(position))
+}
+
 fn in_service(snapshot: Snapshot) -> Vacancy {
   claim every machine: Int, minute: Int {
     result.is_free(machine, minute) == is_in_service(snapshot, machine, minute)
@@ -478,7 +522,7 @@ fn Forecast.add_waiting(edit self, request: Request, length: Minutes, ready: Rea
   require length <= request.limit
 
   // The jobs that are ahead of this one keep their times and their machines.
-  claim @waiting.size == (old @waiting).size + 1
+  claim @waiting.size == (old @waiting).size + 1 and @ready == old @ready + [ready]
   claim identical(@waiting[..@waiting.size - 1], old @waiting) and identical(@running, old @running)
   claim every machine: Int, minute: Int {
     @capacity(machine, minute) == (old self).capacity(machine, minute)

@@ -8,15 +8,78 @@ pub proof fn jobs_behind_make_no_difference(
   basis: Basis,
   mine: Size,
 ) {
-  require identical(second, Snapshot { ..first, waiting: second.waiting })
-  require mine < first.waiting.size and mine < second.waiting.size
-  require identical(first.waiting[..mine + 1], second.waiting[..mine + 1])
+  require keeps_jobs(first, second, range_list(0, mine + 1))
   claim identical(Forecast.of(first, basis).waiting[mine], Forecast.of(second, basis).waiting[mine])
 
-  same_start(first, second, first.running, second.running, basis)
-  same_play(first, second, first.waiting[..mine + 1], second.waiting[..mine + 1], basis)
-  later_jobs_change_nothing(first, first.waiting, basis, mine)
-  later_jobs_change_nothing(second, second.waiting, basis, mine)
+  if Forecast.of(first, basis) returns one and Forecast.of(second, basis) returns two {
+    same_start(first, second, first.running, second.running, basis)
+    both = Comparison { first, second, one, two, basis, kept: range_list(0, mine + 1) }
+    same_play(both, mine + 1, mine + 1)
+  }
+}
+
+// Taking away the jobs that show held makes no difference to when or where any other job starts.
+pub proof fn held_jobs_make_no_difference(
+  first: Snapshot,
+  second: Snapshot,
+  basis: Basis,
+  kept: [Int],
+) {
+  require keeps_jobs(first, second, kept)
+  claim if Forecast.of(first, basis) returns one
+      and Forecast.of(second, basis) returns two
+      and every i, ready in one.ready { kept.has(i) == (ready is not :held) } {
+    every j, position in kept { identical(one.waiting[position], two.waiting[j]) }
+  }
+
+  if Forecast.of(first, basis) returns one
+      and Forecast.of(second, basis) returns two
+      and kept.last() is some(last)
+      and every i, ready in one.ready { kept.has(i) == (ready is not :held) } {
+    same_start(first, second, first.running, second.running, basis)
+    prove every position in kept, i in 0..position {
+      kept.has(i) or not first.waiting[position].follows(first.waiting[i].groups)
+    } by {
+      followers_are_held(first, basis, one, position, i)
+    }
+
+    same_play(Comparison { first, second, one, two, basis, kept }, last + 1, kept.size)
+  }
+}
+
+// The second snapshot is like the first, but its queue begins with just the jobs at the `kept`
+// positions. Its groups may be numbered differently, since that depends on the whole queue.
+pub spec fn keeps_jobs(first: Snapshot, second: Snapshot, kept: [Int]) -> Bool {
+  identical(second, Snapshot { ..first, running: second.running, waiting: second.waiting })
+    and wait_alike(first, second, kept)
+    and (every i, job in first.running {
+      identical(second.running[i], RunningJob { ..job, groups: second.running[i].groups })
+    })
+    and every j, position in kept {
+      first.waiting[position].request == second.waiting[j].request
+        and first.waiting[position].typical == second.waiting[j].typical
+    }
+}
+
+// The kept jobs are in the same order, are held and deferred alike, and follow the same running
+// jobs and the same kept ones.
+spec fn wait_alike(first: Snapshot, second: Snapshot, kept: [Int]) -> Bool {
+  first.running.size == second.running.size
+    and kept.size <= second.waiting.size
+    and (every position in kept { 0 <= position < first.waiting.size })
+    and (every j, position in kept {
+      first.waiting[position].is_held == second.waiting[j].is_held
+        and first.waiting[position].not_before == second.waiting[j].not_before
+    })
+    and (every j, position in kept, i, job in first.running {
+      first.waiting[position].follows(job.groups)
+        == second.waiting[j].follows(second.running[i].groups)
+    })
+    and every j, position in kept, i in 0..j {
+      kept[i] < position
+        and first.waiting[position].follows(first.waiting[kept[i]].groups)
+          == second.waiting[j].follows(second.waiting[i].groups)
+    }
 }
 
 // The typical run times make no difference to any part of the forecast by limits.
@@ -33,8 +96,15 @@ pub proof fn typical_times_make_no_difference(first: Snapshot, second: Snapshot)
 
   claim identical(Forecast.of(first, :limits), Forecast.of(second, :limits))
 
-  same_start(first, second, first.running, second.running, :limits)
-  same_play(first, second, first.waiting, second.waiting, :limits)
+  if Forecast.of(first, :limits) returns one and Forecast.of(second, :limits) returns two {
+    size = first.waiting.size
+    same_start(first, second, first.running, second.running, :limits)
+    same_play(
+      Comparison { first, second, one, two, basis: :limits, kept: range_list(0, size) },
+      size,
+      size,
+    )
+  }
 }
 
 // It makes no difference to a running job's end, or to which machines are in service, how the
@@ -71,7 +141,13 @@ spec fn started(snapshot: Snapshot, jobs: [RunningJob], basis: Basis) -> Forecas
   before.with_running(Slot { start: snapshot.start, end, machines: job.machines }, stopped_by)
 }
 
-spec fn played(snapshot: Snapshot, queue: [WaitingJob], basis: Basis) -> Forecast? {
+spec fn played(
+  snapshot: Snapshot,
+  queue: [WaitingJob],
+  ready: [Readiness],
+  basis: Basis,
+) -> Forecast? {
+  require ready.size == queue.size
   claim if result is some(forecast) {
     forecast.waiting.size == queue.size
       and started(snapshot, snapshot.running, basis) is some(start)
@@ -79,38 +155,9 @@ spec fn played(snapshot: Snapshot, queue: [WaitingJob], basis: Basis) -> Forecas
   }
 
   job = queue.last() else return started(snapshot, snapshot.running, basis)
-  before = try played(snapshot, queue[..queue.size - 1], basis)
-  ready = before.readiness_of(snapshot, queue[..queue.size - 1], job)
-  before.with_waiting(job.request, run_time(basis, job.request.limit, job.typical), ready)
-}
-
-// When this job is ready, if it's just behind `ahead`.
-spec fn Forecast.readiness_of(
-  self,
-  snapshot: Snapshot,
-  ahead: [WaitingJob],
-  job: WaitingJob,
-) -> Readiness {
-  require snapshot.running.size <= @running.size and ahead.size <= @waiting.size
-
-  other = ahead.last() else return after_running(snapshot.start, snapshot.running, @running, job)
-  before = @readiness_of(snapshot, ahead[..ahead.size - 1], job)
-  end = @end_of(ahead.size - 1)
-  if job.follows(other.groups) and end.rank() > before.rank() { end } else { before }
-}
-
-spec fn after_running(
-  start: Minute,
-  jobs: [RunningJob],
-  stays: [Stay],
-  job: WaitingJob,
-) -> Readiness {
-  require jobs.size <= stays.size
-
-  other = jobs.last() else return if job.is_held { :held } else { :at(max(start, job.not_before)) }
-  before = after_running(start, jobs[..jobs.size - 1], stays, job)
-  end = stays[jobs.size - 1].end
-  if job.follows(other.groups) and end > before.rank() { :at(end) } else { before }
+  last = queue.size - 1
+  before = try played(snapshot, queue[..last], ready[..last], basis)
+  before.with_waiting(job.request, run_time(basis, job.request.limit, job.typical), ready[last])
 }
 
 fn without_jobs(snapshot: Snapshot) -> Forecast? {
@@ -131,20 +178,35 @@ fn Forecast.with_waiting(self, request: Request, length: Minutes, ready: Readine
   next
 }
 
+// The forecast is what playing the whole queue gives, and each job is ready when it should be.
+spec fn Forecast.is_played_from(self, snapshot: Snapshot, basis: Basis) -> Bool {
+  @waiting.size == snapshot.waiting.size
+    and @running.size == snapshot.running.size
+    and played(snapshot, snapshot.waiting, @ready, basis) is some(same)
+    and identical(same, self)
+    and every i, job in snapshot.waiting { @ahead_of(snapshot, i).readiness_is(job, @ready[i]) }
+}
+
+// The forecast as it was once `count` waiting jobs had been placed.
+spec fn Forecast.as_of(self, snapshot: Snapshot, basis: Basis, count: Int) -> Forecast? {
+  require 0 <= count <= snapshot.waiting.size and count <= @ready.size
+
+  played(snapshot, snapshot.waiting[..count], @ready[..count], basis)
+}
+
 proof fn later_jobs_change_nothing(
   snapshot: Snapshot,
-  queue: [WaitingJob],
   basis: Basis,
-  mine: Int,
+  forecast: Forecast,
+  count: Int,
 ) {
-  require 0 <= mine < queue.size
-  claim if played(snapshot, queue, basis) is some(all) {
-    played(snapshot, queue[..mine + 1], basis) is some(front)
-      and identical(all.waiting[mine], front.waiting[mine])
-  }
+  require forecast.is_played_from(snapshot, basis) and 0 <= count <= snapshot.waiting.size
+  claim forecast.as_of(snapshot, basis, count) is some(front)
+    and identical(front.waiting, forecast.waiting[..count])
+  decreases snapshot.waiting.size - count
 
-  if mine + 1 < queue.size {
-    later_jobs_change_nothing(snapshot, queue[..queue.size - 1], basis, mine)
+  if count < snapshot.waiting.size {
+    later_jobs_change_nothing(snapshot, basis, forecast, count + 1)
   }
 }
 
@@ -169,22 +231,107 @@ proof fn same_start(
   }
 }
 
-proof fn same_play(
+// Two snapshots, and their forecasts. `kept` has the position in the first of each job at the front
+// of the second.
+spec data Comparison {
   first: Snapshot,
   second: Snapshot,
-  jobs: [WaitingJob],
-  others: [WaitingJob],
+  one: Forecast,
+  two: Forecast,
   basis: Basis,
+  kept: List<Int>,
+}
+
+spec fn Comparison.is_valid(self) -> Bool {
+  @one.is_played_from(@first, @basis)
+    and @two.is_played_from(@second, @basis)
+    and @first.start == @second.start
+    and identical(
+      started(@first, @first.running, @basis),
+      started(@second, @second.running, @basis),
+    )
+    and wait_alike(@first, @second, @kept)
+    and every position in @kept, i in 0..position {
+      @kept.has(i)
+        or (@one.ready[i] is :held
+          and not @first.waiting[position].follows(@first.waiting[i].groups))
+    }
+}
+
+// The first `count` of the kept jobs were ready at the same times, and got the same places.
+spec fn Comparison.agrees_on(self, count: Int) -> Bool {
+  every j in 0..count {
+    @kept.get(j) is some(position)
+      and @one.ready.get(position) == @two.ready.get(j)
+      and identical(@one.waiting.get(position), @two.waiting.get(j))
+  }
+}
+
+proof fn same_readiness(both: Comparison, mine: Int) {
+  require both.is_valid() and 0 <= mine < both.kept.size and both.agrees_on(mine)
+  claim both.one.ready[both.kept[mine]] == both.two.ready[mine]
+}
+
+proof fn followers_are_held(
+  snapshot: Snapshot,
+  basis: Basis,
+  forecast: Forecast,
+  mine: Int,
+  other: Int,
 ) {
-  require identical(started(first, first.running, basis), started(second, second.running, basis))
-  require jobs.size == others.size and every i, job in jobs {
-    job.request == others[i].request
-      and supposed_length(job, basis) == supposed_length(others[i], basis)
+  require forecast.is_played_from(snapshot, basis) and 0 <= other < mine < snapshot.waiting.size
+  claim if forecast.ready[other] is :held
+      and snapshot.waiting[mine].follows(snapshot.waiting[other].groups) {
+    forecast.ready[mine] is :held
+  }
+}
+
+proof fn same_step(
+  one: Forecast,
+  two: Forecast,
+  request: Request,
+  length: Minutes,
+  ready: Readiness,
+) {
+  require identical(one.vacancy, two.vacancy) and length <= request.limit
+  claim if one.with_waiting(request, length, ready) is some(first)
+      and two.with_waiting(request, length, ready) is some(second) {
+    identical(first.vacancy, second.vacancy)
+      and identical(first.waiting.last(), second.waiting.last())
+  }
+}
+
+// Playing `count` jobs of the first queue is like playing the `kept_count` that the second keeps.
+proof fn same_play(both: Comparison, count: Int, kept_count: Int) {
+  require both.is_valid()
+    and 0 <= count <= both.first.waiting.size
+    and 0 <= kept_count <= both.kept.size
+  require every j, position in both.kept { (position < count) == (j < kept_count) }
+  require count == 0 or any position in both.kept { count <= position + 1 }
+  require every j in 0..kept_count {
+    both.first.waiting[both.kept[j]].request == both.second.waiting[j].request
+      and supposed_length(both.first.waiting[both.kept[j]], both.basis)
+        == supposed_length(both.second.waiting[j], both.basis)
   }
 
-  claim identical(played(first, jobs, basis), played(second, others, basis))
+  claim both.agrees_on(kept_count)
+  claim both.one.as_of(both.first, both.basis, count) is some(one)
+    and both.two.as_of(both.second, both.basis, kept_count) is some(two)
+    and identical(one.vacancy, two.vacancy)
+  decreases count
 
-  if jobs.size > 0 {
-    same_play(first, second, jobs[..jobs.size - 1], others[..jobs.size - 1], basis)
+  later_jobs_change_nothing(both.first, both.basis, both.one, count)
+  later_jobs_change_nothing(both.second, both.basis, both.two, kept_count)
+  if kept_count > 0 and both.kept[kept_count - 1] == count - 1 {
+    same_play(both, count - 1, kept_count - 1)
+    same_readiness(both, kept_count - 1)
+    job = both.first.waiting[count - 1]
+    if both.one.as_of(both.first, both.basis, count - 1) is some(one)
+        and both.two.as_of(both.second, both.basis, kept_count - 1) is some(two) {
+      length = run_time(both.basis, job.request.limit, job.typical)
+      same_step(one, two, job.request, length, both.one.ready[count - 1])
+    }
+  } else if count > 0 {
+    same_play(both, count - 1, kept_count)
   }
 }

@@ -32,15 +32,37 @@ pub type GroupEnds { ends: Map<Group, Readiness> }
 pub fn GroupEnds.new() -> GroupEnds { GroupEnds { ends: Map() } }
 
 // A group that has no jobs counts as finished.
-fn GroupEnds.of(self, group: Group) -> Readiness { @ends.get(group) else :at(0) }
+pub fn GroupEnds.of(self, group: Group) -> Readiness { @ends.get(group) else :at(0) }
 
 pub fn GroupEnds.add(edit self, groups: [Group], end: Readiness) {
+  claim every group: Group {
+    @of(group)
+      == if groups.has(group) { later((old self).of(group), end) } else { (old self).of(group) }
+  }
+
   for group in groups { @ends[group] = later(@of(group), end) }
 }
 
 // `start` is the forecast's first minute.
 pub fn GroupEnds.readiness_of(self, job: WaitingJob, start: Minute) -> Readiness {
-  var ready: Readiness = if job.is_held { :held } else { :at(max(start, job.not_before)) }
-  for group in job.after { ready = later(ready, @of(group)) }
+  claim @is_latest(result, by_itself(job, start), job.after)
+
+  var ready = by_itself(job, start)
+  for index, group in job.after {
+    invariant @is_latest(ready, by_itself(job, start), job.after[..index])
+
+    ready = later(ready, @of(group))
+  }
+
   ready
+}
+
+fn by_itself(job: WaitingJob, start: Minute) -> Readiness {
+  if job.is_held { :held } else { :at(max(start, job.not_before)) }
+}
+
+spec fn GroupEnds.is_latest(self, ready: Readiness, own: Readiness, groups: [Group]) -> Bool {
+  (ready == own or any group in groups { ready == @of(group) })
+    and own.rank() <= ready.rank()
+    and every group in groups { @of(group).rank() <= ready.rank() }
 }

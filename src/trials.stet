@@ -13,8 +13,9 @@ pub proof fn trial_agrees_with_forecast(
   require identical(changed, Snapshot { ..asked, waiting: changed.waiting })
   require mine < asked.waiting.size and mine < changed.waiting.size
   require identical(asked.waiting[..mine], changed.waiting[..mine])
+  require changed.waiting[mine].after == asked.waiting[mine].after
   require changed.waiting[mine].not_before == asked.waiting[mine].not_before
-    and changed.waiting[mine].is_held == asked.waiting[mine].is_held
+  require changed.waiting[mine].is_held == asked.waiting[mine].is_held
 
   spec request = changed.waiting[mine].request
   claim if Forecast.of(asked, basis) returns forecast
@@ -28,10 +29,20 @@ pub proof fn trial_agrees_with_forecast(
       and Forecast.of(changed, basis) returns again {
     same_start(asked, changed, asked.running, changed.running, basis)
     prove identical(forecast.running, again.running)
-    prove every i in 0..mine { identical(forecast.waiting[i], again.waiting[i]) } by {
-      jobs_behind_make_no_difference(asked, changed, basis, i)
+    both = Comparison {
+      first: asked,
+      second: changed,
+      one: forecast,
+      two: again,
+      basis,
+      kept: range_list(0, mine + 1),
     }
 
+    prove every i in 0..mine { identical(asked.waiting[i], changed.waiting[i]) }
+    same_play(both, mine, mine)
+    same_readiness(both, mine)
+    prove forecast.ready[mine] == again.ready[mine]
+    prove every i in 0..mine { identical(forecast.waiting[i], again.waiting[i]) }
     prove identical(forecast.waiting[..mine], again.waiting[..mine])
     ahead = again.ahead_of(changed, mine)
     ready = again.ready[mine]
