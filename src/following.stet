@@ -52,11 +52,11 @@ spec fn Forecast.may_start(self, snapshot: Snapshot, mine: Size, start: Minute) 
     }
 }
 
-spec fn Ahead.has_running(self, job: WaitingJob, index: Int) -> Bool {
+spec fn Ahead.is_after_running(self, job: WaitingJob, index: Int) -> Bool {
   @snapshot.running.get(index) is some(other) and job.follows(other.groups)
 }
 
-spec fn Ahead.has_waiting(self, job: WaitingJob, index: Int) -> Bool {
+spec fn Ahead.is_after_waiting(self, job: WaitingJob, index: Int) -> Bool {
   @snapshot.waiting.get(index) is some(other) and job.follows(other.groups)
 }
 
@@ -64,8 +64,8 @@ spec fn Ahead.has_waiting(self, job: WaitingJob, index: Int) -> Bool {
 // follows one with no start, and else it's ready at the last of the times that it waits for.
 spec fn Ahead.readiness_is(self, job: WaitingJob, ready: Readiness) -> Bool {
   opaque
-  is_held = job.is_held or any i, other in @ready { @has_waiting(job, i) and other is :held }
-  is_stranded = any i, place in @waiting { @has_waiting(job, i) and place is none }
+  is_held = job.is_held or any i, other in @ready { @is_after_waiting(job, i) and other is :held }
+  is_stranded = any i, place in @waiting { @is_after_waiting(job, i) and place is none }
   match ready {
     :held => is_held
     :stranded => not is_held and is_stranded
@@ -81,8 +81,8 @@ spec fn Ahead.readiness_is(self, job: WaitingJob, ready: Readiness) -> Bool {
 spec fn Ahead.waits_until(self, job: WaitingJob, minute: Minute) -> Bool {
   minute == @snapshot.start
     or minute == job.not_before
-    or (any i, stay in @running { @has_running(job, i) and stay.end == minute })
-    or any i, place in @waiting { @has_waiting(job, i) and place?.end == minute }
+    or (any i, stay in @running { @is_after_running(job, i) and stay.end == minute })
+    or any i, place in @waiting { @is_after_waiting(job, i) and place?.end == minute }
 }
 
 // `ends` has the last end of each group's jobs.
@@ -128,7 +128,6 @@ proof fn may_start_once_ready(
   claim forecast.may_start(snapshot, mine, start)
 
   (job, ahead) = (snapshot.waiting[mine], forecast.ahead_of(snapshot, mine))
-  prove ahead.waits_until(job, snapshot.start) and ahead.waits_until(job, job.not_before)
   prove every i, other in snapshot.running {
     if job.follows(other.groups) { ahead.waits_until(job, forecast.running[i].end) }
   }

@@ -292,10 +292,8 @@ pub fn Forecast.of(snapshot: Snapshot, basis: Basis) -> Forecast {
         == forecast.ahead_of(snapshot, position).leaves(machine, minute)
     }
 
+    // A job's readiness can be read from `ends`, without looking at the jobs that it follows.
     invariant forecast.ahead_of(snapshot, position).is_summed_up_by(ends)
-    invariant every i, ready in forecast.ready {
-      forecast.ahead_of(snapshot, i).readiness_is(snapshot.waiting[i], ready)
-    }
 
     // A job's room depends only on what's ahead of it, which later jobs leave as it was.
     invariant every i, place in forecast.waiting {
@@ -425,6 +423,7 @@ fn Forecast.running_ends(self, snapshot: Snapshot) -> GroupEnds {
   ends
 }
 
+// Adds the end of the job at this position, which has just been placed.
 fn Forecast.add_end(self, snapshot: Snapshot, position: Size, edit ends: GroupEnds) {
   proved require position < @waiting.size and position < snapshot.waiting.size
   proved require @ahead_of(snapshot, position).is_summed_up_by(ends)

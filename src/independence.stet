@@ -37,12 +37,6 @@ pub proof fn held_jobs_make_no_difference(
       and kept.last() is some(last)
       and every i, ready in one.ready { kept.has(i) == (ready is not :held) } {
     same_start(first, second, first.running, second.running, basis)
-    prove every position in kept, i in 0..position {
-      kept.has(i) or not first.waiting[position].follows(first.waiting[i].groups)
-    } by {
-      followers_are_held(first, basis, one, position, i)
-    }
-
     same_play(Comparison { first, second, one, two, basis, kept }, last + 1, kept.size)
   }
 }
@@ -270,20 +264,6 @@ spec fn Comparison.agrees_on(self, count: Int) -> Bool {
 proof fn same_readiness(both: Comparison, mine: Int) {
   require both.is_valid() and 0 <= mine < both.kept.size and both.agrees_on(mine)
   claim both.one.ready[both.kept[mine]] == both.two.ready[mine]
-}
-
-proof fn followers_are_held(
-  snapshot: Snapshot,
-  basis: Basis,
-  forecast: Forecast,
-  mine: Int,
-  other: Int,
-) {
-  require forecast.is_played_from(snapshot, basis) and 0 <= other < mine < snapshot.waiting.size
-  claim if forecast.ready[other] is :held
-      and snapshot.waiting[mine].follows(snapshot.waiting[other].groups) {
-    forecast.ready[mine] is :held
-  }
 }
 
 proof fn same_step(

@@ -48,12 +48,7 @@ pub fn GroupEnds.readiness_of(self, job: WaitingJob, start: Minute) -> Readiness
   claim @is_latest(result, by_itself(job, start), job.after)
 
   var ready = by_itself(job, start)
-  for index, group in job.after {
-    invariant @is_latest(ready, by_itself(job, start), job.after[..index])
-
-    ready = later(ready, @of(group))
-  }
-
+  for group in job.after { ready = later(ready, @of(group)) }
   ready
 }
 

@@ -38,11 +38,9 @@ pub proof fn trial_agrees_with_forecast(
       kept: range_list(0, mine + 1),
     }
 
-    prove every i in 0..mine { identical(asked.waiting[i], changed.waiting[i]) }
     same_play(both, mine, mine)
     same_readiness(both, mine)
     prove forecast.ready[mine] == again.ready[mine]
-    prove every i in 0..mine { identical(forecast.waiting[i], again.waiting[i]) }
     prove identical(forecast.waiting[..mine], again.waiting[..mine])
     ahead = again.ahead_of(changed, mine)
     ready = again.ready[mine]

@@ -363,7 +363,6 @@ pub fn Vacancy.earliest(self, request: Request, ready: Minute = 0) -> Slot? {
 
   var first = @steps.partition_point(step => step.end <= ready)
   while first < @steps.size {
-    invariant first == @steps.size or ready < @steps[first].end
     invariant every other: Slot {
       if other.suits(request) and ready <= other.start and @has_room(other) {
         first < @steps.size and @steps[first].start <= other.start
