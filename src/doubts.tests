@@ -194,6 +194,13 @@ test "the steps after a job that will be stopped may slip, though they don't use
     .contains("The start may slip: r will be stopped by maintenance (fans).")
 }
 
+test "the warning passes between two waiting jobs that share no machine" {
+  closure = `{"on": "1", "start": "2027-01-08T10:01:00Z", "end": "2027-01-08T15:00:00Z"}`
+  snapshot = on_friday(followed + ", \"maintenance\": [{closure}]")
+  expect Forecast.of(snapshot, :limits).waiting.map(place => place?.machines.list()) == [[0], [1]]
+  expect words_after(snapshot, down).contains("The start may slip: r is 6h past its limit.")
+}
+
 test "a job that follows an overdue one, but waits for something later, isn't warned" {
   snapshot = on_friday(followed.replace(`["r"]`, `["r"], "not_before": "2027-01-08T12:00:00Z"`))
   expect rows_after(snapshot) == ["a 12:00 12:00 deferred", "b 13:00 13:00 after a"]
