@@ -46,7 +46,7 @@ A moving timetable for a computing cluster. It rereads a snapshot of the running
 
 "By limits" supposes that every job runs for as long as it asked. "Typical" supposes that jobs end when they usually do. A start is "due" if it has passed since the snapshot was taken. An offer is "risky" if it's less time than the job typically needs.
 
-A running job is "overdue" if its limit ran out at least a minute before the forecast's first minute. Nobody knows when it will end, so the forecast gives it one more minute, however long it has been stuck. One "will be stopped" if maintenance ends it sooner than it would otherwise end, on the basis that's shown. The jobs that wait for either kind, directly or in a chain, are told that their starts may slip.
+A running job is "overdue" if its limit ran out at least a minute before the forecast's first minute. Nobody knows when it will end, so the forecast gives it one more minute, however long it has been stuck. One "will be stopped" if maintenance ends it sooner than it would otherwise end, on the basis that's shown. The jobs that wait for either kind, for its machines or because they follow it, directly or in a chain, are told that their starts may slip.
 
 ## The snapshot
 
@@ -59,7 +59,8 @@ A running job is "overdue" if its limit ran out at least a minute before the for
     {"id": "4101", "user": "ines", "on": "1-12,20", "started": "2027-01-08T01:00:00Z", "limit": "12h", "typical": "10h30m"}
   ],
   "waiting": [
-    {"id": "4110", "user": "amara", "name": "turbulence", "machines": 28, "limit": "4h", "typical": "3h"}
+    {"id": "4110", "user": "amara", "name": "turbulence", "machines": 28, "limit": "4h", "typical": "3h"},
+    {"id": "4112", "machines": 1, "limit": "30m", "after": ["4110", "7_*"], "not_before": "2027-01-08T18:00:00Z", "held": false}
   ],
   "maintenance": [
     {"name": "fans", "on": "29-32", "start": "2027-01-08T14:00:00Z", "end": "2027-01-08T17:00:00Z"}
@@ -67,7 +68,17 @@ A running job is "overdue" if its limit ran out at least a minute before the for
 }
 ```
 
-Machines are alike, are numbered from 1, and run one job at a time. `waiting` is in the queue's order. `cluster`, `user`, `name`, `typical` and the three lists can be left out, and maintenance with no `on` closes every machine. A typical time of zero counts as one minute, but a limit of zero is refused. Windows that touch or overlap on a machine are one closure. One that's already under way lets a running job finish, and one that begins later on any of its machines stops it.
+Machines are alike, are numbered from 1, and run one job at a time. `waiting` is in the queue's order, except that a job goes behind any that it follows. `cluster`, `user`, `name`, `typical` and the three lists can be left out, and maintenance with no `on` closes every machine. A typical time of zero counts as one minute, but a limit of zero is refused. Windows that touch or overlap on a machine are one closure. One that's already under way lets a running job finish, and one that begins later on any of its machines stops it.
+
+A waiting job can also have any of these.
+
+| Field | What it says |
+|-|-|
+| `after` | The ids of running or waiting jobs that must all end first. An entry such as `7_*` stands for every job whose id begins with `7_`. An entry that matches no job counts as finished, so a misspelled id gives a start that's too early. Jobs are supposed to succeed |
+| `not_before` | A time, which is rounded up to a whole minute. One that has passed has no effect |
+| `held` | `true` or `false` |
+
+A job is ready once its `not_before` has come and the jobs that it follows have ended, and gets the first room from then on. A held job shows "held" for its starts, and so does any job that follows it, directly or in a chain. Otherwise, one that follows a job that never starts shows "never". If jobs follow each other in a circle, the snapshot is refused.
 
 ## What's proved, and what's tested
 
@@ -79,9 +90,12 @@ Proved, for both forecasts of any snapshot that has been read:
 - The forecast records that a running job is stopped just when maintenance ends it early, and by the first listed window that does.
 - How a closure is split into windows makes no difference to when a running job ends, or to which machines are in service.
 - Until a running job ends, it's on its own machines and no others, except while they're in maintenance. None of them is given to a waiting job or counted as free.
-- A waiting job starts at the first minute when the maintenance, the running jobs and the jobs ahead of it leave as many machines as it asks for, for its whole limit. It gets no start only if they never do before the year 10000.
+- A waiting job shows "held" just when it's held, or follows a job ahead of it that shows "held". Otherwise it gets no start if it follows one that gets none. Any other job is ready at the latest of the first minute, its `not_before`, and the ends of the running jobs and the jobs ahead that it follows. That every waiting job that it follows is put ahead of it is only tested.
+- No start that's forecast or tried is before the job is ready. For offers, that's only tested.
+- Once it's ready, a job starts at the first minute when the maintenance, the running jobs and the jobs ahead of it leave as many machines as it asks for, for its whole limit. It gets no start only if they never do before the year 10000.
 - It's given just that many machines. It keeps them for its limit, or in the typical forecast for its typical time if that's shorter.
 - The jobs behind yours make no difference to when or where it starts.
+- Taking away the jobs that show "held" makes no difference to when or where any other job starts.
 - Typical run times make no difference to any part of the forecast by limits.
 
 Proved, about what the screen is drawn from:
@@ -91,12 +105,12 @@ Proved, about what the screen is drawn from:
 - Once the screen is told of a bad file, it keeps its snapshot and records the problem. A good snapshot replaces both, and nothing else does.
 
 Only tested:
-- Reading a snapshot, including which way each of its times is rounded and which machines it names. The proofs start from what was read, though it's proved that two running jobs on one machine are refused, and that no time is too late to be rounded.
+- Reading a snapshot, including which way each of its times is rounded, which machines it names, which jobs an entry of `after` stands for, the queue's order and its circles. The proofs start from what was read, though it's proved that two running jobs on one machine are refused, and that no time is too late to be rounded.
 - The lists of offers and gaps. The offers are compared with a new forecast for each smaller request, at the snapshot's minute and later, and a new request starts at the first listed gap that it fits. That they leave running jobs and maintenance alone is only tested too.
 - Which of the free machines a job gets, the reasons for waiting, which jobs are overdue, and the warning that a start may slip.
 - Noticing that the file is new, bad or old, including on a failing disk, and telling the screen.
 - The screen, including that each time on it comes from the forecast that it's said to.
 
-The forecast is also compared with a plain minute-by-minute version, on generated clusters of 5, 68 and 130 machines.
+The forecast is also compared with a plain minute-by-minute version, on generated clusters of 5, 68 and 130 machines, with and without pipelines, deferred jobs and held jobs.
 
-With 6,000 machines and 10,000 waiting jobs, a snapshot takes about a second and 50 MB. With 160,000 machines it takes up to a minute and about 1 GB, and selecting a job can take a second. The time grows with the square of the queue: 100,000 jobs on 2,000 machines take half a minute, and so do 30,000 that have to run one after another. With the last of those selected, each key takes a second. Keys keep working while a new snapshot is worked through.
+With 6,000 machines and 10,000 waiting jobs, a snapshot takes about a second and 50 MB. With 160,000 machines it takes up to a minute and about 1 GB, and selecting a job can take a second. The time grows with the square of the queue: 100,000 jobs on 2,000 machines take half a minute, and so do 30,000 that have to run one after another. With the last of those selected, each key takes a second. An array of 50,000 jobs that each follow all of another 50,000 takes about a second and 240 MB. Keys keep working while a new snapshot is worked through.
