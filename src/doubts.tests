@@ -199,6 +199,14 @@ test "the warning passes between two waiting jobs that share no machine" {
   snapshot = on_friday(followed + ", \"maintenance\": [{closure}]")
   expect Forecast.of(snapshot, :limits).waiting.map(place => place?.machines.list()) == [[0], [1]]
   expect words_after(snapshot, down).contains("The start may slip: r is 6h past its limit.")
+  expect words_after(snapshot, "{down}s").contains("Its own start may slip.")
+
+  // The reason now names a healthy job that ends at the same minute as a.
+  healthy = `{"id": "p", "on": "2", "started": "2027-01-08T08:01:00Z", "limit": "2h"}, `
+  fields = followed.replace(`{"id": "r"`, healthy + `{"id": "r"`).replace(`["a"]`, `["a", "p"]`)
+  tied = on_friday(fields + ", \"maintenance\": [{closure}]")
+  expect rows_after(tied)[1] == "b 10:01 10:01 after p"
+  expect words_after(tied, down).contains("The start may slip: r is 6h past its limit.")
 }
 
 test "a job that follows an overdue one, but waits for something later, isn't warned" {
