@@ -1,9 +1,10 @@
 # Notes
 
 ## Open questions
-Does a `*` in `after` have to come after an underscore? The ticket only shows `7_*`. For now any entry that ends in `*` stands for the ids that begin with the rest of it, so `7*` covers both 7_1 and 70_1. Read as an id, it would match nothing, and give a start that's too early. A `*` anywhere else is just a character.
+None.
 
-The owner has settled these four.
+The owner has settled these five.
+- Any entry of `after` that ends in `*` stands for the ids that begin with the rest of it, so `7*` covers both 7_1 and 70_1. A `*` anywhere else is just a character.
 - The warning that a start may slip is only for a wait that goes back to the doubtful job. It isn't given to a job that needs that job's machines, or follows it, but is waiting for something later. Nor is it given for an offer or a gap.
 - A job that waits for an extended repair is explained by the closure's last window, so until that begins it reads "can't fit in before" that window.
 - An offer may take the machines of a "due" job behind mine. Only a new snapshot can say that it started.
@@ -30,6 +31,8 @@ The owner has said that these three choices stand for now.
 11. No start that's forecast, offered or tried is before the job is ready.
 12. The jobs that show "held" make no difference to any other job's start.
 13. A snapshot with no `after`, `not_before` or `held` gives the answers that it did before those fields existed, as fast.
+14. A line that `--print` gives has the same starts and reason as the screen would for that job, from the same snapshot at the same moment.
+15. With `--print`, standard output has one line of five fields for each of that user's waiting jobs, in the queue's order, and nothing else, whatever the ids contain. If the snapshot can't be used, it has nothing.
 
 ## Other rules
 - Times are whole minutes, rounded the way that leaves less room. So "now" is the next whole minute. Time stops at the last minute of the year 9999, and any later time counts as that one, so maintenance that ends then never ends.
@@ -60,3 +63,6 @@ The owner has said that these three choices stand for now.
 - On a screen of at least 60 by 20, warnings never hide the queue. A bad file's warning takes at most three rows, and quotes just the start of the length, or of the item in a list of machines, that's wrong.
 - A snapshot is refused if it has an unknown field, repeats an id, has two running jobs on a machine, has a job that started after it was taken, has a time before 1970 (even as a `not_before`), or has more than 1,000,000 machines.
 - A cell of the chart is drawn as free unless at least half of its machines are busy, and then shows the job that has most of them. The selection is drawn however small it is, if it's within the chart's times. The chart goes up to a week for each column to reach it, so at 80 columns it has to be moved to see a start that's more than about 17 months off.
+- `--print` shortens nothing, and gives `?` for a control character in any id, including one in a reason. With `--replay`, it prints for the very moment when the snapshot was taken.
+- A job with no `user` has an empty one, so `--print ""` gives those jobs.
+- `--print` gives none of the screen's warnings, such as that the snapshot is out of date or that a start may slip. A reason still says that a job "is overdue" or "will be stopped", as in the table.
