@@ -141,10 +141,14 @@ pub fn start_text(app: App, position: Size, basis: Basis) -> Text {
   app.calendar.start(forecast.waiting[position]?.start)
 }
 
-// A few words, for the job's row in the queue. A long id makes way for a doubt about its job.
 pub fn short_reason(app: App, position: Size, columns: Size) -> Text {
+  reason_text(app, position, reasons.reason(app.snapshot(), app.forecast(), position), columns)
+}
+
+// A few words, for the job's row in the queue. A long id makes way for a doubt about its job.
+pub fn reason_text(app: App, position: Size, reason: Reason, columns: Size) -> Text {
   snapshot = app.snapshot()
-  match reasons.reason(snapshot, app.forecast(), position) {
+  match reason {
     :ready => if reasons.jobs_passed(app.forecast(), position) > 0 {
       "fits a gap"
     } else {

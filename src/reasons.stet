@@ -26,11 +26,17 @@ pub fn reason(snapshot: Snapshot, forecast: Forecast, position: Size) -> Reason 
   reason_given(snapshot, forecast, first_to_end(snapshot, forecast, position), position)
 }
 
+// Gives the same as `reason` for each position, but indexes the queue only once.
+pub fn reasons_at(snapshot: Snapshot, forecast: Forecast, positions: [Size]) -> List<Reason> {
+  firsts = first_to_end(snapshot, forecast, positions.max() else return [])
+  positions.map(position => reason_given(snapshot, forecast, firsts, position))
+}
+
 // For a group and an end, the first job in the queue that has both. It saves searching the queue
 // at each link of a chain.
 type FirstToEnd = Map<(Group, Readiness), Size>
 
-// This covers the job at this position, and any chain that leads to it.
+// This covers the job at this position, and all that are ahead of it.
 fn first_to_end(snapshot: Snapshot, forecast: Forecast, position: Size) -> FirstToEnd {
   var firsts: FirstToEnd = Map()
   for index, job in reverse snapshot.waiting[..position] {

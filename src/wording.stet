@@ -19,8 +19,11 @@ pub fn request(asked: Request) -> Text { "{asked.machines} × {length(asked.limi
 // An id that's too long loses its start, since the jobs of an array differ only at the end.
 pub fn id(whole: Str, columns: Int) -> Text {
   // The screen draws a control character as ?, but `truncate_start` would give it no width.
-  drawn = whole.char_list().map(char => if char.is_unsafe_to_print() { "?" } else { "{char}" })
-  unicode.truncate_start(drawn.join(""), columns)
+  unicode.truncate_start(printable(whole), columns)
+}
+
+pub fn printable(text: Str) -> Text {
+  text.char_list().map(char => if char.is_unsafe_to_print() { "?" } else { "{char}" }).join("")
 }
 
 pub fn maintenance(name: Str) -> Text {
