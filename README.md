@@ -48,6 +48,16 @@ A moving timetable for a computing cluster. It rereads a snapshot of the running
 
 A running job is "overdue" if its limit ran out at least a minute before the forecast's first minute. Nobody knows when it will end, so the forecast gives it one more minute, however long it has been stuck. One "will be stopped" if maintenance ends it sooner than it would otherwise end, on the basis that's shown. The jobs that wait for either kind, for its machines or because they follow it, directly or in a chain, are told that their starts may slip.
 
+## Printing one user's jobs
+
+`--print USER` reads the snapshot once, prints that user's waiting jobs, and exits with 0. It needs no terminal, so it suits a login script or an email.
+
+    $ tmp/main --replay --print jonas examples/aurora.json
+    4111	8 × 6h	Sat 03:00	16:00	maintenance
+    4120	4 × 2h	11:30	10:30	4104 is running
+
+There's a line for each waiting job whose `user` is USER, letter for letter, in the queue's order, and no heading. Its five fields have a tab between them: the id, the request, the start by limits, the typical start, and the reason by limits. They're worded as in the table, by the same clock and time zone, but never shortened. A control character in an id is printed as `?`. If the snapshot can't be used, the program says why on standard error, prints no lines, and exits with 1.
+
 ## The snapshot
 
 ```json

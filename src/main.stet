@@ -1,4 +1,4 @@
-// jobstart FILE
+// jobstart [--print USER] FILE
 //
 // Shows when a cluster's waiting jobs will start, from a snapshot of its queue.
 import cli
@@ -10,6 +10,7 @@ import terminal
 import zone
 import extra/term_ui as ui
 import ./app { App }
+import ./printout
 import ./source { News, Source }
 import ./view
 
@@ -17,9 +18,10 @@ import ./view
 data Options {
   file: cli.File,
   replay: Bool,  // start the clock at the time of the snapshot, to look at an old one
+  print: Text?,  // print this user's waiting jobs and exit, as in: jobstart --print ann now.json
 }
 
-Options is cli.Cli { file as "FILE" }
+Options is cli.Cli { file as "FILE", print as "--print USER" }
 
 // How long the program has to finish after a signal such as SIGTERM.
 const time_to_stop = 5s
@@ -72,6 +74,13 @@ fn main() -> u8 {
 
   clock_offset = if options.replay { first.snapshot.taken - Clock.now() } else { 0s }
   var app = App.new(first, local)
+  if options.print is some(user) {
+    // With the offset, a replay would already have moved on a little, and "now" could become "due".
+    app.set_time(if options.replay { app.snapshot().taken } else { Clock.now() })
+    for line in printout.lines(app, user) { Console.print(line) }
+    return 0
+  }
+
   app.set_time(Clock.now() + clock_offset)
   ending = run_on_screen(edit app, source, clock_offset) catch e {
     return io.report(1, "jobstart: can't use the terminal: {e}")

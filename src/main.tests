@@ -133,3 +133,105 @@ test "news that has piled up is all taken in, in the order that it came" {
 
   expect app.snapshot().waiting[0].label.user == "zelda" and app.problem == "no such file"
 }
+
+// Runs the program as a script would, on a snapshot with these fields. Returns its exit code and
+// standard output, with " | " for each tab.
+fn run_in_script(
+  arguments: [Text],
+  fields: Str,
+  taken: Str = "2027-01-08T08:59:01Z",
+) -> (u8, Text) {
+  Terminal.attached = false
+  Env.arguments = arguments + ["now.json"]
+  Fs.files["now.json"] = concat(["\{\"taken\": \"{taken}\", ", fields, "}"])
+  code = main()
+  expect not Stdout.out.contains(" | ")
+  (code, Stdout.out.utf8_lossy().replace("\t", " | "))
+}
+
+fn print_for(user: Str, fields: Str) -> (u8, Text) {
+  run_in_script(["--replay", "--print", user], fields)
+}
+
+const pipeline = `
+  "machines": 8,
+  "running": [{"id": "prep", "user": "ann", "on": "1-2", "started": "2027-01-08T08:00:00Z",
+               "limit": "3h", "typical": "2h"}],
+  "waiting": [{"id": "sim", "user": "ann", "machines": 4, "limit": "2h", "typical": "1h", "after": ["prep"]},
+              {"id": "plot", "user": "ann", "machines": 1, "limit": "30m", "after": ["sim"]},
+              {"id": "all", "user": "bo", "machines": 8, "limit": "1h"}]
+  `
+
+test "--print gives the waiting jobs of just that user, letter for letter" {
+  run_as_written()
+  (user, output) = each(
+    (
+      "ann",
+      "sim | 4 × 2h | 11:00 | 10:00 | after prep\nplot | 1 × 30m | 13:00 | 11:00 | after sim\n",
+    ),
+    ("bo", "all | 8 × 1h | 13:30 | 11:30 | behind plot\n"),
+    ("Ann", ""),
+    ("an", ""),
+    ("ann ", ""),
+    ("sim", ""),
+    ("", ""),
+  )
+  expect print_for(user, pipeline) == (0, output) and Log.lines.is_empty()
+}
+
+test "--print uses the reader's time zone" {
+  run_as_written()
+  Env.vars["TZ"] = "JST-9"
+  expect print_for("bo", pipeline) == (0, "all | 8 × 1h | 22:30 | 20:30 | behind plot\n")
+}
+
+const odd_starts = `
+  "machines": 2,
+  "waiting": [{"id": "k", "user": "ann", "machines": 1, "limit": "1h", "after": ["h"]},
+              {"id": "h", "user": "ann", "machines": 2, "limit": "1h", "held": true},
+              {"id": "big", "user": "ann", "machines": 3, "limit": "1h"},
+              {"id": "x", "user": "ann", "machines": 2, "limit": "1d"},
+              {"id": "y", "user": "ann", "machines": 1, "limit": "1h"}]
+  `
+
+test "--print goes by the queue's order, and words each start as the table does" {
+  run_as_written()
+  expected = """
+    h | 2 × 1h | held | held | held
+    k | 1 × 1h | held | held | after h
+    big | 3 × 1h | never | never | too many machines
+    x | 2 × 1d | now | now | machines are free
+    y | 1 × 1h | Sat 09:00 | Sat 09:00 | behind x
+    """
+  expect print_for("ann", odd_starts) == (0, expected + "\n")
+}
+
+test "--print gives a long id whole, and a tab as ?" {
+  run_as_written()
+  long = "assemble-the-whole-genome-2027-01-08_17"
+  fields = `
+    "machines": 1,
+    "waiting": [{"id": "LONG", "user": "bo", "machines": 1, "limit": "1h"},
+                {"id": "a\tb", "user": "ann", "machines": 1, "limit": "1h", "after": ["LONG"]}]
+    `.replace("LONG", long)
+  expect print_for("ann", fields) == (0, "a?b | 1 × 1h | 10:00 | 10:00 | after {long}\n")
+}
+
+test "--print gives no lines for a snapshot that can't be used, whoever's jobs are at fault" {
+  run_as_written()
+  circle = odd_starts.replace(`"held": true`, `"held": true, "after": ["k"]`)
+  expect print_for(each("ann", "bo"), circle) == (1, "")
+  expect Log.lines
+    == ["jobstart: bad snapshot: job k is in a circle, and would have to follow itself"]
+}
+
+const one_job =
+  `"machines": 1, "waiting": [{"id": "a", "user": "ann", "machines": 1, "limit": "1h"}]`
+
+test "without --replay, --print goes by the clock, but never from before the snapshot" {
+  run_as_written()
+  _ = tasks.sleep(30s)  // The clock begins on a whole minute, which reading the file would pass.
+  (age, start) = each((0s, "now"), (24h, "due"), (-24h, "now"))
+  expect run_in_script(["--print", "ann"], one_job, taken: "{Clock.now() - age}")
+    == (0, "a | 1 × 1h | {start} | {start} | machines are free\n")
+}
