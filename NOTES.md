@@ -63,6 +63,6 @@ The owner has said that these three choices stand for now.
 - On a screen of at least 60 by 20, warnings never hide the queue. A bad file's warning takes at most three rows, and quotes just the start of the length, or of the item in a list of machines, that's wrong.
 - A snapshot is refused if it has an unknown field, repeats an id, has two running jobs on a machine, has a job that started after it was taken, has a time before 1970 (even as a `not_before`), or has more than 1,000,000 machines.
 - A cell of the chart is drawn as free unless at least half of its machines are busy, and then shows the job that has most of them. The selection is drawn however small it is, if it's within the chart's times. The chart goes up to a week for each column to reach it, so at 80 columns it has to be moved to see a start that's more than about 17 months off.
-- `--print` shortens nothing, and gives `?` for a control character in any id, including one in a reason. With `--replay`, it prints for the very moment when the snapshot was taken.
+- `--print` shortens nothing, and gives `?` for a control character in any id, including one in a reason, where the table may draw a tab as spaces. With `--replay`, it prints for the very moment when the snapshot was taken.
 - A job with no `user` has an empty one, so `--print ""` gives those jobs.
 - `--print` gives none of the screen's warnings, such as that the snapshot is out of date or that a start may slip. A reason still says that a job "is overdue" or "will be stopped", as in the table.

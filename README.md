@@ -84,7 +84,7 @@ A waiting job can also have any of these.
 
 | Field | What it says |
 |-|-|
-| `after` | The ids of running or waiting jobs that must all end first. An entry such as `7_*` stands for every job whose id begins with `7_`. An entry that matches no job counts as finished, so a misspelled id gives a start that's too early. Jobs are supposed to succeed |
+| `after` | The ids of running or waiting jobs that must all end first. Any entry that ends in `*` stands for every job whose id begins with the rest of it, so `7_*` covers 7_1, and `7*` covers 70_1 too. An entry that matches no job counts as finished, so a misspelled id gives a start that's too early. Jobs are supposed to succeed |
 | `not_before` | A time, which is rounded up to a whole minute. One that has passed has no effect |
 | `held` | `true` or `false` |
 
@@ -120,7 +120,10 @@ Only tested:
 - Which of the free machines a job gets, the reasons for waiting, which jobs are overdue, and the warning that a start may slip.
 - Noticing that the file is new, bad or old, including on a failing disk, and telling the screen.
 - The screen, including that each time on it comes from the forecast that it's said to.
+- The lines that `--print` gives. They're compared with the table on the screen, on generated clusters, at the snapshot's minute and later.
 
 The forecast is also compared with a plain minute-by-minute version, on generated clusters of 5, 68 and 130 machines, with and without pipelines, deferred jobs and held jobs.
 
 With 6,000 machines and 10,000 waiting jobs, a snapshot takes about a second and 50 MB. With 160,000 machines it takes up to a minute and about 1 GB, and selecting a job can take a second. The time grows with the square of the queue: 100,000 jobs on 2,000 machines take half a minute, and so do 30,000 that have to run one after another. With the last of those selected, each key takes a second. An array of 50,000 jobs that each follow all of another 50,000 takes about a second and 240 MB. Keys keep working while a new snapshot is worked through.
+
+`--print` takes as long as loading the snapshot, and then has to find the reason for each of the user's jobs. That adds under a second for 10,000 jobs, but it too can grow with the square of the queue: it adds about ten seconds if one user has 100,000 jobs on 6,000 machines, and minutes on 50,000 machines.
