@@ -92,34 +92,41 @@ A job is ready once its `not_before` has come and the jobs that it follows have 
 
 ## What's proved, and what's tested
 
-Proved, for both forecasts of any snapshot that has been read:
+The proofs start from a snapshot that has been read, and stop before anything is drawn or printed. "Ahead" and "behind" mean the order in the table, which may differ from the file's.
+
+Proved, for both forecasts:
 - Making the forecast always finishes, given enough memory.
 - No machine has two jobs at once, and no job is on a machine that doesn't exist.
-- No job is on a machine during its maintenance. A machine counts as free just when it has neither.
-- A running job ends at its limit, or in the typical forecast at its typical time if that's sooner and still to come. It lasts at least a minute, unless the year 9999 ends first. It's stopped when one of its machines goes from open to closed after the first minute, and by no other maintenance.
-- The forecast records that a running job is stopped just when maintenance ends it early, and by the first listed window that does.
-- How a closure is split into windows makes no difference to when a running job ends, or to which machines are in service.
-- Until a running job ends, it's on its own machines and no others, except while they're in maintenance. None of them is given to a waiting job or counted as free.
-- A waiting job shows "held" just when it's held, or follows a job ahead of it that shows "held". Otherwise it gets no start if it follows one that gets none. Any other job is ready at the latest of the first minute, its `not_before`, and the ends of the running jobs and the jobs ahead that it follows. That every waiting job that it follows is put ahead of it is only tested.
-- No start that's forecast or tried is before the job is ready. For offers, that's only tested.
-- Once it's ready, a job starts at the first minute when the maintenance, the running jobs and the jobs ahead of it leave as many machines as it asks for, for its whole limit. It gets no start only if they never do before the year 10000.
-- It's given just that many machines. It keeps them for its limit, or in the typical forecast for its typical time if that's shorter.
-- The jobs behind yours make no difference to when or where it starts.
-- Taking away the jobs that show "held" makes no difference to when or where any other job starts.
-- Typical run times make no difference to any part of the forecast by limits.
+- No waiting job is given a machine during its maintenance. A running job does carry on through maintenance that covers the forecast's first minute, but the machine then counts as closed, and not as that job's.
+- A machine counts as free just when it has no job and no maintenance.
+- Typical run times make no difference to the forecast by limits.
+
+Proved, for a running job:
+- It ends at its limit, or in the typical forecast at its typical time if that's sooner and still to come. Even if it's past its limit, it gets one more minute, unless the year 9999 ends first.
+- It ends sooner only if one of its machines goes from open to closed after the first minute, and then it always does. Just those jobs are marked as stopped, each with the first listed window that stops it.
+- Until it ends, it's on its own machines and no others. None of them is given to a waiting job or counted as free.
+- Splitting a closure into several windows changes neither its end nor which machines are open.
+
+Proved, for a waiting job:
+- It's "held" just when the snapshot holds it, or it follows a job that's "held". Otherwise, it gets no start if it follows a job that gets none.
+- Any other job is ready at the latest of the first minute, its `not_before`, and the ends of the jobs that it follows. It never starts sooner, even with a request that's tried with `s` or `f`.
+- Once it's ready, it starts at the first minute when enough machines are left by the maintenance, the running jobs and the jobs ahead. The same machines must be free for its whole limit, and no job ahead is moved to make room. It gets no start only if there's no such room before the year 10000.
+- It's given just as many machines as it asks for. It keeps them for its limit, or in the typical forecast for its typical time if that's shorter.
+- The jobs behind it make no difference to when or where it starts. Nor does taking away the jobs that are "held".
 
 Proved, about what the screen is drawn from:
-- The forecast that's kept for each basis is the one for that basis and the current snapshot.
-- The room for offers, the start of a request that's being tried and the list of gaps are never left over from another snapshot, basis, selection or minute. That they're there when they should be, and that the minute follows the clock, is only tested.
-- Trying a request with `s` or `f` gives the start that the same snapshot would if the job had asked for that, unless that start has passed. It never gives one that has passed.
-- Once the screen is told of a bad file, it keeps its snapshot and records the problem. A good snapshot replaces both, and nothing else does.
+- Each of the two forecasts belongs to the current snapshot, and they're never swapped.
+- The room that offers are found in, the start of a request that's being tried, and the list of gaps are never left over from another snapshot, forecast, selected job or minute.
+- Trying a request with `s` or `f` gives the start that the job would have had if it had asked for that, unless that start has passed. It never gives one that has passed.
+- Once the screen is told of a bad file, it keeps its snapshot and records the problem. Only a good snapshot replaces the old one or clears the problem.
 
 Only tested:
-- Reading a snapshot, including which way each of its times is rounded, which machines it names, which jobs an entry of `after` stands for, the queue's order and its circles. The proofs start from what was read, though it's proved that two running jobs on one machine are refused, and that no time is too late to be rounded.
-- The lists of offers and gaps. The offers are compared with a new forecast for each smaller request, at the snapshot's minute and later, and a new request starts at the first listed gap that it fits. That they leave running jobs and maintenance alone is only tested too.
+- Reading a snapshot, including which way each time is rounded, which machines it names, and which jobs an entry of `after` stands for. It is proved that two running jobs on one machine are refused, and that no time is too late to be rounded.
+- Putting each job behind the waiting jobs that it follows, and refusing a circle. The rules above about following rely on this, since their proofs cover only running jobs and jobs ahead.
+- The lists of offers and gaps, including that they leave running jobs and maintenance alone, and that no offer is before the job is ready. The offers are compared with a new forecast for each smaller request, at the snapshot's minute and later, and a new request starts at the first listed gap that it fits.
 - Which of the free machines a job gets, the reasons for waiting, which jobs are overdue, and the warning that a start may slip.
 - Noticing that the file is new, bad or old, including on a failing disk, and telling the screen.
-- The screen, including that each time on it comes from the forecast that it's said to.
+- The screen, including that its minute follows the clock, that offers and gaps appear when they should, and that each time on it comes from the forecast that it's said to.
 - The lines that `--print` gives. They're compared with the table on the screen, on generated clusters, at the snapshot's minute and later.
 
 The forecast is also compared with a plain minute-by-minute version, on generated clusters of 5, 68 and 130 machines, with and without pipelines, deferred jobs and held jobs.
