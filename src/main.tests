@@ -1,7 +1,7 @@
 // These tests run the real main on a fake terminal. Time is simulated, so waiting takes no time.
 import sockets { FakeSignals }
 import system { FakeDisk, FakeEnv, FakeLog, FakeStdin, FakeStdout }
-import unix { FakeTerminal }
+import unix { FakeStderr, FakeTerminal }
 import extra/tui
 
 const aurora: [u8] = embed "../examples/aurora.json"
@@ -16,6 +16,7 @@ with Env = FakeEnv { vars: Map.of_pairs([("TZ", "UTC")]), arguments: ["--replay"
   Fs, Disk = disk_with_snapshot(),
   Log = FakeLog.new(),
   Signals = FakeSignals.new(),
+  Stderr = FakeStderr.new(),
   Stdin = FakeStdin { input: [], stays_open: true },
   Stdout, Console = FakeStdout.new(),
   Terminal = FakeTerminal.new()
@@ -234,4 +235,84 @@ test "without --replay, --print goes by the clock, but never from before the sna
   (age, start) = each((0s, "now"), (24h, "due"), (-24h, "now"))
   expect run_in_script(["--print", "ann"], one_job, taken: "{Clock.now() - age}")
     == (0, "a | 1 × 1h | {start} | {start} | machines are free\n")
+}
+
+test "--print warns of a snapshot that's old or dated ahead, unless it's a replay" {
+  run_as_written()
+  _ = tasks.sleep(30s)
+  (age, start, warning) = each(
+    (6h, "due", "Out of date: this snapshot is 6h old.\n"),
+    (-6h - 10s, "now", "This snapshot is dated 6h ahead of this computer's clock.\n"),
+  )
+  (user, is_replay) = (each("ann", "bo"), each(false, true))
+  arguments: List<Text> = if is_replay { ["--replay", "--print", user] } else { ["--print", user] }
+  shown = if is_replay { "now" } else { start }
+  line = if user == "ann" { "a | 1 × 1h | {shown} | {shown} | machines are free\n" } else { "" }
+  expect run_in_script(arguments, one_job, taken: "{Clock.now() - age}") == (0, line)
+  expect Stderr.bytes.utf8() == if is_replay { "" } else { warning }
+}
+
+const behind_overdue = `
+  "machines": 1,
+  "running": [{"id": "r", "on": "1", "started": "2027-01-08T01:00:00Z", "limit": "2h"}],
+  "waiting": [{"id": "a", "user": "bo", "machines": 1, "limit": "1h"},
+              {"id": "b", "user": "ann", "machines": 1, "limit": "1h"}]
+  `
+
+test "--print warns that a start behind an overdue job may slip" {
+  run_as_written()
+  expect print_for("ann", behind_overdue) == (0, "b | 1 × 1h | 10:01 | 10:01 | behind a\n")
+  expect Stderr.bytes.utf8() == "b: The start may slip: r is 6h past its limit.\n"
+}
+
+test "with nothing to warn of, --print leaves standard error empty" {
+  run_as_written()
+  expect print_for("ann", behind_overdue.replace("2h", "24h")).0 == 0
+  expect Stderr.bytes.is_empty() and Log.lines.is_empty()
+}
+
+const after_stopped = `
+  "machines": 2,
+  "running": [{"id": "r", "on": "1", "started": "2027-01-08T01:00:00Z", "limit": "24h"}],
+  "waiting": [{"id": "b", "user": "ann", "machines": 1, "limit": "1h", "after": ["r"]}],
+  "maintenance": [{"name": "fans", "on": "1", "start": "2027-01-08T12:00:00Z",
+                   "end": "2027-01-08T13:00:00Z"}]
+  `
+
+test "--print warns that a start after a job that will be stopped may slip" {
+  run_as_written()
+  expect print_for("ann", after_stopped) == (0, "b | 1 × 1h | 12:00 | 12:00 | after r\n")
+  expect Stderr.bytes.utf8() == "b: The start may slip: r will be stopped by maintenance (fans).\n"
+}
+
+test "a printed warning shortens nothing, and gives ? for a control character" {
+  run_as_written()
+  long = "long ".repeat(300)
+  var fields: Text = after_stopped
+  for name in ["b", "r", "fans"] {
+    fields = fields.replace("\"{name}\"", "\"{long}" + `\t\n\u001b[1m` + "{name}\"")
+  }
+
+  expect print_for("ann", fields).0 == 0
+  shown = "{long}???[1m"
+  expect Stderr.bytes.utf8()
+    == "{shown}b: The start may slip: {shown}r will be stopped by maintenance ({shown}fans).\n"
+}
+
+test "--print says so if only the typical start may slip, and warns of each job once" {
+  run_as_written()
+  fields = `
+    "machines": 2,
+    "running": [{"id": "r", "on": "1", "started": "2027-01-08T01:00:00Z", "limit": "2h"},
+                {"id": "q", "on": "2", "started": "2027-01-08T08:00:00Z", "limit": "4h",
+                 "typical": "1h30m"}],
+    "waiting": [{"id": "a", "user": "bo", "machines": 1, "limit": "1h"},
+                {"id": "b", "user": "ann", "machines": 2, "limit": "1h"}]
+    `
+  (user, line, warning) = each(
+    ("ann", "b | 2 × 1h | 12:00 | 10:01 | q is running\n", "b: The typical start may slip"),
+    ("bo", "a | 1 × 1h | 09:01 | 09:01 | r is overdue\n", "a: The start may slip"),
+  )
+  expect print_for(user, fields) == (0, line)
+  expect Stderr.bytes.utf8() == "{warning}: r is 6h past its limit.\n"
 }
