@@ -1,5 +1,6 @@
 // Small clusters for tests. Their snapshots are taken at minute 0 unless a test changes that.
 import bitset { BitSet }
+import json
 import ./minutes { Minute, Minutes }
 import ./snapshot { Label, Maintenance, RunningJob, Snapshot, WaitingJob }
 import ./vacancy { Request, Slot }
@@ -139,3 +140,48 @@ pub fn without_typical_times(snapshot: Snapshot) -> Snapshot {
     waiting: snapshot.waiting.map(job => WaitingJob { ..job, typical: none }),
   }
 }
+
+// Writes the fields of a generated snapshot's file, apart from `taken`. Minute 0 is at `origin`.
+pub fn fields_of(snapshot: Snapshot, origin: Moment) -> Text {
+  running = snapshot.running.map(job => {
+    job_json(job.label, job.limit, job.typical)
+      .put("on", listed(job.machines))
+      .put("started", origin + 1m * job.started)
+      .finish()
+  })
+
+  waiting = snapshot.waiting.map(job => {
+    job_json(job.label, job.request.limit, job.typical)
+      .put("machines", job.request.machines)
+      .put("after", own_groups.filter(id => follows(job, id)))
+      .put("not_before", origin + 1m * job.not_before)
+      .put("held", job.is_held)
+      .finish()
+  })
+
+  windows = snapshot.maintenance.map(window => {
+    json.object()
+      .put("name", window.name)
+      .put("on", listed(window.slot.machines))
+      .put("start", origin + 1m * window.slot.start)
+      .put("end", origin + 1m * window.slot.end)
+      .finish()
+  })
+
+  [
+    "\"machines\": {snapshot.machine_count}",
+    "\"running\": [{running.join(",")}]",
+    "\"waiting\": [{waiting.join(",")}]",
+    "\"maintenance\": [{windows.join(",")}]",
+  ].join(",")
+}
+
+fn job_json(label: Label, limit: Minutes, typical: Minutes?) -> json.Writer {
+  json.object()
+    .put("id", label.id)
+    .put("user", label.user)
+    .put("limit", "{limit}m")
+    .put("typical", typical.map(length => "{length}m"))
+}
+
+fn listed(machines: BitSet) -> Text { machines.list().map(machine => "{machine + 1}").join(",") }

@@ -3,6 +3,9 @@ import sockets { FakeSignals }
 import system { FakeDisk, FakeEnv, FakeLog, FakeStdin, FakeStdout }
 import unix { FakeStderr, FakeTerminal }
 import extra/tui
+import ./clusters { Generated, fields_of }
+import ./screens { app_for, screen_after }
+import ./snapshot { Snapshot }
 
 const aurora: [u8] = embed "../examples/aurora.json"
 
@@ -315,4 +318,47 @@ test "--print says so if only the typical start may slip, and warns of each job 
   )
   expect print_for(user, fields) == (0, line)
   expect Stderr.bytes.utf8() == "{warning}: r is 6h past its limit.\n"
+}
+
+// Returns what follows "The start may slip: " on the screen, once this job is selected.
+fn slip_on_screen(take app: App, position: Size, keys: Str) -> Text? {
+  app.select(position)
+  screen = screen_after(app, keys, (120, 24))
+  (try screen.cut_text("The start may slip: ").1).cut('.').0
+}
+
+type Age = Int where -8 <= it <= 8
+
+test "--print warns of just what the screen would, for the snapshot and for each of my jobs" (
+  generated: Generated,
+  is_anns: [Bool; 9],
+  age: Age,
+) {
+  run_as_written()
+  _ = tasks.sleep(30s)
+  var drawn = generated.snapshot()
+  for index, is_hers in is_anns {
+    drawn.waiting[index].label.user = if is_hers { "ann" } else { "bo" }
+  }
+
+  taken = Clock.now() - 30s - 1m * age
+  fields = fields_of(drawn, origin: taken - 1m * drawn.start)
+  expect run_in_script(["--print", "ann"], fields, "{taken}").0 == 0
+
+  var app = app_for(Snapshot.parse(io.read("now.json")))
+  app.set_time(Clock.now())
+
+  // Whatever is between the header and the chart's times is a warning.
+  top = screen_after(app, "").lines()[1..].map(line => Text(line.trim_end()))
+  var expected = copy top[..top.find_where(line => line.contains("▏now")) else panic("no chart")]
+  for position, job in app.snapshot().waiting {
+    if job.label.user != "ann" { continue }
+    if slip_on_screen(app, position, "") is some(why) {
+      expected.push("{job.label.id}: The start may slip: {why}.")
+    } else if slip_on_screen(app, position, "t") is some(why) {
+      expected.push("{job.label.id}: The typical start may slip: {why}.")
+    }
+  }
+
+  expect Stderr.bytes.utf8() == expected.map(line => "{line}\n").join("")
 }
