@@ -24,10 +24,10 @@ The owner has said that these three choices stand for now.
 4. Typical run times never affect a time that's shown as coming from requested limits.
 5. Once my job is ready, it's forecast to start as soon as the jobs ahead of it leave as many machines as it asks for, for as long as it asks.
 6. If I'm told that a smaller request would start at some time, the forecast for that request says the same.
-7. A snapshot that can't be read never replaces a good one, and I'm told when what I see is out of date.
+7. A snapshot that can't be read never replaces a good one, and I'm told when what I see is out of date, whether it's on the screen or printed.
 8. A machine that the snapshot shows in use is never given to a waiting job, or shown as a gap, before the job on it is forecast to end. That's never sooner than a minute after the forecast begins.
 9. Splitting a closure into windows that touch or overlap never changes when a running job ends, or which machines are in service.
-10. If the running job at the head of my wait is overdue, or will be stopped, I'm told that my start may slip. On a screen of at least 80 by 24, long names never push that out of sight.
+10. If the running job at the head of my wait is overdue, or will be stopped, I'm told that my start may slip, whether it's on the screen or printed. On a screen of at least 80 by 24, long names never push that out of sight.
 11. No start that's forecast, offered or tried is before the job is ready.
 12. The jobs that show "held" make no difference to any other job's start.
 13. A snapshot with no `after`, `not_before` or `held` gives the answers that it did before those fields existed, as fast.
@@ -65,4 +65,4 @@ The owner has said that these three choices stand for now.
 - A cell of the chart is drawn as free unless at least half of its machines are busy, and then shows the job that has most of them. The selection is drawn however small it is, if it's within the chart's times. The chart goes up to a week for each column to reach it, so at 80 columns it has to be moved to see a start that's more than about 17 months off.
 - `--print` shortens nothing, and gives `?` for a control character in any id, including one in a reason, where the table may draw a tab as spaces. With `--replay`, it prints for the very moment when the snapshot was taken.
 - A job with no `user` has an empty one, so `--print ""` gives those jobs.
-- `--print` gives none of the screen's warnings, such as that the snapshot is out of date or that a start may slip. A reason still says that a job "is overdue" or "will be stopped", as in the table.
+- `--print` writes its warnings before its lines. A warning names the same doubtful job as the screen does.

@@ -58,6 +58,11 @@ A running job is "overdue" if its limit ran out at least a minute before the for
 
 There's a line for each waiting job whose `user` is USER, letter for letter, in the queue's order, and no heading. Its five fields have a tab between them: the id, the request, the start by limits, the typical start, and the reason by limits. They're worded as in the table, by the same clock and time zone, but never shortened. A control character in an id is printed as `?`. If the snapshot can't be used, the program says why on standard error, prints no lines, and exits with 1.
 
+The screen's warnings go to standard error, a line for each, and don't change the exit code. First comes the sentence that the snapshot is out of date or is dated ahead, even for a user with no jobs. Then comes a line for each printed job whose start may slip, in the queue's order. It says "The typical start" if the screen would warn only by typical run times. Nothing is shortened, and a control character is `?`.
+
+    Out of date: this snapshot is 6h old.
+    b: The start may slip: r is 6h past its limit.
+
 ## The snapshot
 
 ```json
@@ -127,7 +132,7 @@ Only tested:
 - Which of the free machines a job gets, the reasons for waiting, which jobs are overdue, and the warning that a start may slip.
 - Noticing that the file is new, bad or old, including on a failing disk, and telling the screen.
 - The screen, including that its minute follows the clock, that offers and gaps appear when they should, and that each time on it comes from the forecast that it's said to.
-- The lines that `--print` gives. They're compared with the table on the screen, on generated clusters, at the snapshot's minute and later.
+- The lines and warnings that `--print` gives. They're compared with the screen, on generated clusters, at the snapshot's minute and later.
 
 The forecast is also compared with a plain minute-by-minute version, on generated clusters of 5, 68 and 130 machines, with and without pipelines, deferred jobs and held jobs.
 

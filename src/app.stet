@@ -123,6 +123,20 @@ pub fn App.is_stale(self) -> Bool { @snapshot_age() > stale_age }
 // A snapshot that's dated in the future would otherwise look fresh, however old it got.
 pub fn App.is_postdated(self) -> Bool { @clock_lag > 1m * stale_age }
 
+pub fn App.age_warnings(self) -> List<Text> {
+  var warnings = List<Text>()
+  if @is_stale() {
+    warnings.push("Out of date: this snapshot is {wording.length(@snapshot_age())} old.")
+  }
+
+  if @is_postdated() {
+    lag = wording.length(@clock_lag.seconds() / 60)
+    warnings.push("This snapshot is dated {lag} ahead of this computer's clock.")
+  }
+
+  warnings
+}
+
 pub fn App.receive(edit self, take news: News) {
   // A bad file never replaces a good snapshot, and never goes unmentioned.
   claim if old news is :problem(_) { identical(@outlook, old @outlook) and @problem is not none }

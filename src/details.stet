@@ -3,10 +3,10 @@ import extra/term_ui as ui
 import extra/tui { Run }
 import ./advice { Cut, Offer }
 import ./app { App, GapList, Trial }
-import ./forecast { Basis }
+import ./forecast { Basis, Forecast }
 import ./minutes { Minute }
 import ./reasons { Reason }
-import ./snapshot { Label, WaitingJob }
+import ./snapshot { Label, Snapshot, WaitingJob }
 import ./styles
 import ./vacancy { Request }
 import ./wording
@@ -216,16 +216,15 @@ fn explanation(app: App) -> Text {
 
 // If there are several doubtful jobs, this prefers the one that the rest of the explanation names.
 fn why_it_may_slip(app: App, first_cause: Reason) -> Text? {
-  snapshot = app.snapshot()
-  index = if first_cause is :running(named) | :after_running(named)
-      and reasons.doubt_about(snapshot, app.forecast(), named) is not none {
-    named
-  } else {
-    try reasons.doubtful_cause(snapshot, app.forecast(), app.selected)
-  }
+  index = try (reasons.doubtful_job_named(app.snapshot(), app.forecast(), first_cause)
+    else reasons.doubtful_cause(app.snapshot(), app.forecast(), app.selected))
+  doubt_text(app.snapshot(), app.forecast(), index, columns: 40)
+}
 
-  id = wording.id(snapshot.running[index].label.id, 40)
-  match try reasons.doubt_about(snapshot, app.forecast(), index) {
+// Says why this running job's end is in doubt. Its id has to fit the columns.
+pub fn doubt_text(snapshot: Snapshot, forecast: Forecast, index: Size, columns: Size) -> Text {
+  id = wording.id(snapshot.running[index].label.id, columns)
+  match reasons.doubt_about(snapshot, forecast, index) else panic("the job is doubtful") {
     :overdue(past) => "{id} is {wording.length(past)} past its limit"
     :stopped(window) =>
       "{id} will be stopped by {wording.maintenance(snapshot.maintenance[window].name)}"

@@ -77,6 +77,9 @@ fn main() -> u8 {
   if options.print is some(user) {
     // With the offset, a replay would already have moved on a little, and "now" could become "due".
     app.set_time(if options.replay { app.snapshot().taken } else { Clock.now() })
+
+    // These come first, since a reader such as `head` ends the program once it has enough lines.
+    for warning in printout.warnings(app, user) { io.print_error(warning) }
     for line in printout.lines(app, user) { Console.print(line) }
     return 0
   }

@@ -1,7 +1,8 @@
-// One user's rows of the queue, as lines for a script to read.
+// One user's rows of the queue, and the warnings about them, as lines for a script to read.
 import system { no_limit }
 import ./app { App }
 import ./details
+import ./forecast { Basis }
 import ./reasons
 import ./wording
 
@@ -10,11 +11,7 @@ pub fn lines(app: App, user: Str) -> List<Text> {
   require app.basis is :limits
 
   queue = app.snapshot().waiting
-  var positions = List<Size>()
-  for position, job in queue {
-    if job.label.user == user { positions.push(position) }
-  }
-
+  positions = positions_of(app, user)
   var printed = List<Text>()
   for index, reason in reasons.reasons_at(app.snapshot(), app.forecast(), positions) {
     position = positions[index]
@@ -31,4 +28,36 @@ pub fn lines(app: App, user: Str) -> List<Text> {
   }
 
   printed
+}
+
+// Returns what the screen would warn of: first the snapshot's age, and then each of this user's
+// jobs whose start may slip.
+pub fn warnings(app: App, user: Str) -> List<Text> {
+  positions = positions_of(app, user)
+  by_limits = slip_warnings(app, positions, :limits)
+  by_typical = slip_warnings(app, positions, :typical)
+  var printed = app.age_warnings()
+  for index, position in positions {
+    warning = by_limits[index] else by_typical[index] else continue
+    printed.push(wording.printable("{app.snapshot().waiting[position].label.id}: {warning}"))
+  }
+
+  printed
+}
+
+fn slip_warnings(app: App, positions: [Size], basis: Basis) -> List<Text?> {
+  forecast = app.outlook.value.forecast(basis)
+  start = if basis is :typical { "typical start" } else { "start" }
+  reasons.doubtful_causes_at(app.snapshot(), forecast, positions).map(cause => {
+    "The {start} may slip: {details.doubt_text(app.snapshot(), forecast, try cause, no_limit)}."
+  })
+}
+
+fn positions_of(app: App, user: Str) -> List<Size> {
+  var positions = List<Size>()
+  for position, job in app.snapshot().waiting {
+    if job.label.user == user { positions.push(position) }
+  }
+
+  positions
 }

@@ -147,6 +147,12 @@ pub fn doubt_about(snapshot: Snapshot, forecast: Forecast, index: Size) -> Doubt
   :overdue(try snapshot.running[index].overdue_by(snapshot.start))
 }
 
+// Returns the running job that this reason names, if its end is in doubt.
+pub fn doubtful_job_named(snapshot: Snapshot, forecast: Forecast, why: Reason) -> Size? {
+  :running(index) | :after_running(index) = why else return none
+  if doubt_about(snapshot, forecast, index) is none { none } else { index }
+}
+
 // Returns the first running job whose end is in doubt, and is being waited for.
 fn doubtful_job(
   snapshot: Snapshot,
@@ -189,6 +195,59 @@ fn Needs.add(edit self, job: WaitingJob, slot: Slot) {
 fn Needs.waits_for(self, end: Minute, machines: BitSet, groups: [Group]) -> Bool {
   (@machines.get(end) is some(wanted) and wanted.has_any(machines))
     or groups.any(group => @groups.has((end, group)))
+}
+
+// For each position, returns the doubtful job that's named at the head of its chain, or else what
+// `doubtful_cause` gives. That goes back through the queue for one job, and this forward for all.
+pub fn doubtful_causes_at(
+  snapshot: Snapshot,
+  forecast: Forecast,
+  positions: [Size],
+) -> List<Size?> {
+  last = positions.max() else return []
+  var ends = DoubtfulEnds { machines: Map(), groups: Map() }
+  for index, job in snapshot.running {
+    if doubt_about(snapshot, forecast, index) is not none {
+      ends.add(forecast.running[index].end, job.machines, job.groups, cause: index)
+    }
+  }
+
+  firsts = first_to_end(snapshot, forecast, last)
+  var causes = Map<Size, Size>(), named = Map<Size, Size>()
+  for position, job in snapshot.waiting[..last + 1] {
+    slot = forecast.waiting[position] else continue
+    cause = ends.first_cause(job, slot) else continue
+    ends.add(slot.end, slot.machines, job.groups, cause)
+    causes[position] = cause
+    at_head = match reason_given(snapshot, forecast, firsts, position) {
+      :ahead(other) | :after(other) => named.get(other)
+      why => doubtful_job_named(snapshot, forecast, why)
+    }
+
+    if at_head is some(index) { named[position] = index }
+  }
+
+  positions.map(position => named.get(position) else causes.get(position))
+}
+
+// The machines that some jobs leave, and the groups that they're in, by the minute when they end.
+// Each goes with the first doubtful job that its end goes back to.
+type DoubtfulEnds { machines: Map<Minute, Map<Size, BitSet>>, groups: Map<(Minute, Group), Size> }
+
+fn DoubtfulEnds.add(edit self, end: Minute, machines: BitSet, groups: [Group], cause: Size) {
+  @machines.get_or_insert(end, Map()).get_or_insert(cause, BitSet.new()).add_all(machines)
+  for group in groups {
+    @groups[(end, group)] = min(@groups.get((end, group)) else cause, cause)
+  }
+}
+
+fn DoubtfulEnds.first_cause(self, job: WaitingJob, slot: Slot) -> Size? {
+  var first = job.after.filter_map(group => @groups.get((slot.start, group))).min()
+  for cause, machines in @machines.get(slot.start) else return first {
+    if cause <= (first else cause) and machines.has_any(slot.machines) { first = cause }
+  }
+
+  first
 }
 
 // Returns how many jobs that are ahead in the queue will start after this one.

@@ -89,3 +89,17 @@ test "a job doesn't pass one that starts at the same time" {
   snapshot = cluster(2, [], [waits("a", 1, 10), waits("b", 1, 10)])
   expect jobs_passed(Forecast.of(snapshot, :limits), 1) == 0
 }
+
+test "going forward through the queue finds the doubtful job that going back from each job does" (
+  generated: Generated,
+  basis: Basis,
+) {
+  snapshot = generated.snapshot()
+  forecast = Forecast.of(snapshot, basis)
+  queue = positions(snapshot.waiting.size)
+  expect doubtful_causes_at(snapshot, forecast, queue) == queue.map(position => {
+    at_head = reason(snapshot, forecast, head_of_chain(snapshot, forecast, position))
+    doubtful_job_named(snapshot, forecast, at_head)
+      else doubtful_cause(snapshot, forecast, position)
+  })
+}

@@ -96,15 +96,8 @@ fn warnings(app: App, width: Size) -> Int {
     rows += height
   }
 
-  if app.is_stale() {
-    age = wording.length(app.snapshot_age())
-    ui.label("Out of date: this snapshot is {age} old.", style: styles.caution)
-    rows += 1
-  }
-
-  if app.is_postdated() {
-    lag = wording.length(app.clock_lag.seconds() / 60)
-    ui.label("This snapshot is dated {lag} ahead of this computer's clock.", style: styles.caution)
+  for warning in app.age_warnings() {
+    ui.label(warning, style: styles.caution)
     rows += 1
   }
 
