@@ -158,3 +158,36 @@ test "each time above the chart is whole, and is one that its column stands for"
 
   if columns >= 80 { expect labels.size > 1 }
 }
+
+fn machines_where(is_chosen: fn(Size) -> Bool) -> List<Size> {
+  List.filled_by(1000, machine => Size(machine)).filter(machine => is_chosen(machine))
+}
+
+// Returns the cells of a thousand machines, in eight rows of 125, at ten minutes a column.
+fn eight_rows(snapshot: Snapshot) -> List<Text> {
+  lines = screen_after(app_for(snapshot), "").lines().map(line => Text(line))
+  expect lines[10].trim_end().ends_with("cell: 125 × 10m")
+  lines[2..10].map(line => Text(line[5..]))
+}
+
+test "a few machines in repair don't hide the small jobs on all the others" {
+  running = machines_where(machine => machine % 125 > 0).map(machine => runs("", [machine], 660))
+  repairs =
+    machines_where(machine => machine % 125 == 0).map(machine => closes("", [machine], 0, 600))
+  expect eight_rows(cluster(1000, running, [], repairs))
+    == List.filled(8, "▏" + " ".repeat(65) + "·".repeat(9))
+}
+
+test "a closure is drawn the same when each machine has a window of its own" {
+  running = [runs("r", machines_where(machine => machine % 125 < 2), 660)]
+  closed = machines_where(machine => machine % 125 >= 2)
+  windows: List<Maintenance> = if each(false, true) {
+    closed.map(machine => closes("fans", [machine], 120, 600))
+  } else {
+    [closes("fans", closed, 120, 600)]
+  }
+
+  row = "·".repeat(12) + "/".repeat(48) + "·".repeat(15)
+  expect eight_rows(cluster(1000, running, [], windows))
+    == [row.replace("·/////", "·/fans")] + List.filled(7, row)
+}
