@@ -1,4 +1,4 @@
-import ./clusters { Generated, Width, closes, cluster, runs, waits }
+import ./clusters { Early, Generated, Width, closes, cluster, runs, waits }
 import ./screens { app_for, aurora, screen_after }
 import ./snapshot { Snapshot }
 
@@ -69,30 +69,84 @@ test "a machine is counted once, however many maintenance windows it's in" {
     == [none, none, "b", none]
 }
 
-test "a cell is drawn as free just when less than half of its machines are busy" (
+// The selection is drawn however small it is, so this moves it off the queue.
+fn with_no_selection(snapshot: Snapshot, basis: Basis) -> App {
+  var app = app_for(snapshot)
+  if basis != app.basis { app.switch_basis() }
+  app.select(snapshot.waiting.size)
+  app
+}
+
+fn Picture.is_closed(self, row: Size, column: Size) -> Bool {
+  @block_at(row, column) is some(block) and @blocks[block].look == maintenance_look
+}
+
+// Counts the machines from `first` until `end` that any of these slots has at this minute.
+fn machines_in(slots: [Slot], minute: Int, first: Size, end: Size) -> Int {
+  current = slots.filter(slot => slot.start <= minute < slot.end)
+  Set.of(current.flat_map(slot => slot.machines.list())).count(machine => first <= machine < end)
+}
+
+test "a cell is free unless half is busy, then closed unless more have jobs, and else the largest job's" (
   generated: Generated,
   basis: Basis,
   rows: Width,
 ) {
   snapshot = generated.snapshot()
-  var app = app_for(snapshot)
-  if basis != app.basis { app.switch_basis() }
+  app = with_no_selection(snapshot, basis)
+  var jobs = Map<Text, List<Slot>>()
+  for index, stay in app.forecast().running { jobs[snapshot.running[index].label.id] = stay.slots }
+  for index, place in app.forecast().waiting {
+    if place is some(slot) { jobs[snapshot.waiting[index].label.id] = [slot] }
+  }
 
-  // The selection is drawn however small it is, so this moves it off the queue.
-  app.select(snapshot.waiting.size)
-  slots = snapshot.maintenance.map(window => window.slot)
-    + app.forecast().running.flat_map(stay => stay.slots)
-    + app.forecast().waiting.filter_map(place => place)
   axis = MachineAxis.new(snapshot.machine_count, rows)
   picture = picture_of(app, TimeAxis { left: 0, scale: 1, columns: 45 }, axis)
   for minute in 0..45 {
-    busy = Set.of(
-      slots.filter(slot => slot.start <= minute < slot.end).flat_map(slot => slot.machines.list())
-    )
     for row in 0..axis.rows {
       (first, end) = axis.machines(row)
-      expect (picture.block_at(row, minute) is none)
-        == (busy.count(machine => first <= machine < end) * 2 < end - first)
+      closed = machines_in(snapshot.maintenance.map(window => window.slot), minute, first, end)
+      shares = jobs.map((_, slots) => machines_in(slots, minute, first, end))
+      drawn = picture.block_at(row, minute)
+      expect (drawn is none) == ((closed + shares.sum()) * 2 < end - first)
+      block = drawn else continue
+      expect picture.is_closed(row, minute) == (closed >= shares.sum())
+      if closed < shares.sum() {
+        slots = jobs.get(picture.blocks[block].label) else panic("that isn't a job")
+        expect machines_in(slots, minute, first, end) == shares.max()
+      }
+    }
+  }
+}
+
+test "how a closure is divided among windows never changes which cells show maintenance" (
+  generated: Generated,
+  basis: Basis,
+  rows: Width,
+  scale: Width,
+  shares: Width,
+  cut: Early,
+  overlap: Early,
+) {
+  whole = generated.snapshot()
+  var divided = Snapshot { ..whole, maintenance: [] }
+  for window in whole.maintenance {
+    Slot { start, end, machines } = window.slot
+    for share in 0..shares {
+      on = machines.list().filter(machine => machine % shares == share)
+      middle = start + (cut + share) % (end - start)
+      divided.maintenance.push(closes("rest {share}", on, middle, end))
+      divided.maintenance.push(closes("first {share}", on, start, min(middle + overlap % 3, end)))
+    }
+  }
+
+  time = TimeAxis { left: whole.start, scale, columns: 45 }
+  axis = MachineAxis.new(whole.machine_count, rows)
+  before = picture_of(with_no_selection(whole, basis), time, axis)
+  after = picture_of(with_no_selection(divided, basis), time, axis)
+  for row in 0..axis.rows {
+    for column in 0..time.columns {
+      expect after.is_closed(row, column) == before.is_closed(row, column)
     }
   }
 }
