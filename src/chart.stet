@@ -36,8 +36,15 @@ fn solid(shades: [u8], index: Size) -> Look {
 
 data Block { label: Text, look: Look }
 
-// `block` has more of the cell's machines than any other, and `busy` counts those of all blocks.
-data Cell { block: Size? = none, share: Int = 0, busy: Int = 0 }
+// How many of a cell's machines some blocks have. `block` has the most, and that's its `share`.
+data Tally { total: Int = 0, block: Size? = none, share: Int = 0 }
+
+fn Tally.add(edit self, block: Size, count: Int) {
+  @total += count
+  if count > @share { (@block, @share) = (block, count) }
+}
+
+data Cell { closed: Tally = Tally {}, jobs: Tally = Tally {}, selection: Size? = none }
 
 type Picture { time: TimeAxis, machines: MachineAxis, blocks: List<Block>, cells: List<List<Cell>> }
 
@@ -46,37 +53,50 @@ fn Picture.new(time: TimeAxis, machines: MachineAxis) -> Picture {
   Picture { time, machines, blocks: [], cells }
 }
 
-fn Picture.add(edit self, slot: Slot, label: Str, look: Look, is_prominent: Bool = false) {
-  block = @new_block(label, look)
-  @cover(slot, block, is_prominent)
-}
-
 fn Picture.new_block(edit self, label: Str, look: Look) -> Size {
   @blocks.push(Block { label, look })
   @blocks.size - 1
 }
 
-// A prominent block covers every row that it has a machine in, and is at least a column wide.
-fn Picture.cover(edit self, slot: Slot, block: Size, is_prominent: Bool = false) {
-  (left, right) = @time.span(slot.start, slot.end, Int(is_prominent))
+// Marks each cell in these columns that has any of these machines, and says how many it has.
+fn Picture.cover(edit self, machines: BitSet, columns: (Size, Size), mark: fn(edit Cell, Int)) {
+  (left, right) = columns
   if left >= right { return }
 
   for row in 0..@machines.rows {
     (first, end) = @machines.machines(row)
-    count = slot.machines.count_in(first, end)
+    count = machines.count_in(first, end)
     if count == 0 { continue }
 
-    for edit cell in @cells[row][left..right] {
-      cell.busy += if is_prominent { end - first } else { count }
-      if is_prominent or count > cell.share { (cell.block, cell.share) = (block, count) }
-    }
+    for edit cell in @cells[row][left..right] { mark(edit cell, count) }
   }
 }
 
-// This has to come before any job is added. Windows may overlap, so their machines are counted
+fn Picture.add_job(edit self, slots: [Slot], label: Str, look: Look) {
+  block = @new_block(label, look)
+  for slot in slots {
+    columns = @time.span(slot.start, slot.end)
+    @cover(slot.machines, columns, (edit cell, count) => cell.jobs.add(block, count))
+  }
+}
+
+// A selection covers every row that it has a machine in, and is at least a column wide.
+fn Picture.add_selection(edit self, slot: Slot, label: Str, look: Look) {
+  block = @new_block(label, look)
+  columns = @time.span(slot.start, slot.end, least_width: 1)
+  @cover(slot.machines, columns, (edit cell, _) => { cell.selection = block })
+}
+
+// Windows that have the same name are drawn as one. They may overlap, so their machines are counted
 // together, which is only done again at a column where one begins or ends.
 fn Picture.add_maintenance(edit self, windows: [Maintenance]) {
-  for window in windows { @add(window.slot, window.name, maintenance_look) }
+  var blocks = Map<Text, Size>()
+  for window in windows {
+    block = blocks.get(window.name) else @new_block(window.name, maintenance_look)
+    blocks[window.name] = block
+    columns = @time.span(window.slot.start, window.slot.end)
+    @cover(window.slot.machines, columns, (edit cell, count) => cell.closed.add(block, count))
+  }
 
   spans = windows.map(window => @time.span(window.slot.start, window.slot.end))
   var counts = List.filled(@machines.rows, 0)
@@ -93,15 +113,17 @@ fn Picture.add_maintenance(edit self, windows: [Maintenance]) {
       }
     }
 
-    for row, count in counts { @cells[row][column].busy = count }
+    for row, count in counts { @cells[row][column].closed.total = count }
   }
 }
 
-// A cell is drawn as free unless at least half of its machines are busy.
+// Returns none for a cell that's drawn as free.
 fn Picture.block_at(self, row: Size, column: Size) -> Size? {
   (first, end) = @machines.machines(row)
   cell = @cells[row][column]
-  if cell.busy * 2 >= end - first { cell.block } else { none }
+  if cell.selection is not none { return cell.selection }
+  if (cell.closed.total + cell.jobs.total) * 2 < end - first { return none }
+  if cell.closed.total >= cell.jobs.total { cell.closed.block } else { cell.jobs.block }
 }
 
 fn Picture.draw_row(self, edit frame: Frame, row: Size, x: Int, y: Int) {
@@ -130,25 +152,25 @@ fn picture_of(app: App, time: TimeAxis, machines: MachineAxis) -> Picture {
   var picture = Picture.new(time, machines)
   picture.add_maintenance(snapshot.maintenance)
   for index, stay in forecast.running {
-    block = picture.new_block(snapshot.running[index].label.id, solid(running_shades, index))
-    for slot in stay.slots { picture.cover(slot, block) }
+    picture.add_job(stay.slots, snapshot.running[index].label.id, solid(running_shades, index))
   }
 
   for index, place in forecast.waiting {
     slot = place else continue
-    picture.add(slot, snapshot.waiting[index].label.id, solid(waiting_shades(app.basis), index))
+    look = solid(waiting_shades(app.basis), index)
+    picture.add_job([slot], snapshot.waiting[index].label.id, look)
   }
 
   if app.gap_list is some(list) {
-    if list.slot is some(slot) { picture.add(slot, "gap", selected_look, is_prominent: true) }
+    if list.slot is some(slot) { picture.add_selection(slot, "gap", selected_look) }
     return picture
   }
 
   if forecast.waiting.get(app.selected) is some(some(slot)) {
-    picture.add(slot, snapshot.waiting[app.selected].label.id, selected_look, is_prominent: true)
+    picture.add_selection(slot, snapshot.waiting[app.selected].label.id, selected_look)
   }
 
-  if app.trial?.slot is some(slot) { picture.add(slot, "try", trial_look, is_prominent: true) }
+  if app.trial?.slot is some(slot) { picture.add_selection(slot, "try", trial_look) }
 
   picture
 }
