@@ -1,4 +1,4 @@
-import ./clusters { Early, Generated, Width, closes, cluster, runs, waits }
+import ./clusters { Early, Generated, Length, Width, closes, cluster, runs, waits }
 import ./screens { app_for, aurora, on_friday, screen_after }
 import ./snapshot { Snapshot }
 
@@ -254,4 +254,31 @@ test "a selected job that starts in the chart's last minutes is drawn, and one j
   screen = screen_after(app_for(snapshot), "+")
   expect screen.contains("cell: 1 × 20m")
   expect screen.lines()[2] == "1 ▏r" + if is_drawn { " ".repeat(75) + "▒" } else { "" }
+}
+
+type Selection = job | gap | trial
+
+test "a selected job, gap or try is drawn just when it has a minute within the chart's times" (
+  generated: Generated,
+  selection: Selection,
+  position: u8,
+  left: Early,
+  scale: Length,
+  columns: Width,
+) {
+  var app = app_for(generated.snapshot())
+  app.select(position % app.snapshot().waiting.size)
+  if selection is :gap { app.toggle_gaps() }
+  if selection is :trial { app.try_cut(:time) }
+  (place, look) = match selection {
+    :job => (app.forecast().waiting[app.selected], selected_look)
+    :gap => (app.gap_list?.slot, selected_look)
+    :trial => (app.trial?.slot, trial_look)
+  }
+
+  axis = MachineAxis.new(app.snapshot().machine_count, 1)
+  picture = picture_of(app, TimeAxis { left, scale, columns }, axis)
+  drawn = List.filled_by(columns, column => picture.block_at(0, column))
+  expect drawn.any(cell => cell is some(block) and picture.blocks[block].look == look)
+    == (place is some(slot) and slot.start < left + scale * columns and left < slot.end)
 }
