@@ -83,7 +83,7 @@ fn Picture.add_job(edit self, slots: [Slot], label: Str, look: Look) {
 // A selection covers every row that it has a machine in, and is at least a column wide.
 fn Picture.add_selection(edit self, slot: Slot, label: Str, look: Look) {
   block = @new_block(label, look)
-  columns = @time.span(slot.start, slot.end, least_width: 1)
+  columns = @time.visible_span(slot.start, slot.end)
   @cover(slot.machines, columns, (edit cell, _) => { cell.selection = block })
 }
 

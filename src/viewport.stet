@@ -34,11 +34,20 @@ pub fn Viewport.axis(self, now: Minute, columns: Size) -> TimeAxis {
 // Returns the column whose left edge is nearest to this minute. It may be off the chart.
 pub fn TimeAxis.column(self, minute: Int) -> Int { (minute - @left + @scale / 2).floor_div(@scale) }
 
-// Returns the columns on the chart from `start` until `end`, of which there are at least
-// `least_width` if none is off the chart.
-pub fn TimeAxis.span(self, start: Int, end: Int, least_width: Int = 0) -> (Size, Size) {
-  first = @column(start)
-  (first.clamp(0, @columns), max(@column(end), first + least_width).clamp(0, @columns))
+// Returns the columns on the chart from `start` until `end`.
+pub fn TimeAxis.span(self, start: Int, end: Int) -> (Size, Size) {
+  (@column(start).clamp(0, @columns), @column(end).clamp(0, @columns))
+}
+
+// This is like `span`, but has at least one column if any of those minutes is on the chart.
+pub fn TimeAxis.visible_span(self, start: Int, end: Int) -> (Size, Size) {
+  require start < end, @columns >= 1
+  claim (result.0 < result.1) == (@left < end and start < @left + @scale * @columns)
+  claim result.1 <= @columns
+
+  if end <= @left or @left + @scale * @columns <= start { return (0, 0) }
+  (first, last) = @span(start, end)
+  (min(first, @columns - 1), min(max(last, first + 1), @columns))
 }
 
 // Returns the round minutes to label, at least `spacing` columns apart. They're round on a clock
@@ -75,5 +84,5 @@ expect Viewport.reaching(end_of_time, 70).zoomed(1).scale() == 10_080
 expect Viewport { zoom: 3 }.panned(-10, -7).offset == -7
 expect TimeAxis { left: 5, scale: 10, columns: 30 }.ticks(10, 330) == [30, 150, 270]
 expect TimeAxis { left: 0, scale: 10, columns: 30 }.span(-50, 26) == (0, 3)
-expect TimeAxis { left: 0, scale: 10, columns: 30 }.span(21, 22, least_width: 1) == (2, 3)
+expect TimeAxis { left: 0, scale: 10, columns: 30 }.visible_span(21, 22) == (2, 3)
 expect MachineAxis.new(10, 4).rows == 4 and MachineAxis.new(10, 4).machines(3) == (9, 10)
