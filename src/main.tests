@@ -362,3 +362,37 @@ test "--print warns of just what the screen would, for the snapshot and for each
 
   expect Stderr.bytes.utf8() == expected.map(line => "{line}\n").join("")
 }
+
+const summing_up = `
+  "machines": 2,
+  "waiting": [{"id": "7_sum", "user": "bo", "machines": 1, "limit": "1h", "after": ["7_*"]},
+              {"id": "7_1", "user": "bo", "machines": 1, "limit": "1h"},
+              {"id": "7_2", "user": "bo", "machines": 1, "limit": "2h"},
+              {"id": "a", "user": "ann", "machines": 1, "limit": "1h"}]
+  `
+
+test "a job that's after its own array follows the rest of it" {
+  run_as_written()
+  expected = """
+    7_1 | 1 × 1h | now | now | machines are free
+    7_2 | 1 × 2h | now | now | machines are free
+    7_sum | 1 × 1h | 11:00 | 11:00 | after 7_2
+    """
+  expect print_for("bo", summing_up) == (0, expected + "\n")
+}
+
+test "such a job takes nobody's forecast away, even if it's held" {
+  run_as_written()
+  fields = summing_up.replace(`["7_*"]`, each(`["7_*"]`, `["7_*"], "held": true`))
+  expect print_for("ann", fields) == (0, "a | 1 × 1h | 10:00 | 10:00 | behind 7_1\n")
+}
+
+test "a job that names its own id, or two that are each after their array, are still a circle" {
+  run_as_written()
+  fields = each(
+    summing_up.replace(`["7_*"]`, `["7_*", "7_sum"]`),
+    summing_up.replace(`"7_1",`, `"7_1", "after": ["7_*"],`),
+  )
+  expect print_for("ann", fields) == (1, "")
+  expect Log.lines.size == 1 and Log.lines[0].contains("is in a circle")
+}
