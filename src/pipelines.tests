@@ -31,7 +31,13 @@ test "a job goes behind those that it follows, and no further" {
 test "a circle is refused, by the id of a job that's in it" {
   expect problem_with([("c", ["b"]), ("a", []), ("b", ["c"]), ("d", [])]) == circle_through("c")
   expect problem_with([("outside", ["a"]), ("a", ["a"])]) == circle_through("a")
-  expect problem_with([("sum", ["7_*"]), ("7_2", ["7_*"])]) == circle_through("7_2")
+  expect problem_with([("sum", ["7_*"]), ("7_2", ["7_*", "7_2"])]) == circle_through("7_2")
+}
+
+test "an entry that ends in * stands for all that match but the job that has it" {
+  expect order_of([("sum", ["7_*"]), ("7_2", ["7_*"])]) == ["7_2", "sum"]
+  expect order_of([("all", ["*", "a*", "*"]), ("b", [])]) == ["b", "all"]
+  expect order_of([("7_*", ["7_*"]), ("7_1", [])]) == ["7_1", "7_*"]
 }
 
 // These begin with each other, and some look like entries or have characters of several bytes.
@@ -40,7 +46,8 @@ const entries: List<Text> = ids + ["7_1*", "70*", "é*", "7*1", "a*", "gone", "g
 
 fn plainly_follows(job: Listed, other: Listed) -> Bool {
   job.1.any(entry => {
-    entry == other.0 or (entry.strip_suffix("*") is some(prefix) and other.0.starts_with(prefix))
+    prefix = entry.strip_suffix("*") else return entry == other.0
+    other.0.starts_with(prefix) and other.0 != job.0
   })
 }
 
