@@ -1,10 +1,10 @@
 # Notes
 
 ## Open questions
-None.
+- Is a job whose id is `7_*`, and that's after `7_*`, naming its own whole id? I took it that an entry that ends in `*` never stands for the job that has it, so that snapshot is accepted.
 
 The owner has settled these five.
-- Any entry of `after` that ends in `*` stands for the ids that begin with the rest of it, so `7*` covers both 7_1 and 70_1. A `*` anywhere else is just a character.
+- Any entry of `after` that ends in `*` stands for the other jobs whose ids begin with the rest of it, so `7*` covers both 7_1 and 70_1. A `*` anywhere else is just a character.
 - The warning that a start may slip is only for a wait that goes back to the doubtful job. It isn't given to a job that needs that job's machines, or follows it, but is waiting for something later. Nor is it given for an offer or a gap.
 - A job that waits for an extended repair is explained by the closure's last window, so until that begins it reads "can't fit in before" that window.
 - An offer may take the machines of a "due" job behind mine. Only a new snapshot can say that it started.
@@ -38,7 +38,7 @@ The owner has said that these three choices stand for now.
 ## Other rules
 - Times are whole minutes, rounded the way that leaves less room. So "now" is the next whole minute. Time stops at the last minute of the year 9999, and any later time counts as that one, so maintenance that ends then never ends.
 - The forecast starts from the snapshot's time. Gaps and offers start from the current time, so none relies on time that has passed. So where the forecast for a smaller request would be a minute that has passed, the offer is the first room from now on.
-- The queue is made by taking, again and again, the first listed job that follows no waiting job still to be taken. If jobs follow each other in a circle, or one follows itself, the snapshot is refused, with the word "circle" and the id of a job in the circle. That goes for held jobs too.
+- The queue is made by taking, again and again, the first listed job that follows no waiting job still to be taken. If jobs follow each other in a circle, or one names its own whole id, the snapshot is refused, with the word "circle" and the id of a job in the circle. That goes for held jobs too.
 - A held job shows "held" for both starts, and so does any job that follows it, directly or in a chain. Otherwise, a job that follows one that never starts shows "never". None of these takes machines or has offers, and `s` and `f` do nothing for it.
 - A job's machines needn't be neighbors. It gets those that were busy most recently, and then those that are needed soonest, and isn't moved to others to make room for a later job.
 - By typical run times, a job still needs room for its whole limit before it can start, since a scheduler can't know that it will end early. The typical start is usually the earlier one, but needn't be.

@@ -89,11 +89,11 @@ A waiting job can also have any of these.
 
 | Field | What it says |
 |-|-|
-| `after` | The ids of running or waiting jobs that must all end first. Any entry that ends in `*` stands for every job whose id begins with the rest of it, so `7_*` covers 7_1, and `7*` covers 70_1 too. An entry that matches no job counts as finished, so a misspelled id gives a start that's too early. Jobs are supposed to succeed |
+| `after` | The ids of running or waiting jobs that must all end first. Any entry that ends in `*` stands for every other job whose id begins with the rest of it, so `7_*` covers 7_1, and `7*` covers 70_1 too. It never stands for the job that has it, so 7_sum can be after `7_*`. An entry that matches no job counts as finished, so a misspelled id gives a start that's too early. Jobs are supposed to succeed |
 | `not_before` | A time, which is rounded up to a whole minute. One that has passed has no effect |
 | `held` | `true` or `false` |
 
-A job is ready once its `not_before` has come and the jobs that it follows have ended, and gets the first room from then on. A held job shows "held" for its starts, and so does any job that follows it, directly or in a chain. Otherwise, one that follows a job that never starts shows "never". If jobs follow each other in a circle, the snapshot is refused.
+A job is ready once its `not_before` has come and the jobs that it follows have ended, and gets the first room from then on. A held job shows "held" for its starts, and so does any job that follows it, directly or in a chain. Otherwise, one that follows a job that never starts shows "never". If jobs follow each other in a circle, or one names its own whole id, the snapshot is refused.
 
 ## What's proved, and what's tested
 

@@ -89,11 +89,10 @@ test "a job that follows an array waits for the last of it, and in a tie names a
     == ["7_2 now now machines are free", "70_1 now now machines are free", row]
 }
 
-test "a job that's after its own array is in a circle" {
+test "a job that's after its own array follows the others, and is still followed as one of it" {
   fields = array("1h").replace(`"7_2",`, `"7_2", "after": ["7_*"],`)
-  expect on_friday(fields) fails snapshot.Invalid {
-    message: "job 7_2 is in a circle, and would have to follow itself",
-  }
+  expect rows_after(on_friday(fields))
+    == ["7_2 12:00 12:00 after 7_1", "70_1 now now fits a gap", "sum 13:00 13:00 after 7_2"]
 }
 
 test "the id of the job that's followed keeps its end" {

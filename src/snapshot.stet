@@ -25,7 +25,7 @@ pub data RunningJob {
 // Returns how long ago the job's limit ran out, if that's at least a minute.
 pub fn RunningJob.overdue_by(self, now: Minute) -> Minutes? { Minutes.of(now - @started - @limit) }
 
-// A job belongs to each of its `groups`, and follows all that belong to those in `after`.
+// A job belongs to each of its `groups`, and follows the others that belong to those in `after`.
 pub data WaitingJob {
   label: Label,
   request: Request,
@@ -115,7 +115,7 @@ pub fn Snapshot.parse(bytes: [u8]) -> Snapshot {
 
   snapshot.check_ids()
   snapshot.check_machines()
-  snapshot.waiting = pipelines.in_queue_order(snapshot.waiting) catch circle {
+  snapshot.waiting = pipelines.in_queue_order(snapshot.waiting, groups) catch circle {
     fail invalid("job {circle.id}", "is in a circle, and would have to follow itself")
   }
 
