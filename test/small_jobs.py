@@ -2,6 +2,7 @@
 """Times the built program on clusters that are full of small jobs, with 10,000 more waiting."""
 import json
 import os
+import random
 import subprocess
 import time
 from datetime import datetime, timedelta
@@ -64,3 +65,37 @@ def one_each(machines, limit):
 lines = check("alike", 6_000, one_each(6_000, "7d"), [dict(machines=1, limit="7d")] * QUEUE_LENGTH)
 assert lines[-1] == "w10000\t1 × 7d\tJan 20 23:39\tJan 20 23:39\tbehind w4000"
 check("alike", 20_000, one_each(20_000, "14d"), [dict(machines=1, limit="14d")] * QUEUE_LENGTH)
+
+rng = random.Random(1)
+
+
+def times(longest):
+    limit = rng.randint(longest // 10, longest)
+    return dict(limit=f"{limit}m", typical=f"{rng.randint(1, limit)}m")
+
+
+def scattered(machines, longest):
+    """Each job has up to four machines, from anywhere in the cluster. Some are overdue."""
+    idle = rng.sample(range(1, machines + 1), machines)
+    while idle:
+        on = [idle.pop() for _ in range(min(rng.randint(1, 4), len(idle)))]
+        started = at(-rng.randint(0, longest // 5))
+        yield dict(id=f"r{on[0]}", on=",".join(map(str, on)), started=started, **times(longest))
+
+
+def repairs(machines, longest):
+    """One machine in ten has a window of its own, which may stop a job."""
+    for machine in rng.sample(range(1, machines + 1), machines // 10):
+        start = rng.randint(-60, 2 * longest)
+        yield dict(on=f"{machine}", start=at(start), end=at(start + rng.randint(60, 600)))
+
+
+for machines, longest in [(6_000, 7 * 1440), (20_000, 14 * 1440)]:
+    for name, widths, windows in [
+        ("narrow", range(1, 9), []),
+        ("mixed", [1, 1, 2, 4, 8, 16, 64, 256] * 20 + [1024, machines // 2], []),
+        ("wide", range(machines // 2, machines), []),
+        ("narrow, with repairs", range(1, 9), list(repairs(machines, longest))),
+    ]:
+        waiting = [dict(machines=rng.choice(widths), **times(longest)) for _ in range(QUEUE_LENGTH)]
+        check(name, machines, list(scattered(machines, longest)), waiting, windows)
