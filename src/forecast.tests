@@ -146,6 +146,23 @@ test "the jobs behind mine make no difference to my start" (generated: Generated
   }
 }
 
+test "the room for a job gives it the same machines, and has the same gaps, as if it were last" (
+  generated: Generated,
+  basis: Basis,
+) {
+  snapshot = generated.snapshot()
+  forecast = Forecast.of(snapshot, basis)
+  for position, job in snapshot.waiting {
+    room = forecast.room_for(position)
+    found = room.earliest(job.request, forecast.ready[position].first_minute())
+    expect found?.machines.list() == forecast.waiting[position]?.machines.list()
+
+    left =
+      Forecast.of(Snapshot { ..snapshot, waiting: snapshot.waiting[..position] }, basis).vacancy
+    expect room.gaps(snapshot.machine_count) == left.gaps(snapshot.machine_count)
+  }
+}
+
 test "the jobs that show held make no difference to any other job" (
   generated: Generated,
   basis: Basis,

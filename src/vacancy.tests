@@ -109,3 +109,74 @@ test "a request that's ready partway through a gap has just the rest of it" {
   expect vacancy.earliest(request, ready: 16)?.start == 40
   expect vacancy.earliest(request, ready: end_of_time) is none
 }
+
+// Nothing is busy from this minute on.
+const quiet = 40
+
+// Five machines, with a flag for each minute that says whether it's free.
+type Grid { free: List<List<Bool>> }
+
+// Each item is a start, a length and a bit for each machine. They may overlap.
+type Busy = [(Small, Small, u8); 8]
+
+fn vacancy_and_grid(busy: Busy, now: Small) -> (Vacancy, Grid) {
+  slots = busy.map(((start, length, bits)) => {
+    slot(start * 2, start * 2 + length, BitSet.of_words([u64(bits % 32)]).list())
+  })
+
+  free = List.filled_by(5, machine => List.filled_by(quiet + 1, minute => {
+    minute >= now
+      and not slots.any(used => used.start <= minute < used.end and used.machines.has(machine))
+  }))
+
+  (with_busy(5, slots).since(now), Grid { free })
+}
+
+fn Grid.free_since(self, machine: Size, minute: Size) -> Int {
+  (@free[machine][..minute].find_last_where(is_free => not is_free) else -1) + 1
+}
+
+fn Grid.free_until(self, machine: Size, minute: Size) -> Int {
+  minute + (@free[machine][minute..].find(false) else end_of_time - minute)
+}
+
+fn Grid.machines_for(self, start: Size, limit: Int) -> List<Size> {
+  List
+    .filled_by(5, machine => Size(machine))
+    .filter(machine => @free_until(machine, start) >= start + limit)
+}
+
+test "a job gets the machines that were busy most recently, then those needed soonest, then the lowest" (
+  busy: Busy,
+  now: Small,
+  ready: Small,
+  limit: Small,
+) {
+  (vacancy, grid) = vacancy_and_grid(busy, now)
+  for wanted in 1..=5 {
+    var start: Size = ready
+    while grid.machines_for(start, limit + 1).size < wanted { start += 1 }
+    best = grid.machines_for(start, limit + 1)
+      .sorted_by(machine => (-grid.free_since(machine, start), grid.free_until(machine, start)))
+    found = vacancy.earliest(Request { machines: wanted, limit: limit + 1 }, ready)
+    expect found?.start == start and found?.machines.list() == best[..wanted].sorted()
+  }
+}
+
+test "the gaps are the largest requests at each minute that no earlier gap would hold" (
+  busy: Busy,
+  now: Small,
+) {
+  (vacancy, grid) = vacancy_and_grid(busy, now)
+  var expected = List<Gap>()
+  for start in now..=quiet {
+    ends = List.filled_by(5, machine => grid.free_until(machine, start)).sorted()
+    for index, end in ends {
+      if end == start { continue }
+      next = gap(start, 5 - index, end - start)
+      if not expected.any(other => next.request.is_within(other.request)) { expected.push(next) }
+    }
+  }
+
+  expect vacancy.gaps(5) == expected
+}
