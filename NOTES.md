@@ -63,7 +63,7 @@ The owner has said that these three choices stand for now.
 - The file is reread every 2 seconds. There's a warning if it can't be used, or if its time is more than 5 minutes from the clock's. If it can't be used at the start, the program exits with 1.
 - On a screen of at least 60 by 20, warnings never hide the queue. A bad file's warning takes at most three rows, and quotes just the start of the length, or of the item in a list of machines, that's wrong.
 - A snapshot is refused if it has an unknown field, repeats an id, has two running jobs on a machine, has a job that started after it was taken, has a time before 1970 (even as a `not_before`), or has more than 1,000,000 machines.
-- A cell of the chart is drawn as free unless at least half of its machines are busy. Otherwise it shows maintenance if at least as many of them are closed as have jobs, and else the job that has most of them. Maintenance is labeled by the window that closes most of them, and windows that have the same name are drawn as one.
+- A cell of the chart is drawn as free unless at least half of its machines are busy. Otherwise it shows maintenance if at least as many of them are closed as have jobs, and else the job that has most of them. Windows that have the same name are drawn as one, and a cell is labeled by the one that closes most of its machines.
 - The selection is drawn over the chart, however small it is, just when it has a minute within the chart's times. The chart goes up to a week for each column to reach it, so at 80 columns it has to be moved to see a start that's more than about 17 months off.
 - `--print` shortens nothing, and gives `?` for a control character in any id, including one in a reason, where the table may draw a tab as spaces. With `--replay`, it prints for the very moment when the snapshot was taken.
 - A job with no `user` has an empty one, so `--print ""` gives those jobs.

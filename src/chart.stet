@@ -36,15 +36,21 @@ fn solid(shades: [u8], index: Size) -> Look {
 
 data Block { label: Text, look: Look }
 
-// How many of a cell's machines some blocks have. `block` has the most, and that's its `share`.
-data Tally { total: Int = 0, block: Size? = none, share: Int = 0 }
+// The block that has the most of a cell's machines, and how many that is.
+data Largest { block: Size? = none, share: Int = 0 }
 
-fn Tally.add(edit self, block: Size, count: Int) {
-  @total += count
+fn Largest.consider(edit self, block: Size, count: Int) {
   if count > @share { (@block, @share) = (block, count) }
 }
 
-data Cell { closed: Tally = Tally {}, jobs: Tally = Tally {}, selection: Size? = none }
+// `closed` and `with_jobs` are numbers of machines.
+data Cell {
+  closed: Int = 0,
+  with_jobs: Int = 0,
+  closure: Largest = Largest {},
+  job: Largest = Largest {},
+  selection: Size? = none,
+}
 
 type Picture { time: TimeAxis, machines: MachineAxis, blocks: List<Block>, cells: List<List<Cell>> }
 
@@ -59,62 +65,56 @@ fn Picture.new_block(edit self, label: Str, look: Look) -> Size {
 }
 
 // Marks each cell in these columns that has any of these machines, and says how many it has.
-fn Picture.cover(edit self, machines: BitSet, columns: (Size, Size), mark: fn(edit Cell, Int)) {
-  (left, right) = columns
-  if left >= right { return }
-
+fn Picture.mark(edit self, machines: BitSet, left: Size, right: Size, change: fn(edit Cell, Int)) {
   for row in 0..@machines.rows {
     (first, end) = @machines.machines(row)
     count = machines.count_in(first, end)
     if count == 0 { continue }
 
-    for edit cell in @cells[row][left..right] { mark(edit cell, count) }
+    for edit cell in @cells[row][left..right] { change(edit cell, count) }
+  }
+}
+
+// Marks each cell that these slots cover, just once. They may overlap, so their machines are
+// counted together, which is only done again at a column where one begins or ends.
+fn Picture.cover(edit self, slots: [Slot], change: fn(edit Cell, Int)) {
+  spans = slots.map(slot => @time.span(slot.start, slot.end))
+  var edges = spans.map(span => span.0) + spans.map(span => span.1)
+  edges.sort()
+  edges.dedup()
+  for next in 1..edges.size {
+    var machines = BitSet.new()
+    for index, (left, right) in spans {
+      if left < edges[next] <= right { machines.add_all(slots[index].machines) }
+    }
+
+    @mark(machines, edges[next - 1], edges[next], change)
   }
 }
 
 fn Picture.add_job(edit self, slots: [Slot], label: Str, look: Look) {
   block = @new_block(label, look)
-  for slot in slots {
-    columns = @time.span(slot.start, slot.end)
-    @cover(slot.machines, columns, (edit cell, count) => cell.jobs.add(block, count))
+  @cover(slots, (edit cell, count) => {
+    cell.with_jobs += count
+    cell.job.consider(block, count)
+  })
+}
+
+// Windows that have the same name are drawn as one.
+fn Picture.add_maintenance(edit self, windows: [Maintenance]) {
+  @cover(windows.map(window => window.slot), (edit cell, count) => { cell.closed = count })
+  for name, named in windows.group_by(window => window.name) {
+    block = @new_block(name, maintenance_look)
+    slots = named.map(window => window.slot)
+    @cover(slots, (edit cell, count) => cell.closure.consider(block, count))
   }
 }
 
 // A selection covers every row that it has a machine in, and is at least a column wide.
 fn Picture.add_selection(edit self, slot: Slot, label: Str, look: Look) {
   block = @new_block(label, look)
-  columns = @time.visible_span(slot.start, slot.end)
-  @cover(slot.machines, columns, (edit cell, _) => { cell.selection = block })
-}
-
-// Windows that have the same name are drawn as one. They may overlap, so their machines are counted
-// together, which is only done again at a column where one begins or ends.
-fn Picture.add_maintenance(edit self, windows: [Maintenance]) {
-  var blocks = Map<Text, Size>()
-  for window in windows {
-    block = blocks.get(window.name) else @new_block(window.name, maintenance_look)
-    blocks[window.name] = block
-    columns = @time.span(window.slot.start, window.slot.end)
-    @cover(window.slot.machines, columns, (edit cell, count) => cell.closed.add(block, count))
-  }
-
-  spans = windows.map(window => @time.span(window.slot.start, window.slot.end))
-  var counts = List.filled(@machines.rows, 0)
-  for column in 0..@time.columns {
-    if spans.any(((left, right)) => left == column or right == column) {
-      var closed = BitSet.new()
-      for index, (left, right) in spans {
-        if left <= column < right { closed.add_all(windows[index].slot.machines) }
-      }
-
-      for row in 0..@machines.rows {
-        (first, end) = @machines.machines(row)
-        counts[row] = closed.count_in(first, end)
-      }
-    }
-
-    for row, count in counts { @cells[row][column].closed.total = count }
-  }
+  (left, right) = @time.visible_span(slot.start, slot.end)
+  @mark(slot.machines, left, right, (edit cell, _) => { cell.selection = block })
 }
 
 // Returns none for a cell that's drawn as free.
@@ -122,8 +122,8 @@ fn Picture.block_at(self, row: Size, column: Size) -> Size? {
   (first, end) = @machines.machines(row)
   cell = @cells[row][column]
   if cell.selection is not none { return cell.selection }
-  if (cell.closed.total + cell.jobs.total) * 2 < end - first { return none }
-  if cell.closed.total >= cell.jobs.total { cell.closed.block } else { cell.jobs.block }
+  if (cell.closed + cell.with_jobs) * 2 < end - first { return none }
+  if cell.closed >= cell.with_jobs { cell.closure.block } else { cell.job.block }
 }
 
 fn Picture.draw_row(self, edit frame: Frame, row: Size, x: Int, y: Int) {
