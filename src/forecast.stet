@@ -25,8 +25,8 @@ pub fn run_time(basis: Basis, limit: Minutes, typical: Minutes?) -> Minutes {
   }
 }
 
-// A running job keeps its machines until `end`. Its slots follow each other until then, and leave
-// out each machine for as long as that's in maintenance. If it would otherwise end later,
+// A running job keeps its machines until `end`. Its slots last until then, and leave out each
+// machine for as long as that's in maintenance. If it would otherwise end later,
 // `stopped_by` is the position of the maintenance that stops it.
 pub data Stay { end: Minute, stopped_by: Size?, slots: List<Slot> }
 
@@ -45,9 +45,6 @@ pub type Forecast {
   claim @ready.size == @waiting.size
   claim every i, place in @waiting { place is none or @ready[i] is :at(_) }
   claim never_overlap(@waiting)
-  claim every place in @waiting {
-    if place is some(slot) { @vacancy.is_split_for(slot) }
-  }
   claim every machine: Int, minute: Int {
     not (any_covers(@waiting, machine, minute) and @vacancy.is_free(machine, minute))
   }

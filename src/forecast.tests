@@ -92,7 +92,8 @@ test "the forecast agrees with a grid that's filled minute by minute" (
     expect stay.end == end
     for minute in 0..grid_minutes {
       held = stay.slots.filter(slot => slot.start <= minute < slot.end)
-      expect held.flat_map(slot => slot.machines.list()) == job.machines.list().filter(machine => {
+      machines = held.flat_map(slot => slot.machines.list()).sorted()
+      expect machines == job.machines.list().filter(machine => {
         snapshot.start <= minute < end and grid.is_clear(machine, minute, minute + 1)
       })
     }

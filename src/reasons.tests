@@ -64,7 +64,9 @@ test "a job never waits for one that's behind it, or that's on other machines" (
     slot = place else continue
     cause = match why {
       :maintenance(index) => snapshot.maintenance[index].slot
-      :running(index) => forecast.running[index].slots.last() else panic("that job never runs")
+      :running(index) => forecast.running[index].slots.first_where(
+        part => part.machines.has_any(slot.machines)
+      ) else panic("that job never has those machines")
       :ahead(index) => forecast.waiting[index] else panic("that job never starts")
       :held | :after(_) | :after_running(_) | :deferred(_) => panic("it only waits for room")
       :ready | :too_large | :endless_maintenance(_) | :out_of_time => continue

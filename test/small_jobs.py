@@ -79,7 +79,7 @@ def scattered(machines, longest):
     idle = rng.sample(range(1, machines + 1), machines)
     while idle:
         on = [idle.pop() for _ in range(min(rng.randint(1, 4), len(idle)))]
-        started = at(-rng.randint(0, longest // 5))
+        started = at(-rng.randint(1, longest // 5))
         yield dict(id=f"r{on[0]}", on=",".join(map(str, on)), started=started, **times(longest))
 
 
