@@ -4,6 +4,7 @@ import ./counting
 import ./forecast { Forecast }
 import ./minutes { Minute, Minutes, end_of_time }
 import ./pipelines { Group }
+import ./probe { Probe }
 import ./readiness { Readiness }
 import ./snapshot { RunningJob, Snapshot, WaitingJob }
 import ./vacancy { Slot }
@@ -23,27 +24,60 @@ pub type Reason =
   | ahead(Size)
 
 pub fn reason(snapshot: Snapshot, forecast: Forecast, position: Size) -> Reason {
-  reason_given(snapshot, forecast, first_to_end(snapshot, forecast, position), position)
+  start = forecast.waiting[position]?.start
+  endings = Endings.of(snapshot, forecast, position, end => end == start)
+  reason_given(snapshot, forecast, endings, position)
 }
 
 // Gives the same as `reason` for each position, but indexes the queue only once.
 pub fn reasons_at(snapshot: Snapshot, forecast: Forecast, positions: [Size]) -> List<Reason> {
-  firsts = first_to_end(snapshot, forecast, positions.max() else return [])
-  positions.map(position => reason_given(snapshot, forecast, firsts, position))
+  endings = Endings.of(snapshot, forecast, positions.max() else return [], _ => true)
+  positions.map(position => reason_given(snapshot, forecast, endings, position))
 }
 
-// For a group and an end, the first job in the queue that has both. It saves searching the queue
-// at each link of a chain.
-type FirstToEnd = Map<(Group, Readiness), Size>
+// Positions in one of the snapshot's lists, in order.
+type ByEnd = Map<Minute, List<Size>>
 
-// This covers the job at this position, and all that are ahead of it.
-fn first_to_end(snapshot: Snapshot, forecast: Forecast, position: Size) -> FirstToEnd {
-  var firsts: FirstToEnd = Map()
-  for index, job in reverse snapshot.waiting[..position] {
-    for group in job.groups { firsts[(group, forecast.end_of(index))] = index }
+// What ends when, which saves searching the snapshot at each link of a chain. For a group and an
+// end, `first_of_group` has the first job in the queue that has both.
+type Endings {
+  maintenance: ByEnd = Map(),
+  running: ByEnd = Map(),
+  waiting: ByEnd = Map(),
+  first_of_group: Map<(Group, Readiness), Size> = Map(),
+}
+
+// This covers the job at this position and all that are ahead of it, if they start at a minute
+// that's wanted, or have no start.
+fn Endings.of(
+  snapshot: Snapshot,
+  forecast: Forecast,
+  position: Size,
+  is_wanted: fn(Minute) -> Bool,
+) -> Endings {
+  var endings = Endings {}
+  for index, window in snapshot.maintenance {
+    end = window.slot.end
+    if is_wanted(end) { endings.maintenance.get_or_insert(end, []).push(index) }
   }
 
-  firsts
+  for index, stay in forecast.running {
+    if is_wanted(stay.end) { endings.running.get_or_insert(stay.end, []).push(index) }
+  }
+
+  for index, job in snapshot.waiting[..position] {
+    ending = forecast.end_of(index)
+    if ending is :at(end) {
+      if not is_wanted(end) { continue }
+      endings.waiting.get_or_insert(end, []).push(index)
+    }
+
+    for group in job.groups {
+      _ = endings.first_of_group.get_or_insert((group, ending), index)
+    }
+  }
+
+  endings
 }
 
 // A job starts as soon as it can. So unless it has only just become ready, something leaves one of
@@ -51,12 +85,12 @@ fn first_to_end(snapshot: Snapshot, forecast: Forecast, position: Size) -> First
 fn reason_given(
   snapshot: Snapshot,
   forecast: Forecast,
-  firsts: FirstToEnd,
+  endings: Endings,
   position: Size,
 ) -> Reason {
   if snapshot.waiting[position].is_held { return :held }
   :at(ready) = forecast.ready[position] else {
-    return last_followed(snapshot, forecast, firsts, position)
+    return last_followed(snapshot, forecast, endings, position)
       else panic("it follows a job with no start")
   }
 
@@ -69,46 +103,56 @@ fn reason_given(
 
   if slot.start == snapshot.start { return :ready }
   if slot.start == ready {
-    return last_followed(snapshot, forecast, firsts, position) else :deferred(ready)
+    return last_followed(snapshot, forecast, endings, position) else :deferred(ready)
   }
 
-  window = snapshot.maintenance.find_where(window => makes_way(window.slot, slot))
-  if window is some(index) { return :maintenance(index) }
-
-  running = forecast.running.find_where(stay => stay.slots.any(other => makes_way(other, slot)))
-  if running is some(index) {
-    doubtful = doubtful_job(snapshot, forecast, (end, job) => {
-      end == slot.start and job.machines.has_any(slot.machines)
-    })
-
-    return :running(doubtful else index)
+  probe = Probe.of(slot.machines)
+  for index in endings.maintenance.get(slot.start) else [] {
+    if probe.meets(snapshot.maintenance[index].slot.machines) { return :maintenance(index) }
   }
 
-  ahead = forecast.waiting[..position].find_where(
-    place => place is some(other) and makes_way(other, slot)
-  )
-  :ahead(ahead else panic("a job only waits for something that's in its way"))
+  running = endings.awaited(snapshot, forecast, slot.start, job => probe.meets(job.machines))
+  if running is some(index) { return :running(index) }
+
+  for index in endings.waiting.get(slot.start) else [] {
+    if forecast.waiting[index] is some(other) and index < position and probe.meets(other.machines) {
+      return :ahead(index)
+    }
+  }
+
+  panic("a job only waits for something that's in its way")
 }
 
 // Of the jobs that this one follows, returns one that decides when it's ready, if any does.
 fn last_followed(
   snapshot: Snapshot,
   forecast: Forecast,
-  firsts: FirstToEnd,
+  endings: Endings,
   position: Size,
 ) -> Reason? {
   (job, ready) = (snapshot.waiting[position], forecast.ready[position])
-  for index, stay in forecast.running {
-    if ready == :at(stay.end) and job.follows(snapshot.running[index].groups) {
-      doubtful = doubtful_job(snapshot, forecast, (end, other) => {
-        end == stay.end and job.follows(other.groups)
-      })
-
-      return :after_running(doubtful else index)
-    }
+  if ready is :at(end)
+      and endings.awaited(snapshot, forecast, end, other => job.follows(other.groups))
+        is some(index) {
+    return :after_running(index)
   }
 
-  :after(try job.after.filter_map(group => firsts.get((group, ready))).min())
+  :after(try job.after.filter_map(group => endings.first_of_group.get((group, ready))).min())
+}
+
+// Returns the first running job that ends at this minute and is being waited for, but prefers one
+// whose end is in doubt.
+fn Endings.awaited(
+  self,
+  snapshot: Snapshot,
+  forecast: Forecast,
+  end: Minute,
+  is_awaited: fn(RunningJob) -> Bool,
+) -> Size? {
+  ending = try @running.get(end)
+  ending.first_where(index => {
+    doubt_about(snapshot, forecast, index) is not none and is_awaited(snapshot.running[index])
+  }) else ending.first_where(index => is_awaited(snapshot.running[index]))
 }
 
 // Returns how many machines have no maintenance that never ends.
@@ -121,16 +165,12 @@ fn machines_left(snapshot: Snapshot) -> Int {
   snapshot.machine_count - counting.count(lost)
 }
 
-fn makes_way(first: Slot, next: Slot) -> Bool {
-  first.end == next.start and first.machines.has_any(next.machines)
-}
-
 // Follows the jobs that wait for each other back to the one at the front of that chain, and returns
 // its position.
 pub fn head_of_chain(snapshot: Snapshot, forecast: Forecast, position: Size) -> Size {
-  firsts = first_to_end(snapshot, forecast, position)
+  endings = Endings.of(snapshot, forecast, position, _ => true)
   var head = position
-  while reason_given(snapshot, forecast, firsts, head) is :ahead(other) | :after(other) {
+  while reason_given(snapshot, forecast, endings, head) is :ahead(other) | :after(other) {
     head = other
   }
 
@@ -153,22 +193,6 @@ pub fn doubtful_job_named(snapshot: Snapshot, forecast: Forecast, why: Reason) -
   if doubt_about(snapshot, forecast, index) is none { none } else { index }
 }
 
-// Returns the first running job whose end is in doubt, and is being waited for.
-fn doubtful_job(
-  snapshot: Snapshot,
-  forecast: Forecast,
-  is_awaited: fn(Minute, RunningJob) -> Bool,
-) -> Size? {
-  for index, job in snapshot.running {
-    if doubt_about(snapshot, forecast, index) is not none
-        and is_awaited(forecast.running[index].end, job) {
-      return index
-    }
-  }
-
-  none
-}
-
 // Returns a doubtful running job that this job's wait goes back to. A reason gives only one cause,
 // but any of those in a tie could delay the start, so this follows them all.
 pub fn doubtful_cause(snapshot: Snapshot, forecast: Forecast, position: Size) -> Size? {
@@ -181,7 +205,14 @@ pub fn doubtful_cause(snapshot: Snapshot, forecast: Forecast, position: Size) ->
     }
   }
 
-  doubtful_job(snapshot, forecast, (end, job) => needs.waits_for(end, job.machines, job.groups))
+  for index, job in snapshot.running {
+    if doubt_about(snapshot, forecast, index) is not none
+        and needs.waits_for(forecast.running[index].end, job.machines, job.groups) {
+      return index
+    }
+  }
+
+  none
 }
 
 // The machines that some jobs take, and the groups that they follow, by the minute when they start.
@@ -212,14 +243,14 @@ pub fn doubtful_causes_at(
     }
   }
 
-  firsts = first_to_end(snapshot, forecast, last)
+  endings = Endings.of(snapshot, forecast, last, _ => true)
   var causes = Map<Size, Size>(), named = Map<Size, Size>()
   for position, job in snapshot.waiting[..last + 1] {
     slot = forecast.waiting[position] else continue
     cause = ends.first_cause(job, slot) else continue
     ends.add(slot.end, slot.machines, job.groups, cause)
     causes[position] = cause
-    at_head = match reason_given(snapshot, forecast, firsts, position) {
+    at_head = match reason_given(snapshot, forecast, endings, position) {
       :ahead(other) | :after(other) => named.get(other)
       why => doubtful_job_named(snapshot, forecast, why)
     }
@@ -243,8 +274,9 @@ fn DoubtfulEnds.add(edit self, end: Minute, machines: BitSet, groups: [Group], c
 
 fn DoubtfulEnds.first_cause(self, job: WaitingJob, slot: Slot) -> Size? {
   var first = job.after.filter_map(group => @groups.get((slot.start, group))).min()
+  probe = Probe.of(slot.machines)
   for cause, machines in @machines.get(slot.start) else return first {
-    if cause <= (first else cause) and machines.has_any(slot.machines) { first = cause }
+    if cause <= (first else cause) and probe.meets(machines) { first = cause }
   }
 
   first
