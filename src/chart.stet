@@ -66,6 +66,8 @@ fn Picture.new_block(edit self, label: Str, look: Look) -> Size {
 
 // Marks each cell in these columns that has any of these machines, and says how many it has.
 fn Picture.mark(edit self, machines: BitSet, left: Size, right: Size, change: fn(edit Cell, Int)) {
+  if left >= right { return }
+
   for row in 0..@machines.rows {
     (first, end) = @machines.machines(row)
     count = machines.count_in(first, end)
@@ -79,6 +81,8 @@ fn Picture.mark(edit self, machines: BitSet, left: Size, right: Size, change: fn
 // counted together, which is only done again at a column where one begins or ends.
 fn Picture.cover(edit self, slots: [Slot], change: fn(edit Cell, Int)) {
   spans = slots.map(slot => @time.span(slot.start, slot.end))
+  if spans is [(left, right)] { return @mark(slots[0].machines, left, right, change) }
+
   var edges = spans.map(span => span.0) + spans.map(span => span.1)
   edges.sort()
   edges.dedup()
