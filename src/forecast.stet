@@ -4,6 +4,7 @@
 part following, independence, trials
 
 import bitset { BitSet }
+import sorted
 import ./advice { Advice }
 import ./counting { size_of }
 import ./minutes { Minute, Minutes, end_of_time }
@@ -45,6 +46,9 @@ pub type Forecast {
   claim @ready.size == @waiting.size
   claim every i, place in @waiting { place is none or @ready[i] is :at(_) }
   claim never_overlap(@waiting)
+  claim every place in @waiting {
+    if place is some(slot) { slot.start < slot.end }
+  }
   claim every machine: Int, minute: Int {
     not (any_covers(@waiting, machine, minute) and @vacancy.is_free(machine, minute))
   }
@@ -222,7 +226,8 @@ spec fn Stay.is_on_machines_of(self, job: RunningJob, snapshot: Snapshot) -> Boo
 }
 
 pub fn Forecast.of(snapshot: Snapshot, basis: Basis) -> Forecast {
-  claim never panics
+  // A SortedMap panics at 2^48 entries, which is where a List counts as out of memory.
+  claim never panics except [sorted.SortedMap.count_one_more]
   claim terminates
 
   // No machine has two jobs at once, and one that doesn't exist has none.

@@ -9,7 +9,9 @@ pub proof fn jobs_behind_make_no_difference(
   mine: Size,
 ) {
   require keeps_jobs(first, second, range_list(0, mine + 1))
-  claim identical(Forecast.of(first, basis).waiting[mine], Forecast.of(second, basis).waiting[mine])
+  claim if Forecast.of(first, basis) returns one and Forecast.of(second, basis) returns two {
+    identical(one.waiting[mine], two.waiting[mine])
+  }
 
   if Forecast.of(first, basis) returns one and Forecast.of(second, basis) returns two {
     same_start(first, second, first.running, second.running, basis)
@@ -88,7 +90,9 @@ pub proof fn typical_times_make_no_difference(first: Snapshot, second: Snapshot)
     identical(second.waiting[i], WaitingJob { ..job, typical: second.waiting[i].typical })
   }
 
-  claim identical(Forecast.of(first, :limits), Forecast.of(second, :limits))
+  claim if Forecast.of(first, :limits) returns one and Forecast.of(second, :limits) returns two {
+    identical(one, two)
+  }
 
   if Forecast.of(first, :limits) returns one and Forecast.of(second, :limits) returns two {
     size = first.waiting.size
@@ -110,8 +114,8 @@ pub proof fn splitting_makes_no_difference(first: Snapshot, second: Snapshot, ba
       == any window in second.maintenance { window.slot.covers(machine, minute) }
   }
 
-  claim every index in 0..first.running.size {
-    Forecast.of(first, basis).running[index].end == Forecast.of(second, basis).running[index].end
+  claim if Forecast.of(first, basis) returns one and Forecast.of(second, basis) returns two {
+    every index in 0..first.running.size { one.running[index].end == two.running[index].end }
   }
 
   claim every machine: Int, minute: Int {
@@ -130,7 +134,7 @@ spec fn started(snapshot: Snapshot, jobs: [RunningJob], basis: Basis) -> Forecas
 
   job = jobs.last() else return without_jobs(snapshot)
   before = try started(snapshot, jobs[..jobs.size - 1], basis)
-  closed = newly_closed(snapshot.maintenance, (try without_jobs(snapshot)).vacancy)
+  closed = try closed_by(snapshot.maintenance, (try without_jobs(snapshot)).vacancy)
   (end, stopped_by) = running_end(snapshot, closed, job, basis)
   before.with_running(Slot { start: snapshot.start, end, machines: job.machines }, stopped_by)
 }
@@ -156,6 +160,10 @@ spec fn played(
 
 fn without_jobs(snapshot: Snapshot) -> Forecast? {
   Forecast { running: [], waiting: [], ready: [], vacancy: in_service(snapshot) }
+}
+
+fn closed_by(windows: [Maintenance], service: Vacancy) -> List<BitSet>? {
+  newly_closed(windows, service)
 }
 
 fn Forecast.with_running(self, slot: Slot, stopped_by: Size?) -> Forecast? {
