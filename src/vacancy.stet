@@ -150,7 +150,8 @@ fn Vacancy.overlapping(self, slot: Slot) -> List<Slot> {
     }
   }
 
-  var parts = List<Slot>(), left = copy slot.machines
+  var parts = List<Slot>()
+  var left = copy slot.machines  // Those that may yet have an opening in the slot.
   if slot.start >= slot.end or left.is_empty() { return parts }
   probe = Probe.of(slot.machines)
   spec all = @openings.entries()
@@ -300,7 +301,6 @@ pub fn Vacancy.without(self, places: [Slot?]) -> Vacancy {
 
   var slots = List<read Slot>()
   for index, place in places {
-    invariant are_separate(slots)
     invariant every machine: Int, minute: Int {
       any_has(slots, machine, minute) == any_covers(places[..index], machine, minute)
     }
@@ -518,10 +518,6 @@ pub fn Vacancy.free_until(self, slot: Slot) -> BitSet {
   var machines = BitSet.new()
   if slot.end <= slot.start or slot.start == 0 { return machines }
   parts = @free_parts(Slot { ..slot, start: slot.start - 1, end: slot.start })
-  prove every part in parts, machine: Int {
-    if part.machines.has(machine) { part.covers(machine, slot.start - 1) }
-  }
-
   for index, part in parts {
     invariant every machine: Int {
       machines.has(machine) == any done in parts[..index] { done.covers(machine, slot.start - 1) }
@@ -588,6 +584,7 @@ fn Vacancy.first_start(self, request: Request, ready: Minute) -> Minute? {
     }
   }
 
+  // `missing` is how many more machines it needs than the usable openings have.
   var usable = Heap<Usable>(), missing = request.machines
   spec all = @openings.entries()
   spec var done = 0
@@ -595,7 +592,6 @@ fn Vacancy.first_start(self, request: Request, ready: Minute) -> Minute? {
   proof @openings.is_ascending_when_valid()
   for entry in @openings.iter() {
     invariant 0 <= done <= all.size and identical(_rest.entries(), all[done..])
-    invariant is_heap(usable.items(), ends_sooner)
     invariant missing > 0 and missing + width_until(usable.items(), 0) == request.machines
     invariant every i in done..all.size { latest <= max(all[i].value.slot.start, ready) }
     invariant every time: Minute {
@@ -723,6 +719,7 @@ pub fn Vacancy.gaps(self, machine_count: Size) -> List<Gap> {
     start = together[0].0
     for (_, end, width) in together { widths.get_or_insert(end, 0) += width }
 
+    // Going from the latest end to the soonest, each request is wider and shorter than the last.
     first = gaps.size
     var machines = 0
     for (end, width) in widths.iter().greater_than(start).descending().pairs() {

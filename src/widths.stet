@@ -25,7 +25,6 @@ proof fn room_is_no_wider(vacancy: Vacancy, room: Slot) {
   prove every machine: Int {
     if room.machines.has(machine) { any_lasts(entries, machine, room.start, room.end) }
   } by {
-    prove vacancy.is_free(machine, room.start)
     if entries.first_where(entry => entry.value.slot.covers(machine, room.start)) is some(entry) {
       prove not vacancy.is_free(machine, entry.value.slot.end)
     }
