@@ -34,13 +34,14 @@ The owner has said that these three choices stand for now.
 14. A line that `--print` gives has the same starts and reason as the screen would for that job, from the same snapshot at the same moment.
 15. With `--print`, standard output has one line of five fields for each of that user's waiting jobs, in the queue's order, and nothing else, whatever the ids contain. If the snapshot can't be used, it has nothing.
 16. How a closure is divided among windows, by machine or by time, never changes which cells of the chart show maintenance.
+17. A snapshot that was accepted before keeps its starts, reasons, offers and gaps. Those depend on which machines each job gets, so a change for speed has to choose the same ones.
 
 ## Other rules
 - Times are whole minutes, rounded the way that leaves less room. So "now" is the next whole minute. Time stops at the last minute of the year 9999, and any later time counts as that one, so maintenance that ends then never ends.
 - The forecast starts from the snapshot's time. Gaps and offers start from the current time, so none relies on time that has passed. So where the forecast for a smaller request would be a minute that has passed, the offer is the first room from now on.
 - The queue is made by taking, again and again, the first listed job that follows no waiting job still to be taken. If jobs follow each other in a circle, or one names its own whole id, the snapshot is refused, with the word "circle" and the id of a job in the circle. That goes for held jobs too.
 - A held job shows "held" for both starts, and so does any job that follows it, directly or in a chain. Otherwise, a job that follows one that never starts shows "never". None of these takes machines or has offers, and `s` and `f` do nothing for it.
-- A job's machines needn't be neighbors. It gets those that were busy most recently, and then those that are needed soonest, and isn't moved to others to make room for a later job.
+- A job's machines needn't be neighbors. It gets those that were busy most recently, then those that are needed soonest, and then the lowest numbers, and isn't moved to others to make room for a later job.
 - By typical run times, a job still needs room for its whole limit before it can start, since a scheduler can't know that it will end early. The typical start is usually the earlier one, but needn't be.
 - A job with no typical run time, or one above its limit, is supposed to run to its limit. So is a running job that has outlasted its typical time. One that has outlasted its limit keeps its machines for one more minute.
 - Maintenance that's under way, which means that it covers the forecast's first minute, doesn't stop a running job. The machine is counted and drawn as in maintenance while that lasts, and then as the job's if that's still running. No waiting job gets it until both are over.

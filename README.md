@@ -131,11 +131,21 @@ Only tested:
 - The lists of offers and gaps, including that they leave running jobs and maintenance alone, and that no offer is before the job is ready. The offers are compared with a new forecast for each smaller request, at the snapshot's minute and later, and a new request starts at the first listed gap that it fits.
 - Which of the free machines a job gets, the reasons for waiting, which jobs are overdue, and the warning that a start may slip.
 - Noticing that the file is new, bad or old, including on a failing disk, and telling the screen.
-- The screen, including that its minute follows the clock, that offers and gaps appear when they should, and that each time on it comes from the forecast that it's said to.
+- What each cell of the chart shows, that dividing a closure among windows makes no difference to which cells show maintenance, and that the selection is drawn.
+- The rest of the screen, including that its minute follows the clock, that offers and gaps appear when they should, and that each time on it comes from the forecast that it's said to.
 - The lines and warnings that `--print` gives. They're compared with the screen, on generated clusters, at the snapshot's minute and later.
 
 The forecast is also compared with a plain minute-by-minute version, on generated clusters of 5, 68 and 130 machines, with and without pipelines, deferred jobs and held jobs.
 
-With 6,000 machines and 10,000 waiting jobs, a snapshot takes about a second and 50 MB. With 160,000 machines it takes up to a minute and about 1 GB, and selecting a job can take a second. The time grows with the square of the queue: 100,000 jobs on 2,000 machines take half a minute, and so do 30,000 that have to run one after another. With the last of those selected, each key takes a second. An array of 50,000 jobs that each follow all of another 50,000 takes about a second and 240 MB. Keys keep working while a new snapshot is worked through.
+## Speed and limits
 
-`--print` takes as long as loading the snapshot, and then has to find the reason for each of the user's jobs. That adds under a second for 10,000 jobs, but it too can grow with the square of the queue: it adds about ten seconds if one user has 100,000 jobs on 6,000 machines, and minutes on 50,000 machines.
+With 6,000 machines and 10,000 waiting jobs, a snapshot usually takes under a second and 70 MB, even if each machine runs a job of its own. With 20,000 such machines it takes about two seconds and 400 MB. Either takes up to five if most of the waiting jobs want over half of the cluster, and a key takes under a second. With 160,000 machines it takes about a second and 750 MB, or five seconds and 3 GB if 20,000 jobs are running, and selecting a job can take a second. The time grows with the square of the queue: 100,000 jobs on 2,000 machines take ten seconds. An array of 50,000 jobs that each follow all of another 50,000 takes about a second and 250 MB. Keys keep working while a new snapshot is worked through.
+
+Thousands of windows that begin at different minutes cost more. On 6,000 machines that each have one, 10,000 wide jobs that all fit in before them take 15 s. On 20,000 busy machines that each have one, a key can take three seconds and several GB, since there can be millions of gaps.
+
+`--print` takes as long as loading the snapshot, and then has to find the reason and the warning for each of the user's jobs. That adds under a second for 10,000 jobs, and a few seconds for 100,000 on 50,000 machines.
+
+- Whatever writes the snapshot should note `taken` after it has read the queue, or a job that has just started gets the snapshot refused.
+- When the clocks go back, the two repeated hours read alike.
+- A closure that's shorter than a column may not be drawn until the chart is zoomed in.
+- The list of gaps can take over 2 GB on 160,000 machines.
