@@ -6,6 +6,7 @@ import sorted { SortedMap }
 import ./counting { count, size_of }
 import ./minutes { Minute, Minutes, end_of_time }
 import ./probe { Probe }
+import ./shortfall { Shortfall }
 
 // Some machines, from `start` until just before `end`. Machines are numbered from 0.
 pub data Slot { start: Minute, end: Minute, machines: BitSet }
@@ -560,15 +561,6 @@ pub fn Vacancy.earliest(self, request: Request, ready: Minute = 0) -> Slot? {
   Slot { start, end, machines: @tightest(start, end, request.machines) }
 }
 
-// The end and the width of an opening.
-type Usable = (Minute, Size)
-
-spec fn width_until(usable: [Usable], end: Int) -> Int {
-  usable.sum(item => if end <= item.0 { item.1 } else { 0 })
-}
-
-fn ends_sooner(first: Usable, second: Usable) -> Bool { first.0 < second.0 }
-
 // Goes through the openings in order, until enough of them last for the whole of the request.
 fn Vacancy.first_start(self, request: Request, ready: Minute) -> Minute? {
   claim never panics
@@ -584,20 +576,19 @@ fn Vacancy.first_start(self, request: Request, ready: Minute) -> Minute? {
     }
   }
 
-  // `missing` is how many more machines it needs than the usable openings have.
-  var usable = Heap<Usable>(), missing = request.machines
+  var shortfall = Shortfall.new(request.machines)
   spec all = @openings.entries()
   spec var done = 0
   spec var latest = ready
   proof @openings.is_ascending_when_valid()
   for entry in @openings.iter() {
     invariant 0 <= done <= all.size and identical(_rest.entries(), all[done..])
-    invariant missing > 0 and missing + width_until(usable.items(), 0) == request.machines
+    invariant shortfall.missing > 0 and shortfall.wanted == request.machines
     invariant every i in done..all.size { latest <= max(all[i].value.slot.start, ready) }
     invariant every time: Minute {
       if latest <= time {
         width_for(all[..done], time, time + request.limit)
-          == width_until(usable.items(), time + request.limit)
+          == shortfall.lasting(time + request.limit)
       }
     }
 
@@ -612,25 +603,9 @@ fn Vacancy.first_start(self, request: Request, ready: Minute) -> Minute? {
     spec done += 1
     spec latest = start
     if opening.slot.end < start + request.limit { continue }
-    while usable.peek() is some((end, width)) and end < start + request.limit {
-      invariant is_heap(usable.items(), ends_sooner)
-      invariant missing > 0 and missing + width_until(usable.items(), 0) == request.machines
-      invariant every time: Minute {
-        if start <= time {
-          width_for(all[..done - 1], time, time + request.limit)
-            == width_until(usable.items(), time + request.limit)
-        }
-      }
-
-      missing += width
-      usable.pop(ends_sooner)
-    }
-
-    proof heap_root_is_minimum(usable.items(), ends_sooner)
-    prove width_until(usable.items(), start + request.limit) == width_until(usable.items(), 0)
-    usable.push((opening.slot.end, opening.width), ends_sooner)
-    missing -= opening.width
-    if missing <= 0 { return start }
+    shortfall.drop_before(start + request.limit)
+    shortfall.add(opening.slot.end, opening.width)
+    if shortfall.missing <= 0 { return start }
   }
 
   none
