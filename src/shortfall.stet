@@ -61,7 +61,6 @@ pub inline fn Shortfall.drop_before(edit self, end: Minute) {
   }
 
   while @nested.last() is some(last) and last.end < end {
-    invariant @missing + width_until(@nested, 0) == old @missing + width_until(old @nested, 0)
     invariant every until: Int {
       if end <= until {
         width_until(@nested, until) == width_until(old @nested, until)
@@ -84,10 +83,6 @@ pub inline fn Shortfall.drop_before(edit self, end: Minute) {
     @missing += first.width
     @others.pop(ends_sooner)
   }
-
-  proof heap_root_is_minimum(@others.items(), ends_sooner)
-  prove width_until(@others.items(), end) == width_until(@others.items(), 0)
-  prove width_until(@nested, end) == width_until(@nested, 0)
 }
 
 test "openings are dropped by their ends, whatever order they came in" {

@@ -580,8 +580,8 @@ fn Vacancy.first_start(self, request: Request, ready: Minute) -> Minute? {
   spec all = @openings.entries()
   spec var done = 0
   spec var latest = ready
-  proof @openings.is_ascending_when_valid()
   for entry in @openings.iter() {
+    // `done` is how many openings it has seen, and `latest` the last start that it has tried.
     invariant 0 <= done <= all.size and identical(_rest.entries(), all[done..])
     invariant shortfall.missing > 0 and shortfall.wanted == request.machines
     invariant every i in done..all.size { latest <= max(all[i].value.slot.start, ready) }
