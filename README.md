@@ -139,7 +139,7 @@ The forecast is also compared with a plain minute-by-minute version, on generate
 
 ## Speed and limits
 
-With 6,000 machines and 10,000 waiting jobs, a snapshot usually takes under a second and 70 MB, even if each machine runs a job of its own. With 20,000 such machines it takes about two seconds and 400 MB. Either takes up to five if most of the waiting jobs want over half of the cluster, and a key takes under a second. With 160,000 machines it takes about a second and 750 MB, or five seconds and 3 GB if 20,000 jobs are running, and selecting a job can take a second. The time grows with the square of the queue: 100,000 jobs on 2,000 machines take ten seconds. An array of 50,000 jobs that each follow all of another 50,000 takes about a second and 250 MB. Keys keep working while a new snapshot is worked through.
+With 6,000 machines and 10,000 waiting jobs, a snapshot usually takes under a second and 70 MB, even if each machine runs a job of its own. With 20,000 such machines it takes about two seconds and 400 MB. The jobs needn't be alike, and a key takes under a second in both. With 160,000 machines it takes about a second and 750 MB, or five seconds and 3 GB if 20,000 jobs are running, and selecting a job can take a second. The time grows with the square of the queue: 100,000 jobs on 2,000 machines take ten seconds. An array of 50,000 jobs that each follow all of another 50,000 takes about a second and 250 MB. Keys keep working while a new snapshot is worked through.
 
 Thousands of windows that begin at different minutes cost more. On 6,000 machines that each have one, 10,000 wide jobs that all fit in before them take 15 s. On 20,000 busy machines that each have one, a key can take three seconds and several GB, since there can be millions of gaps.
 
