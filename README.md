@@ -56,7 +56,7 @@ A running job is "overdue" if its limit ran out at least a minute before the for
     4111	8 × 6h	Sat 03:00	16:00	maintenance
     4120	4 × 2h	11:30	10:30	4104 is running
 
-There's a line for each waiting job whose `user` is USER, letter for letter, in the queue's order, and no heading. Its five fields have a tab between them: the id, the request, the start by limits, the typical start, and the reason by limits. They're worded as in the table, by the same clock and time zone, but never shortened. A control character in an id is printed as `?`. If the snapshot can't be used, the program says why on standard error, prints no lines, and exits with 1.
+There's a line for each waiting job whose `user` is USER, letter for letter, in the queue's order, and no heading. Its five fields have a tab between them: the id, the request, the start by limits, the typical start, and the reason by limits. They're worded as in the table, by the same clock and time zone, but never shortened. A control character in any id, even one in a reason, is printed as `?`. If the snapshot can't be used, the program says why on standard error, prints no lines, and exits with 1.
 
 The screen's warnings go to standard error, a line for each, and don't change the exit code. First comes the sentence that the snapshot is out of date or is dated ahead, even for a user with no jobs. Then comes a line for each printed job whose start may slip, in the queue's order. It says "The typical start" if the screen would warn only by typical run times. Nothing is shortened, and a control character is `?`.
 
@@ -83,7 +83,7 @@ The screen's warnings go to standard error, a line for each, and don't change th
 }
 ```
 
-Machines are alike, are numbered from 1, and run one job at a time. `waiting` is in the queue's order, except that a job goes behind any that it follows. `cluster`, `user`, `name`, `typical` and the three lists can be left out, and maintenance with no `on` closes every machine. A typical time of zero counts as one minute, but a limit of zero is refused. Windows that touch or overlap on a machine are one closure. One that's already under way lets a running job finish, and one that begins later on any of its machines stops it.
+There are no partitions, shared machines or changing priorities. Machines are alike, are numbered from 1, and run one job at a time, and there can be up to 1,000,000. `waiting` is in the queue's order, except that a job goes behind any that it follows. `cluster`, `user`, `name`, `typical` and the three lists can be left out, and maintenance with no `on` closes every machine. A typical time of zero counts as one minute, but a limit of zero is refused. Windows that touch or overlap on a machine are one closure. One that's already under way lets a running job finish, and one that begins later on any of its machines stops it.
 
 A waiting job can also have any of these.
 
