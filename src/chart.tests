@@ -1,5 +1,6 @@
 import ./clusters { Early, Generated, Length, Width, closes, cluster, runs, waits }
-import ./screens { app_for, aurora, on_friday, screen_after }
+import ./files { File, Running, Waiting, friday }
+import ./screens { app_for, aurora, screen_after }
 import ./snapshot { Snapshot }
 
 // Four machines for two hours, which fit 25 columns at five minutes each.
@@ -248,9 +249,8 @@ test "a closure is drawn the same when each machine has a window of its own" {
 
 test "a selected job that starts in the chart's last minutes is drawn, and one just after isn't" {
   (limit, is_drawn) = each((1615, true), (1619, true), (1620, false))
-  running = `[{"id": "r", "on": "1", "started": "2027-01-08T08:00:00Z", "limit": "` + "{limit}m\"}]"
-  waiting = `[{"id": "w", "machines": 1, "limit": "1h"}]`
-  snapshot = on_friday("\"machines\": 1, \"running\": {running}, \"waiting\": {waiting}")
+  running = Running { id: "r", on: "1", started: friday("08:00"), limit: "{limit}m" }
+  snapshot = File { machines: 1, running: [running], waiting: [Waiting { id: "w" }] }.snapshot()
   screen = screen_after(app_for(snapshot), "+")
   expect screen.contains("cell: 1 × 20m")
   expect screen.lines()[2] == "1 ▏r" + if is_drawn { " ".repeat(75) + "▒" } else { "" }

@@ -1,16 +1,20 @@
 // Jobs that may not start before some time.
-import ./screens { down, offers_after, on_friday, rows_after, words_after }
-import ./snapshot { Snapshot }
+import ./files { File, Waiting, Window, friday }
+import ./screens { down, offers_after, rows_after, words_after }
 
-const night = `
-  "machines": 4,
-  "waiting": [{"id": "night", "machines": 4, "limit": "2h", "not_before": "2027-01-08T12:00:01Z"},
-              {"id": "a", "machines": 4, "limit": "3h"},
-              {"id": "b", "machines": 4, "limit": "2m"}]
-  `
+fn night(not_before: Str = friday("12:00:01")) -> File {
+  File {
+    machines: 4,
+    waiting: [
+      Waiting { id: "night", machines: 4, limit: "2h", not_before },
+      Waiting { id: "a", machines: 4, limit: "3h" },
+      Waiting { id: "b", machines: 4, limit: "2m" },
+    ],
+  }
+}
 
 test "a deferred job starts at its not_before, and the jobs behind may fill the gap before it" {
-  snapshot = on_friday(night)
+  snapshot = night().snapshot()
   expect rows_after(snapshot)
     == ["night 12:01 12:01 deferred", "a now now fits a gap", "b 14:01 14:01 behind night"]
   expect offers_after(snapshot, "").is_empty()
@@ -20,28 +24,24 @@ test "a deferred job starts at its not_before, and the jobs behind may fill the 
   expect words_after(snapshot, each("s", "f", "sfsf")).contains("Start: 12:01, no earlier.")
 }
 
-fn with_closure() -> Snapshot {
-  on_friday(
-    night + `, "maintenance": [{"start": "2027-01-08T13:00:00Z", "end": "2027-01-08T15:00:00Z"}]`
-  )
-}
-
 test "a deferred job that has to wait longer says why, and when it's ready" {
-  expect rows_after(with_closure())
+  closure = Window { start: friday("13:00"), end: friday("15:00") }
+  snapshot = File { ..night(), maintenance: [closure] }.snapshot()
+  expect rows_after(snapshot)
     == ["night 15:00 15:00 maintenance", "a now now fits a gap", "b 12:00 12:00 behind a"]
-  expect offers_after(with_closure(), "") == ["59m → 12:01"]
-  expect words_after(with_closure(), "")
+  expect offers_after(snapshot, "") == ["59m → 12:01"]
+  expect words_after(snapshot, "")
     .contains("It is ready at 12:01, but can't fit in before maintenance.")
 }
 
 test "a not_before that has passed, or is the first minute, has no effect" {
-  snapshot = on_friday(night.replace("12:00:01", each("08:00:00", "09:00:00")))
+  snapshot = night(friday(each("08:00", "09:00"))).snapshot()
   expect rows_after(snapshot)[0] == "night now now machines are free"
   expect words_after(snapshot, "").contains("It can start at once.")
 }
 
 test "a job that's deferred to the end of time is too far off" {
-  snapshot = on_friday(night.replace("2027-01-08T12:00:01", "9999-12-31T23:59:59"))
+  snapshot = night("9999-12-31T23:59:59Z").snapshot()
   expect rows_after(snapshot)[0] == "night never never too far off"
   expect words_after(snapshot, "s").contains("Start: never.")
 }

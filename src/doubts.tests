@@ -2,19 +2,22 @@
 import ./app { App }
 import ./clusters { Generated, follows }
 import ./details
+import ./files { File, Running, Waiting, Window, friday }
 import ./forecast { Basis, Forecast }
-import ./screens { app_for, down, line_from, on_friday, rows_after, screen_after, words_after }
+import ./screens { app_for, down, line_from, rows_after, screen_after, words_after }
 import ./snapshot { Label, Maintenance, Snapshot }
 
 // r has been running for 8 hours.
-const stuck = `
-  "machines": 4,
-  "running": [{"id": "r", "on": "1-4", "started": "2027-01-08T01:00:00Z", "limit": "LIMIT"}],
-  "waiting": [{"id": "w", "machines": 4, "limit": "1h"}, {"id": "x", "machines": 4, "limit": "1h"}]
-  `
+fn stuck(limit: Str) -> File {
+  File {
+    machines: 4,
+    running: [Running { id: "r", on: "1-4", started: friday("01:00"), limit }],
+    waiting: [Waiting { id: "w", machines: 4 }, Waiting { id: "x", machines: 4 }],
+  }
+}
 
 fn screen_with_limit(limit: Str, keys: Str) -> Text {
-  screen_after(app_for(on_friday(stuck.replace("LIMIT", limit))), keys)
+  screen_after(app_for(stuck(limit).snapshot()), keys)
 }
 
 test "a job that's past its limit is overdue, and the starts behind it may slip" {
@@ -164,53 +167,60 @@ test "no name, warning or trial puts it out of sight that my start may slip" (
 }
 
 test "a long id leaves room for the doubt about its job" {
-  id = "nightly-".repeat(30) + "12345679_1"
-  snapshot = on_friday(stuck.replace("LIMIT", "2h").replace(`"r"`, "\"{id}\""))
-  screen = screen_after(app_for(snapshot), "")
+  var file = stuck(limit: "2h")
+  file.running[0].id = "nightly-".repeat(30) + "12345679_1"
+  screen = screen_after(app_for(file.snapshot()), "")
   expect line_from(screen, "w 4") == "w 4 × 1h 09:01 09:01 …12345679_1 is overdue"
   expect screen.contains("12345679_1 is 6h past its")
 }
 
-const followed = `
-  "machines": 4,
-  "running": [{"id": "r", "on": "1", "started": "2027-01-08T01:00:00Z", "limit": "2h"}],
-  "waiting": [{"id": "a", "machines": 1, "limit": "1h", "after": ["r"]},
-              {"id": "b", "machines": 1, "limit": "1h", "after": ["a"]}]
-  `
+fn followed() -> File {
+  File {
+    machines: 4,
+    running: [Running { id: "r", on: "1", started: friday("01:00"), limit: "2h" }],
+    waiting: [Waiting { id: "a", after: ["r"] }, Waiting { id: "b", after: ["a"] }],
+  }
+}
 
 test "the steps after an overdue job may slip" {
-  snapshot = on_friday(followed)
+  snapshot = followed().snapshot()
   expect rows_after(snapshot) == ["a 09:01 09:01 after r", "b 10:01 10:01 after a"]
   expect words_after(snapshot, each("", down))
     .contains("The start may slip: r is 6h past its limit.")
 }
 
 test "the steps after a job that will be stopped may slip, though they don't use its machine" {
-  fans =
-    `{"name": "fans", "on": "1", "start": "2027-01-08T14:00:00Z", "end": "2027-01-08T15:00:00Z"}`
-  snapshot = on_friday(followed.replace("2h", "24h") + ", \"maintenance\": [{fans}]")
+  var file = followed()
+  file.running[0].limit = "24h"
+  file.maintenance = [
+    Window { name: "fans", on: "1", start: friday("14:00"), end: friday("15:00") },
+  ]
+  snapshot = file.snapshot()
   expect rows_after(snapshot) == ["a 14:00 14:00 after r", "b 15:00 15:00 after a"]
   expect words_after(snapshot, each("", down))
     .contains("The start may slip: r will be stopped by maintenance (fans).")
 }
 
 test "the warning passes between two waiting jobs that share no machine" {
-  closure = `{"on": "1", "start": "2027-01-08T10:01:00Z", "end": "2027-01-08T15:00:00Z"}`
-  snapshot = on_friday(followed + ", \"maintenance\": [{closure}]")
+  var file = followed()
+  file.maintenance = [Window { on: "1", start: friday("10:01"), end: friday("15:00") }]
+  snapshot = file.snapshot()
   expect Forecast.of(snapshot, :limits).waiting.map(place => place?.machines.list()) == [[0], [1]]
   expect words_after(snapshot, down).contains("The start may slip: r is 6h past its limit.")
   expect words_after(snapshot, "{down}s").contains("Its own start may slip.")
 
   // The reason now names a healthy job that ends at the same minute as a.
-  healthy = `{"id": "p", "on": "2", "started": "2027-01-08T08:01:00Z", "limit": "2h"}, `
-  fields = followed.replace(`{"id": "r"`, healthy + `{"id": "r"`).replace(`["a"]`, `["a", "p"]`)
-  tied = on_friday(fields + ", \"maintenance\": [{closure}]")
+  file.running.insert(0, Running { id: "p", on: "2", started: friday("08:01"), limit: "2h" })
+  file.waiting[1].after.push("p")
+  tied = file.snapshot()
   expect rows_after(tied)[1] == "b 10:01 10:01 after p"
   expect words_after(tied, down).contains("The start may slip: r is 6h past its limit.")
 }
 
 test "a job that follows an overdue one, but waits for something later, isn't warned" {
-  snapshot = on_friday(followed.replace(`["r"]`, `["r"], "not_before": "2027-01-08T12:00:00Z"`))
+  var file = followed()
+  file.waiting[0].not_before = friday("12:00")
+  snapshot = file.snapshot()
   expect rows_after(snapshot) == ["a 12:00 12:00 deferred", "b 13:00 13:00 after a"]
   expect not words_after(snapshot, each("", down)).contains("slip")
 }

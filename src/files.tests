@@ -41,3 +41,17 @@ pub fn friday(time: Str) -> Text {
 pub fn File.text(self) -> Text { json.encode(self) }
 
 pub fn File.snapshot(self) -> Snapshot { Snapshot.parse(@text()) }
+
+pub fn pipeline() -> File {
+  File {
+    machines: 8,
+    running: [
+      Running { id: "prep", on: "1-2", started: friday("08:00"), limit: "3h", typical: "2h" },
+    ],
+    waiting: [
+      Waiting { id: "sim", machines: 4, limit: "2h", typical: "1h", after: ["prep"] },
+      Waiting { id: "plot", limit: "30m", after: ["sim"] },
+      Waiting { id: "all", machines: 8 },
+    ],
+  }
+}

@@ -1,43 +1,27 @@
 // Jobs that start only once others have ended.
-import ./screens { down, offers_after, on_friday, rows_after, words_after }
-import ./snapshot { Snapshot }
-
-const prep =
-  `{"id": "prep", "on": "1-2", "started": "2027-01-08T08:00:00Z", "limit": "3h", "typical": "2h"}`
-
-fn pipeline() -> Snapshot {
-  on_friday(
-    `
-      "machines": 8,
-      "running": [PREP],
-      "waiting": [{"id": "sim", "machines": 4, "limit": "2h", "typical": "1h", "after": ["prep"]},
-                  {"id": "plot", "machines": 1, "limit": "30m", "after": ["sim"]},
-                  {"id": "all", "machines": 8, "limit": "1h"}]
-      `.replace("PREP", prep)
-  )
-}
+import ./files { File, Running, Waiting, friday, pipeline }
+import ./screens { down, offers_after, rows_after, words_after }
 
 test "each step of a pipeline starts as the one before it ends, on each basis" {
-  expect rows_after(pipeline(), each("", "t"))
+  snapshot = pipeline().snapshot()
+  expect rows_after(snapshot, each("", "t"))
     == ["sim 11:00 10:00 after prep", "plot 13:00 11:00 after sim", "all 13:30 11:30 behind plot"]
-  expect offers_after(pipeline(), each("", down)).is_empty()
-  expect offers_after(pipeline(), down.repeat(2)) == ["7 → 13:00", "6 → now"]
+  expect offers_after(snapshot, each("", down)).is_empty()
+  expect offers_after(snapshot, down.repeat(2)) == ["7 → 13:00", "6 → now"]
 }
 
 test "an explanation goes back through both kinds of link" {
-  expect words_after(pipeline(), "").contains("It comes after running job prep.")
-  expect words_after(pipeline(), down.repeat(2))
+  snapshot = pipeline().snapshot()
+  expect words_after(snapshot, "").contains("It comes after running job prep.")
+  expect words_after(snapshot, down.repeat(2))
     .contains("It is behind plot, in a chain led by sim, which comes after running job prep.")
 }
 
 test "a job that has to wait once it's ready is offered and tried only from then" {
-  snapshot = on_friday(
-    `
-      "machines": 8,
-      "running": [PREP, {"id": "long", "on": "3-6", "started": "2027-01-08T08:00:00Z", "limit": "7h"}],
-      "waiting": [{"id": "sim", "machines": 6, "limit": "2h", "after": ["prep"]}]
-      `.replace("PREP", prep)
-  )
+  var file = pipeline()
+  file.running.push(Running { id: "long", on: "3-6", started: friday("08:00"), limit: "7h" })
+  file.waiting = [Waiting { id: "sim", machines: 6, limit: "2h", after: ["prep"] }]
+  snapshot = file.snapshot()
   expect rows_after(snapshot) == ["sim 15:00 15:00 long is running"]
   expect words_after(snapshot, "")
     .contains("It is ready at 11:00, but waits for running job long to end.")
@@ -47,16 +31,20 @@ test "a job that has to wait once it's ready is offered and tried only from then
   expect words_after(snapshot, "ff").contains("Trying 2 × 2h. Start: 11:00,")
 }
 
-const out_of_order = `
-  "machines": 1,
-  "waiting": [{"id": "c", "machines": 1, "limit": "1h", "after": ["b"]},
-              {"id": "a", "machines": 1, "limit": "1h"},
-              {"id": "b", "machines": 1, "limit": "1h"},
-              {"id": "d", "machines": 1, "limit": "1h"}]
-  `
+fn out_of_order() -> File {
+  File {
+    machines: 1,
+    waiting: [
+      Waiting { id: "c", after: ["b"] },
+      Waiting { id: "a" },
+      Waiting { id: "b" },
+      Waiting { id: "d" },
+    ],
+  }
+}
 
 test "the table is in the queue's order" {
-  expect rows_after(on_friday(out_of_order)) == [
+  expect rows_after(out_of_order().snapshot()) == [
     "a now now machines are free",
     "b 10:00 10:00 behind a",
     "c 11:00 11:00 after b",
@@ -65,18 +53,21 @@ test "the table is in the queue's order" {
 }
 
 test "an entry that matches no job counts as finished" {
-  fields = out_of_order.replace(`["b"]`, each(`["gone"]`, `["gone_*"]`))
-  expect rows_after(on_friday(fields))[0] == "c now now machines are free"
+  var file = out_of_order()
+  file.waiting[0].after = [each("gone", "gone_*")]
+  expect rows_after(file.snapshot())[0] == "c now now machines are free"
 }
 
-fn array(second_limit: Str) -> Text {
-  `
-    "machines": 4,
-    "running": [{"id": "7_1", "on": "1", "started": "2027-01-08T08:00:00Z", "limit": "4h"}],
-    "waiting": [{"id": "7_2", "machines": 1, "limit": "LIMIT"},
-                {"id": "70_1", "machines": 1, "limit": "5h"},
-                {"id": "sum", "machines": 1, "limit": "1h", "after": ["7_*"]}]
-    `.replace("LIMIT", second_limit)
+fn array(second_limit: Str) -> File {
+  File {
+    machines: 4,
+    running: [Running { id: "7_1", on: "1", started: friday("08:00"), limit: "4h" }],
+    waiting: [
+      Waiting { id: "7_2", limit: second_limit },
+      Waiting { id: "70_1", limit: "5h" },
+      Waiting { id: "sum", after: ["7_*"] },
+    ],
+  }
 }
 
 test "a job that follows an array waits for the last of it, and in a tie names a running job" {
@@ -85,17 +76,21 @@ test "a job that follows an array waits for the last of it, and in a tie names a
     ("3h", "sum 12:00 12:00 after 7_1"),
     ("4h", "sum 13:00 13:00 after 7_2"),
   )
-  expect rows_after(on_friday(array(limit)))
+  expect rows_after(array(limit).snapshot())
     == ["7_2 now now machines are free", "70_1 now now machines are free", row]
 }
 
 test "a job that's after its own array follows the others, and is still followed as one of it" {
-  fields = array("1h").replace(`"7_2",`, `"7_2", "after": ["7_*"],`)
-  expect rows_after(on_friday(fields))
+  var file = array("1h")
+  file.waiting[0].after = ["7_*"]
+  expect rows_after(file.snapshot())
     == ["7_2 12:00 12:00 after 7_1", "70_1 now now fits a gap", "sum 13:00 13:00 after 7_2"]
 }
 
 test "the id of the job that's followed keeps its end" {
-  fields = out_of_order.replace(`"b"`, `"nightly-build-12345679_1"`)
-  expect rows_after(on_friday(fields))[2] == "c 11:00 11:00 after …uild-12345679_1"
+  long = "nightly-build-12345679_1"
+  var file = out_of_order()
+  file.waiting[0].after = [long]
+  file.waiting[2].id = long
+  expect rows_after(file.snapshot())[2] == "c 11:00 11:00 after …uild-12345679_1"
 }

@@ -1,17 +1,19 @@
 // Jobs that get no start, whatever room there is.
+import ./files { File, Waiting, friday }
 import ./outlook { Outlook }
-import ./screens { app_for, down, offers_after, on_friday, rows_after, words_after }
+import ./screens { app_for, down, offers_after, rows_after, words_after }
 
-const pair = `
-  "machines": 2,
-  "waiting": [{"id": "h", "machines": 2, "limit": "1h", "held": true},
-              {"id": "x", "machines": 2, "limit": "1h"}]
-  `
+fn pair() -> File {
+  File {
+    machines: 2,
+    waiting: [Waiting { id: "h", machines: 2, held: true }, Waiting { id: "x", machines: 2 }],
+  }
+}
 
 test "a held job shows held, takes no machines and has nothing to try" {
-  snapshot = on_friday(
-    pair.replace(`"held"`, each(`"held"`, `"not_before": "2027-01-08T12:00:00Z", "held"`))
-  )
+  var file = pair()
+  if each(false, true) { file.waiting[0].not_before = friday("12:00") }
+  snapshot = file.snapshot()
   expect rows_after(snapshot, each("", "t")) == ["h held held held", "x now now machines are free"]
   expect words_after(snapshot, "").contains("h start: held (no typical run time) It is held.")
   expect offers_after(snapshot, "").is_empty()
@@ -19,61 +21,73 @@ test "a held job shows held, takes no machines and has nothing to try" {
 }
 
 test "being held comes before asking for too much" {
-  snapshot = on_friday(pair.replace(`"h", "machines": 2`, `"h", "machines": 3`))
+  var file = pair()
+  file.waiting[0].machines = 3
+  snapshot = file.snapshot()
   expect rows_after(snapshot)[0] == "h held held held" and offers_after(snapshot, "").is_empty()
 }
 
 test "a trial ends when its job is put on hold" {
-  var app = app_for(on_friday(pair.replace(`"held": true`, `"not_before": "2027-01-08T12:00:00Z"`)))
+  var file = pair()
+  file.waiting[0] = Waiting { id: "h", machines: 2, not_before: friday("12:00") }
+  var app = app_for(file.snapshot())
   app.try_cut(:time)
   expect app.trial is not none
-  app.receive(:outlook(Frozen.of(Outlook.of(on_friday(pair)))))
+  app.receive(:outlook(Frozen.of(Outlook.of(pair().snapshot()))))
   expect app.trial is none and app.start() is none
 }
 
-const chain = `
-  "machines": 2,
-  "waiting": [{"id": "h", "machines": 2, "limit": "1h", "held": true},
-              {"id": "k", "machines": 1, "limit": "1h", "after": ["h"]},
-              {"id": "m", "machines": 1, "limit": "1h", "after": ["k"]},
-              {"id": "x", "machines": 2, "limit": "1h"}]
-  `
+fn chain() -> File {
+  File {
+    machines: 2,
+    waiting: [
+      Waiting { id: "h", machines: 2, held: true },
+      Waiting { id: "k", after: ["h"] },
+      Waiting { id: "m", after: ["k"] },
+      Waiting { id: "x", machines: 2 },
+    ],
+  }
+}
 
-fn too_large() -> Text {
-  chain.replace(`2, "limit": "1h", "held": true`, `3, "limit": "1h"`)
+fn too_large() -> File {
+  var file = chain()
+  file.waiting[0] = Waiting { id: "h", machines: 3 }
+  file
 }
 
 test "the jobs that follow a held one show held too" {
-  expect rows_after(on_friday(chain)) == [
+  expect rows_after(chain().snapshot()) == [
     "h held held held",
     "k held held after h",
     "m held held after k",
     "x now now machines are free",
   ]
-  expect words_after(on_friday(chain), down.repeat(2)).contains(
+  expect words_after(chain().snapshot(), down.repeat(2)).contains(
     "m start: held (no typical run time) It comes after k, in a chain led by h, which is held."
   )
 }
 
 test "the jobs that follow one that never starts show never too" {
-  expect rows_after(on_friday(too_large())) == [
+  expect rows_after(too_large().snapshot()) == [
     "h never never too many machines",
     "k never never after h",
     "m never never after k",
     "x now now machines are free",
   ]
-  expect words_after(on_friday(too_large()), down)
+  expect words_after(too_large().snapshot(), down)
     .contains("It comes after h, which asks for more machines")
 }
 
 test "a job that's left without a start has nothing to try" {
-  snapshot = on_friday(each(copy chain, too_large()))
+  snapshot = each(chain(), too_large()).snapshot()
   selecting = down.repeat(each(1, 2))
   expect offers_after(snapshot, selecting).is_empty()
   expect words_after(snapshot, selecting + each("s", "f")) == words_after(snapshot, selecting)
 }
 
 test "a job that follows both kinds shows held, and names the first that does" {
-  fields = too_large().replace(`["h"]`, `[], "held": true`).replace(`["k"]`, `["k", "h"]`)
-  expect rows_after(on_friday(fields))[2] == "m held held after k"
+  var file = too_large()
+  file.waiting[1] = Waiting { id: "k", held: true }
+  file.waiting[2].after = ["k", "h"]
+  expect rows_after(file.snapshot())[2] == "m held held after k"
 }

@@ -1,16 +1,11 @@
-import json
-import ./screens { on_friday }
+import ./files { File, Waiting }
 import ./snapshot { Invalid, Snapshot }
 
 // A job's id, and its `after`.
 type Listed = (Text, List<Text>)
 
 fn read_queue(listed: [Listed]) -> Snapshot {
-  jobs = listed.map(((id, after)) => {
-    json.object().put("id", id).put("after", after).put("machines", 1).put("limit", "1h").finish()
-  })
-
-  on_friday(`"machines": 1, "waiting": [` + jobs.join(",") + "]")
+  File { machines: 1, waiting: listed.map(((id, after)) => Waiting { id, after }) }.snapshot()
 }
 
 fn order_of(listed: [Listed]) -> List<Text> { read_queue(listed).waiting.map(job => job.label.id) }

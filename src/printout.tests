@@ -1,6 +1,6 @@
-import json
 import ./clusters { Early, Generated }
-import ./screens { app_for, on_friday, screen_after }
+import ./files { File, Running, Waiting, Window, friday }
+import ./screens { app_for, screen_after }
 import ./snapshot { Snapshot }
 
 // A column of the table ends with at least two spaces, on a screen that's this wide.
@@ -33,20 +33,22 @@ test "the lines are that user's rows of the table, at any moment" (
 
 // Each of ann's jobs has a different kind of reason, which names a job whose id has this prefix.
 fn queue_with_ids(prefix: Text) -> Snapshot {
-  on_friday(
-    `
-      "machines": 4,
-      "running": [{"id": "#1", "on": "1", "started": "2027-01-08T08:00:00Z", "limit": "2h"},
-                  {"id": "#2", "on": "2", "started": "2027-01-08T07:00:00Z", "limit": "1h"},
-                  {"id": "#3", "on": "3-4", "started": "2027-01-08T08:00:00Z", "limit": "9h"}],
-      "waiting": [{"id": "#4", "user": "ann", "machines": 1, "limit": "1d"},
-                  {"id": "#5", "user": "ann", "machines": 1, "limit": "1d"},
-                  {"id": "#6", "user": "ann", "machines": 1, "limit": "1h"},
-                  {"id": "#7", "user": "ann", "machines": 1, "limit": "1h"},
-                  {"id": "#8", "user": "ann", "machines": 1, "limit": "1h", "after": ["#7"]}],
-      "maintenance": [{"on": "3", "start": "2027-01-08T09:30:00Z", "end": "2027-02-01T00:00:00Z"}]
-      `.replace(`"#`, json.encode(prefix).trim_suffix(`"`))
-  )
+  File {
+    machines: 4,
+    running: [
+      Running { id: "{prefix}1", on: "1", started: friday("08:00"), limit: "2h" },
+      Running { id: "{prefix}2", on: "2", started: friday("07:00"), limit: "1h" },
+      Running { id: "{prefix}3", on: "3-4", started: friday("08:00"), limit: "9h" },
+    ],
+    waiting: [
+      Waiting { id: "{prefix}4", user: "ann", limit: "1d" },
+      Waiting { id: "{prefix}5", user: "ann", limit: "1d" },
+      Waiting { id: "{prefix}6", user: "ann" },
+      Waiting { id: "{prefix}7", user: "ann" },
+      Waiting { id: "{prefix}8", user: "ann", after: ["{prefix}7"] },
+    ],
+    maintenance: [Window { on: "3", start: friday("09:30"), end: "2027-02-01T00:00:00Z" }],
+  }.snapshot()
 }
 
 test "no id is shortened, and its control characters become ?, in a reason too" {
@@ -70,7 +72,7 @@ test "no id can add a field or a line, or send an escape to the terminal" (prefi
 }
 
 test "a job that has no user has an empty one" {
-  app = app_for(on_friday(`"machines": 1, "waiting": [{"id": "a", "machines": 1, "limit": "1h"}]`))
+  app = app_for(File { machines: 1, waiting: [Waiting { id: "a" }] }.snapshot())
   expect lines(app, "") == ["a\t1 × 1h\tnow\tnow\tmachines are free"]
   expect lines(app, "ann").is_empty()
 }

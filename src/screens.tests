@@ -13,11 +13,6 @@ pub const down = "\x1b[B"
 
 pub fn aurora() -> Snapshot { Snapshot.parse(aurora_json) }
 
-// Reads a snapshot that has these fields, and in which "now" is Friday at 09:00.
-pub fn on_friday(fields: Str) -> Snapshot {
-  Snapshot.parse(`{"taken": "2027-01-08T08:59:01Z", ` + fields + "}")
-}
-
 pub fn app_for(take snapshot: Snapshot) -> App {
   App.new(Frozen.of(Outlook.of(snapshot)), Zone.new_utc())
 }

@@ -1,17 +1,13 @@
 // Finding a job, and telling it from others whose ids are much like its own.
 import extra/term_ui as ui
 import ./clusters { cluster, waits }
-import ./screens { app_for, down, on_friday, render, screen_after }
+import ./files { File, Waiting }
+import ./screens { app_for, down, render, screen_after }
 
-const array = `
-  "machines": 1,
-  "waiting": [{"id": "a", "machines": 1, "limit": "1h"},
-              {"id": "12345679_10", "machines": 1, "limit": "1h"},
-              {"id": "12345679_11", "machines": 1, "limit": "1h"},
-              {"id": "12345679_1", "machines": 1, "limit": "1h"}]
-  `
-
-fn array_after(keys: Str) -> Text { screen_after(app_for(on_friday(array)), keys) }
+fn array_after(keys: Str) -> Text {
+  waiting = ["a", "12345679_10", "12345679_11", "12345679_1"].map(id => Waiting { id })
+  screen_after(app_for(File { machines: 1, waiting }.snapshot()), keys)
+}
 
 test "an id that's too long for its column loses its start" {
   rows = array_after("").lines().filter(line => line.contains("1 × 1h"))

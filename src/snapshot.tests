@@ -1,3 +1,6 @@
+import ./files { File, Waiting }
+import ./screens { app_for, line_from, screen_after }
+
 const sample = """
   \{
     "cluster": "Tiny", "taken": "1970-01-01T01:00:30Z", "machines": 4,
@@ -97,6 +100,18 @@ test "any job's typical time may be zero or more, and its limit has to be more" 
     expect lengths_read((text, "5m"), usual) == if amount > 0 { [whole, 5, 5, 5] } else { none }
     expect lengths_read(usual, (text, "5m")) == if amount > 0 { [5, 5, whole, 5] } else { none }
   }
+}
+
+test "a typical time of zero counts as a minute, but a limit of zero is refused" {
+  var file = File {
+    machines: 1,
+    waiting: [Waiting { id: "a", typical: "0s" }, Waiting { id: "b" }],
+  }
+
+  expect line_from(screen_after(app_for(file.snapshot()), ""), "b ")
+    == "b 1 × 1h 10:00 09:01 behind a"
+  file.waiting[0].limit = "0s"
+  expect file.snapshot() fails Invalid { .. }
 }
 
 fn problem_with_field(field: Str) -> Text { problem_with(`"90s"`, `"90s", ` + field) }

@@ -1,7 +1,7 @@
 import ./clusters { Generated, closes, cluster, runs, waits, without_typical_times }
 import ./minutes { Minutes }
 import ./outlook { Outlook }
-import ./screens { app_for, aurora, down, line_from, on_friday, render, screen_after }
+import ./screens { app_for, aurora, down, line_from, render, screen_after }
 import ./snapshot { Snapshot }
 import ./viewport { Viewport }
 
@@ -276,17 +276,4 @@ test "no screen is too small for a warning" (problem: Text, columns: u8, rows: u
   var app = app_for(aurora())
   app.receive(:problem(problem))
   _ = screen_after(app, "", (columns % 40, rows % 20))
-}
-
-test "a typical time of zero counts as a minute, but a limit of zero is refused" {
-  fields = `
-    "machines": 1,
-    "waiting": [{"id": "a", "machines": 1, "limit": "1h", "typical": "0s"},
-                {"id": "b", "machines": 1, "limit": "1h"}]
-    `
-  expect line_from(screen_after(app_for(on_friday(fields)), ""), "b ")
-    == "b 1 × 1h 10:00 09:01 behind a"
-  expect on_friday(fields.replace(`"1h", "typical"`, `"0s", "typical"`)) fails snapshot.Invalid {
-    ..,
-  }
 }
