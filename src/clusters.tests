@@ -1,6 +1,6 @@
 // Small clusters for tests. Their snapshots are taken at minute 0 unless a test changes that.
 import bitset { BitSet }
-import json
+import ./files { File, Running, Waiting, Window }
 import ./minutes { Minute, Minutes }
 import ./snapshot { Label, Maintenance, RunningJob, Snapshot, WaitingJob }
 import ./vacancy { Request, Slot }
@@ -141,47 +141,36 @@ pub fn without_typical_times(snapshot: Snapshot) -> Snapshot {
   }
 }
 
-// Writes the fields of a generated snapshot's file, apart from `taken`. Minute 0 is at `origin`.
-pub fn fields_of(snapshot: Snapshot, origin: Moment) -> Text {
-  running = snapshot.running.map(job => {
-    job_json(job.label, job.limit, job.typical)
-      .put("on", listed(job.machines))
-      .put("started", origin + 1m * job.started)
-      .finish()
-  })
-
-  waiting = snapshot.waiting.map(job => {
-    job_json(job.label, job.request.limit, job.typical)
-      .put("machines", job.request.machines)
-      .put("after", own_groups.filter(id => follows(job, id)))
-      .put("not_before", origin + 1m * job.not_before)
-      .put("held", job.is_held)
-      .finish()
-  })
-
-  windows = snapshot.maintenance.map(window => {
-    json.object()
-      .put("name", window.name)
-      .put("on", listed(window.slot.machines))
-      .put("start", origin + 1m * window.slot.start)
-      .put("end", origin + 1m * window.slot.end)
-      .finish()
-  })
-
-  [
-    "\"machines\": {snapshot.machine_count}",
-    "\"running\": [{running.join(",")}]",
-    "\"waiting\": [{waiting.join(",")}]",
-    "\"maintenance\": [{windows.join(",")}]",
-  ].join(",")
-}
-
-fn job_json(label: Label, limit: Minutes, typical: Minutes?) -> json.Writer {
-  json.object()
-    .put("id", label.id)
-    .put("user", label.user)
-    .put("limit", "{limit}m")
-    .put("typical", typical.map(length => "{length}m"))
+// Returns a generated snapshot's file, in which minute 0 is at `origin`.
+pub fn file_of(snapshot: Snapshot, origin: Moment) -> File {
+  File {
+    taken: "{origin + 1m * snapshot.start}",
+    machines: snapshot.machine_count,
+    running: snapshot.running.map(job => Running {
+      id: job.label.id,
+      user: job.label.user,
+      on: listed(job.machines),
+      started: "{origin + 1m * job.started}",
+      limit: "{job.limit}m",
+      typical: job.typical.map(length => "{length}m"),
+    }),
+    waiting: snapshot.waiting.map(job => Waiting {
+      id: job.label.id,
+      user: job.label.user,
+      machines: job.request.machines,
+      limit: "{job.request.limit}m",
+      typical: job.typical.map(length => "{length}m"),
+      after: own_groups.filter(id => follows(job, id)),
+      not_before: "{origin + 1m * job.not_before}",
+      held: job.is_held,
+    }),
+    maintenance: snapshot.maintenance.map(window => Window {
+      name: window.name,
+      on: listed(window.slot.machines),
+      start: "{origin + 1m * window.slot.start}",
+      end: "{origin + 1m * window.slot.end}",
+    }),
+  }
 }
 
 fn listed(machines: BitSet) -> Text { machines.list().map(machine => "{machine + 1}").join(",") }

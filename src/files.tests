@@ -2,6 +2,8 @@
 import json { Json }
 import ./snapshot { Snapshot }
 
+pub const aurora_json: [u8] = embed "../examples/aurora.json"
+
 // Unless a test changes `taken`, "now" is Friday at 09:00.
 pub data File is Json {
   taken: Text = "2027-01-08T08:59:01Z",

@@ -1,4 +1,5 @@
 import ./files { File, Waiting }
+import ./main { Printed, print_for }
 import ./snapshot { Invalid, Snapshot }
 
 // A job's id, and its `after`.
@@ -33,6 +34,42 @@ test "an entry that ends in * stands for all that match but the job that has it"
   expect order_of([("sum", ["7_*"]), ("7_2", ["7_*"])]) == ["7_2", "sum"]
   expect order_of([("all", ["*", "a*", "*"]), ("b", [])]) == ["b", "all"]
   expect order_of([("7_*", ["7_*"]), ("7_1", [])]) == ["7_1", "7_*"]
+}
+
+fn summing_up() -> File {
+  File {
+    machines: 2,
+    waiting: [
+      Waiting { id: "7_sum", user: "bo", after: ["7_*"] },
+      Waiting { id: "7_1", user: "bo" },
+      Waiting { id: "7_2", user: "bo", limit: "2h" },
+      Waiting { id: "a", user: "ann" },
+    ],
+  }
+}
+
+test "a job that's after its own array follows the rest of it" {
+  expected = """
+    7_1 | 1 × 1h | now | now | machines are free
+    7_2 | 1 × 2h | now | now | machines are free
+    7_sum | 1 × 1h | 11:00 | 11:00 | after 7_2
+    """
+  expect print_for("bo", summing_up()) == Printed { output: expected + "\n" }
+}
+
+test "such a job takes nobody's forecast away, even if it's held" {
+  var file = summing_up()
+  file.waiting[0].held = each(false, true)
+  expect print_for("ann", file) == Printed { output: "a | 1 × 1h | 10:00 | 10:00 | behind 7_1\n" }
+}
+
+test "a job that names its own id, or two that are each after their array, are still a circle" {
+  (index, entry) = each((0, "7_sum"), (1, "7_*"))
+  var file = summing_up()
+  file.waiting[index].after.push(entry)
+  printed = print_for("ann", file)
+  expect printed.code == 1 and printed.output.is_empty()
+  expect printed.errors.count("\n") == 1 and printed.errors.contains("is in a circle")
 }
 
 // These begin with each other, and some look like entries or have characters of several bytes.

@@ -3,11 +3,10 @@ import zone { Zone }
 import extra/term_ui as ui
 import extra/tui { Frame }
 import ./app { App }
+import ./files { aurora_json }
 import ./outlook { Outlook }
 import ./snapshot { Snapshot }
 import ./view
-
-const aurora_json: [u8] = embed "../examples/aurora.json"
 
 pub const down = "\x1b[B"
 
