@@ -116,7 +116,6 @@ test "the offers are just what forecasting every smaller request would find" (
   }
 }
 
-// NOTES.md has an open question about this.
 test "an offer may take the machines of a job that's behind and due, since that hasn't been seen to start" {
   queue = [waits("wide", 2, 10), waits("mine", 1, 100), waits("behind", 1, 60)]
   snapshot = cluster(2, [runs("r", [0], 60)], queue)

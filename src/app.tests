@@ -1,9 +1,7 @@
 import ./clusters { cluster, waits }
-import ./screens { app_for }
+import ./screens { app_for, news_of }
 
 fn with_queue(ids: [Str]) -> Snapshot { cluster(1, [], ids.map(id => waits(id, 1, 10))) }
-
-fn news_of(take snapshot: Snapshot) -> News { :outlook(Frozen.of(Outlook.of(snapshot))) }
 
 test "the selection follows its job, and stays in the queue if the job leaves" {
   var app = app_for(with_queue(["a", "b", "c"]))

@@ -1,6 +1,6 @@
 import ./clusters { Early, Generated, Length, Width, closes, cluster, runs, waits }
 import ./files { File, Running, Waiting, friday }
-import ./screens { app_for, aurora, screen_after }
+import ./screens { Columns, app_for, aurora, screen_after }
 import ./snapshot { Snapshot }
 
 // Four machines for two hours, which fit 25 columns at five minutes each.
@@ -28,9 +28,7 @@ test "a machine that's in use is drawn with its job until that ends, except duri
   basis: Basis,
 ) {
   snapshot = generated.snapshot()
-  var app = app_for(snapshot)
-  if basis != app.basis { app.switch_basis() }
-
+  app = app_for(snapshot, basis)
   time = TimeAxis { left: snapshot.start, scale: 1, columns: 12 }
   picture = picture_of(app, time, MachineAxis.new(snapshot.machine_count, snapshot.machine_count))
   for index, job in snapshot.running {
@@ -72,8 +70,7 @@ test "a machine is counted once, however many maintenance windows it's in" {
 
 // The selection is drawn however small it is, so this moves it off the queue.
 fn with_no_selection(snapshot: Snapshot, basis: Basis) -> App {
-  var app = app_for(snapshot)
-  if basis != app.basis { app.switch_basis() }
+  var app = app_for(snapshot, basis)
   app.select(snapshot.waiting.size)
   app
 }
@@ -184,7 +181,6 @@ test "the times above the chart aren't cut short when it's moved a week ahead" {
   expect ruler.trim().starts_with("▏Jan 15 12:00")
 }
 
-type Columns = Int where 20 <= it <= 130
 type Days = Int where -200 <= it <= 200
 
 test "each time above the chart is whole, and is one that its column stands for" (

@@ -4,7 +4,10 @@ import ./clusters { Generated, follows }
 import ./details
 import ./files { File, Running, Waiting, Window, friday }
 import ./forecast { Basis, Forecast }
-import ./screens { app_for, down, line_from, rows_after, screen_after, words_after }
+import ./screens {
+  ColumnsFrom80, RowsFrom24, app_for, down, line_from, rows_after, screen_after, words_after,
+  words_of,
+}
 import ./snapshot { Label, Maintenance, Snapshot }
 
 // r has been running for 8 hours.
@@ -101,8 +104,7 @@ test "I'm told that my start may slip, and why, just when my wait goes back to a
   generated: Generated,
   basis: Basis,
 ) {
-  var app = app_for(generated.snapshot())
-  if basis is :typical { app.switch_basis() }
+  var app = app_for(generated.snapshot(), basis)
   overdue = app.snapshot().running.count(job => job.limit < app.snapshot().start)
   for position in 0..app.snapshot().waiting.size {
     app.select(position)
@@ -133,9 +135,6 @@ test "I'm told that my start may slip, and why, just when my wait goes back to a
   }
 }
 
-type Columns = Int where 80 <= it <= 130
-type Rows = Int where 24 <= it <= 50
-
 fn Label.lengthen(edit self, more: Str) {
   @id.add(more)
   @user.add(more)
@@ -146,7 +145,7 @@ test "no name, warning or trial puts it out of sight that my start may slip" (
   generated: Generated,
   word: Text,
   repeats: u8,
-  size: (Columns, Rows),
+  size: (ColumnsFrom80, RowsFrom24),
 ) {
   long = "{word}x".repeat(repeats)
   var snapshot = generated.snapshot()
@@ -161,7 +160,7 @@ test "no name, warning or trial puts it out of sight that my start may slip" (
     if all_doubts(app, position).is_empty() { continue }
     app.select(position)
     for keys in ["", "sf"] {
-      expect screen_after(app, keys, size).words().list().join(" ").contains("start may slip")
+      expect words_of(screen_after(app, keys, size)).contains("start may slip")
     }
   }
 }

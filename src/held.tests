@@ -1,7 +1,6 @@
 // Jobs that get no start, whatever room there is.
 import ./files { File, Waiting, friday }
-import ./outlook { Outlook }
-import ./screens { app_for, down, offers_after, rows_after, words_after }
+import ./screens { app_for, down, news_of, offers_after, rows_after, words_after }
 
 fn pair() -> File {
   File {
@@ -33,7 +32,7 @@ test "a trial ends when its job is put on hold" {
   var app = app_for(file.snapshot())
   app.try_cut(:time)
   expect app.trial is not none
-  app.receive(:outlook(Frozen.of(Outlook.of(pair().snapshot()))))
+  app.receive(news_of(pair().snapshot()))
   expect app.trial is none and app.start() is none
 }
 

@@ -1,6 +1,6 @@
 // What the screen shows when maintenance holds up a job, or is on a running job's machine.
 import ./files { File, Running, Waiting, Window, friday }
-import ./screens { app_for, line_from, screen_after }
+import ./screens { app_for, line_from, screen_after, words_of }
 
 fn window(name: Str, on: Str, start: Str, end: Str) -> Window {
   Window { name, on, start: friday(start), end: friday(end) }
@@ -131,8 +131,7 @@ test "offers and gaps leave the job's machines alone" {
   expect line_from(screen, "no earlier") == "no earlier by that alone 2 → now, 22h earlier"
   expect screen.count(" → ") == 1
 
-  lines =
-    screen_of(larger, each("g", "tg"), (80, 40)).lines().map(line => line.words().list().join(" "))
+  lines = screen_of(larger, each("g", "tg"), (80, 40)).lines().map(line => words_of(line))
   heading = lines.find("Gap opens Machines Longest time request") else panic("no gaps are listed")
   expect lines[heading + 1..heading + 5] == ["now 2 any", "Sat 07:00 4 any", "Sat 08:00 10 any", ""]
 }

@@ -4,17 +4,30 @@ import extra/term_ui as ui
 import extra/tui { Frame }
 import ./app { App }
 import ./files { aurora_json }
+import ./forecast { Basis }
 import ./outlook { Outlook }
 import ./snapshot { Snapshot }
+import ./source { News }
 import ./view
 
 pub const down = "\x1b[B"
 
+// Sizes of screen. Most rules about what's in sight hold from 60 by 20, and some from 80 by 24.
+pub type Columns = Int where 20 <= it <= 130
+pub type Rows = Int where 20 <= it <= 50
+pub type ColumnsFrom60 = Columns where it >= 60
+pub type ColumnsFrom80 = Columns where it >= 80
+pub type RowsFrom24 = Rows where it >= 24
+
 pub fn aurora() -> Snapshot { Snapshot.parse(aurora_json) }
 
-pub fn app_for(take snapshot: Snapshot) -> App {
-  App.new(Frozen.of(Outlook.of(snapshot)), Zone.new_utc())
+pub fn app_for(take snapshot: Snapshot, basis: Basis = :limits) -> App {
+  var app = App.new(Frozen.of(Outlook.of(snapshot)), Zone.new_utc())
+  if basis != app.basis { app.switch_basis() }
+  app
 }
+
+pub fn news_of(take snapshot: Snapshot) -> News { :outlook(Frozen.of(Outlook.of(snapshot))) }
 
 pub fn render(edit session: ui.Session, edit app: App) -> Frame {
   session.render((edit provider) => with ui.View = edit provider { view.show(edit app) })
@@ -27,16 +40,16 @@ pub fn screen_after(take app: App, keys: Str, size: (Int, Int) = (80, 24)) -> Te
   render(edit session, edit app).text()
 }
 
+// Puts single spaces between the words, so that it doesn't matter where a sentence is wrapped.
+pub fn words_of(screen: Str) -> Text { screen.words().list().join(" ") }
+
 // Returns the first line that begins this way, with single spaces between its words.
 pub fn line_from(screen: Str, beginning: Str) -> Text? {
-  screen.lines()
-    .map(line => line.words().list().join(" "))
-    .first_where(line => line.starts_with(beginning))
+  screen.lines().map(line => words_of(line)).first_where(line => line.starts_with(beginning))
 }
 
-// Returns the screen's words, so that it doesn't matter where an explanation is wrapped.
 pub fn words_after(snapshot: Snapshot, keys: Str) -> Text {
-  screen_after(app_for(snapshot), keys).words().list().join(" ")
+  words_of(screen_after(app_for(snapshot), keys))
 }
 
 // Returns each job's row in the queue, without its request. The screen is tall enough for them all.

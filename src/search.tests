@@ -2,7 +2,7 @@
 import extra/term_ui as ui
 import ./clusters { cluster, waits }
 import ./files { File, Waiting }
-import ./screens { app_for, down, render, screen_after }
+import ./screens { ColumnsFrom60, app_for, down, render, screen_after }
 
 fn array_after(keys: Str) -> Text {
   waiting = ["a", "12345679_10", "12345679_11", "12345679_1"].map(id => Waiting { id })
@@ -47,13 +47,11 @@ test "whatever else is waiting, and whatever is selected, a whole id finds its o
   }
 }
 
-type Columns = Int where 60 <= it <= 130
-
 test "whatever comes first in an id, its row shows how it ends" (
   word: Text,
   repeats: u8,
   task: u8,
-  columns: Columns,
+  columns: ColumnsFrom60,
 ) {
   id = "{word.repeat(repeats % 20)}x_{task}"
   screen = screen_after(app_for(cluster(1, [], [waits(id, 1, 10)])), "", (columns, 24))

@@ -1,6 +1,7 @@
 import ./files { File, Waiting }
 import ./screens { app_for, line_from, screen_after }
 
+// These tests are about reading the text, so they change that, and not the fields of a File.
 const sample = """
   \{
     "cluster": "Tiny", "taken": "1970-01-01T01:00:30Z", "machines": 4,

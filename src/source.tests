@@ -1,24 +1,25 @@
 import system { FakeDisk }
 import ./clusters { cluster }
-import ./screens { app_for, aurora, line_from, screen_after }
+import ./files { File, Running, friday }
+import ./screens { app_for, aurora, line_from, screen_after, words_of }
 
 with Fs, Disk = FakeDisk.new()
 
-const good = `{"taken": "2027-01-08T09:00:00Z", "machines": 4}`
+fn good_file(machines: Int = 4) -> List<u8> { File { machines }.text().into_bytes() }
 
 test "a file is news only when it has changed, or has come back" {
   run_as_written()
   var source = Source.new("now.json")
-  Fs.files["now.json"] = copy good.bytes
+  Fs.files["now.json"] = good_file()
   expect source.poll() is some(:outlook(_))
   expect source.poll() is none
 
   Fs.files = Map()
   expect source.poll() is some(:problem(_))
-  Fs.files["now.json"] = copy good.bytes
+  Fs.files["now.json"] = good_file()
   expect source.poll() is some(:outlook(_))
 
-  Fs.files["now.json"] = copy good.bytes[..20]
+  Fs.files["now.json"] = copy good_file()[..20]
   expect source.poll() is some(:problem(_))
 }
 
@@ -27,9 +28,9 @@ type Content = four_machines | five_machines | cut_short | empty | missing
 // Returns the number of machines, if it's a good snapshot.
 fn put_in_file(content: Content) -> Int? {
   match content {
-    :four_machines => Fs.files["now.json"] = copy good.bytes
-    :five_machines => Fs.files["now.json"] = good.bytes.replace(": 4", ": 5")
-    :cut_short => Fs.files["now.json"] = copy good.bytes[..20]
+    :four_machines => Fs.files["now.json"] = good_file()
+    :five_machines => Fs.files["now.json"] = good_file(machines: 5)
+    :cut_short => Fs.files["now.json"] = copy good_file()[..20]
     :empty => Fs.files["now.json"] = []
     :missing => Fs.files = Map()
   }
@@ -88,18 +89,16 @@ test "a change is seen within two seconds" {
 }
 
 // Returns the screen ten minutes after a good snapshot, once the file has become this.
-fn screen_with_bad_file(file: Str) -> Text {
+fn screen_with_bad_file(file: File) -> Text {
   var app = app_for(aurora())
-  app.receive(news_from(file))
+  app.receive(news_from(file.text()))
   app.set_time(aurora().taken + 10m)
   screen_after(app, "")
 }
 
-fn file_with_job_on(machines: [Text]) -> Text {
-  job = `{"id": "r", "limit": "1h", "started": "2027-01-08T09:00:00Z", "on": "`
-    + machines.join(",")
-    + `"}`
-  good.replace(": 4", `: 500, "running": [` + job + "]")
+fn file_with_job_on(machines: [Text], limit: Str = "1h") -> File {
+  job = Running { id: "r", on: machines.join(","), started: friday("08:00"), limit }
+  File { machines: 500, running: [job] }
 }
 
 test "a bad file with a long list of machines leaves the queue on the screen" {
@@ -110,7 +109,7 @@ test "a bad file with a long list of machines leaves the queue on the screen" {
 
 test "the screen says what's wrong with a long list of machines" {
   screen = screen_with_bad_file(file_with_job_on(List.filled_by(251, i => "{2 * i + 1}")))
-  expect screen.words().list().join(" ").contains(`501", which isn't a list within 1-500`)
+  expect words_of(screen).contains(`501", which isn't a list within 1-500`)
 }
 
 test "the screen says what's wrong with a list or a length, however long that is" (
@@ -121,8 +120,8 @@ test "the screen says what's wrong with a list or a length, however long that is
   items = List.filled_by(good_items, i => "{i + 1}")
   (file, reason) = each(
     (file_with_job_on(items + [mistake]), "isn't a list within 1-500"),
-    (file_with_job_on(["1"]).replace("1h", mistake), "where a length such as 1h30m belongs"),
+    (file_with_job_on(["1"], limit: mistake), "where a length such as 1h30m belongs"),
   )
-  screen = screen_with_bad_file(file).words().list().join(" ")
+  screen = words_of(screen_with_bad_file(file))
   expect screen.contains(`"?`) and screen.contains(reason)
 }

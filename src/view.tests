@@ -1,7 +1,8 @@
 import ./clusters { Generated, closes, cluster, runs, waits, without_typical_times }
 import ./minutes { Minutes }
-import ./outlook { Outlook }
-import ./screens { app_for, aurora, down, line_from, render, screen_after }
+import ./screens {
+  ColumnsFrom60, Rows, app_for, aurora, down, line_from, news_of, render, screen_after, words_of,
+}
 import ./snapshot { Snapshot }
 import ./viewport { Viewport }
 
@@ -96,8 +97,8 @@ test "whatever happens, the selection is a job and a trial starts no later than 
     match happening {
       :key(choice) => session.send_keys(keys[choice % keys.size])
       :wait(length) => app.set_time(minutes.moment(app.calendar.now + length % 8))
-      :new_snapshot(next) => app.receive(:outlook(Frozen.of(Outlook.of(next.snapshot()))))
-      :empty_queue => app.receive(:outlook(Frozen.of(Outlook.of(cluster(3)))))
+      :new_snapshot(next) => app.receive(news_of(next.snapshot()))
+      :empty_queue => app.receive(news_of(cluster(3)))
     }
 
     _ = render(edit session, edit app)
@@ -131,7 +132,7 @@ test "an offer on the screen follows the clock, and a snapshot that takes it up 
     waiting: [waits("wide", 4, 100), waits("mine", 3, limit)],
   }
 
-  app.receive(:outlook(Frozen.of(Outlook.of(next))))
+  app.receive(news_of(next))
   expect screen_after(app, down).contains("mine  start: {start}")
 }
 
@@ -162,12 +163,11 @@ fn screen_by_limits(take snapshot: Snapshot, typed: Str) -> List<Text> {
   }
 
   lines.map(line => {
-    line.cut_text("  (").0
-      .replace("(risky)", "")
-      .replace("That's less time than it typically needs.", "")
-      .words()
-      .list()
-      .join(" ")
+    words_of(
+      line.cut_text("  (").0
+        .replace("(risky)", "")
+        .replace("That's less time than it typically needs.", "")
+    )
   })
 }
 
@@ -223,14 +223,13 @@ test "an offer that's days away is marked as risky on a screen of the usual widt
 }
 
 type UpToAYear = Int where 1 <= it <= 365 * 24 * 60
-type Columns = Int where 60 <= it <= 130
 
 test "a time that's less than the job typically needs is never offered or tried without a warning" (
   opens: UpToAYear,
   room: UpToAYear,
   closed: UpToAYear,
   typical: UpToAYear,
-  columns: Columns,
+  columns: ColumnsFrom60,
 ) {
   windows = [closes("", [0], 0, opens), closes("", [0], opens + room, opens + room + closed)]
   app = app_for(cluster(1, [], [waits("mine", 1, room + 1, typical)], windows))
@@ -238,18 +237,17 @@ test "a time that's less than the job typically needs is never offered or tried 
   expect line_from(offered, "{wording.length(room)} ") is not none
   expect offered.contains("(risky)") == (room < typical)
 
-  tried = screen_after(app, "s", (columns, 24)).words().list().join(" ")
+  tried = words_of(screen_after(app, "s", (columns, 24)))
   expect tried.contains("less time than it typically needs") == (room < typical)
 }
 
-type Rows = Int where 20 <= it <= 50
 type Freshness = fresh | stale | postdated
 
 test "whatever the warnings say, they and every other part of the screen are in sight" (
   word: Text,
   repeats: u8,
   freshness: Freshness,
-  columns: Columns,
+  columns: ColumnsFrom60,
   rows: Rows,
 ) {
   var app = app_for(aurora())
