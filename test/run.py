@@ -6,7 +6,6 @@ import os
 from pseudo_terminal import Program
 
 
-
 def publish(text):
     with open("now.json.new", "w") as file:
         file.write(text)

@@ -1,12 +1,12 @@
 #!/usr/bin/env python3
 """Times the built program on clusters that are full of small jobs, with 10,000 more waiting."""
-import json
 import os
 import random
-import subprocess
 import time
 from datetime import datetime, timedelta
+from command import printed
 from pseudo_terminal import Program
+from snapshots import save
 
 os.environ["TZ"] = "UTC"
 DOWN, END = "\x1b[B", "\x1b[F"
@@ -22,23 +22,15 @@ def at(minutes):
 def check(name, machines, running, waiting, maintenance=()):
     """Times --print and the keys, and returns the printed lines."""
     waiting = [{"id": f"w{n}", "user": "ann", **job} for n, job in enumerate(waiting, 1)]
-    with open("small.json", "w") as file:
-        lists = dict(running=running, waiting=waiting, maintenance=maintenance)
-        json.dump(dict(taken="2027-01-08T08:59:01Z", machines=machines, **lists), file)
+    path = save("small.json", machines, running=running, waiting=waiting, maintenance=maintenance)
 
     began = time.monotonic()
-    lines = subprocess.run(
-        [os.environ["PROGRAM"], "--replay", "--print", "ann", "small.json"],
-        capture_output=True,
-        check=True,
-        encoding="utf-8",
-        timeout=SECONDS_TO_LOAD[machines],
-    ).stdout.splitlines()
+    lines = printed(path, timeout=SECONDS_TO_LOAD[machines])
     printing = time.monotonic() - began
     assert len(lines) == QUEUE_LENGTH
 
     slowest = 0
-    with Program("--replay", "small.json") as program:
+    with Program("--replay", path) as program:
         program.wait_for("w1 start:")
         for key, shown in [
             (DOWN, "w2 start:"),
