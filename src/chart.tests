@@ -162,6 +162,12 @@ test "the chart can be zoomed, moved and reset, but not moved to before the snap
   expect chart_rows(app_for(small()), each("\x1b[D", "-+", "--\x1b[C0")) == usual
 }
 
+test "= zooms in just as + does" {
+  zoomed = screen_after(app_for(aurora()), "=")
+  expect zoomed == screen_after(app_for(aurora()), "+") and zoomed.contains("cell: 4 × 15m")
+  expect screen_after(app_for(aurora()), "").contains("cell: 4 × 20m")
+}
+
 test "the selected job can be seen, however small it is and however late it starts" {
   snapshot = cluster(
     5000,

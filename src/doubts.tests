@@ -1,9 +1,10 @@
-// What the screen says when a start depends on a running job that may not end on time.
+// What the screen and --print say when a start depends on a running job that may not end on time.
 import ./app { App }
 import ./clusters { Generated, follows }
 import ./details
 import ./files { File, Running, Waiting, Window, friday }
 import ./forecast { Basis, Forecast }
+import ./main { Printed, print_for }
 import ./screens {
   ColumnsFrom80, RowsFrom24, app_for, down, line_from, rows_after, screen_after, words_after,
   words_of,
@@ -222,4 +223,93 @@ test "a job that follows an overdue one, but waits for something later, isn't wa
   snapshot = file.snapshot()
   expect rows_after(snapshot) == ["a 12:00 12:00 deferred", "b 13:00 13:00 after a"]
   expect not words_after(snapshot, each("", down)).contains("slip")
+}
+
+test "of several overdue jobs, the warning names the one at the head of the chain" {
+  (is_after_r2, why) = each((true, "r2 is 3h past its limit"), (false, "r1 is 6h past its limit"))
+  file = File {
+    machines: 2,
+    running: [
+      Running { id: "r1", on: "1", started: friday("01:00"), limit: "2h" },
+      Running { id: "r2", on: "2", started: friday("01:00"), limit: "5h" },
+    ],
+    waiting: [
+      Waiting { id: "a", user: "bo", machines: 2, after: if is_after_r2 { ["r2"] } else { [] } },
+      Waiting { id: "b", user: "ann" },
+    ],
+  }
+
+  expect print_for("ann", file) == Printed {
+    output: "b | 1 × 1h | 10:01 | 10:01 | behind a\n",
+    errors: "b: The start may slip: {why}.\n",
+  }
+
+  expect words_after(file.snapshot(), down).contains("The start may slip: {why}.")
+}
+
+fn deferred_until(time: Str) -> File {
+  File {
+    machines: 2,
+    running: [Running { id: "r", on: "1-2", started: friday("08:00"), limit: "24h" }],
+    waiting: [Waiting { id: "a", user: "ann", not_before: friday(time) }],
+    maintenance: [Window { on: "1", start: friday("12:00"), end: friday("13:00") }],
+  }
+}
+
+test "a deferred job is warned if it takes a machine just as that's taken from a stopped job" {
+  warning = "The start may slip: r will be stopped by maintenance."
+  expect print_for("ann", deferred_until("12:00"))
+    == Printed { output: "a | 1 × 1h | 12:00 | 12:00 | deferred\n", errors: "a: {warning}\n" }
+  expect words_after(deferred_until("12:00").snapshot(), "")
+    .contains("{warning} It is deferred until 12:00.")
+
+  expect print_for("ann", deferred_until("12:01"))
+    == Printed { output: "a | 1 × 1h | 12:01 | 12:01 | deferred\n" }
+  expect not words_after(deferred_until("12:01").snapshot(), "").contains("slip")
+}
+
+test "each basis has its own warning, and --print gives just the one by limits" {
+  file = File {
+    machines: 2,
+    running: [
+      Running { id: "p", on: "1", started: friday("08:00"), limit: "24h", typical: "2h" },
+      Running { id: "q", on: "2", started: friday("08:00"), limit: "24h" },
+    ],
+    waiting: [Waiting { id: "a", user: "ann", after: ["p", "q"] }],
+    maintenance: [
+      Window { name: "fans", on: "1", start: friday("14:00"), end: friday("15:00") },
+      Window { name: "pump", on: "2", start: friday("12:00"), end: friday("13:00") },
+    ],
+  }
+
+  by_limits = "The start may slip: p will be stopped by maintenance (fans)."
+  expect print_for("ann", file)
+    == Printed { output: "a | 1 × 1h | 14:00 | 12:00 | after p\n", errors: "a: {by_limits}\n" }
+  expect words_after(file.snapshot(), "").contains(by_limits)
+
+  by_typical = words_after(file.snapshot(), "t")
+  expect by_typical.contains("14:00 12:00 after q")
+  expect by_typical.contains("The start may slip: q will be stopped by maintenance (pump).")
+}
+
+test "a job that has no start isn't warned, though it follows an overdue job" {
+  file = File {
+    machines: 2,
+    running: [Running { id: "r", on: "1", started: friday("01:00"), limit: "2h" }],
+    waiting: [
+      Waiting { id: "h", user: "ann", held: true, after: ["r"] },
+      Waiting { id: "k", user: "ann", after: ["r", "h"] },
+      Waiting { id: "big", user: "ann", machines: 3, after: ["r"] },
+    ],
+  }
+
+  expected = """
+    h | 1 × 1h | held | held | held
+    k | 1 × 1h | held | held | after h
+    big | 3 × 1h | never | never | too many machines
+    """
+  expect print_for("ann", file) == Printed { output: expected + "\n" }
+  expect not words_after(file.snapshot(), down.repeat(each(0..3))).contains("slip")
+  expect words_after(file.snapshot(), down.repeat(2))
+    .contains("It is ready at 09:01, but asks for more machines than the 2 that exist.")
 }

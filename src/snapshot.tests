@@ -1,4 +1,5 @@
-import ./files { File, Waiting }
+import ./files { File, Waiting, Window, friday }
+import ./main { Printed, print_for }
 import ./screens { app_for, line_from, screen_after }
 
 // These tests are about reading the text, so they change that, and not the fields of a File.
@@ -62,6 +63,20 @@ test "a job may have started just as the snapshot was taken, but maintenance has
   expect problem_with("T00:10:01", "T01:00:30") == "no problem"
   expect problem_with("T00:10:01", "T01:00:31") == "job r1 started after the snapshot was taken"
   expect problem_with("T06:00:01", "T05:00:59") == "maintenance (power) has to end after it starts"
+}
+
+test "a bad window that has no name is just called maintenance" {
+  (on, end, problem) = each(
+    ("1", "12:00", "has to end after it starts"),
+    ("2", "13:00", `is on "2", which isn't a list within 1-1`),
+  )
+  file = File {
+    machines: 1,
+    maintenance: [Window { on, start: friday("12:00"), end: friday(end) }],
+  }
+
+  expect print_for("ann", file)
+    == Printed { code: 1, errors: "jobstart: bad snapshot: maintenance {problem}\n" }
 }
 
 test "maintenance with no list closes every machine of a large cluster" {

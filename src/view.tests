@@ -16,6 +16,17 @@ test "t switches between the forecasts" {
   expect screen_after(app_for(aurora()), "tt").contains("Aurora  by requested limits")
 }
 
+test "End selects the last job, and Home the first again" {
+  (end, home) = ("\x1b[F", "\x1b[H")
+  last = screen_after(app_for(aurora()), end)
+  expect last.contains("4122 full-scale  start: never")
+  expect last.contains("It asks for more machines than the 32 that exist.")
+
+  first = screen_after(app_for(aurora()), "")
+  expect first.contains("4110 turbulence  start: 15:00")
+  expect screen_after(app_for(aurora()), end + home) == first
+}
+
 test "an empty queue says so" {
   expect screen_after(app_for(cluster(1)), "").contains("No jobs are waiting.")
 }
