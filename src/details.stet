@@ -3,9 +3,11 @@ import extra/term_ui as ui
 import extra/tui { Run }
 import ./advice { Cut, Offer }
 import ./app { App, GapList, Trial }
+import ./doubts { doubt_about }
 import ./forecast { Basis, Forecast }
 import ./minutes { Minute }
-import ./reasons { Reason }
+import ./reasons { Reason, Reasons }
+import ./slips
 import ./snapshot { Label, Snapshot, WaitingJob }
 import ./styles
 import ./vacancy { Request }
@@ -106,7 +108,7 @@ fn trial_result(app: App, trial: Trial) -> Text {
     ""
   }
 
-  is_doubtful = reasons.doubtful_cause(app.snapshot(), app.forecast(), app.selected) is not none
+  is_doubtful = slips.doubtful_cause(app.snapshot(), app.forecast(), app.selected) is not none
   slip = if is_doubtful { " Its own start may slip." } else { "" }
   "Trying {wording.request(trial.request)}. Start: {gain(app, trial.slot?.start)}.{risk}{slip} Press u to undo."
 }
@@ -141,10 +143,6 @@ pub fn start_text(app: App, position: Size, basis: Basis) -> Text {
   app.calendar.start(forecast.waiting[position]?.start)
 }
 
-pub fn short_reason(app: App, position: Size, columns: Size) -> Text {
-  reason_text(app, position, reasons.reason(app.snapshot(), app.forecast(), position), columns)
-}
-
 // A few words, for the job's row in the queue. A long id makes way for a doubt about its job.
 pub fn reason_text(app: App, position: Size, reason: Reason, columns: Size) -> Text {
   snapshot = app.snapshot()
@@ -164,7 +162,7 @@ pub fn reason_text(app: App, position: Size, reason: Reason, columns: Size) -> T
     :maintenance(_) => "maintenance"
     :running(index) => {
       id = snapshot.running[index].label.id
-      doubt = reasons.doubt_about(snapshot, app.forecast(), index) else return "{id} is running"
+      doubt = doubt_about(snapshot, app.forecast(), index) else return "{id} is running"
       words = match doubt {
         :overdue(_) => " is overdue"
         :stopped(_) => " will be stopped"
@@ -182,8 +180,10 @@ fn after(label: Label, columns: Size) -> Text {
 
 fn explanation(app: App) -> Text {
   snapshot = app.snapshot()
-  reason = reasons.reason(snapshot, app.forecast(), app.selected)
-  var text = "It ", first_cause = reason
+  var whys = Reasons.of(snapshot, app.forecast())
+  reason = whys.at(app.selected)
+  head = whys.head_of_chain(app.selected)
+  var text = "It "
   if app.forecast().ready[app.selected] is :at(ready)
       and ready > snapshot.start
       and app.forecast().waiting[app.selected]?.start != ready {
@@ -192,13 +192,11 @@ fn explanation(app: App) -> Text {
 
   text.add(predicate(app, reason))
   if reason is :ahead(next) | :after(next) {
-    head = reasons.head_of_chain(snapshot, app.forecast(), next)
-    if head != next {
-      text.add(", in a chain led by {job_name(snapshot.waiting[head].label)}")
+    if head.position != next {
+      text.add(", in a chain led by {job_name(snapshot.waiting[head.position].label)}")
     }
 
-    first_cause = reasons.reason(snapshot, app.forecast(), head)
-    text.add(", which {predicate(app, first_cause)}")
+    text.add(", which {predicate(app, head.reason)}")
   }
 
   passed = reasons.jobs_passed(app.forecast(), app.selected)
@@ -207,7 +205,7 @@ fn explanation(app: App) -> Text {
   }
 
   // A long explanation loses its end, so the warning comes first.
-  if why_it_may_slip(app, first_cause) is some(why) {
+  if why_it_may_slip(app, head.reason) is some(why) {
     "The start may slip: {why}. {text}."
   } else {
     "{text}."
@@ -216,15 +214,15 @@ fn explanation(app: App) -> Text {
 
 // If there are several doubtful jobs, this prefers the one that the rest of the explanation names.
 fn why_it_may_slip(app: App, first_cause: Reason) -> Text? {
-  index = try (reasons.doubtful_job_named(app.snapshot(), app.forecast(), first_cause)
-    else reasons.doubtful_cause(app.snapshot(), app.forecast(), app.selected))
+  index = try (slips.doubtful_job_named(app.snapshot(), app.forecast(), first_cause)
+    else slips.doubtful_cause(app.snapshot(), app.forecast(), app.selected))
   doubt_text(app.snapshot(), app.forecast(), index, columns: 40)
 }
 
 // Says why this running job's end is in doubt. Its id has to fit the columns.
 pub fn doubt_text(snapshot: Snapshot, forecast: Forecast, index: Size, columns: Size) -> Text {
   id = wording.id(snapshot.running[index].label.id, columns)
-  match reasons.doubt_about(snapshot, forecast, index) else panic("the job is doubtful") {
+  match doubt_about(snapshot, forecast, index) else panic("the job is doubtful") {
     :overdue(past) => "{id} is {wording.length(past)} past its limit"
     :stopped(window) =>
       "{id} will be stopped by {wording.maintenance(snapshot.maintenance[window].name)}"

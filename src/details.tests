@@ -1,6 +1,6 @@
 import ./clusters { Generated, closes, cluster, follows, runs, waits }
 import ./minutes { end_of_time }
-import ./screens { app_for }
+import ./screens { app_for, short_reason }
 
 test "a wait is explained back to its first cause" {
   queue = [
@@ -15,7 +15,7 @@ test "a wait is explained back to its first cause" {
   var said = List<(Text, Text)>()
   for position in 0..queue.size {
     app.select(position)
-    said.push((short_reason(app, position, 80), explanation(app)))
+    said.push((short_reason(app, position), explanation(app)))
   }
 
   expect said == [
@@ -51,7 +51,7 @@ test "a job that gets no start is told what's really in its way" (
   var app = app_for(snapshot), unstarted = List<Text>()
   for position, job in snapshot.waiting {
     app.select(position)
-    why = short_reason(app, position, 80)
+    why = short_reason(app, position)
     if app.start() is not none {
       expect why != "too many machines" and why != "endless maintenance" and why != "too far off"
     } else if job.is_held {

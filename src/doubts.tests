@@ -1,15 +1,14 @@
 // What the screen and --print say when a start depends on a running job that may not end on time.
 import ./app { App }
 import ./clusters { Generated, follows }
-import ./details
 import ./files { File, Running, Waiting, Window, friday }
-import ./forecast { Basis, Forecast }
+import ./forecast { Basis }
 import ./main { Printed, print_for }
 import ./screens {
-  ColumnsFrom80, RowsFrom24, app_for, down, line_from, rows_after, screen_after, words_after,
-  words_of,
+  ColumnsFrom80, RowsFrom24, app_for, down, line_from, rows_after, screen_after, short_reason,
+  words_after, words_of,
 }
-import ./snapshot { Label, Maintenance, Snapshot }
+import ./snapshot { Label, Maintenance }
 
 // r has been running for 8 hours.
 fn stuck(limit: Str) -> File {
@@ -43,7 +42,7 @@ test "a job whose limit runs out at the first minute isn't overdue" {
 
 // Returns what should be said of this running job, if its end is in doubt: its reason, and why a
 // start may slip. The generated jobs all started at minute 0.
-fn doubt_about(app: App, index: Size) -> (Text, Text)? {
+fn expected_doubt(app: App, index: Size) -> (Text, Text)? {
   snapshot = app.snapshot()
   job = snapshot.running[index]
   id = job.label.id
@@ -77,7 +76,7 @@ fn direct_doubts(app: App, position: Size) -> List<(Text, Text)> {
     if app.forecast().running[index].end == mine.start
         and (job.machines.has_any(mine.machines)
           or follows(app.snapshot().waiting[position], job.label.id))
-        and doubt_about(app, index) is some(doubt) {
+        and expected_doubt(app, index) is some(doubt) {
       doubts.push(doubt)
     }
   }
@@ -121,7 +120,7 @@ test "I'm told that my start may slip, and why, just when my wait goes back to a
 
     // Of the reasons that are about room, only maintenance comes before a doubtful job. If the
     // reason names a doubtful job, the warning names the same one.
-    why = details.short_reason(app, position, 80)
+    why = short_reason(app, position)
     if why.strip_prefix("after ") is some(id) {
       if doubts.any(doubt => doubt.0.starts_with("{id} ")) {
         expect said is some(doubt) and doubt.0.starts_with("{id} ")

@@ -3,7 +3,8 @@ import system { no_limit }
 import ./app { App }
 import ./details
 import ./forecast { Basis }
-import ./reasons
+import ./reasons { Reasons }
+import ./slips
 import ./wording
 
 // Returns a line for each of this user's waiting jobs, in the queue's order.
@@ -11,16 +12,15 @@ pub fn lines(app: App, user: Str) -> List<Text> {
   require app.basis is :limits
 
   queue = app.snapshot().waiting
-  positions = positions_of(app, user)
+  var reasons = Reasons.of(app.snapshot(), app.forecast())
   var printed = List<Text>()
-  for index, reason in reasons.reasons_at(app.snapshot(), app.forecast(), positions) {
-    position = positions[index]
+  for position in positions_of(app, user) {
     fields = [
       queue[position].label.id,
       wording.request(queue[position].request),
       details.start_text(app, position, :limits),
       details.start_text(app, position, :typical),
-      details.reason_text(app, position, reason, columns: no_limit),
+      details.reason_text(app, position, reasons.at(position), columns: no_limit),
     ]
 
     // A reason can name a job, so the first field isn't the only one that could hold a tab.
@@ -48,7 +48,8 @@ pub fn warnings(app: App, user: Str) -> List<Text> {
 fn slip_warnings(app: App, positions: [Size], basis: Basis) -> List<Text?> {
   forecast = app.outlook.value.forecast(basis)
   start = if basis is :typical { "typical start" } else { "start" }
-  reasons.doubtful_causes_at(app.snapshot(), forecast, positions).map(cause => {
+  var reasons = Reasons.of(app.snapshot(), forecast)
+  slips.doubtful_causes_at(edit reasons, positions).map(cause => {
     "The {start} may slip: {details.doubt_text(app.snapshot(), forecast, try cause, no_limit)}."
   })
 }

@@ -2,6 +2,11 @@ import ./clusters { Generated, closes, cluster, follows, runs, waits }
 import ./forecast { Basis }
 import ./minutes { end_of_time }
 
+fn reason(snapshot: Snapshot, forecast: Forecast, position: Size) -> Reason {
+  var reasons = Reasons.of(snapshot, forecast)
+  reasons.at(position)
+}
+
 test "each kind of wait has its reason" {
   queue = [
     waits("wide", 2, 10),
@@ -13,9 +18,10 @@ test "each kind of wait has its reason" {
   ]
   snapshot = cluster(2, [runs("r", [0], 60)], queue, [closes("power", [0, 1], 100, 120)])
   forecast = Forecast.of(snapshot, :limits)
-  expect List.filled_by(6, position => reason(snapshot, forecast, position))
+  var reasons = Reasons.of(snapshot, forecast)
+  expect List.filled_by(6, position => reasons.at(position))
     == [:running(0), :ahead(0), :ready, :maintenance(0), :too_large, :out_of_time]
-  expect head_of_chain(snapshot, forecast, 1) == 0
+  expect reasons.head_of_chain(1) == Head { position: 0, reason: :running(0) }
   expect List.filled_by(6, position => jobs_passed(forecast, position)) == [0, 0, 2, 0, 0, 0]
 }
 
@@ -92,16 +98,20 @@ test "a job doesn't pass one that starts at the same time" {
   expect jobs_passed(Forecast.of(snapshot, :limits), 1) == 0
 }
 
-test "going forward through the queue finds the doubtful job that going back from each job does" (
+test "a job's reason, and the head of its chain, don't depend on what was asked before" (
   generated: Generated,
   basis: Basis,
+  choices: [u8; 9],
 ) {
   snapshot = generated.snapshot()
   forecast = Forecast.of(snapshot, basis)
-  queue = positions(snapshot.waiting.size)
-  expect doubtful_causes_at(snapshot, forecast, queue) == queue.map(position => {
-    at_head = reason(snapshot, forecast, head_of_chain(snapshot, forecast, position))
-    doubtful_job_named(snapshot, forecast, at_head)
-      else doubtful_cause(snapshot, forecast, position)
-  })
+  var reasons = Reasons.of(snapshot, forecast)
+  for choice in choices {
+    position = choice % snapshot.waiting.size
+    var head: Size = position
+    while reason(snapshot, forecast, head) is :ahead(other) | :after(other) { head = other }
+    expect reasons.head_of_chain(position)
+      == Head { position: head, reason: reason(snapshot, forecast, head) }
+    expect reasons.at(position) == reason(snapshot, forecast, position)
+  }
 }

@@ -3,9 +3,11 @@ import zone { Zone }
 import extra/term_ui as ui
 import extra/tui { Frame }
 import ./app { App }
+import ./details
 import ./files { aurora_json }
 import ./forecast { Basis }
 import ./outlook { Outlook }
+import ./reasons { Reasons }
 import ./snapshot { Snapshot }
 import ./source { News }
 import ./view
@@ -62,6 +64,12 @@ pub fn rows_after(snapshot: Snapshot, keys: Str = "") -> List<Text> {
       none
     }
   })
+}
+
+// Returns what a job's row gives as its reason, with room for a long id.
+pub fn short_reason(app: App, position: Size) -> Text {
+  var reasons = Reasons.of(app.snapshot(), app.forecast())
+  details.reason_text(app, position, reasons.at(position), columns: 80)
 }
 
 // Returns the offers on the screen, such as "4 → 11:00".

@@ -5,6 +5,7 @@ import ./app { App, GapList, Search }
 import ./chart
 import ./details
 import ./forecast { Basis }
+import ./reasons { Reasons }
 import ./styles
 import ./wording
 
@@ -129,6 +130,7 @@ fn queue(edit app: App, width: Size) {
     width: if is_wide { column.wide } else { column.narrow },
   })
 
+  var reasons = Reasons.of(app.snapshot(), app.forecast())
   selected = ui.table_list("queue", columns, jobs.size, app.selected, (row, column) => {
     job = jobs[row]
     match shown[column] {
@@ -140,7 +142,7 @@ fn queue(edit app: App, width: Size) {
       :by_typical => start_cell(app, row, :typical)
       :reason => ui.with_size(height: :fixed(1), (room, _) => {
         style = cell_style(app.basis, row == app.selected)
-        ui.label(details.short_reason(app, row, room), style: style)
+        ui.label(details.reason_text(app, row, reasons.at(row), room), style: style)
       })
     }
   })
