@@ -4,10 +4,10 @@ import extra/tui { Run }
 import ./advice { Cut, Offer }
 import ./app { App, GapList, Trial }
 import ./doubts { doubt_about }
-import ./forecast { Basis, Forecast }
+import ./forecast { Basis }
 import ./minutes { Minute }
 import ./reasons { Reason, Reasons }
-import ./slips
+import ./slips { Slip, slip_at }
 import ./snapshot { Label, Snapshot, WaitingJob }
 import ./styles
 import ./vacancy { Request }
@@ -108,8 +108,8 @@ fn trial_result(app: App, trial: Trial) -> Text {
     ""
   }
 
-  is_doubtful = slips.doubtful_cause(app.snapshot(), app.forecast(), app.selected) is not none
-  slip = if is_doubtful { " Its own start may slip." } else { "" }
+  var whys = Reasons.of(app.snapshot(), app.forecast())
+  slip = if slip_at(edit whys, app.selected) is none { "" } else { " Its own start may slip." }
   "Trying {wording.request(trial.request)}. Start: {gain(app, trial.slot?.start)}.{risk}{slip} Press u to undo."
 }
 
@@ -205,28 +205,20 @@ fn explanation(app: App) -> Text {
   }
 
   // A long explanation loses its end, so the warning comes first.
-  if why_it_may_slip(app, head.reason) is some(why) {
-    "The start may slip: {why}. {text}."
-  } else {
-    "{text}."
-  }
+  slip = slip_at(edit whys, app.selected) else return "{text}."
+  "{slip_warning(snapshot, slip, "start", columns: 40)} {text}."
 }
 
-// If there are several doubtful jobs, this prefers the one that the rest of the explanation names.
-fn why_it_may_slip(app: App, first_cause: Reason) -> Text? {
-  index = try (slips.doubtful_job_named(app.snapshot(), app.forecast(), first_cause)
-    else slips.doubtful_cause(app.snapshot(), app.forecast(), app.selected))
-  doubt_text(app.snapshot(), app.forecast(), index, columns: 40)
-}
-
-// Says why this running job's end is in doubt. Its id has to fit the columns.
-pub fn doubt_text(snapshot: Snapshot, forecast: Forecast, index: Size, columns: Size) -> Text {
-  id = wording.id(snapshot.running[index].label.id, columns)
-  match doubt_about(snapshot, forecast, index) else panic("the job is doubtful") {
-    :overdue(past) => "{id} is {wording.length(past)} past its limit"
+// `start` says which start it's about. The running job's id has to fit the columns.
+pub fn slip_warning(snapshot: Snapshot, slip: Slip, start: Str, columns: Size) -> Text {
+  id = wording.id(snapshot.running[slip.cause].label.id, columns)
+  doubt = match slip.doubt {
+    :overdue(past) => "is {wording.length(past)} past its limit"
     :stopped(window) =>
-      "{id} will be stopped by {wording.maintenance(snapshot.maintenance[window].name)}"
+      "will be stopped by {wording.maintenance(snapshot.maintenance[window].name)}"
   }
+
+  "The {start} may slip: {id} {doubt}."
 }
 
 fn predicate(app: App, reason: Reason) -> Text {

@@ -4,7 +4,7 @@ import ./app { App }
 import ./details
 import ./forecast { Basis }
 import ./reasons { Reasons }
-import ./slips
+import ./slips { slips_at }
 import ./wording
 
 // Returns a line for each of this user's waiting jobs, in the queue's order.
@@ -49,9 +49,8 @@ fn slip_warnings(app: App, positions: [Size], basis: Basis) -> List<Text?> {
   forecast = app.outlook.value.forecast(basis)
   start = if basis is :typical { "typical start" } else { "start" }
   var reasons = Reasons.of(app.snapshot(), forecast)
-  slips.doubtful_causes_at(edit reasons, positions).map(cause => {
-    "The {start} may slip: {details.doubt_text(app.snapshot(), forecast, try cause, no_limit)}."
-  })
+  slips_at(edit reasons, positions)
+    .map(slip => details.slip_warning(app.snapshot(), try slip, start, no_limit))
 }
 
 fn positions_of(app: App, user: Str) -> List<Size> {

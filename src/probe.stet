@@ -13,8 +13,11 @@ pub type Probe { pub readonly machines: BitSet, few: List<Size>? }
 pub fn Probe.of(take machines: BitSet) -> Probe {
   claim identical(result.machines, old machines)
 
-  few = if machines.count() <= machines.key().size / 4 { machines.list() } else { none }
-  Probe { machines, few }
+  Probe { few: list_if_few(machines), machines }
+}
+
+pub fn list_if_few(machines: BitSet) -> List<Size>? {
+  if machines.count() <= machines.key().size / 4 { machines.list() } else { none }
 }
 
 pub fn Probe.meets(self, other: BitSet) -> Bool {

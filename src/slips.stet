@@ -1,102 +1,137 @@
-// Whose starts may slip, and because of which running job.
+// Whose starts may slip, and which running job is to blame. The screen and `--print` both ask here.
+//
+// A job's wait goes back to each job that ends just as it starts, and either leaves it a machine or
+// is one that it follows, and on through those jobs' own waits. Its start may slip if that reaches
+// a running job whose end is in doubt.
 import bitset { BitSet }
-import ./doubts { doubt_about }
+import ./doubts { Doubt, doubt_about }
 import ./forecast { Forecast }
 import ./minutes { Minute }
 import ./pipelines { Group }
-import ./probe { Probe }
-import ./reasons { Reason, Reasons }
+import ./probe
+import ./reasons { Reasons }
 import ./snapshot { Snapshot, WaitingJob }
 import ./vacancy { Slot }
 
-// Returns the running job that this reason names, if its end is in doubt.
-pub fn doubtful_job_named(snapshot: Snapshot, forecast: Forecast, why: Reason) -> Size? {
-  :running(index) | :after_running(index) = why else return none
-  if doubt_about(snapshot, forecast, index) is none { none } else { index }
-}
+// A doubtful job's position among the running ones.
+type Cause = Size
 
-// Returns a doubtful running job that this job's wait goes back to. A reason gives only one cause,
-// but any of those in a tie could delay the start, so this follows them all.
-pub fn doubtful_cause(snapshot: Snapshot, forecast: Forecast, position: Size) -> Size? {
-  var needs = Needs { machines: Map(), groups: Set() }
-  needs.add(snapshot.waiting[position], try forecast.waiting[position])
-  for index, place in reverse forecast.waiting[..position] {
-    job = snapshot.waiting[index]
-    if place is some(slot) and needs.waits_for(slot.end, slot.machines, job.groups) {
-      needs.add(job, slot)
-    }
-  }
+pub data Slip { cause: Cause, doubt: Doubt }
 
-  for index, job in snapshot.running {
-    if doubt_about(snapshot, forecast, index) is not none
-        and needs.waits_for(forecast.running[index].end, job.machines, job.groups) {
-      return index
-    }
-  }
-
-  none
-}
-
-// The machines that some jobs take, and the groups that they follow, by the minute when they start.
-type Needs { machines: Map<Minute, BitSet>, groups: Set<(Minute, Group)> }
-
-fn Needs.add(edit self, job: WaitingJob, slot: Slot) {
-  @machines.get_or_insert(slot.start, BitSet.new()).add_all(slot.machines)
-  for group in job.after { @groups.add((slot.start, group)) }
-}
-
-fn Needs.waits_for(self, end: Minute, machines: BitSet, groups: [Group]) -> Bool {
-  (@machines.get(end) is some(wanted) and wanted.has_any(machines))
-    or groups.any(group => @groups.has((end, group)))
-}
-
-// For each position, returns the doubtful job that's named at the head of its chain, or else what
-// `doubtful_cause` gives. That goes back through the queue for one job, and this forward for all.
-pub fn doubtful_causes_at(edit reasons: Reasons, positions: [Size]) -> List<Size?> {
+pub fn slip_at(edit reasons: Reasons, position: Size) -> Slip? {
   snapshot = reasons.snapshot
   forecast = reasons.forecast
-  last = positions.max() else return []
-  var ends = DoubtfulEnds { machines: Map(), groups: Map() }
+  blame(edit reasons, position, () => first_causes(snapshot, forecast, [position]).get(position))
+}
+
+// Gives the same as `slip_at` for each position, but goes through the queue once for them all.
+pub fn slips_at(edit reasons: Reasons, positions: [Size]) -> List<Slip?> {
+  causes = first_causes(reasons.snapshot, reasons.forecast, positions)
+  positions.map(position => {
+    first = try causes.get(position)
+    blame(edit reasons, position, () => first)
+  })
+}
+
+// The warning agrees with the explanation if it can. So it blames the running job at the head of
+// the chain if that's doubtful, and else the first listed that the wait goes back to.
+fn blame(edit reasons: Reasons, position: Size, first_cause: fn() -> Cause?) -> Slip? {
+  if reasons.head_of_chain(position).reason is :running(head) | :after_running(head)
+      and doubt_about(reasons.snapshot, reasons.forecast, head) is some(doubt) {
+    return Slip { cause: head, doubt }
+  }
+
+  cause = try first_cause()
+  Slip {
+    cause,
+    doubt: doubt_about(reasons.snapshot, reasons.forecast, cause) else panic("a cause is doubtful"),
+  }
+}
+
+// Passes each doubt forward through the queue. Returns, by position, the first listed doubtful job
+// that a wait goes back to. It may leave out any job that isn't at one of these positions.
+fn first_causes(snapshot: Snapshot, forecast: Forecast, positions: [Size]) -> Map<Size, Cause> {
+  var causes = Map<Size, Cause>(), ends = DoubtfulEnds {}
+  places = forecast.waiting[..(positions.max() else return causes) + 1]
+  minutes = minutes_that_matter(places, positions)
   for index, job in snapshot.running {
-    if doubt_about(snapshot, forecast, index) is not none {
-      ends.add(forecast.running[index].end, job.machines, job.groups, cause: index)
+    end = forecast.running[index].end
+    if doubt_about(snapshot, forecast, index) is not none and minutes.has(end) {
+      ends.add(end, job.machines, job.groups, cause: index)
     }
   }
 
-  var causes = Map<Size, Size>(), named = Map<Size, Size>()
-  for position, job in snapshot.waiting[..last + 1] {
-    slot = forecast.waiting[position] else continue
-    cause = ends.first_cause(job, slot) else continue
-    ends.add(slot.end, slot.machines, job.groups, cause)
+  for position, place in places {
+    slot = place else continue
+    job = snapshot.waiting[position]
+    cause = ends.first_awaited_by(job, slot) else continue
     causes[position] = cause
-    at_head = match reasons.at(position) {
-      :ahead(other) | :after(other) => named.get(other)
-      why => doubtful_job_named(snapshot, forecast, why)
-    }
-
-    if at_head is some(index) { named[position] = index }
+    if minutes.has(slot.end) { ends.add(slot.end, slot.machines, job.groups, cause) }
   }
 
-  positions.map(position => named.get(position) else causes.get(position))
+  causes
+}
+
+// A job that ends at any other minute can't be in these jobs' waits. Passing over it changes no
+// answer, and keeps the screen quick when much of the queue is in doubt.
+fn minutes_that_matter(places: [Slot?], positions: [Size]) -> Set<Minute> {
+  var minutes = Set.of(positions.filter_map(position => places[position]?.start))
+  for place in reverse places {
+    if place is some(slot) and minutes.has(slot.end) { minutes.add(slot.start) }
+  }
+
+  minutes
 }
 
 // The machines that some jobs leave, and the groups that they're in, by the minute when they end.
-// Each goes with the first doubtful job that its end goes back to.
-type DoubtfulEnds { machines: Map<Minute, Map<Size, BitSet>>, groups: Map<(Minute, Group), Size> }
+// Each goes with the first listed doubtful job that its end goes back to.
+type DoubtfulEnds {
+  machines: Map<Minute, LeftMachines> = Map(),
+  groups: Map<(Minute, Group), Cause> = Map(),
+}
 
-fn DoubtfulEnds.add(edit self, end: Minute, machines: BitSet, groups: [Group], cause: Size) {
-  @machines.get_or_insert(end, Map()).get_or_insert(cause, BitSet.new()).add_all(machines)
+fn DoubtfulEnds.add(edit self, end: Minute, machines: BitSet, groups: [Group], cause: Cause) {
+  from machines
+
+  @machines.get_or_insert(end, LeftMachines {}).add(machines, cause)
   for group in groups {
     @groups[(end, group)] = min(@groups.get((end, group)) else cause, cause)
   }
 }
 
-fn DoubtfulEnds.first_cause(self, job: WaitingJob, slot: Slot) -> Size? {
-  var first = job.after.filter_map(group => @groups.get((slot.start, group))).min()
-  probe = Probe.of(slot.machines)
-  for cause, machines in @machines.get(slot.start) else return first {
-    if cause <= (first else cause) and probe.meets(machines) { first = cause }
+fn DoubtfulEnds.first_awaited_by(self, job: WaitingJob, slot: Slot) -> Cause? {
+  var first = @machines.get(slot.start)?.first_cause(slot.machines)
+  for group in job.after { first = earlier(first, @groups.get((slot.start, group))) }
+  first
+}
+
+fn earlier(first: Cause?, second: Cause?) -> Cause? {
+  if (first, second) is (some(a), some(b)) { min(a, b) } else { first else second }
+}
+
+// The machines that jobs leave at one minute. Thousands of small jobs can end together, and as many
+// start. So once there are this many sets to compare with, a small job's machines are listed.
+const many_sets = 16
+
+type LeftMachines { sets: List<(read BitSet, Cause)> = [], listed: Map<Size, Cause> = Map() }
+
+fn LeftMachines.add(edit self, machines: BitSet, cause: Cause) {
+  from machines
+
+  if @sets.size >= many_sets and probe.list_if_few(machines) is some(few) {
+    for machine in few { @listed[machine] = cause }
+  } else {
+    @sets.push((machines, cause))
+  }
+}
+
+fn LeftMachines.first_cause(self, machines: BitSet) -> Cause? {
+  var first: Cause? = none
+  for (left, cause) in @sets {
+    if left.has_any(machines) { first = earlier(first, cause) }
   }
 
+  if @listed.is_empty() { return first }
+  for machine in machines.iter() { first = earlier(first, @listed.get(machine)) }
   first
 }
