@@ -17,6 +17,10 @@ const stale_age = 5
 // Left to itself, the chart shows no more than this, unless the selection is further off.
 const usual_horizon = 24 * 60
 
+// The chart reaches past the selection's start, so that at least one part in this many is left to
+// show the selection itself.
+const horizon_parts = 8
+
 // The gaps that a new job could use, at the back of the queue. `slot` is the selected one's.
 pub data GapList { gaps: Frozen<List<Gap>>, selected: Size, slot: Slot? }
 
@@ -281,5 +285,6 @@ pub fn App.horizon(self) -> Int {
   }
 
   if @gap_list is some(list) { selected_start = list.slot?.start else @calendar.now }
-  max(min(last_end - @calendar.now, usual_horizon), (selected_start - @calendar.now) * 8 / 7)
+  past_selection = (selected_start - @calendar.now) * horizon_parts / (horizon_parts - 1)
+  max(min(last_end - @calendar.now, usual_horizon), past_selection)
 }

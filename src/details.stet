@@ -1,14 +1,13 @@
-// The part of the screen that explains the selected job.
+// The part of the screen that explains the selected job or gap.
 import extra/term_ui as ui
 import extra/tui { Run }
 import ./advice { Cut, Offer }
-import ./app { App, GapList, Trial }
-import ./doubts { doubt_about }
-import ./forecast { Basis }
+import ./app { App, Trial }
 import ./minutes { Minute }
+import ./phrases
 import ./reasons { Reason, Reasons }
-import ./slips { Slip, slip_at }
-import ./snapshot { Label, Snapshot, WaitingJob }
+import ./slips { slip_at }
+import ./snapshot { Label, WaitingJob }
 import ./styles
 import ./vacancy { Request }
 import ./wording
@@ -16,11 +15,8 @@ import ./wording
 // The rows that a job's details take, apart from its offers.
 pub const fixed_rows = 4
 
-pub fn show(app: App, offer_rows: Size) {
-  if app.gap_list is some(list) { show_gap(app, list) } else { show_job(app, offer_rows) }
-}
-
-fn show_gap(app: App, list: GapList) {
+pub fn show_gap(app: App) {
+  list = app.gap_list else return
   gap = list.gaps.value.get(list.selected) else return
   machines = gap.request.machines.with_noun("machine", "machines")
   length = if gap.is_endless() {
@@ -37,14 +33,14 @@ fn show_gap(app: App, list: GapList) {
   })
 }
 
-fn show_job(app: App, offer_rows: Size) {
+pub fn show_job(app: App, edit reasons: Reasons, offer_rows: Size) {
   job = app.snapshot().waiting.get(app.selected) else return
   ui.styled_text(title(app, job), wraps: false)
   ui.column(height: :fixed(2), () => {
     if app.trial is some(trial) {
-      ui.text(trial_result(app, trial), style: styles.bold)
+      ui.text(trial_result(app, edit reasons, trial), style: styles.bold)
     } else {
-      ui.text(explanation(app))
+      ui.text(explanation(app, edit reasons))
     }
   })
 
@@ -101,15 +97,14 @@ fn is_risky(app: App, request: Request) -> Bool {
   app.snapshot().waiting[app.selected].typical is some(typical) and request.limit < typical
 }
 
-fn trial_result(app: App, trial: Trial) -> Text {
+fn trial_result(app: App, edit reasons: Reasons, trial: Trial) -> Text {
   risk = if is_risky(app, trial.request) {
     " That's less time than it typically needs."
   } else {
     ""
   }
 
-  var whys = Reasons.of(app.snapshot(), app.forecast())
-  slip = if slip_at(edit whys, app.selected) is none { "" } else { " Its own start may slip." }
+  slip = if slip_at(edit reasons, app.selected) is none { "" } else { " Its own start may slip." }
   "Trying {wording.request(trial.request)}. Start: {gain(app, trial.slot?.start)}.{risk}{slip} Press u to undo."
 }
 
@@ -130,59 +125,21 @@ fn title(app: App, job: WaitingJob) -> List<Run> {
   [
     Run { text: "{job.label.id} {job.label.name}".trim(), style: styles.bold },
     Run {
-      text: "  start: {start_text(app, app.selected, app.basis)}{wait}",
+      text: "  start: {phrases.start_text(app.calendar, app.forecast(), app.selected)}{wait}",
       style: styles.of_basis(app.basis),
     },
     Run { text: "  ({typical})", style: styles.dim },
   ]
 }
 
-pub fn start_text(app: App, position: Size, basis: Basis) -> Text {
-  forecast = app.outlook.value.forecast(basis)
-  if forecast.ready[position] is :held { return "held" }
-  app.calendar.start(forecast.waiting[position]?.start)
-}
+// The id in a warning takes at most half a row of 80 columns, so that the two rows have room to say
+// what's wrong with that job.
+const warning_id_columns = 40
 
-// A few words, for the job's row in the queue. A long id makes way for a doubt about its job.
-pub fn reason_text(app: App, position: Size, reason: Reason, columns: Size) -> Text {
+fn explanation(app: App, edit reasons: Reasons) -> Text {
   snapshot = app.snapshot()
-  match reason {
-    :ready => if reasons.jobs_passed(app.forecast(), position) > 0 {
-      "fits a gap"
-    } else {
-      "machines are free"
-    }
-    :held => "held"
-    :after_running(index) => after(snapshot.running[index].label, columns)
-    :after(index) => after(snapshot.waiting[index].label, columns)
-    :deferred(_) => "deferred"
-    :too_large => "too many machines"
-    :endless_maintenance(_) => "endless maintenance"
-    :out_of_time => "too far off"
-    :maintenance(_) => "maintenance"
-    :running(index) => {
-      id = snapshot.running[index].label.id
-      doubt = doubt_about(snapshot, app.forecast(), index) else return "{id} is running"
-      words = match doubt {
-        :overdue(_) => " is overdue"
-        :stopped(_) => " will be stopped"
-      }
-
-      wording.id(id, max(columns - words.size, 4)) + words
-    }
-    :ahead(index) => "behind {snapshot.waiting[index].label.id}"
-  }
-}
-
-fn after(label: Label, columns: Size) -> Text {
-  "after " + wording.id(label.id, max(columns - "after ".size, 4))
-}
-
-fn explanation(app: App) -> Text {
-  snapshot = app.snapshot()
-  var whys = Reasons.of(snapshot, app.forecast())
-  reason = whys.at(app.selected)
-  head = whys.head_of_chain(app.selected)
+  reason = reasons.at(app.selected)
+  head = reasons.head_of_chain(app.selected)
   var text = "It "
   if app.forecast().ready[app.selected] is :at(ready)
       and ready > snapshot.start
@@ -199,26 +156,14 @@ fn explanation(app: App) -> Text {
     text.add(", which {predicate(app, head.reason)}")
   }
 
-  passed = reasons.jobs_passed(app.forecast(), app.selected)
+  passed = reasons.jobs_passed(app.selected)
   if passed > 0 {
     text.add(". It passes {passed.with_noun("job", "jobs")} and delays none")
   }
 
   // A long explanation loses its end, so the warning comes first.
-  slip = slip_at(edit whys, app.selected) else return "{text}."
-  "{slip_warning(snapshot, slip, "start", columns: 40)} {text}."
-}
-
-// `start` says which start it's about. The running job's id has to fit the columns.
-pub fn slip_warning(snapshot: Snapshot, slip: Slip, start: Str, columns: Size) -> Text {
-  id = wording.id(snapshot.running[slip.cause].label.id, columns)
-  doubt = match slip.doubt {
-    :overdue(past) => "is {wording.length(past)} past its limit"
-    :stopped(window) =>
-      "will be stopped by {wording.maintenance(snapshot.maintenance[window].name)}"
-  }
-
-  "The {start} may slip: {id} {doubt}."
+  slip = slip_at(edit reasons, app.selected) else return "{text}."
+  "{phrases.slip_warning(snapshot, slip, "start", warning_id_columns)} {text}."
 }
 
 fn predicate(app: App, reason: Reason) -> Text {

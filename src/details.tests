@@ -2,6 +2,11 @@ import ./clusters { Generated, closes, cluster, follows, runs, waits }
 import ./minutes { end_of_time }
 import ./screens { app_for, short_reason }
 
+fn explained(app: App) -> Text {
+  var reasons = Reasons.of(app.snapshot(), app.forecast())
+  explanation(app, edit reasons)
+}
+
 test "a wait is explained back to its first cause" {
   queue = [
     waits("a", 2, 10),
@@ -15,7 +20,7 @@ test "a wait is explained back to its first cause" {
   var said = List<(Text, Text)>()
   for position in 0..queue.size {
     app.select(position)
-    said.push((short_reason(app, position), explanation(app)))
+    said.push((short_reason(app, position), explained(app)))
   }
 
   expect said == [
@@ -30,7 +35,7 @@ test "a wait is explained back to its first cause" {
 
 test "maintenance may have begun already" {
   app = app_for(cluster(1, [], [waits("a", 1, 10)], [closes("", [0], 0, 20)]))
-  expect explanation(app) == "It waits for maintenance to end."
+  expect explained(app) == "It waits for maintenance to end."
 }
 
 test "a job that gets no start is told what's really in its way" (
@@ -61,7 +66,7 @@ test "a job that gets no start is told what's really in its way" (
     } else if job.request.machines > snapshot.machine_count {
       expect why == "too many machines"
     } else if job.request.machines > left {
-      expect why == "endless maintenance" and explanation(app).ends_with(": {count} left.")
+      expect why == "endless maintenance" and explained(app).ends_with(": {count} left.")
     } else {
       expect why == "too far off"
     }

@@ -1,26 +1,26 @@
 // One user's rows of the queue, and the warnings about them, as lines for a script to read.
 import system { no_limit }
 import ./app { App }
-import ./details
 import ./forecast { Basis }
+import ./phrases
 import ./reasons { Reasons }
 import ./slips { slips_at }
 import ./wording
 
 // Returns a line for each of this user's waiting jobs, in the queue's order.
 pub fn lines(app: App, user: Str) -> List<Text> {
-  require app.basis is :limits
-
   queue = app.snapshot().waiting
-  var reasons = Reasons.of(app.snapshot(), app.forecast())
+  by_limits = app.outlook.value.forecast(:limits)
+  by_typical = app.outlook.value.forecast(:typical)
+  var reasons = Reasons.of(app.snapshot(), by_limits)
   var printed = List<Text>()
   for position in positions_of(app, user) {
     fields = [
       queue[position].label.id,
       wording.request(queue[position].request),
-      details.start_text(app, position, :limits),
-      details.start_text(app, position, :typical),
-      details.reason_text(app, position, reasons.at(position), columns: no_limit),
+      phrases.start_text(app.calendar, by_limits, position),
+      phrases.start_text(app.calendar, by_typical, position),
+      phrases.reason_text(edit reasons, position, columns: no_limit),
     ]
 
     // A reason can name a job, so the first field isn't the only one that could hold a tab.
@@ -50,7 +50,7 @@ fn slip_warnings(app: App, positions: [Size], basis: Basis) -> List<Text?> {
   start = if basis is :typical { "typical start" } else { "start" }
   var reasons = Reasons.of(app.snapshot(), forecast)
   slips_at(edit reasons, positions)
-    .map(slip => details.slip_warning(app.snapshot(), try slip, start, no_limit))
+    .map(slip => phrases.slip_warning(app.snapshot(), try slip, start, no_limit))
 }
 
 fn positions_of(app: App, user: Str) -> List<Size> {

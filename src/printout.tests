@@ -17,6 +17,7 @@ test "the lines are that user's rows of the table, at any moment" (
   generated: Generated,
   is_anns: [Bool; 9],
   minutes_later: Early,
+  basis: Basis,
 ) {
   var snapshot = generated.snapshot()
   for index, is_hers in is_anns {
@@ -27,6 +28,7 @@ test "the lines are that user's rows of the table, at any moment" (
   app.set_time(snapshot.taken + 1m * minutes_later)
   rows = table_rows(app)
   expect rows.size == 9
+  if basis is :typical { app.switch_basis() }  // The lines give the reason by limits all the same.
   for user in ["ann", "joanna"] {
     expect lines(app, user)
       == rows.filter(cells => cells[1] == user).map(cells => (cells[..1] + cells[2..]).join("\t"))

@@ -151,7 +151,7 @@ fn machines_left(snapshot: Snapshot) -> Int {
 }
 
 // Returns how many jobs that are ahead in the queue will start after this one.
-pub fn jobs_passed(forecast: Forecast, position: Size) -> Size {
-  slot = forecast.waiting[position] else return 0
-  forecast.waiting[..position].count(place => place is some(other) and other.start > slot.start)
+pub fn Reasons.jobs_passed(self, position: Size) -> Size {
+  slot = @forecast.waiting[position] else return 0
+  @forecast.waiting[..position].count(place => place is some(other) and other.start > slot.start)
 }

@@ -22,7 +22,7 @@ test "each kind of wait has its reason" {
   expect List.filled_by(6, position => reasons.at(position))
     == [:running(0), :ahead(0), :ready, :maintenance(0), :too_large, :out_of_time]
   expect reasons.head_of_chain(1) == Head { position: 0, reason: :running(0) }
-  expect List.filled_by(6, position => jobs_passed(forecast, position)) == [0, 0, 2, 0, 0, 0]
+  expect List.filled_by(6, position => reasons.jobs_passed(position)) == [0, 0, 2, 0, 0, 0]
 }
 
 // The four reasons that come before the others, in their order.
@@ -95,7 +95,7 @@ test "in a tie, maintenance comes first, then a running job, then a job ahead" {
 
 test "a job doesn't pass one that starts at the same time" {
   snapshot = cluster(2, [], [waits("a", 1, 10), waits("b", 1, 10)])
-  expect jobs_passed(Forecast.of(snapshot, :limits), 1) == 0
+  expect Reasons.of(snapshot, Forecast.of(snapshot, :limits)).jobs_passed(1) == 0
 }
 
 test "a job's reason, and the head of its chain, don't depend on what was asked before" (

@@ -3,10 +3,10 @@ import zone { Zone }
 import extra/term_ui as ui
 import extra/tui { Frame }
 import ./app { App }
-import ./details
 import ./files { aurora_json }
 import ./forecast { Basis }
 import ./outlook { Outlook }
+import ./phrases
 import ./reasons { Reasons }
 import ./snapshot { Snapshot }
 import ./source { News }
@@ -69,7 +69,7 @@ pub fn rows_after(snapshot: Snapshot, keys: Str = "") -> List<Text> {
 // Returns what a job's row gives as its reason, with room for a long id.
 pub fn short_reason(app: App, position: Size) -> Text {
   var reasons = Reasons.of(app.snapshot(), app.forecast())
-  details.reason_text(app, position, reasons.at(position), columns: 80)
+  phrases.reason_text(edit reasons, position, columns: 80)
 }
 
 // Returns the offers on the screen, such as "4 → 11:00".

@@ -7,6 +7,7 @@ import ./machine_list
 import ./minutes { Minute, Minutes }
 import ./pipelines { Group, Groups }
 import ./vacancy { Request, Slot }
+import ./wording
 
 // Sets of machines take a bit for each one, so a slip in this number mustn't use up the memory.
 pub type MachineCount = Int where 1 <= it <= 1_000_000
@@ -154,7 +155,7 @@ fn waiting_job(job: WaitingJson, groups: Groups) -> WaitingJob {
 }
 
 fn maintenance(window: MaintenanceJson, machine_count: MachineCount) -> Maintenance {
-  subject = if window.name.is_empty() { "maintenance" } else { "maintenance ({window.name})" }
+  subject = wording.maintenance(window.name)
   if window.end <= window.start { fail invalid(subject, "has to end after it starts") }
 
   slot = Slot {

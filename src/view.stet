@@ -5,6 +5,7 @@ import ./app { App, GapList, Search }
 import ./chart
 import ./details
 import ./forecast { Basis }
+import ./phrases
 import ./reasons { Reasons }
 import ./styles
 import ./wording
@@ -25,9 +26,12 @@ pub fn show(edit app: App) {
     warning_rows = warnings(app, columns)
     shared_rows = rows - fixed_rows - warning_rows - details.fixed_rows - offer_rows
     chart.show(edit app, columns, max(shared_rows * 2 / 3, 1))
-    if app.gap_list is some(list) { gaps(edit app, list) } else { queue(edit app, columns) }
-    ui.separator()
-    details.show(app, offer_rows)
+    if app.gap_list is some(list) {
+      gaps_page(edit app, list)
+    } else {
+      queue_page(edit app, columns, offer_rows)
+    }
+
     key_help(app)
   })
 
@@ -35,6 +39,20 @@ pub fn show(edit app: App) {
   if ui.is_pressed(:char('g')) { app.toggle_gaps() }
   if ui.is_pressed(:char('q')) { ui.quit() }
   if app.search.is_open { search_dialog(edit app) }
+}
+
+fn queue_page(edit app: App, width: Size, offer_rows: Size) {
+  outlook = copy app.outlook  // The reasons borrow from this, while keys change the app.
+  var reasons = Reasons.of(outlook.snapshot, outlook.value.forecast(app.basis))
+  queue(edit app, edit reasons, width)
+  ui.separator()
+  details.show_job(app, edit reasons, offer_rows)
+}
+
+fn gaps_page(edit app: App, list: GapList) {
+  gaps(edit app, list)
+  ui.separator()
+  details.show_gap(app)
 }
 
 fn search_dialog(edit app: App) {
@@ -117,7 +135,7 @@ table QueueColumn | title: Str  | narrow: ui.Length | wide: ui.Length {
   reason          | "Why"       | :fill             | :fill
 }
 
-fn queue(edit app: App, width: Size) {
+fn queue(edit app: App, edit reasons: Reasons, width: Size) {
   jobs = app.snapshot().waiting
   if jobs.is_empty() {
     return ui.column(height: :fill, () => ui.label("No jobs are waiting."))
@@ -130,7 +148,6 @@ fn queue(edit app: App, width: Size) {
     width: if is_wide { column.wide } else { column.narrow },
   })
 
-  var reasons = Reasons.of(app.snapshot(), app.forecast())
   selected = ui.table_list("queue", columns, jobs.size, app.selected, (row, column) => {
     job = jobs[row]
     match shown[column] {
@@ -142,7 +159,7 @@ fn queue(edit app: App, width: Size) {
       :by_typical => start_cell(app, row, :typical)
       :reason => ui.with_size(height: :fixed(1), (room, _) => {
         style = cell_style(app.basis, row == app.selected)
-        ui.label(details.reason_text(app, row, reasons.at(row), room), style: style)
+        ui.label(phrases.reason_text(edit reasons, row, room), style: style)
       })
     }
   })
@@ -156,7 +173,7 @@ fn queue(edit app: App, width: Size) {
 }
 
 fn start_cell(app: App, position: Size, basis: Basis) {
-  start = details.start_text(app, position, basis)
+  start = phrases.start_text(app.calendar, app.outlook.value.forecast(basis), position)
   ui.label(start, style: cell_style(basis, position == app.selected))
 }
 

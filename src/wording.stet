@@ -1,4 +1,4 @@
-// How times, lengths and requests are written on the screen.
+// How times, lengths, requests and names are written for people to read.
 import time
 import unicode
 import zone { Zone }
