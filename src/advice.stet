@@ -1,8 +1,9 @@
 // How much earlier a waiting job could begin if it asked for less, and kept its place in the queue.
+import ./booking { Request, Slot, any_covers }
 import ./forecast { Forecast }
 import ./minutes { Minute }
 import ./snapshot { Snapshot }
-import ./vacancy { Gap, Request, Slot, Vacancy, any_covers }
+import ./vacancy { Gap, Vacancy }
 
 // `room` is what the jobs ahead of this one leave, from now on and once it's ready.
 pub type Advice { pub readonly room: Vacancy, gaps: List<Gap> }

@@ -2,12 +2,13 @@
 import unicode
 import zone { Zone }
 import ./advice { Advice, Cut }
+import ./booking { Request, Slot }
 import ./forecast { Basis, Forecast }
 import ./minutes { Minute }
 import ./outlook { Outlook }
 import ./snapshot { Snapshot }
 import ./source { News }
-import ./vacancy { Gap, Request, Slot }
+import ./vacancy { Gap }
 import ./viewport { Viewport }
 import ./wording { Calendar }
 

@@ -3,11 +3,11 @@ import bitset { BitSet }
 import extra/term_ui as ui
 import extra/tui { Frame, Run, Style }
 import ./app { App }
+import ./booking { Slot }
 import ./forecast { Basis }
 import ./minutes
 import ./snapshot { Maintenance }
 import ./styles
-import ./vacancy { Slot }
 import ./viewport { MachineAxis, TimeAxis, Viewport }
 import ./wording
 

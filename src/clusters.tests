@@ -1,9 +1,9 @@
 // Small clusters for tests. Their snapshots are taken at minute 0 unless a test changes that.
 import bitset { BitSet }
+import ./booking { Request, Slot }
 import ./files { File, Running, Waiting, Window }
 import ./minutes { Minute, Minutes }
 import ./snapshot { Label, Maintenance, RunningJob, Snapshot, WaitingJob }
-import ./vacancy { Request, Slot }
 
 pub fn cluster(
   machine_count: snapshot.MachineCount,

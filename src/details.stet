@@ -3,13 +3,13 @@ import extra/term_ui as ui
 import extra/tui { Run }
 import ./advice { Cut, Offer }
 import ./app { App, Trial }
+import ./booking { Request }
 import ./minutes { Minute }
 import ./phrases
 import ./reasons { Reason, Reasons }
 import ./slips { slip_at }
 import ./snapshot { Label, WaitingJob }
 import ./styles
-import ./vacancy { Request }
 import ./wording
 
 // The rows that a job's details take, apart from its offers.

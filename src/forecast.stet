@@ -6,12 +6,13 @@ part following, independence, trials
 import bitset { BitSet }
 import sorted
 import ./advice { Advice }
+import ./booking { Request, Slot, any_covers, never_double_book }
 import ./counting { size_of }
 import ./minutes { Minute, Minutes, end_of_time }
 import ./pipelines { Group }
 import ./readiness { GroupEnds, Readiness }
 import ./snapshot { Maintenance, RunningJob, Snapshot, WaitingJob, are_apart }
-import ./vacancy { Request, Slot, Vacancy, any_covers, never_overlap }
+import ./vacancy { Vacancy }
 
 // How long a forecast supposes that jobs run for.
 pub type Basis = limits | typical
@@ -45,7 +46,7 @@ pub type Forecast {
 }
   claim @ready.size == @waiting.size
   claim every i, place in @waiting { place is none or @ready[i] is :at(_) }
-  claim never_overlap(@waiting)
+  claim never_double_book(@waiting)
   claim every place in @waiting {
     if place is some(slot) { slot.start < slot.end }
   }
@@ -473,7 +474,7 @@ spec fn are_newly_closed(snapshot: Snapshot, sets: [BitSet]) -> Bool {
 
 // Returns, for each window, its machines that were in service until it began.
 fn newly_closed(windows: [Maintenance], service: Vacancy) -> List<BitSet> {
-  windows.map(window => service.free_until(window.slot))
+  windows.map(window => service.machines_free_just_before(window.slot))
 }
 
 // A running job is stopped when one of its machines goes from open to closed, after the first

@@ -4,6 +4,7 @@
 // is one that it follows, and on through those jobs' own waits. Its start may slip if that reaches
 // a running job whose end is in doubt.
 import bitset { BitSet }
+import ./booking { Slot }
 import ./doubts { Doubt, doubt_about }
 import ./forecast { Forecast }
 import ./minutes { Minute }
@@ -11,7 +12,6 @@ import ./pipelines { Group }
 import ./probe
 import ./reasons { Reasons }
 import ./snapshot { Snapshot, WaitingJob }
-import ./vacancy { Slot }
 
 // A doubtful job's position among the running ones.
 type Cause = Size

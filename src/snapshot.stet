@@ -3,10 +3,10 @@ import bitset { BitSet }
 import json { Json }
 import time
 import unicode
+import ./booking { Request, Slot }
 import ./machine_list
 import ./minutes { Minute, Minutes }
 import ./pipelines { Group, Groups }
-import ./vacancy { Request, Slot }
 import ./wording
 
 // Sets of machines take a bit for each one, so a slip in this number mustn't use up the memory.

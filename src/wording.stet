@@ -2,8 +2,8 @@
 import time
 import unicode
 import zone { Zone }
+import ./booking { Request }
 import ./minutes { Minute }
-import ./vacancy { Request }
 
 // Writes a number of minutes exactly, as in "1d2h5m".
 pub fn length(total: Int) -> Text {
