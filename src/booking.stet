@@ -29,6 +29,13 @@ pub spec fn Slot.suits(self, request: Request) -> Bool {
   @end == @start + request.limit and size_of(@machines) >= request.machines
 }
 
+// Each of these lasts at least a minute.
+pub spec fn all_take_time(places: [Slot?]) -> Bool {
+  every place in places {
+    if place is some(slot) { slot.start < slot.end }
+  }
+}
+
 pub spec fn any_covers(places: [Slot?], machine: Int, minute: Int) -> Bool {
   any place in places { place is some(slot) and slot.covers(machine, minute) }
 }

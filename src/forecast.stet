@@ -6,7 +6,7 @@ part following, independence, trials
 import bitset { BitSet }
 import sorted
 import ./advice { Advice }
-import ./booking { Request, Slot, any_covers, never_double_book }
+import ./booking { Request, Slot, all_take_time, any_covers, never_double_book }
 import ./counting { size_of }
 import ./minutes { Minute, Minutes, end_of_time }
 import ./pipelines { Group }
@@ -47,9 +47,7 @@ pub type Forecast {
   claim @ready.size == @waiting.size
   claim every i, place in @waiting { place is none or @ready[i] is :at(_) }
   claim never_double_book(@waiting)
-  claim every place in @waiting {
-    if place is some(slot) { slot.start < slot.end }
-  }
+  claim all_take_time(@waiting)
   claim every machine: Int, minute: Int {
     not (any_covers(@waiting, machine, minute) and @vacancy.is_free(machine, minute))
   }

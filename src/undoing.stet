@@ -3,11 +3,7 @@ part of vacancy
 
 // Undoes these reservations.
 pub fn Vacancy.without(self, places: [Slot?]) -> Vacancy {
-  proved require never_double_book(places)
-  proved require every place in places {
-    if place is some(slot) { slot.start < slot.end }
-  }
-
+  proved require never_double_book(places) and all_take_time(places)
   proved require every machine: Int, minute: Int {
     not (any_covers(places, machine, minute) and @is_free(machine, minute))
   }
@@ -17,13 +13,11 @@ pub fn Vacancy.without(self, places: [Slot?]) -> Vacancy {
       == (@is_free(machine, minute) or any_covers(places, machine, minute))
   }
 
-  var slots = List<read Slot>()
+  var freed = List<read Slot?>()
   for index, place in places {
-    invariant every machine: Int, minute: Int {
-      any_has(slots, machine, minute) == any_covers(places[..index], machine, minute)
-    }
+    invariant identical(freed, places[..index])
 
-    if place is some(slot) { slots.push(slot) }
+    freed.push(place)
   }
 
   spec all = @openings.entries()
@@ -31,65 +25,50 @@ pub fn Vacancy.without(self, places: [Slot?]) -> Vacancy {
   for entry in @openings.iter() {
     invariant _rest.entries().size <= all.size
       and identical(_rest.entries(), all[all.size - _rest.entries().size..])
-    invariant are_separate(slots)
+    invariant never_double_book(freed) and all_take_time(freed)
     invariant every machine: Int, minute: Int {
-      any_has(slots, machine, minute)
+      any_covers(freed, machine, minute)
         == (any_covers(places, machine, minute) or any i in 0..all.size - _rest.entries().size {
           all[i].value.slot.covers(machine, minute)
         })
     }
 
-    slots.push(entry.value.slot)
+    freed.push(entry.value.slot)
   }
 
-  Vacancy.joining(slots)
-}
-
-spec fn any_has(slots: [read Slot], machine: Int, minute: Int) -> Bool {
-  any slot in slots { slot.covers(machine, minute) }
-}
-
-// Each slot lasts at least a minute, and no two have a machine at once.
-spec fn are_separate(slots: [read Slot]) -> Bool {
-  (every slot in slots { slot.start < slot.end })
-    and every j in 0..slots.size, i in 0..j, machine: Int, minute: Int {
-      not (slots[i].covers(machine, minute) and slots[j].covers(machine, minute))
-    }
+  Vacancy.joining(freed)
 }
 
 // Just these slots are free. It goes through their edges in order of time, and supposes that what's
 // free at each stays so. That way, no opening is cut more than once.
-fn Vacancy.joining(slots: [read Slot]) -> Vacancy {
-  proved require are_separate(slots)
+fn Vacancy.joining(places: [read Slot?]) -> Vacancy {
+  proved require never_double_book(places) and all_take_time(places)
   claim every machine: Int, minute: Int {
-    result.is_free(machine, minute) == any_has(slots, machine, minute)
+    result.is_free(machine, minute) == any_covers(places, machine, minute)
   }
 
-  starting = positions_by_time(slots, :start)
-  ending = positions_by_time(slots, :end)
-  var times = slots.map(slot => slot.start) + slots.map(slot => slot.end)
-  times.sort()
-  times.dedup()
-  prove every slot in slots { times.has(slot.start) and times.has(slot.end) }
+  starting = positions_by_time(places, :start)
+  ending = positions_by_time(places, :end)
+  times = edges_of(places)
   var vacancy = Vacancy.empty()
   for index, time in times {
     invariant every machine: Int, minute: Int {
       vacancy.is_free(machine, minute)
         == if index == times.size or minute < times[index] {
-          any_has(slots, machine, minute)
+          any_covers(places, machine, minute)
         } else {
-          minute < end_of_time and any_has(slots, machine, times[index] - 1)
+          minute < end_of_time and any_covers(places, machine, times[index] - 1)
         }
     }
 
     vacancy.change_from(
       time,
-      machines_of(slots, starting.get(time) else []),
-      machines_of(slots, ending.get(time) else []),
+      machines_of(places, starting.get(time) else []),
+      machines_of(places, ending.get(time) else []),
     )
     prove every machine: Int, minute: Int {
       if time <= minute and (index + 1 == times.size or minute < times[index + 1]) {
-        any_has(slots, machine, minute) == any_has(slots, machine, time)
+        any_covers(places, machine, minute) == any_covers(places, machine, time)
       }
     }
   }
@@ -129,37 +108,57 @@ fn Vacancy.change_from(edit self, time: Minute, starting: BitSet, ending: BitSet
   @add(time, end_of_time, opened)
 }
 
+// Returns each minute at which one of these starts or ends, in order.
+fn edges_of(places: [read Slot?]) -> List<Minute> {
+  claim every j in 0..result.size, i in 0..j { result[i] < result[j] }
+  claim every place in places {
+    if place is some(slot) { result.has(slot.start) and result.has(slot.end) }
+  }
+
+  var times = places.filter_map(place => place?.start) + places.filter_map(place => place?.end)
+  times.sort()
+  times.dedup()
+  times
+}
+
 type Edge = start | end
 
 fn Edge.of_slot(self, slot: Slot) -> Minute {
   if self is :start { slot.start } else { slot.end }
 }
 
-fn positions_by_time(slots: [read Slot], edge: Edge) -> Map<Minute, List<Size>> {
+fn positions_by_time(places: [read Slot?], edge: Edge) -> Map<Minute, List<Size>> {
   claim every minute: Minute, position: Size {
     (result.get(minute) else []).has(position)
-      == (position < slots.size and edge.of_slot(slots[position]) == minute)
+      == (position < places.size
+        and places[position] is some(slot)
+        and edge.of_slot(slot) == minute)
   }
 
   var positions = Map<Minute, List<Size>>()
-  for index, slot in slots {
+  for index, place in places {
     invariant every minute: Minute, position: Size {
       (positions.get(minute) else []).has(position)
-        == (position < index and edge.of_slot(slots[position]) == minute)
+        == (position < index and places[position] is some(slot) and edge.of_slot(slot) == minute)
     }
 
-    positions.get_or_insert(edge.of_slot(slot), []).push(index)
+    if place is some(slot) { positions.get_or_insert(edge.of_slot(slot), []).push(index) }
   }
 
   positions
 }
 
-fn machines_of(slots: [read Slot], positions: [Size]) -> BitSet {
+fn machines_of(places: [read Slot?], positions: [Size]) -> BitSet {
   claim every machine: Int {
-    result.has(machine) == any i, slot in slots { positions.has(i) and slot.machines.has(machine) }
+    result.has(machine) == any i, place in places {
+      positions.has(i) and place is some(slot) and slot.machines.has(machine)
+    }
   }
 
   var machines = BitSet.new()
-  for position in positions { machines.add_all(slots[position].machines) }
+  for position in positions {
+    if places[position] is some(slot) { machines.add_all(slot.machines) }
+  }
+
   machines
 }

@@ -3,7 +3,7 @@ part gaps, room, undoing, widths
 
 import bitset { BitSet }
 import sorted { SortedMap }
-import ./booking { Request, Slot, any_covers, never_double_book }
+import ./booking { Request, Slot, all_take_time, any_covers, never_double_book }
 import ./counting { count, size_of }
 import ./minutes { Minute, Minutes, end_of_time }
 import ./probe { Probe }
