@@ -1,19 +1,23 @@
 // The forecast as it is after each job has been placed, which the proofs that compare two forecasts
 // go by. Nothing here is ever run.
+//
+// Every result here is optional, though no code here gives none. A recursive spec function can't
+// suppose that a step returns, since that may run out of memory. But to a proof, an optional result
+// is none whenever its call doesn't return. See `stet doc PROVE-MORE.grows`.
 part of forecast
 
-// These two are the forecast once some running jobs have been placed, and then some waiting ones.
-// They're none if a step wouldn't return.
+// The forecast once these running jobs have been placed.
 spec fn started(snapshot: Snapshot, jobs: [RunningJob], basis: Basis) -> Forecast? {
   claim if result is some(forecast) { forecast.waiting.is_empty() }
 
-  job = jobs.last() else return without_jobs(snapshot)
+  (empty, closed) = try without_jobs(snapshot)
+  job = jobs.last() else return empty
   before = try started(snapshot, jobs[..jobs.size - 1], basis)
-  closed = try closed_by(snapshot.maintenance, (try without_jobs(snapshot)).vacancy)
   (end, stopped_by) = running_end(snapshot, closed, job, basis)
   before.with_running(Slot { start: snapshot.start, end, machines: job.machines }, stopped_by)
 }
 
+// The forecast once all the running jobs have been placed, and then these waiting ones.
 spec fn played(
   snapshot: Snapshot,
   queue: [WaitingJob],
@@ -33,12 +37,11 @@ spec fn played(
   before.with_waiting(job.request, run_time(basis, job.request.limit, job.typical), ready[last])
 }
 
-fn without_jobs(snapshot: Snapshot) -> Forecast? {
-  Forecast { running: [], waiting: [], ready: [], vacancy: in_service(snapshot) }
-}
-
-fn closed_by(windows: [Maintenance], service: Vacancy) -> List<BitSet>? {
-  newly_closed(windows, service)
+// The forecast before any job is placed, and the machines that each window newly closes.
+fn without_jobs(snapshot: Snapshot) -> (Forecast, List<BitSet>)? {
+  vacancy = in_service(snapshot)
+  closed = newly_closed(snapshot.maintenance, vacancy)
+  (Forecast { running: [], waiting: [], ready: [], vacancy }, closed)
 }
 
 fn Forecast.with_running(self, slot: Slot, stopped_by: Size?) -> Forecast? {
