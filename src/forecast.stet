@@ -39,7 +39,8 @@ pub type Forecast {
   }
 
 pub fn Forecast.of(snapshot: Snapshot, basis: Basis) -> Forecast {
-  // A SortedMap panics at 2^48 entries, which is where a List counts as out of memory.
+  // A SortedMap panics at 2^48 entries. Memory would run out long before, but nothing limits the
+  // jobs and the windows, so a proof can't rule out that many openings.
   claim never panics except [sorted.SortedMap.count_one_more]
   claim terminates
 
@@ -120,10 +121,12 @@ pub fn Forecast.of(snapshot: Snapshot, basis: Basis) -> Forecast {
       and identical(same, forecast)
 
     spec before = forecast
-    ready = ends.readiness_of(job, snapshot.start)
     proof latest_is_right(forecast.ahead_of(snapshot, position), ends, job)
+
+    ready = ends.readiness_of(job, snapshot.start)
     forecast.add_waiting(job.request, run_time(basis, job.request.limit, job.typical), ready)
     forecast.add_end(snapshot, position, edit ends)
+
     prove before.ahead_of(snapshot, position)
       .first_room_is(job.request, ready, forecast.waiting[position])
     prove every i in 0..position + 1 {
