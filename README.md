@@ -1,6 +1,14 @@
 # When Will My Job Start
 
-A moving timetable for a computing cluster. It rereads a snapshot of the running jobs, the waiting jobs and the planned maintenance, and plays the queue forward. It shows when each job should start, what's holding it up, and how much earlier it could begin if it asked for less. It only reads, and never changes a job.
+This program is for researchers who are waiting for a shared computing cluster. It reads a snapshot of the running jobs, the waiting jobs and the planned maintenance, and plays the queue forward. It shows when each job should start, what's holding it up, and how much earlier it could begin if it asked for less. It only reads, and never changes a job.
+
+## Running it
+These commands build the program and open an example. It's built as `tmp/main`, but calls itself `jobstart` in its help and its messages.
+
+    stet build
+    TZ=UTC tmp/main --replay examples/aurora.json
+
+Press ↓ once, and a terminal of 80 by 24 shows this. The chart has machines from top to bottom and time from left to right, and the queue is below it.
 
     Aurora  by requested limits  3 running, 9 waiting                    as of 09:00
        ▏now     ▏12:00      ▏16:00      ▏20:00      ▏Sat 00:00  ▏Sat 04:00
@@ -27,12 +35,11 @@ A moving timetable for a computing cluster. It rereads a snapshot of the running
 
     ↑↓ select  / find  s f try less  g gaps  t typical  ←→+-0 chart  q quit
 
-## Running it
+`--replay` starts the clock at the time of the snapshot. For a live cluster, leave it out, and have something of your own save a new snapshot over the file every minute or so. Times are shown in your own time zone, so the examples set `TZ=UTC` to get the same ones everywhere.
 
-    stet build
-    tmp/main --replay examples/aurora.json
+There are two forecasts, which are kept apart. "By limits" supposes that every job runs for as long as it asked, and "Typical" supposes that jobs end when they usually do. The typical start is usually the earlier one, but needn't be. The table gives both starts. The rest of the screen goes by one forecast at a time, which is called its *basis*, and is named on the top line.
 
-`--replay` starts the clock at the time of the snapshot. For a live cluster, leave it out, and have something save a new snapshot over the file every minute or so. Times are shown in your own time zone.
+An *offer* is a smaller request that would let the selected job start earlier, such as "5h → now" above. It's marked "risky" if it's less time than the job typically needs. A *gap* is room that a new job could use without delaying any that's waiting. A start is "due" if it has passed since the snapshot was taken.
 
 | Key | What it does |
 |-|-|
@@ -40,30 +47,31 @@ A moving timetable for a computing cluster. It rereads a snapshot of the running
 | `/`, `n` | Finds a job by its id, user or name, and then the next one. A whole id comes first |
 | `s`, `f`, `u` | Tries the selected job with a shorter time or fewer machines, and undoes that |
 | `g` | Switches between the queue and the gaps that a new job could slip into |
-| `t` | Switches the chart, reasons, gaps and offers between requested limits and typical run times |
-| ← →, `+` `-`, `0` | Moves the chart, zooms it, and resets it |
+| `t` | Switches the basis between requested limits and typical run times |
+| ← →, `+` (or `=`) `-`, `0` | Moves the chart, zooms it, and resets it |
 | `q` | Quits |
-
-"By limits" supposes that every job runs for as long as it asked. "Typical" supposes that jobs end when they usually do. A start is "due" if it has passed since the snapshot was taken. An offer is "risky" if it's less time than the job typically needs.
 
 A running job is "overdue" if its limit ran out at least a minute before the forecast's first minute. Nobody knows when it will end, so the forecast gives it one more minute, however long it has been stuck. One "will be stopped" if maintenance ends it sooner than it would otherwise end, on the basis that's shown. The jobs that wait for either kind, for its machines or because they follow it, directly or in a chain, are told that their starts may slip.
 
 ## Printing one user's jobs
-
 `--print USER` reads the snapshot once, prints that user's waiting jobs, and exits with 0. It needs no terminal, so it suits a login script or an email.
 
-    $ tmp/main --replay --print jonas examples/aurora.json
+    $ TZ=UTC tmp/main --replay --print jonas examples/aurora.json
     4111	8 × 6h	Sat 03:00	16:00	maintenance
     4120	4 × 2h	11:30	10:30	4104 is running
 
 There's a line for each waiting job whose `user` is USER, letter for letter, in the queue's order, and no heading. Its five fields have a tab between them: the id, the request, the start by limits, the typical start, and the reason by limits. They're worded as in the table, by the same clock and time zone, but never shortened. A control character in any id, even one in a reason, is printed as `?`. If the snapshot can't be used, the program says why on standard error, prints no lines, and exits with 1.
 
-The screen's warnings go to standard error, a line for each, and don't change the exit code. First comes the sentence that the snapshot is out of date or is dated ahead, even for a user with no jobs. Then comes a line for each printed job whose start may slip, in the queue's order. It says "The typical start" if the screen would warn only by typical run times. Nothing is shortened, and a control character is `?`.
+The screen's warnings go to standard error, a line for each, and don't change the exit code. If the snapshot is out of date or is dated ahead, a sentence says so first, even for a user with no jobs. Then comes a line for each printed job whose start may slip, in the queue's order. It says "The typical start" if the screen would warn only by typical run times. Nothing is shortened, and a control character is `?`.
 
-    Out of date: this snapshot is 6h old.
-    b: The start may slip: r is 6h past its limit.
+In examples/overdue.json, the only machine runs `r`, which started eight hours ago with a limit of two. The first line here is the warning.
+
+    $ TZ=UTC tmp/main --replay --print ann examples/overdue.json
+    a: The start may slip: r is 6h past its limit.
+    a	1 × 1h	09:01	09:01	r is overdue
 
 ## The snapshot
+A snapshot is one JSON file, which you have to write from your cluster's scheduler. This one has every kind of entry.
 
 ```json
 {
@@ -96,55 +104,51 @@ A waiting job can also have any of these.
 A job is ready once its `not_before` has come and the jobs that it follows have ended, and gets the first room from then on. A held job shows "held" for its starts, and so does any job that follows it, directly or in a chain. Otherwise, one that follows a job that never starts shows "never". If jobs follow each other in a circle, or one names its own whole id, the snapshot is refused.
 
 ## What's proved, and what's tested
+A proved rule holds for every snapshot, and a tested one has held for the cases that were tried. `stet prove` checks the first kind, and `stet test --scripts` the second. The proofs start from a snapshot that has been read, and stop before anything is drawn or printed. "Ahead" and "behind" mean the order in the table, which may differ from the file's.
 
-The proofs start from a snapshot that has been read, and stop before anything is drawn or printed. "Ahead" and "behind" mean the order in the table, which may differ from the file's.
-
-Proved, for both forecasts:
-- Making the forecast always finishes, given enough memory.
+These are proved for both forecasts:
+- Making the forecast always finishes without a crash, given enough memory. The one exception is that it would crash if its table of free times, a SortedMap, reached 2^48 entries, which is far more than any memory holds.
 - No machine has two jobs at once, and no job is on a machine that doesn't exist.
 - No waiting job is given a machine during its maintenance. A running job does carry on through maintenance that covers the forecast's first minute, but the machine then counts as closed, and not as that job's.
 - A machine counts as free just when it has no job and no maintenance.
 - Typical run times make no difference to the forecast by limits.
 
-Proved, for a running job:
+These are proved for a running job:
 - It ends at its limit, or in the typical forecast at its typical time if that's sooner and still to come. Even if it's past its limit, it gets one more minute, unless the year 9999 ends first.
 - It ends sooner only if one of its machines goes from open to closed after the first minute, and then it always does. Just those jobs are marked as stopped, each with the first listed window that stops it.
 - Until it ends, it's on its own machines and no others. None of them is given to a waiting job or counted as free.
 - Splitting a closure into several windows changes neither its end nor which machines are open.
 
-Proved, for a waiting job:
+These are proved for a waiting job:
 - It's "held" just when the snapshot holds it, or it follows a job that's "held". Otherwise, it gets no start if it follows a job that gets none.
 - Any other job is ready at the latest of the first minute, its `not_before`, and the ends of the jobs that it follows. It never starts sooner, even with a request that's tried with `s` or `f`.
 - Once it's ready, it starts at the first minute when enough machines are left by the maintenance, the running jobs and the jobs ahead. The same machines must be free for its whole limit, and no job ahead is moved to make room. It gets no start only if there's no such room before the year 10000.
 - It's given just as many machines as it asks for. It keeps them for its limit, or in the typical forecast for its typical time if that's shorter.
 - The jobs behind it make no difference to when or where it starts. Nor does taking away the jobs that are "held".
 
-Proved, about what the screen is drawn from:
+These are proved about what the screen is drawn from:
 - Each of the two forecasts belongs to the current snapshot, and they're never swapped.
 - The room that offers are found in, the start of a request that's being tried, and the list of gaps are never left over from another snapshot, forecast, selected job or minute.
 - Trying a request with `s` or `f` gives the start that the job would have had if it had asked for that, unless that start has passed. It never gives one that has passed.
 - Once the screen is told of a bad file, it keeps its snapshot and records the problem. Only a good snapshot replaces the old one or clears the problem.
 
-Only tested:
-- Reading a snapshot, including which way each time is rounded, which machines it names, and which jobs an entry of `after` stands for. It is proved that two running jobs on one machine are refused, and that no time is too late to be rounded.
-- Putting each job behind the waiting jobs that it follows, and refusing a circle. The rules above about following rely on this, since their proofs cover only running jobs and jobs ahead.
-- The lists of offers and gaps, including that they leave running jobs and maintenance alone, and that no offer is before the job is ready. The offers are compared with a new forecast for each smaller request, at the snapshot's minute and later, and a new request starts at the first listed gap that it fits.
-- Which of the free machines a job gets, the reasons for waiting, which jobs are overdue, and the warning that a start may slip.
-- Noticing that the file is new, bad or old, including on a failing disk, and telling the screen.
-- What each cell of the chart shows, that dividing a closure among windows makes no difference to which cells show maintenance, and that the selection is drawn.
-- The rest of the screen, including that its minute follows the clock, that offers and gaps appear when they should, and that each time on it comes from the forecast that it's said to.
-- The lines and warnings that `--print` gives. They're compared with the screen, on generated clusters, at the snapshot's minute and later.
+The rest is only tested:
+- Tests check how a snapshot is read, including which way each time is rounded, which machines it names, and which jobs an entry of `after` stands for. It is proved that two running jobs on one machine are refused, and that no time is too late to be rounded.
+- They check that each job is put behind the waiting jobs that it follows, and that a circle is refused. The rules above about following rely on this, since their proofs cover only running jobs and jobs ahead.
+- They check the lists of offers and gaps, including that those leave running jobs and maintenance alone, and that no offer is before the job is ready. The offers are compared with a new forecast for each smaller request, at the snapshot's minute and later, and a new request starts at the first listed gap that it fits.
+- They check which of the free machines a job gets, the reasons for waiting, which jobs are overdue, and the warning that a start may slip.
+- They check that the screen is told when the file is new, bad or old, including on a failing disk.
+- They check what each cell of the chart shows, that dividing a closure among windows makes no difference to which cells show maintenance, and that the selection is drawn.
+- They check the rest of the screen, including that its minute follows the clock, that offers and gaps appear when they should, and that each time on it comes from the forecast that it's said to.
+- They compare the lines and warnings that `--print` gives with the screen, on generated clusters, at the snapshot's minute and later.
 
 The forecast is also compared with a plain minute-by-minute version, on generated clusters of 5, 68 and 130 machines, with and without pipelines, deferred jobs and held jobs.
 
 ## Speed and limits
+With 10,000 waiting jobs, a snapshot loads in about a second on 6,000 machines and two on 20,000, and a key takes under a second. `--print` takes about as long as loading. Keys keep working while a new snapshot loads.
 
-With 6,000 machines and 10,000 waiting jobs, a snapshot usually takes under a second and 70 MB, even if each machine runs a job of its own. With 20,000 such machines it takes about two seconds and 400 MB. The jobs needn't be alike, and a key takes under a second in both. With 160,000 machines it takes about a second and 750 MB, or five seconds and 3 GB if 20,000 jobs are running, and selecting a job can take a second. The time grows with the square of the queue: 100,000 jobs on 2,000 machines take ten seconds. An array of 50,000 jobs that each follow all of another 50,000 takes about a second and 250 MB. Keys keep working while a new snapshot is worked through.
-
-Thousands of windows that begin at different minutes cost more. On 6,000 machines that each have one, 10,000 wide jobs that all fit in before them take 15 s. On 20,000 busy machines that each have one, a key can take three seconds and several GB, since there can be millions of gaps.
-
-`--print` takes as long as loading the snapshot, and then has to find the reason and the warning for each of the user's jobs. That adds under a second for 10,000 jobs, and a few seconds for 100,000 on 50,000 machines.
-
+- The time grows with the square of the queue, so 100,000 jobs can take ten seconds. A busy cluster of 160,000 machines can take five seconds and 3 GB.
+- Thousands of maintenance windows that begin at different minutes cost more. Loading can then take 15 seconds, and a key can take three seconds and several GB.
 - Whatever writes the snapshot should note `taken` after it has read the queue, or a job that has just started gets the snapshot refused.
 - When the clocks go back, the two repeated hours read alike.
 - A closure that's shorter than a column may not be drawn until the chart is zoomed in.

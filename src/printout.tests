@@ -1,3 +1,4 @@
+import json
 import tasks
 import ./clusters { Early, Generated, file_of }
 import ./files { File, Running, Waiting, Window, friday, pipeline }
@@ -194,6 +195,15 @@ test "--print warns that a start behind an overdue job may slip" {
   expect print_for("ann", behind_running(limit: "2h")) == Printed {
     output: "b | 1 × 1h | 10:01 | 10:01 | behind a\n",
     errors: "b: The start may slip: r is 6h past its limit.\n",
+  }
+}
+
+const overdue_json: [u8] = embed "../examples/overdue.json"
+
+test "README.md's example of a warning gives what it shows" {
+  expect print_for("ann", json.decode_strict<File>(overdue_json)) == Printed {
+    output: "a | 1 × 1h | 09:01 | 09:01 | r is overdue\n",
+    errors: "a: The start may slip: r is 6h past its limit.\n",
   }
 }
 
