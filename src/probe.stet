@@ -3,7 +3,7 @@ import bitset { BitSet }
 
 // `has_any` goes through a word for every 64 machines of the cluster, however small the job is. So
 // this has a list too, if that's much shorter.
-pub type Probe { pub readonly machines: BitSet, few: List<Size>? }
+pub type Probe { pub readonly machines: BitSet, pub readonly few: List<Size>? }
   claim if @few is some(listed) {
     every machine: Int {
       @machines.has(machine) == any item in listed { item == machine }

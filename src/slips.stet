@@ -9,7 +9,7 @@ import ./doubts { Doubt, doubt_about }
 import ./forecast { Forecast }
 import ./minutes { Minute }
 import ./pipelines { Group }
-import ./probe
+import ./probe { Probe }
 import ./reasons { Reasons }
 import ./snapshot { Snapshot, WaitingJob }
 
@@ -49,7 +49,7 @@ fn blame(edit reasons: Reasons, position: Size, first_cause: fn() -> Cause?) -> 
 }
 
 // Passes each doubt forward through the queue. Returns, by position, the first listed doubtful job
-// that a wait goes back to. It may leave out any job that isn't at one of these positions.
+// that a wait goes back to. Only the answers for these positions can be relied on.
 fn first_causes(snapshot: Snapshot, forecast: Forecast, positions: [Size]) -> Map<Size, Cause> {
   var causes = Map<Size, Cause>(), ends = DoubtfulEnds {}
   places = forecast.waiting[..(positions.max() else return causes) + 1]
@@ -100,7 +100,7 @@ fn DoubtfulEnds.add(edit self, end: Minute, machines: BitSet, groups: [Group], c
 }
 
 fn DoubtfulEnds.first_awaited_by(self, job: WaitingJob, slot: Slot) -> Cause? {
-  var first = @machines.get(slot.start)?.first_cause(slot.machines)
+  var first = @machines.get(slot.start)?.first_cause(Probe.of(slot.machines))
   for group in job.after { first = earlier(first, @groups.get((slot.start, group))) }
   first
 }
@@ -125,13 +125,19 @@ fn LeftMachines.add(edit self, machines: BitSet, cause: Cause) {
   }
 }
 
-fn LeftMachines.first_cause(self, machines: BitSet) -> Cause? {
+fn LeftMachines.first_cause(self, wanted: Probe) -> Cause? {
   var first: Cause? = none
-  for (left, cause) in @sets {
-    if left.has_any(machines) { first = earlier(first, cause) }
+  for (machines, cause) in @sets {
+    if wanted.meets(machines) { first = earlier(first, cause) }
   }
 
-  if @listed.is_empty() { return first }
-  for machine in machines.iter() { first = earlier(first, @listed.get(machine)) }
+  if wanted.few is some(few) {
+    for machine in few { first = earlier(first, @listed.get(machine)) }
+  } else {
+    for machine, cause in @listed {
+      if wanted.machines.has(machine) { first = earlier(first, cause) }
+    }
+  }
+
   first
 }

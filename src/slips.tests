@@ -69,10 +69,10 @@ test "however many jobs end together, machines lead to the first of those that l
   for cause, machines in reverse jobs { left.add(machines, cause) }
   for count in 0..=wanted.size {
     machines = BitSet.of(wanted[..count].map(choice => 5 * Size(choice)))
-    expect left.first_cause(machines) == jobs.find_where(job => job.has_any(machines))
+    expect left.first_cause(Probe.of(machines)) == jobs.find_where(job => job.has_any(machines))
   }
 
   for cause, machines in jobs {
-    if not machines.is_empty() { expect left.first_cause(machines) == cause }
+    if not machines.is_empty() { expect left.first_cause(Probe.of(machines)) == cause }
   }
 }
