@@ -111,6 +111,7 @@ pub proof fn list_has_its_size(machines: BitSet, listed: [Size]) {
     prove range_list(0, bound(machines))[number] == number
   }
 
+  // Each list is now within the other, so they have the same size.
   prove every member in members { numbers.has(member) }
   pigeonhole(numbers, number => number, members)
   pigeonhole(members, member => member, numbers)

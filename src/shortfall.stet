@@ -74,6 +74,8 @@ pub inline fn Shortfall.drop_before(edit self, end: Minute) {
   while @others.peek() is some(first) and first.end < end {
     invariant is_heap(@others.items(), ends_sooner)
     invariant @missing + width_until(@nested, 0) + width_until(@others.items(), 0) == @wanted
+
+    // As in the loop above, nothing that lasts until `end` is dropped.
     invariant every until: Int {
       if end <= until {
         width_until(@others.items(), until) == width_until((old @others).items(), until)
