@@ -18,9 +18,9 @@ def words(output):
 
 
 class Program:
-    def __init__(self, *arguments):
+    def __init__(self, *arguments, columns=120, rows=40):
         self.keyboard, terminal = pty.openpty()
-        fcntl.ioctl(terminal, termios.TIOCSWINSZ, struct.pack("4H", 40, 120, 0, 0))
+        fcntl.ioctl(terminal, termios.TIOCSWINSZ, struct.pack("4H", rows, columns, 0, 0))
         command = [os.environ["PROGRAM"], *arguments]
         self.process = subprocess.Popen(command, stdin=terminal, stdout=terminal)
         os.close(terminal)
@@ -45,6 +45,12 @@ class Program:
                 output += os.read(self.keyboard, 65536)
             elif output:
                 self.type("\x0c")
+
+    def processor_seconds(self):
+        """Other scripts run beside this one, which matters less to this than to the wall clock."""
+        with open(f"/proc/{self.process.pid}/stat") as file:
+            user, system = file.read().rpartition(")")[2].split()[11:13]
+        return (int(user) + int(system)) / os.sysconf("SC_CLK_TCK")
 
     def quit(self):
         self.type("q")

@@ -3,20 +3,15 @@
 import os
 import random
 import time
-from datetime import datetime, timedelta
 from command import printed
 from pseudo_terminal import Program
-from snapshots import save
+from snapshots import at, save
 
 os.environ["TZ"] = "UTC"
 DOWN, END = "\x1b[B", "\x1b[F"
 QUEUE_LENGTH = 10_000
 SECONDS_TO_LOAD = {6_000: 5, 20_000: 60}
 SECONDS_FOR_KEY = 1
-
-
-def at(minutes):
-    return (datetime(2027, 1, 8, 9) + timedelta(minutes=minutes)).isoformat() + "Z"
 
 
 def check(name, machines, running, waiting, maintenance=()):

@@ -1,5 +1,6 @@
 """The large snapshots that several scripts use, and how to save one."""
 import json
+from datetime import datetime, timedelta
 
 
 def save(path, machines, taken="2027-01-08T08:59:01Z", **lists):
@@ -7,6 +8,11 @@ def save(path, machines, taken="2027-01-08T08:59:01Z", **lists):
     with open(path, "w") as file:
         json.dump(dict(taken=taken, machines=machines, **lists), file)
     return path
+
+
+def at(minutes):
+    """Returns the time this many minutes after 09:00 on that Friday."""
+    return (datetime(2027, 1, 8, 9) + timedelta(minutes=minutes)).isoformat() + "Z"
 
 
 def hour_job(name, **fields):
