@@ -1,6 +1,7 @@
 #!/usr/bin/env python3
 """Checks that the screen is as quick and as quiet for a stuck cluster as for a healthy one."""
 import os
+import random
 import time
 from command import run
 from pseudo_terminal import Program
@@ -109,3 +110,36 @@ with screen(save("now.json", **tied)) as program:
     program.type(UP)
     program.wait_for("w2000 start: 09:01, in 1m (no typical run time) The start may slip: r2000 is 1h")
     program.quit()
+
+rng = random.Random(1)
+
+
+def divided(total, parts):
+    """Returns ranges of random sizes, which together cover all the numbers below the total."""
+    edges = [0] + sorted(rng.sample(range(1, total), parts - 1)) + [total]
+    return [range(first, end) for first, end in zip(edges, edges[1:])]
+
+
+def drawn(machines, jobs, is_stopped, is_scattered):
+    """About this many jobs are running, and as many wait in each of a few hours that they fill."""
+    numbers = range(1, machines + 1)
+    if is_scattered:
+        numbers = rng.sample(numbers, machines)
+    shares = [[str(numbers[i]) for i in part] for part in divided(machines, jobs)]
+    closed = [share[0] for share in shares] if is_stopped else []
+    room, hours = machines - len(closed), rng.randint(1, 3) * max(1, 500 // jobs)
+    widths = [len(part) for _ in range(hours) for part in divided(room, rng.randint(jobs // 2, jobs))]
+
+    cluster = overdue(machines, jobs, widths, rng.choice([1, room]), late_start=1 + 60 * hours)
+    for job, share in zip(cluster["running"], shares):
+        job.update(on=",".join(share), limit="9h" if is_stopped else "1h")
+    if is_stopped:
+        cluster["maintenance"] = [dict(on=",".join(closed), start=at(1), end=at(60 * (hours + 1)))]
+    return cluster
+
+
+for jobs in [30, 300, 3_000]:
+    for is_stopped, is_scattered in zip([False, True], rng.sample([False, True], 2)):
+        machines = rng.randint(60_000, 120_000)
+        name = f"{jobs} jobs on {machines} machines, {is_stopped=}, {is_scattered=}"
+        check_cost(name, drawn(machines, jobs, is_stopped, is_scattered), "The start may slip: r")
