@@ -3,7 +3,7 @@ import bitset { BitSet }
 
 // `has_any` goes through a word for every 64 machines of the cluster, however small the job is. So
 // this has a list too, if that's much shorter.
-pub type Probe { pub readonly machines: BitSet, pub readonly few: List<Size>? }
+pub type Probe { pub readonly machines: BitSet, few: List<Size>? }
   claim if @few is some(listed) {
     every machine: Int {
       @machines.has(machine) == any item in listed { item == machine }
@@ -13,11 +13,8 @@ pub type Probe { pub readonly machines: BitSet, pub readonly few: List<Size>? }
 pub fn Probe.of(take machines: BitSet) -> Probe {
   claim identical(result.machines, old machines)
 
-  Probe { few: list_if_few(machines), machines }
-}
-
-pub fn list_if_few(machines: BitSet) -> List<Size>? {
-  if machines.count() <= machines.key().size / 4 { machines.list() } else { none }
+  few = if machines.count() <= machines.key().size / 4 { machines.list() } else { none }
+  Probe { machines, few }
 }
 
 pub fn Probe.meets(self, other: BitSet) -> Bool {

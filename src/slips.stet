@@ -9,7 +9,6 @@ import ./doubts { Doubt, doubt_about }
 import ./forecast { Forecast }
 import ./minutes { Minute }
 import ./pipelines { Group }
-import ./probe { Probe }
 import ./reasons { Reasons }
 import ./snapshot { Snapshot, WaitingJob }
 
@@ -100,7 +99,7 @@ fn DoubtfulEnds.add(edit self, end: Minute, machines: BitSet, groups: [Group], c
 }
 
 fn DoubtfulEnds.first_awaited_by(self, job: WaitingJob, slot: Slot) -> Cause? {
-  var first = @machines.get(slot.start)?.first_cause(Probe.of(slot.machines))
+  var first = @machines.get(slot.start)?.first_cause(slot.machines)
   for group in job.after { first = earlier(first, @groups.get((slot.start, group))) }
   first
 }
@@ -109,35 +108,50 @@ fn earlier(first: Cause?, second: Cause?) -> Cause? {
   if (first, second) is (some(a), some(b)) { min(a, b) } else { first else second }
 }
 
-// The machines that jobs leave at one minute. Thousands of small jobs can end together, and as many
-// start. So once there are this many sets to compare with, a small job's machines are listed.
+// The machines that jobs leave at one minute. Thousands of jobs can end together, and as many
+// start, which is too many to compare each with each. So once there are this many sets, the rest
+// are filed by their words. A machine is left only once, so at most 64 jobs share a word.
 const many_sets = 16
 
-type LeftMachines { sets: List<(read BitSet, Cause)> = [], listed: Map<Size, Cause> = Map() }
+type LeftMachines {
+  sets: List<(read BitSet, Cause)> = [],
+  by_word: Map<Size, List<(u64, Cause)>> = Map(),
+}
 
 fn LeftMachines.add(edit self, machines: BitSet, cause: Cause) {
   from machines
 
-  if @sets.size >= many_sets and probe.list_if_few(machines) is some(few) {
-    for machine in few { @listed[machine] = cause }
-  } else {
-    @sets.push((machines, cause))
+  if @sets.size < many_sets { return @sets.push((machines, cause)) }
+  for (index, word) in used_words(machines) {
+    @by_word.get_or_insert(index, []).push((word, cause))
   }
 }
 
-fn LeftMachines.first_cause(self, wanted: Probe) -> Cause? {
+fn LeftMachines.first_cause(self, machines: BitSet) -> Cause? {
+  wanted = used_words(machines)
   var first: Cause? = none
-  for (machines, cause) in @sets {
-    if wanted.meets(machines) { first = earlier(first, cause) }
+  for (set, cause) in @sets {
+    words = set.key()
+    if wanted.any(((index, word)) => index < words.size and words[index] & word != 0) {
+      first = earlier(first, cause)
+    }
   }
 
-  if wanted.few is some(few) {
-    for machine in few { first = earlier(first, @listed.get(machine)) }
-  } else {
-    for machine, cause in @listed {
-      if wanted.machines.has(machine) { first = earlier(first, cause) }
+  for (index, word) in wanted {
+    for (left, cause) in @by_word.get(index) else [] {
+      if left & word != 0 { first = earlier(first, cause) }
     }
   }
 
   first
+}
+
+// A set has a word for every 64 machines. Returns those that aren't empty, with their positions.
+fn used_words(machines: BitSet) -> List<(Size, u64)> {
+  var used = List<(Size, u64)>()
+  for index, word in machines.key() {
+    if word != 0 { used.push((index, word)) }
+  }
+
+  used
 }

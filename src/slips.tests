@@ -56,12 +56,12 @@ test "going forward through the queue finds the doubtful job that going back fro
   }
 }
 
-// The generated clusters have too few jobs for any of their machines to be listed.
+// The generated clusters have too few jobs for any of their machines to be filed by word.
 test "however many jobs end together, machines lead to the first of those that leave them" (
   owners: [u8; 100],
   wanted: [u8; 3],
 ) {
-  // Each job has a few machines that are far apart, so some count as small and some don't.
+  // Each job has a few machines that are far apart, and several jobs share each word.
   var jobs = List.filled(3 * many_sets, BitSet.new())
   for index, owner in owners { jobs[(owner + index) % jobs.size].add(10 * index) }
 
@@ -69,10 +69,10 @@ test "however many jobs end together, machines lead to the first of those that l
   for cause, machines in reverse jobs { left.add(machines, cause) }
   for count in 0..=wanted.size {
     machines = BitSet.of(wanted[..count].map(choice => 5 * Size(choice)))
-    expect left.first_cause(Probe.of(machines)) == jobs.find_where(job => job.has_any(machines))
+    expect left.first_cause(machines) == jobs.find_where(job => job.has_any(machines))
   }
 
   for cause, machines in jobs {
-    if not machines.is_empty() { expect left.first_cause(Probe.of(machines)) == cause }
+    if not machines.is_empty() { expect left.first_cause(machines) == cause }
   }
 }
