@@ -6,6 +6,7 @@ import ./booking { Request, Slot }
 import ./forecast { Basis, Forecast }
 import ./minutes { Minute }
 import ./outlook { Outlook }
+import ./slips { Causes }
 import ./snapshot { Snapshot }
 import ./source { News }
 import ./vacancy { Gap }
@@ -109,6 +110,12 @@ pub fn App.forecast(self) -> read Forecast {
   claim identical(result, Forecast.of(@snapshot(), @basis))
 
   @outlook.value.forecast(@basis)
+}
+
+pub fn App.causes(self) -> read Causes {
+  claim identical(result, Causes.of(@snapshot(), @forecast()))
+
+  @outlook.value.causes(@basis)
 }
 
 // The cluster's clock may be ahead of ours, so the time is never earlier than the snapshot's. A

@@ -7,7 +7,6 @@ import ./booking { Request }
 import ./minutes { Minute }
 import ./phrases
 import ./reasons { Reason, Reasons }
-import ./slips { slip_at }
 import ./snapshot { Label, WaitingJob }
 import ./styles
 import ./wording
@@ -38,7 +37,7 @@ pub fn show_job(app: App, edit reasons: Reasons, offer_rows: Size) {
   ui.styled_text(title(app, job), wraps: false)
   ui.column(height: :fixed(2), () => {
     if app.trial is some(trial) {
-      ui.text(trial_result(app, edit reasons, trial), style: styles.bold)
+      ui.text(trial_result(app, trial), style: styles.bold)
     } else {
       ui.text(explanation(app, edit reasons))
     }
@@ -97,14 +96,14 @@ fn is_risky(app: App, request: Request) -> Bool {
   app.snapshot().waiting[app.selected].typical is some(typical) and request.limit < typical
 }
 
-fn trial_result(app: App, edit reasons: Reasons, trial: Trial) -> Text {
+fn trial_result(app: App, trial: Trial) -> Text {
   risk = if is_risky(app, trial.request) {
     " That's less time than it typically needs."
   } else {
     ""
   }
 
-  slip = if slip_at(edit reasons, app.selected) is none { "" } else { " Its own start may slip." }
+  slip = if app.causes().may_slip(app.selected) { " Its own start may slip." } else { "" }
   "Trying {wording.request(trial.request)}. Start: {gain(app, trial.slot?.start)}.{risk}{slip} Press u to undo."
 }
 
@@ -162,7 +161,7 @@ fn explanation(app: App, edit reasons: Reasons) -> Text {
   }
 
   // A long explanation loses its end, so the warning comes first.
-  slip = slip_at(edit reasons, app.selected) else return "{text}."
+  slip = app.causes().slip_at(edit reasons, app.selected) else return "{text}."
   "{phrases.slip_warning(snapshot, slip, "start", warning_id_columns)} {text}."
 }
 

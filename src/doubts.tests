@@ -5,8 +5,8 @@ import ./files { File, Running, Waiting, Window, friday }
 import ./forecast { Basis }
 import ./main { Printed, print_for }
 import ./screens {
-  ColumnsFrom80, RowsFrom24, app_for, down, line_from, rows_after, screen_after, short_reason,
-  words_after, words_of,
+  ColumnsFrom80, RowsFrom24, app_for, down, line_from, news_of, rows_after, screen_after,
+  short_reason, words_after, words_of,
 }
 import ./snapshot { Label, Maintenance }
 
@@ -311,4 +311,24 @@ test "a job that has no start isn't warned, though it follows an overdue job" {
   expect not words_after(file.snapshot(), down.repeat(each(0..3))).contains("slip")
   expect words_after(file.snapshot(), down.repeat(2))
     .contains("It is ready at 09:01, but asks for more machines than the 2 that exist.")
+}
+
+test "the warning keeps up with each new snapshot, selected job and basis" (
+  generated: [Generated; 2],
+  steps: [(Size?, Bool); 6],
+) {
+  var app = app_for(generated[0].snapshot())
+  for index, (position, switches_basis) in steps {
+    match position {
+      some(chosen) => app.select(chosen % app.snapshot().waiting.size)
+      none => app.receive(news_of(generated[index % 2].snapshot()))
+    }
+
+    if switches_basis { app.switch_basis() }
+
+    screen = screen_after(app, "")
+    doubts = all_doubts(app, app.selected)
+    expect screen.contains("start may slip") == not doubts.is_empty()
+    expect doubts.is_empty() or doubts.any(doubt => screen.contains("may slip: {doubt.1}"))
+  }
 }

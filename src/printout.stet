@@ -4,7 +4,6 @@ import ./app { App }
 import ./forecast { Basis }
 import ./phrases
 import ./reasons { Reasons }
-import ./slips { slips_at }
 import ./wording
 
 // Returns a line for each of this user's waiting jobs, in the queue's order.
@@ -49,8 +48,10 @@ fn slip_warnings(app: App, positions: [Size], basis: Basis) -> List<Text?> {
   forecast = app.outlook.value.forecast(basis)
   start = if basis is :typical { "typical start" } else { "start" }
   var reasons = Reasons.of(app.snapshot(), forecast)
-  slips_at(edit reasons, positions)
-    .map(slip => phrases.slip_warning(app.snapshot(), try slip, start, no_limit))
+  positions.map(position => {
+    slip = try app.outlook.value.causes(basis).slip_at(edit reasons, position)
+    phrases.slip_warning(app.snapshot(), slip, start, no_limit)
+  })
 }
 
 fn positions_of(app: App, user: Str) -> List<Size> {

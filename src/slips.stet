@@ -17,70 +17,49 @@ type Cause = Size
 
 pub data Slip { cause: Cause, doubt: Doubt }
 
-pub fn slip_at(edit reasons: Reasons, position: Size) -> Slip? {
-  snapshot = reasons.snapshot
-  forecast = reasons.forecast
-  blame(edit reasons, position, () => first_causes(snapshot, forecast, [position]).get(position))
-}
+// For each waiting job, the first listed doubtful job that its wait goes back to, if there is one.
+pub type Causes { by_position: List<Cause?> }
 
-// Gives the same as `slip_at` for each position, but goes through the queue once for them all.
-pub fn slips_at(edit reasons: Reasons, positions: [Size]) -> List<Slip?> {
-  causes = first_causes(reasons.snapshot, reasons.forecast, positions)
-  positions.map(position => {
-    first = try causes.get(position)
-    blame(edit reasons, position, () => first)
-  })
+// Passes each doubt forward through the queue. A job that ends when none starts is in nobody's
+// wait.
+pub fn Causes.of(snapshot: Snapshot, forecast: Forecast) -> Causes {
+  starts = Set.of(forecast.waiting.filter_map(place => place?.start))
+  var ends = DoubtfulEnds {}
+  for index, job in snapshot.running {
+    end = forecast.running[index].end
+    if doubt_about(snapshot, forecast, index) is not none and starts.has(end) {
+      ends.add(end, job.machines, job.groups, cause: index)
+    }
+  }
+
+  var by_position: List<Cause?> = List.filled(forecast.waiting.size, none)
+  for position, place in forecast.waiting {
+    slot = place else continue
+    job = snapshot.waiting[position]
+    cause = ends.first_awaited_by(job, slot) else continue
+    by_position[position] = cause
+    if starts.has(slot.end) { ends.add(slot.end, slot.machines, job.groups, cause) }
+  }
+
+  Causes { by_position }
 }
 
 // The warning agrees with the explanation if it can. So it blames the running job at the head of
 // the chain if that's doubtful, and else the first listed that the wait goes back to.
-fn blame(edit reasons: Reasons, position: Size, first_cause: fn() -> Cause?) -> Slip? {
+pub fn Causes.slip_at(self, edit reasons: Reasons, position: Size) -> Slip? {
+  cause = try @by_position[position]
   if reasons.head_of_chain(position).reason is :running(head) | :after_running(head)
       and doubt_about(reasons.snapshot, reasons.forecast, head) is some(doubt) {
     return Slip { cause: head, doubt }
   }
 
-  cause = try first_cause()
   Slip {
     cause,
     doubt: doubt_about(reasons.snapshot, reasons.forecast, cause) else panic("a cause is doubtful"),
   }
 }
 
-// Passes each doubt forward through the queue. Returns, by position, the first listed doubtful job
-// that a wait goes back to. Only the answers for these positions can be relied on.
-fn first_causes(snapshot: Snapshot, forecast: Forecast, positions: [Size]) -> Map<Size, Cause> {
-  var causes = Map<Size, Cause>(), ends = DoubtfulEnds {}
-  places = forecast.waiting[..(positions.max() else return causes) + 1]
-  minutes = minutes_that_matter(places, positions)
-  for index, job in snapshot.running {
-    end = forecast.running[index].end
-    if doubt_about(snapshot, forecast, index) is not none and minutes.has(end) {
-      ends.add(end, job.machines, job.groups, cause: index)
-    }
-  }
-
-  for position, place in places {
-    slot = place else continue
-    job = snapshot.waiting[position]
-    cause = ends.first_awaited_by(job, slot) else continue
-    causes[position] = cause
-    if minutes.has(slot.end) { ends.add(slot.end, slot.machines, job.groups, cause) }
-  }
-
-  causes
-}
-
-// A job that ends at any other minute can't be in these jobs' waits. Passing over it changes no
-// answer, and keeps the screen quick when much of the queue is in doubt.
-fn minutes_that_matter(places: [Slot?], positions: [Size]) -> Set<Minute> {
-  var minutes = Set.of(positions.filter_map(position => places[position]?.start))
-  for place in reverse places {
-    if place is some(slot) and minutes.has(slot.end) { minutes.add(slot.start) }
-  }
-
-  minutes
-}
+pub fn Causes.may_slip(self, position: Size) -> Bool { @by_position[position] is not none }
 
 // The machines that some jobs leave, and the groups that they're in, by the minute when they end.
 // Each goes with the first listed doubtful job that its end goes back to.

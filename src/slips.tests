@@ -37,10 +37,11 @@ test "going forward through the queue finds the doubtful job that going back fro
   snapshot = generated.snapshot()
   forecast = Forecast.of(snapshot, basis)
   var reasons = Reasons.of(snapshot, forecast)
+  causes = Causes.of(snapshot, forecast)
   queue = List.filled_by(snapshot.waiting.size, position => Size(position))
   blamed = queue.map(position => {
     first = first_cause_going_back(snapshot, forecast, position)
-    expect first_causes(snapshot, forecast, [position]).get(position) == first
+    expect causes.by_position[position] == first
     if reasons.head_of_chain(position).reason is :running(head) | :after_running(head)
         and doubt_about(snapshot, forecast, head) is not none {
       head
@@ -49,9 +50,10 @@ test "going forward through the queue finds the doubtful job that going back fro
     }
   })
 
-  expect queue.map(position => slip_at(edit reasons, position)?.cause) == blamed
+  expect queue.map(position => causes.may_slip(position)) == blamed.map(cause => cause is not none)
   for asked in [queue, queue.filter(position => is_asked[position])] {
-    expect slips_at(edit reasons, asked).map(slip => slip?.cause)
+    var fresh = Reasons.of(snapshot, forecast)
+    expect asked.map(position => causes.slip_at(edit fresh, position)?.cause)
       == asked.map(position => blamed[position])
   }
 }
