@@ -16,6 +16,7 @@ There are none.
 8. How a closure is divided among windows, by machine or by time, never changes when a running job ends, which machines are in service, or which cells of the chart show maintenance.
 9. If the running job at the head of my wait is overdue, or will be stopped, I'm told that my start may slip, whether it's on the screen or printed. On a screen of at least 80 by 24, long names never push that out of sight.
 10. With `--print`, standard output has one line of five fields for each of that user's waiting jobs, in the queue's order, and nothing else, whatever the ids contain. Each has the same starts and reason as the screen would, from the same snapshot at the same moment. If the snapshot can't be used, there are no lines.
+11. However many running jobs are overdue or will be stopped, and however wide the jobs are, the warning that a start may slip makes no key noticeably slower, and the screen no busier when it's left alone.
 
 ## Other rules
 
@@ -41,7 +42,7 @@ There are none.
 - The reason of a job that has to wait once it's ready is whatever leaves one of its machines just as it starts. In a tie, maintenance comes first, then a running job that's overdue or will be stopped, then another running job, then a job ahead of it.
 - A job that waits for an extended repair is explained by the closure's last window, so until that begins it reads "can't fit in before" that window.
 - If a job is ready after the first minute, and then starts later or never, its explanation says when it's ready. An explanation follows a chain back through "after" and "behind", and says what's at its head.
-- A start may slip just when its wait goes back to a running job that's overdue or will be stopped. A wait goes back to every job that ends just as mine starts, and either leaves it a machine or is one that it follows, and on through those jobs' waits. So a deferred job can be warned, but not one that's waiting for something later.
+- A start may slip just when its wait goes back to a running job that's overdue or will be stopped. A wait goes back to every running job or job ahead that ends just as mine starts, and either leaves it a machine or is one that it follows, and on through those jobs' waits. So a deferred job can be warned, but not one that's waiting for something later.
 - The warning names the running job at the head of the explanation's chain, if that's overdue or will be stopped, and else the first listed that the wait goes back to. It's never about an offer or a gap, so while a smaller request is being tried, it's about the job's own start.
 
 ### Offers and gaps

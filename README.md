@@ -128,6 +128,7 @@ These are proved for a waiting job:
 
 These are proved about what the screen is drawn from:
 - Each of the two forecasts belongs to the current snapshot, and they're never swapped.
+- The list of starts that may slip is never left over from another snapshot or forecast. That it has the right jobs is only tested.
 - The room that offers are found in, the start of a request that's being tried, and the list of gaps are never left over from another snapshot, forecast, selected job or minute.
 - Trying a request with `s` or `f` gives the start that the job would have had if it had asked for that, unless that start has passed. It never gives one that has passed.
 - Once the screen is told of a bad file, it keeps its snapshot and records the problem. Only a good snapshot replaces the old one or clears the problem.
@@ -140,6 +141,7 @@ The rest is only tested:
 - They check that the screen is told when the file is new, bad or old, including on a failing disk.
 - They check what each cell of the chart shows, that dividing a closure among windows makes no difference to which cells show maintenance, and that the selection is drawn.
 - They check the rest of the screen, including that its minute follows the clock, that offers and gaps appear when they should, and that each time on it comes from the forecast that it's said to.
+- They compare the processor time that loading, keys and an idle screen take on large clusters whose jobs are overdue or will be stopped, and on the same clusters with every job on time.
 - They compare the lines and warnings that `--print` gives with the screen, on generated clusters, at the snapshot's minute and later.
 
 The forecast is also compared with a plain minute-by-minute version, on generated clusters of 5, 68 and 130 machines, with and without pipelines, deferred jobs and held jobs.
